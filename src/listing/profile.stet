@@ -1,5 +1,6 @@
 // How a portal describes villas: its categories, required fields and length limits.
 import json { Json }
+import ./features { Categories }
 
 // A portal's limits count characters (Unicode code points), and not bytes.
 pub type LengthLimit = Int where 1 <= it <= 100_000
@@ -11,4 +12,5 @@ pub data Profile is Json {
   title_limit: LengthLimit,
   description_limit: LengthLimit,
   required: List<Field> = [],
+  features: Categories = [],
 }

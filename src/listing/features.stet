@@ -1,0 +1,90 @@
+// Maps a villa's features to a portal's categories.
+import json { Json }
+import ./words { Code, Word }
+
+// A kind of thing, narrowed by each of its qualities. So a private, heated pool is a private pool,
+// a heated pool and a pool.
+pub data Feature is Json { kind: Word, qualities: Qualities = [] }
+
+pub type Qualities = List<Word> where it.size <= 5, "can have up to 5 words"
+
+// One of a portal's categories, and what a villa has to have to be in it. A code that covers
+// several things, such as WELLNESS for a sauna or a hot tub, has a Category for each.
+pub data Category is Json { code: Code, means: Feature }
+
+pub type Categories = List<Category>
+  where it.size <= 300 and has_distinct_meanings(it),
+    "can have up to 300 categories, and no two that mean the same"
+
+fn has_distinct_meanings(categories: [Category]) -> Bool {
+  for at, one in categories {
+    if categories[..at].any(other => one.means.is_a(other.means) and other.means.is_a(one.means)) {
+      return false
+    }
+  }
+
+  true
+}
+
+// Whether anyone who has `actual` may truthfully say that they have `advertised`.
+pub spec fn is_true_of(advertised: Feature, actual: Feature) -> Bool {
+  advertised.kind == actual.kind
+    and every quality in advertised.qualities { actual.qualities.has(quality) }
+}
+
+pub fn Feature.is_a(self, broader: Feature) -> Bool {
+  claim result == is_true_of(broader, self)
+
+  @kind == broader.kind and broader.qualities.all(quality => @qualities.has(quality))
+}
+
+fn Feature.is_narrower_than(self, other: Feature) -> Bool { @is_a(other) and not other.is_a(self) }
+
+// Whether `category` is true of `feature`, and none of `categories` that says more is.
+pub spec fn is_most_specific(category: Category, feature: Feature, categories: [Category]) -> Bool {
+  is_true_of(category.means, feature) and every other in categories {
+    if is_true_of(other.means, feature) and is_true_of(category.means, other.means) {
+      is_true_of(other.means, category.means)
+    }
+  }
+}
+
+// There can be several, as when a portal has "private pool" and "heated pool" but nothing for both.
+pub fn most_specific(feature: Feature, categories: [Category]) -> List<Category> {
+  claim every chosen in result {
+    categories.has(chosen) and is_most_specific(chosen, feature, categories)
+  }
+
+  claim every category in categories {
+    if is_most_specific(category, feature, categories) { result.has(category) }
+  }
+
+  truthful = categories.filter(category => feature.is_a(category.means))
+  truthful.filter(one => not truthful.any(other => other.means.is_narrower_than(one.means)))
+}
+
+// Whether each of `codes` is a category that one of `features` really belongs to.
+pub spec fn are_truthful(codes: [Code], features: [Feature], categories: [Category]) -> Bool {
+  every code in codes {
+    any category in categories {
+      category.code == code and any feature in features { is_true_of(category.means, feature) }
+    }
+  }
+}
+
+// The codes to advertise, each of them once.
+pub fn codes_for(features: [Feature], categories: [Category]) -> List<Code> {
+  claim are_truthful(result, features, categories)
+  claim every feature in features {
+    every category in categories {
+      if is_most_specific(category, feature, categories) { result.has(category.code) }
+    }
+  }
+
+  var codes = List<Code>()
+  for feature in features {
+    for category in most_specific(feature, categories) { codes.push_unique(category.code) }
+  }
+
+  codes
+}

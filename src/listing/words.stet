@@ -1,0 +1,18 @@
+// The kinds of short text that villas and portals are described in.
+import unicode
+
+const word_characters = ascii_set("abcdefghijklmnopqrstuvwxyz0123456789_")
+
+// One of the agency's own terms, such as "pool" or "sea_view". Each has only one spelling, so words
+// can be compared exactly.
+pub type Word = Text
+  where 1 <= it.size <= 40 and it.bytes.all(byte => word_characters.has(byte)),
+    "must be 1 to 40 lower-case letters, digits or underscores"
+
+// One of a portal's terms, spelled as that portal wants it.
+pub type Code = Text
+  where is_one_line(it) and it.char_count() <= 60, "must be one line of up to 60 characters"
+
+fn is_one_line(text: Str) -> Bool {
+  not text.is_empty() and unicode.trim(text) == text and text.bytes.all(byte => byte >= ' ')
+}
