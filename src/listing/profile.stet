@@ -1,6 +1,7 @@
 // How a portal describes villas: its categories, required fields and length limits.
 import json { Json }
-import ./features { Categories }
+import ./beds
+import ./features
 
 // A portal's limits count characters (Unicode code points), and not bytes.
 pub type LengthLimit = Int where 1 <= it <= 100_000
@@ -12,5 +13,6 @@ pub data Profile is Json {
   title_limit: LengthLimit,
   description_limit: LengthLimit,
   required: List<Field> = [],
-  features: Categories = [],
+  features: features.Categories = [],
+  beds: beds.Categories = [],
 }
