@@ -1,5 +1,6 @@
 // How a portal describes villas: its categories, required fields and length limits.
 import json { Json }
+import ./beach
 import ./beds
 import ./features
 
@@ -15,4 +16,5 @@ pub data Profile is Json {
   required: List<Field> = [],
   features: features.Categories = [],
   beds: beds.Categories = [],
+  beach: beach.Scale? = none,
 }
