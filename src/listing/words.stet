@@ -13,6 +13,21 @@ pub type Word = Text
 pub type Code = Text
   where is_one_line(it) and it.char_count() <= 60, "must be one line of up to 60 characters"
 
+pub type Title = Text
+  where is_one_line(it) and it.char_count() <= 200, "must be one line of up to 200 characters"
+
+// Text that's kept or dropped as a whole. The agent divides a description into these, since a
+// program that looked for full stops would cut "approx. 200 m" in two. Sentences that mustn't be
+// parted can share one.
+pub type Sentence = Text
+  where is_one_line(it) and it.char_count() <= 1_000 and ends_a_sentence(it),
+    "must be one line of up to 1,000 characters that ends with . ! ? or …"
+
+fn ends_a_sentence(text: Str) -> Bool {
+  (unquoted, _) = unicode.split_suffix_where(text, c => c is '"' | '\'' | ')' | '»' | '”' | '’')
+  [".", "!", "?", "…"].any(mark => unquoted.ends_with(mark))
+}
+
 fn is_one_line(text: Str) -> Bool {
   not text.is_empty() and unicode.trim(text) == text and text.bytes.all(byte => byte >= ' ')
 }

@@ -1,0 +1,88 @@
+// Fits a title and a description to a portal's length limits, without cutting either mid-way.
+import ./words { Sentence, Title }
+
+// `titles` are in the agent's order of preference.
+pub fn first_title_within(titles: [Title], limit: Int) -> Title? {
+  claim if result is some(title) { titles.has(title) and title.char_count() <= limit }
+  claim if result is none {
+    every title in titles { title.char_count() > limit }
+  }
+
+  titles.first_where(title => title.char_count() <= limit)
+}
+
+// The first `count` sentences, and then all of the notices.
+pub spec fn passage(sentences: [Sentence], count: Int, notices: [Sentence]) -> [u8] {
+  require 0 <= count <= sentences.size
+
+  (sentences[..count] + notices).join(" ")
+}
+
+// How many sentences fit beside the notices, or none if the notices alone are too long.
+//
+// It stops at the first that doesn't fit. Going on to a shorter one could join "It's heated." to
+// the wrong sentence.
+pub fn sentences_within(sentences: [Sentence], notices: [Sentence], limit: Size) -> Size? {
+  claim (result is none) == (notices.join(" ").char_count() > limit)
+  claim if result is some(count) {
+    count <= sentences.size
+      and passage(sentences, count, notices).char_count() <= limit
+      and (count == sentences.size or passage(sentences, count + 1, notices).char_count() > limit)
+  }
+
+  proof length_of_joined(notices)
+  prove every count in 0..=sentences.size {
+    passage(sentences, count, notices).char_count()
+      == max(spaced_length(sentences[..count]) + spaced_length(notices) - 1, 0)
+  } by {
+    length_of_joined(sentences[..count] + notices)
+  }
+
+  // Each is followed by a space, apart from the last.
+  var length = notices.sum(notice => notice.char_count() + 1) - 1
+  if length > limit { return none }
+  for count, sentence in sentences {
+    invariant length == spaced_length(sentences[..count]) + spaced_length(notices) - 1
+    invariant length <= limit
+
+    length += sentence.char_count() + 1
+    if length > limit { return count }
+  }
+
+  sentences.size
+}
+
+// Whether `text` is the first few sentences, each of them whole, and then every notice.
+pub spec fn is_faithful(text: Str, sentences: [Sentence], notices: [Sentence]) -> Bool {
+  any count in 0..=sentences.size { text == passage(sentences, count, notices) }
+}
+
+// Returns none if the notices alone are too long.
+pub fn description_within(sentences: [Sentence], notices: [Sentence], limit: Size) -> Text? {
+  claim (result is none) == (notices.join(" ").char_count() > limit)
+  claim if result is some(text) {
+    is_faithful(text, sentences, notices) and text.char_count() <= limit
+  }
+
+  count = try sentences_within(sentences, notices, limit)
+  (sentences[..count] + notices).join(" ")
+}
+
+spec fn spaced_length(parts: [Sentence]) -> Int { parts.sum(part => part.char_count() + 1) }
+
+proof fn length_of_joined(parts: [Sentence]) {
+  claim parts.join(" ").char_count() == max(spaced_length(parts) - 1, 0)
+
+  if parts.size > 1 {
+    spec earlier = parts[..parts.size - 1]
+    length_of_joined(earlier)
+    lengths_add(earlier.join(" "), " ")
+    lengths_add(earlier.join(" ") + " ", parts[parts.size - 1])
+  }
+}
+
+proof fn lengths_add(a: [u8], b: [u8]) {
+  claim (a + b).char_count() == a.char_count() + b.char_count()
+
+  if b.size > 0 { lengths_add(a, b[..b.size - 1]) }
+}

@@ -1,0 +1,10 @@
+test "a sentence has to be whole" {
+  expect Sentence.of(each("It's approx. 200 m away.", "¿Quieres más?", "Known as «La Perla.»"))
+    is not none
+  expect Sentence.of(each("", " ", "It has a", "Lovely. ", "One.\nTwo.", ")")) is none
+}
+
+test "a word has one spelling" {
+  expect Word.of("sea_view") is not none
+  expect Word.of(each("", "Pool", "sea view")) is none
+}
