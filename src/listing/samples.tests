@@ -1,0 +1,56 @@
+// A villa and two portals that the tests share, as a client would send them.
+import json
+import ./facts { Facts }
+import ./profile { Profile }
+
+pub const casa_azul_json = `
+  {
+    "titles": ["Casa Azul, a quiet villa above the bay", "Casa Azul"],
+    "town": "Jávea",
+    "licence": "VT-123456-A",
+    "bedrooms": 3,
+    "bathrooms": 2,
+    "beds": ["king", "single", "single", "double_sofa_bed"],
+    "max_guests": 8,
+    "features": [{"kind": "pool", "qualities": ["private", "heated"]}, {"kind": "barbecue"}],
+    "beach_metres": 430,
+    "description": ["A whitewashed house with sea views.", "The terrace faces south."],
+    "notices": ["The pool is not fenced."]
+  }
+  `
+
+// A portal that has a category for everything at Casa Azul, and room for all of its text.
+pub const rich_portal_json = `
+  {
+    "title_limit": 60,
+    "description_limit": 2000,
+    "required": ["licence", "sleeps", "description"],
+    "features": [
+      {"code": "pool", "means": {"kind": "pool"}},
+      {"code": "pool.private", "means": {"kind": "pool", "qualities": ["private"]}},
+      {"code": "pool.heated", "means": {"kind": "pool", "qualities": ["heated"]}},
+      {"code": "bbq", "means": {"kind": "barbecue"}}
+    ],
+    "beds": [
+      {"code": "king", "means": "king"},
+      {"code": "twin", "means": "single"},
+      {"code": "sofa", "means": "double_sofa_bed"}
+    ],
+    "beach": {"type": "units", "unit": "m", "metres": 1}
+  }
+  `
+
+// A portal that has few categories and little room.
+pub const plain_portal_json = `
+  {
+    "title_limit": 20,
+    "description_limit": 60,
+    "features": [{"code": "PISCINA", "means": {"kind": "pool"}}],
+    "beds": [{"code": "DOBLE", "means": "double"}, {"code": "INDIVIDUAL", "means": "single"}],
+    "beach": {"type": "bands", "bands": [{"code": "CERCA", "up_to_metres": 500}]}
+  }
+  `
+
+pub fn casa_azul() -> Facts { json.decode_strict<Facts>(casa_azul_json) }
+pub fn rich_portal() -> Profile { json.decode_strict<Profile>(rich_portal_json) }
+pub fn plain_portal() -> Profile { json.decode_strict<Profile>(plain_portal_json) }
