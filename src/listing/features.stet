@@ -81,10 +81,24 @@ pub fn codes_for(features: [Feature], categories: [Category]) -> List<Code> {
     }
   }
 
+  claim every code in result {
+    any feature in features {
+      any category in categories {
+        category.code == code and is_most_specific(category, feature, categories)
+      }
+    }
+  }
+
   var codes = List<Code>()
   for feature in features {
     for category in most_specific(feature, categories) { codes.push_unique(category.code) }
   }
 
   codes
+}
+
+pub fn has_any_code(features: [Feature], categories: [Category]) -> Bool {
+  claim result == not codes_for(features, categories).is_empty()
+
+  features.any(feature => not most_specific(feature, categories).is_empty())
 }

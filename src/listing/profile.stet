@@ -7,13 +7,27 @@ import ./features
 // A portal's limits count characters (Unicode code points), and not bytes.
 pub type LengthLimit = Int where 1 <= it <= 100_000
 
-// The fields of an edition that a villa may have nothing for.
-pub type Field = description | licence | bedrooms | bathrooms | sleeps | beds | features | beach
+pub type Field =
+  | title
+  | town
+  | description
+  | notices
+  | licence
+  | bedrooms
+  | bathrooms
+  | sleeps
+  | beds
+  | features
+  | beach
+
+pub Field is Json
+
+pub type Fields = List<Field> where it.size <= Field.all.size, "has too many fields"
 
 pub data Profile is Json {
   title_limit: LengthLimit,
   description_limit: LengthLimit,
-  required: List<Field> = [],
+  required: Fields = [],
   features: features.Categories = [],
   beds: beds.Categories = [],
   beach: beach.Scale? = none,

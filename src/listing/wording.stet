@@ -30,6 +30,11 @@ pub fn sentences_within(sentences: [Sentence], notices: [Sentence], limit: Size)
       and (count == sentences.size or passage(sentences, count + 1, notices).char_count() > limit)
   }
 
+  claim if result is some(count) {
+    (count > 0)
+      == (passage(sentences, count, notices).char_count() > notices.join(" ").char_count())
+  }
+
   proof length_of_joined(notices)
   prove every count in 0..=sentences.size {
     passage(sentences, count, notices).char_count()
@@ -62,6 +67,10 @@ pub fn description_within(sentences: [Sentence], notices: [Sentence], limit: Siz
   claim (result is none) == (notices.join(" ").char_count() > limit)
   claim if result is some(text) {
     is_faithful(text, sentences, notices) and text.char_count() <= limit
+  }
+
+  claim if sentences_within(sentences, notices, limit) is some(count) {
+    result is some(text) and text == passage(sentences, count, notices)
   }
 
   count = try sentences_within(sentences, notices, limit)

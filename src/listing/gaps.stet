@@ -1,0 +1,105 @@
+// What a villa is missing for a portal. An edition with any gap can't be released.
+//
+// This doesn't build the edition, since redefining a portal asks about all of its villas in one
+// change.
+import json { Json }
+import ./beds
+import ./edition { Edition }
+import ./facts { Facts }
+import ./features
+import ./profile { Field, Profile }
+import ./wording
+
+pub type Reason = not_given | no_category | too_long
+pub data Gap is Json { field: Field, reason: Reason }
+
+// Whether the edition has something in `field`. Notices alone don't make a description.
+spec fn is_filled(listed: Edition, villa: Facts, field: Field) -> Bool {
+  match field {
+    :title => listed.title is not none
+    :town => not listed.town.is_empty()
+    :description =>
+      listed.description is some(text) and text.char_count() > villa.notices.join(" ").char_count()
+    :notices => listed.description is not none and not villa.notices.is_empty()
+    :licence => listed.licence is not none
+    :bedrooms => listed.bedrooms is not none
+    :bathrooms => listed.bathrooms is not none
+    :sleeps => listed.sleeps > 0
+    :beds => not listed.beds.is_empty()
+    :features => not listed.features.is_empty()
+    :beach => listed.beach is not none
+  }
+}
+
+// Why the edition would have nothing in `field`, or none if it would have something.
+fn why_empty(villa: Facts, portal: Profile, field: Field) -> Reason? {
+  claim (result is none) == is_filled(edition.edition_for(villa, portal), villa, field)
+
+  match field {
+    :title => {
+      unless(wording.first_title_within(villa.titles, portal.title_limit) is not none, :too_long)
+    }
+    :town => none
+    :description => unless(not villa.description.is_empty(), :not_given)
+      else unless(sentences_kept(villa, portal) is some(count) and count > 0, :too_long)
+    :notices => unless(not villa.notices.is_empty(), :not_given)
+      else unless(sentences_kept(villa, portal) is not none, :too_long)
+    :licence => unless(villa.licence is not none, :not_given)
+    :bedrooms => unless(villa.bedrooms is not none, :not_given)
+    :bathrooms => unless(villa.bathrooms is not none, :not_given)
+    :sleeps => unless(beds.sleeping_places(villa.beds, villa.max_guests) > 0, :not_given)
+    :beds => unless(not villa.beds.is_empty(), :not_given)
+      else unless(not beds.lines_for(villa.beds, portal.beds).is_empty(), :no_category)
+    :features => unless(not villa.features.is_empty(), :not_given)
+      else unless(features.has_any_code(villa.features, portal.features), :no_category)
+    :beach => unless(villa.beach_metres is not none, :not_given)
+      else unless(edition.beach_distance(villa, portal) is not none, :no_category)
+  }
+}
+
+fn unless(is_met: Bool, reason: Reason) -> Reason? {
+  if is_met { none } else { reason }
+}
+
+pub fn sentences_kept(villa: Facts, portal: Profile) -> Size? {
+  wording.sentences_within(villa.description, villa.notices, portal.description_limit)
+}
+
+// Every portal needs a title, and a villa's notices are mandatory whatever the portal asks for.
+fn is_needed(villa: Facts, portal: Profile, field: Field) -> Bool {
+  field is :title
+    or (field is :notices and not villa.notices.is_empty())
+    or portal.required.has(field)
+}
+
+// Whether the edition has a title, the villa's notices and every field that the portal requires.
+pub spec fn is_complete(listed: Edition, villa: Facts, portal: Profile) -> Bool {
+  listed.title is not none
+    and listed.description is not none
+    and every field in portal.required { is_filled(listed, villa, field) }
+}
+
+pub fn gaps_in(villa: Facts, portal: Profile) -> List<Gap> {
+  claim result.is_empty() == every field: Field {
+    if is_needed(villa, portal, field) { why_empty(villa, portal, field) is none }
+  }
+
+  needed = Field.all.filter(field => is_needed(villa, portal, field))
+  needed.filter_map(field => Gap { field, reason: try why_empty(villa, portal, field) })
+}
+
+pub proof fn no_gaps_means_complete(villa: Facts, portal: Profile) {
+  claim gaps_in(villa, portal).is_empty()
+    == is_complete(edition.edition_for(villa, portal), villa, portal)
+
+  if edition.edition_for(villa, portal) returns listed {
+    prove every field: Field {
+      (why_empty(villa, portal, field) is none) == is_filled(listed, villa, field)
+    }
+
+    prove (listed.title is not none) == is_filled(listed, villa, :title)
+    prove if not villa.notices.is_empty() {
+      (listed.description is not none) == is_filled(listed, villa, :notices)
+    }
+  }
+}

@@ -1,0 +1,45 @@
+import ./samples { casa_azul, plain_portal, rich_portal }
+
+fn described(villa: Facts, portal: Profile) -> List<Text> {
+  gaps_in(villa, portal).map(gap => "{gap.field.name} {gap.reason.name}")
+}
+
+test "a full record has no gaps, whatever is required" {
+  expect gaps_in(casa_azul(), Profile {
+    ..each(rich_portal(), plain_portal()),
+    required: Field.all,
+  }) == []
+}
+
+test "a fact that wasn't given is missing only where it's required" {
+  bare = Facts { titles: ["Casa"], town: "Dénia" }
+  expect gaps_in(bare, plain_portal()) == []
+  expect described(bare, rich_portal())
+    == ["description not_given", "licence not_given", "sleeps not_given"]
+  expect gaps_in(bare, Profile { ..rich_portal(), required: Field.all })
+      .count(gap => gap.reason is :not_given)
+    == 9
+}
+
+test "a required field is missing if the portal has no truthful category for it" {
+  villa = Facts {
+    ..casa_azul(),
+    beds: [:sofa_bed],
+    features: [features.Feature { kind: "barbecue" }],
+    beach_metres: 501,
+  }
+
+  portal = Profile { ..plain_portal(), required: [:beds, :features, :beach] }
+  expect described(villa, portal)
+    == ["beds no_category", "features no_category", "beach no_category"]
+}
+
+test "a title and the notices have to fit, even if the portal doesn't require them" {
+  portal = Profile { title_limit: 8, description_limit: 22 }
+  expect described(casa_azul(), portal) == ["title too_long", "notices too_long"]
+}
+
+test "notices alone don't make a required description" {
+  portal = Profile { title_limit: 9, description_limit: 58, required: [:description] }
+  expect described(casa_azul(), portal) == ["description too_long"]
+}
