@@ -61,7 +61,7 @@ fn unless(is_met: Bool, reason: Reason) -> Reason? {
   if is_met { none } else { reason }
 }
 
-pub fn sentences_kept(villa: Facts, portal: Profile) -> Size? {
+fn sentences_kept(villa: Facts, portal: Profile) -> Size? {
   wording.sentences_within(villa.description, villa.notices, portal.description_limit)
 }
 

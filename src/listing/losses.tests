@@ -1,0 +1,33 @@
+import ./samples { casa_azul, plain_portal, rich_portal }
+
+test "nothing is lost on a portal that can say everything" {
+  expect losses_in(Facts { ..casa_azul(), max_guests: 6 }, rich_portal()) == []
+}
+
+test "everything that's broadened, rounded or dropped is reported" {
+  expect losses_in(casa_azul(), plain_portal()).map(loss => json.encode(loss)) == [
+    `{"about":"title","too_long":"Casa Azul, a quiet villa above the bay"}`,
+    `{"about":"description","dropped":["The terrace faces south."]}`,
+    `{"about":"sleeps","max_guests":8,"listed_as":6}`,
+    `{"about":"bed","bed":"king","count":1,"listed_as":"DOBLE"}`,
+    `{"about":"bed","bed":"double_sofa_bed","count":1}`,
+    `{"about":"feature","feature":{"kind":"pool","qualities":["private","heated"]},"listed_as":["PISCINA"],"unstated":["private","heated"]}`,
+    `{"about":"feature","feature":{"kind":"barbecue","qualities":[]},"listed_as":[],"unstated":[]}`,
+    `{"about":"beach","metres":430,"listed_as":{"code":"CERCA","within_metres":500}}`,
+  ]
+}
+
+test "only the qualities that no category states are lost" {
+  pool = Feature { kind: "pool", qualities: ["private", "infinity"] }
+  expect feature_loss(pool, rich_portal())?.unstated == ["infinity"]
+}
+
+test "the beach is lost on a portal that has no scale for it" {
+  portal = Profile { ..rich_portal(), beach: none }
+  expect beach_loss(casa_azul(), portal) == BeachLoss { metres: 430, listed_as: none }
+}
+
+test "the whole description is lost if the notices don't fit" {
+  portal = Profile { ..rich_portal(), description_limit: 5 }
+  expect description_loss(casa_azul(), portal)?.dropped == casa_azul().description
+}
