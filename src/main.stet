@@ -11,11 +11,13 @@ import server/members
 import server/saved_state
 import ./access { Role }
 import ./accounts
+import ./people
 import ./portals
 import ./state { database }
 
 fn add_routes(edit router: http.Router<Text>) {
   accounts.add_routes(edit router)
+  people.add_routes(edit router)
   portals.add_routes(edit router)
   router.health("/healthz", () => true)
 }
@@ -32,7 +34,7 @@ fn main() {
   http_config = http.Config {
     max_body: 65_536,
     staff_role: Role.manager.rank,
-    logged_params: ["portal"],
+    logged_params: ["id", "portal"],
   }
 
   // Check the settings first, since opening the data may upgrade it, and that can't be undone.

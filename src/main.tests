@@ -1,5 +1,8 @@
 // These tests run the real server on a simulated network, disk and clock.
-import server/scenarios { TestClient, anonymous, as_user, kill, start }
+import json
+import tasks
+import server/scenarios { Reply, TestClient, anonymous, as_user, day, kill, start, wait }
+import ./listing/samples { plain_portal_json }
 
 fn with_server(scene: fn()) {
   scenarios.run(main, settings: ["MANAGER_NAME=marta", "MANAGER_PASSWORD=marta password"], scene)
@@ -10,17 +13,104 @@ fn log_in(name: Str) -> TestClient {
     .with_login(anonymous().post("/login", "name={name}&password={name}+password", :form))
 }
 
-const plain_profile = `{"title_limit":50,"description_limit":500}`
+fn invite(manager: TestClient, name: Str, role: Str) -> Reply {
+  manager.post("/people", json.object().put("name", name).put("role", role).finish())
+}
+
+fn accept(invitation: Reply) -> Reply {
+  password = "{invitation.text_at("name")} password"
+  body = json.object().put("code", invitation.text_at("code")).put("password", password)
+  anonymous().post("/join", body.finish())
+}
+
+// Returns the new person's client and their id.
+fn add_person(manager: TestClient, name: Str, role: Str) -> (TestClient, Text) {
+  invitation = invite(manager, name, role)
+  expect accept(invitation).status() == 204
+  (log_in(name), invitation.text_at("id"))
+}
+
+// ## People
+
+test "an invitation works once, for a week, and gives its role" with scenarios {
+  with_server(() => {
+    marta = log_in("marta")
+    (early, late) = (invite(marta, "ana", "agent"), invite(marta, "olga", "owner"))
+    expect invite(marta, "Ana", "manager").status() == 409
+    expect accept(early).status() == 204
+    expect accept(early).status() == 403
+    expect log_in("ana").get("/people").int_at("items.size") == 3
+    expect invite(log_in("ana"), "bo", "owner").status() == 403
+
+    wait(8 * day)
+    expect accept(late).status() == 403
+    expect accept(marta.post("/people/{late.text_at("id")}/invitation", "")).status() == 204
+    expect log_in("olga").get("/people").status() == 403
+  })
+}
+
+test "someone who is dismissed is kept out until they're invited again" with scenarios {
+  with_server(() => {
+    marta = log_in("marta")
+    (ana, id) = add_person(marta, "ana", "agent")
+    expect marta.delete("/people/{id}").status() == 204
+    expect ana.get("/people").status() == 401
+    expect anonymous().post("/login", "name=ana&password=ana+password", :form).status() == 403
+
+    expect accept(marta.post("/people/{id}/invitation", "")).status() == 204
+    expect log_in("ana").get("/people").status() == 200
+  })
+}
+
+test "dismissing someone ends their invitation" with scenarios {
+  with_server(() => {
+    marta = log_in("marta")
+    invitation = invite(marta, "ana", "agent")
+    expect marta.delete("/people/{invitation.text_at("id")}").status() == 204
+    expect accept(invitation).status() == 403
+  })
+}
+
+test "one manager is always left, even if two dismiss each other at once" with scenarios {
+  with_server(() => {
+    marta = log_in("marta")
+    (mia, mia_id) = add_person(marta, "mia", "manager")
+    (max, max_id) = add_person(marta, "max", "manager")
+    expect mia.delete("/people/{mia_id}").status() == 403
+    expect mia.post("/people/{max_id}/invitation", "").status() == 403
+
+    dismissals = [(mia, max_id), (max, mia_id)]
+    statuses = simulate(only: [], () => {
+      tasks.map(dismissals, ((manager, id)) => manager.delete("/people/{id}").status())
+    })
+
+    expect statuses.count(status => status == 204) == 1
+  })
+}
+
+test "a new password ends the old sessions" with scenarios {
+  with_server(() => {
+    marta = log_in("marta")
+    changed =
+      marta.post("/password", `{"old_password":"marta password","new_password":"another long one"}`)
+    expect marta.get("/people").status() == 401
+    expect as_user("marta").with_login(changed).get("/people").status() == 200
+  })
+}
+
+// ## Portals
 
 test "only a manager defines a portal, and it survives a crash" with scenarios {
   with_server(() => {
     marta = log_in("marta")
-    expect anonymous().put("/portals/sol", plain_profile).status() == 401
+    (ana, _) = add_person(marta, "ana", "agent")
+    expect anonymous().put("/portals/sol", plain_portal_json).status() == 401
+    expect ana.put("/portals/sol", plain_portal_json).status() == 403
     expect marta.put("/portals/sol", `{"title_limit":0,"description_limit":500}`).status() == 400
-    expect marta.put("/portals/sol", plain_profile).status() == 201
+    expect marta.put("/portals/sol", plain_portal_json).status() == 201
 
     kill()
     start([])
-    expect marta.put("/portals/sol", plain_profile).status() == 200
+    expect marta.put("/portals/sol", plain_portal_json).status() == 200
   })
 }

@@ -1,0 +1,11 @@
+// What a list's request and response look like.
+import json { Json }
+import server/http
+
+pub type PageSize = Int where 1 <= it <= 100
+
+// `from` is the previous page's `next`.
+pub data Paging is http.Query { from: Text = "", limit: PageSize = 50 }
+
+pub data Page<T> { items: List<T>, next: Text? }
+pub Page<T: Json> is Json { writes_null = true }

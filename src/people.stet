@@ -1,0 +1,75 @@
+// The routes by which a manager invites and dismisses people. Nobody joins by themselves.
+import error
+import json { Json }
+import server/auth
+import server/http { Request, Response }
+import server/members { Member }
+import server/password_reset
+import server/verbs { Verbs }
+import ./access { Agent, Manager, Role }
+import ./paging { Page, Paging }
+import ./state { database }
+
+pub fn add_routes(edit router: http.Router<Text>) {
+  router.read("GET /people", list)
+  router.write("POST /people", invite)
+  router.write("POST /people/:id/invitation", invite_again)
+  router.write("DELETE /people/:id", dismiss)
+}
+
+data Person is Json { id: Text, name: Text, role: Role, is_invited: Bool, is_dismissed: Bool }
+
+fn person(member: Member) -> Person {
+  Person {
+    id: member.id,
+    name: member.name,
+    role: access.role_of(member),
+    is_invited: member.invited,
+    is_dismissed: member.disabled,
+  }
+}
+
+fn list(_: Agent, wanted: Paging) -> Page<Person> {
+  page = database.members().list(wanted.from, wanted.limit)
+  Page { items: page.items.map(member => person(member)), next: page.next }
+}
+
+data Invitation is Json { name: Text, role: Role }
+
+// The response has a code to hand over, with which the person chooses their own password.
+fn invite(manager: Manager, request: Request, invitation: Invitation) -> Response {
+  code = auth.new_token()
+  response = database.write(request, manager, (_, tx) => {
+    if tx.members.by_name(invitation.name) is not none { fail error.conflict(code: "taken") }
+    permission = members.as_staff(manager)
+    member = password_reset.invite_by_hand(edit tx, invitation.name, code, permission, database)
+    members.set_role(edit tx, member.id, invitation.role.rank, permission, database)
+    http.json_of(201, person(Member { ..member, role: invitation.role.rank }))
+  })
+
+  response.with_token("code", code)
+}
+
+// This is for someone who has lost their code or their password, or who was dismissed. It ends
+// their sessions and their old password. The library refuses it for another manager.
+fn invite_again(manager: Manager, request: Request, id: Str) -> Response {
+  code = auth.new_token()
+  response = database.write(request, manager, (_, tx) => {
+    name = error.found(tx.members.get(id)).name
+    permission = members.as_staff(manager)
+    members.enable(edit tx, id, permission, database)
+    members.set_password(edit tx, id, members.no_password(), permission, database)
+    member = password_reset.invite_by_hand(edit tx, name, code, permission, database)
+    http.json_of(201, person(member))
+  })
+
+  response.with_token("code", code)
+}
+
+// The account is kept, since villas refer to their owners.
+fn dismiss(manager: Manager, request: Request, id: Str) -> Response {
+  database.write(request, manager, (_, tx) => {
+    members.disable(edit tx, id, access.permission_to_dismiss(manager, id), database)
+    http.empty(204)
+  })
+}
