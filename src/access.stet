@@ -1,9 +1,11 @@
 // Who may do what. A handler's first parameter is one of the callers here.
 import error
 import json { Json }
-import server/http
+import server/http { SignedIn }
 import server/members { Member }
 import server/verbs
+import ./paging { Page, Paging }
+import ./state { State, Villa }
 
 const agent_rank = 2
 
@@ -31,3 +33,34 @@ pub fn permission_to_dismiss(manager: Manager, id: Str) -> members.Permission {
   if id == manager.id { fail error.forbidden("you can't dismiss yourself") }
   members.allowed_by_app()
 }
+
+// Agents and managers work with every villa.
+pub fn is_staff(rank: Int) -> Bool { rank >= agent_rank }
+
+// Someone else's villa gets 404, as if it didn't exist.
+pub fn visible_villa(state: State, caller: SignedIn<Text>, id: Str) -> Villa {
+  claim if succeeds { caller.role >= agent_rank or result.owner_id == caller.id }
+
+  villa = error.found(state.villas.get(id))
+  if not is_staff(caller.role) and villa.owner_id != caller.id { fail error.not_found() }
+  villa
+}
+
+pub fn visible_villas<T: Owned>(
+  state: State,
+  caller: SignedIn<Text>,
+  wanted: Paging,
+  to_item: fn(Str, Villa) -> T,
+) -> Page<T> {
+  page = if is_staff(caller.role) {
+    state.villas.all().page(wanted.from, wanted.limit, (id, villa) => to_item(id, villa))
+  } else {
+    own = state.villas.all_with_key(it => it.owner, caller.id)
+    own.page(wanted.from, wanted.limit, (id, villa) => to_item(id, villa))
+  }
+
+  Page { items: page.items, next: page.next }
+}
+
+// Staff can't be named as a villa's owner, or they could confirm their own drafts.
+pub fn may_own_villas(member: Member) -> Bool { role_of(member) is :owner and not member.disabled }

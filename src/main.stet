@@ -14,11 +14,13 @@ import ./accounts
 import ./people
 import ./portals
 import ./state { database }
+import ./villas
 
 fn add_routes(edit router: http.Router<Text>) {
   accounts.add_routes(edit router)
   people.add_routes(edit router)
   portals.add_routes(edit router)
+  villas.add_routes(edit router)
   router.health("/healthz", () => true)
 }
 

@@ -2,7 +2,8 @@
 import json
 import tasks
 import server/scenarios { Reply, TestClient, anonymous, as_user, day, kill, start, wait }
-import ./listing/samples { plain_portal_json }
+import ./listing/facts { Facts }
+import ./listing/samples { casa_azul, plain_portal_json }
 
 fn with_server(scene: fn()) {
   scenarios.run(main, settings: ["MANAGER_NAME=marta", "MANAGER_PASSWORD=marta password"], scene)
@@ -112,5 +113,64 @@ test "only a manager defines a portal, and it survives a crash" with scenarios {
     kill()
     start([])
     expect marta.put("/portals/sol", plain_portal_json).status() == 200
+  })
+}
+
+// ## Villas
+
+fn add_villa(agent: TestClient, owner_id: Str, draft: Facts) -> Reply {
+  agent.post("/villas", json.object().put("owner_id", owner_id).put("draft", draft).finish())
+}
+
+// Marta manages, Ana is an agent, and Olga owns Casa Azul, whose id is `villa`.
+data Agency { marta: TestClient, ana: TestClient, olga: TestClient, villa: Text }
+
+fn agency() -> Agency {
+  marta = log_in("marta")
+  (ana, _) = add_person(marta, "ana", "agent")
+  (olga, owner_id) = add_person(marta, "olga", "owner")
+  Agency { marta, ana, olga, villa: add_villa(ana, owner_id, casa_azul()).text_at("id") }
+}
+
+fn revise(agent: TestClient, villa: Str, revision: Int, draft: Facts) -> Reply {
+  agent.put("/villas/{villa}", json.object().put("revision", revision).put("draft", draft).finish())
+}
+
+test "an owner sees only their own villas, and can't edit them" with scenarios {
+  with_server(() => {
+    Agency { marta, ana, olga, villa } = agency()
+    (otto, _) = add_person(marta, "otto", "owner")
+    for client in [ana, olga] {
+      expect client.get("/villas/{villa}").json_at("draft") == json.encode(casa_azul())
+      expect client.get("/villas").text_at("items.0.id") == villa
+    }
+
+    expect otto.get("/villas/{villa}").status() == 404
+    expect otto.get("/villas").int_at("items.size") == 0
+    expect revise(olga, villa, 1, casa_azul()).status() == 403
+  })
+}
+
+test "only an owner can be named as a villa's owner" with scenarios {
+  with_server(() => {
+    marta = log_in("marta")
+    (ana, agent_id) = add_person(marta, "ana", "agent")
+    dismissed_id = invite(marta, "otto", "owner").text_at("id")
+    expect marta.delete("/people/{dismissed_id}").status() == 204
+    for id in [agent_id, dismissed_id, "nobody"] {
+      expect add_villa(ana, id, casa_azul()).text_at("error") == "not_an_owner"
+    }
+  })
+}
+
+test "when two people edit the same revision, only one succeeds" with scenarios {
+  with_server(() => {
+    Agency { marta, ana, villa, .. } = agency()
+    statuses = simulate(only: [], () => {
+      tasks.map([marta, ana], client => revise(client, villa, 1, casa_azul()).status())
+    })
+
+    expect statuses.sorted() == [200, 409]
+    expect ana.get("/villas/{villa}").int_at("revision") == 2
   })
 }

@@ -2,11 +2,26 @@
 import server/saved_state { Tx }
 import server/store
 import ./access { Role }
+import ./listing/facts { Facts }
 import ./listing/profile { Profile }
 
 const max_portals = 100
+const max_villas = 2_000
 
-pub type State { pub portals: store.Table<Text, Profile> = store.Table() }
+// `revision` goes up with each edit of the draft.
+pub data Villa { owner_id: Text, revision: Int, draft: Facts }
+
+pub data VillaIndexes { owner: store.Index<Text> }
+
+pub VillaIndexes is store.Indexes<Text, Villa> {
+  fn add_keys(edit self, _id: Text, villa: Villa) { @owner.add(villa.owner_id) }
+}
+
+pub type State {
+  pub portals: store.Table<Text, Profile> = store.Table(),
+  pub villas: store.Table<Text, Villa, store.InMemory, VillaIndexes> = store.Table(),
+}
+
 pub State is store.Tables
 
 pub const database = saved_state.Database<State>.new()
@@ -16,15 +31,30 @@ pub State is saved_state.Stored {
 
   fn rules(before: State, after: State, edit tx: Tx) {
     // A new table won't compile until it's listed here.
-    State { portals } = after
+    State { portals, villas } = after
 
     by_manager = portals.all_changes(before.portals, (_, _, _) => tx.role == Role.manager.rank)
     tx.guard_rule("only a manager defines a portal", by_manager)
+
+    by_staff = villas.all_changes(before.villas, (_, _, _) => access.is_staff(tx.role))
+    tx.guard_rule("only staff draft a villa", by_staff)
+
+    is_revised = villas.all_changes(before.villas, (_, old_villa, new_villa) => {
+      (some(was), some(now)) = (old_villa, new_villa) else return true
+      now.owner_id == was.owner_id and (now.draft == was.draft or now.revision > was.revision)
+    })
+
+    tx.guard_rule("a villa keeps its owner, and a new draft has a new revision", is_revised)
 
     tx.guard_rule(
       "there are at most 100 portals",
       portals.size() <= max_portals,
       message: "There are too many portals.",
+    )
+    tx.guard_rule(
+      "there are at most 2,000 villas",
+      villas.size() <= max_villas,
+      message: "There are too many villas.",
     )
   }
 }

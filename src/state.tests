@@ -1,0 +1,59 @@
+// These tests break each rule in `State.rules` on purpose. The routes never do, so nothing else
+// would notice if a rule were weakened or removed.
+import ./listing/samples { casa_azul, plain_portal }
+
+const small_villa = Villa {
+  owner_id: "olga",
+  revision: 1,
+  draft: Facts { titles: ["Casa"], town: "Dénia" },
+}
+
+// A State with one portal, and one villa that Olga owns.
+fn agency() -> State {
+  var state = State {}
+  state.portals.put("sol", plain_portal())
+  state.villas.put("azul", Villa { owner_id: "olga", revision: 1, draft: casa_azul() })
+  state
+}
+
+// The rule that this edit breaks, if any.
+fn broken_rule(before: State, user_id: Str, role: Role, make_edit: fn(edit State)) -> Text? {
+  var after = copy before, tx = saved_state.fake_tx(user_id, Moment.epoch(), role: role.rank)
+  make_edit(edit after)
+  saved_state.run_rules(before, after, edit tx)
+  (tx.broken_rule?.text()).map(line => copy Str(line))
+}
+
+fn broken_by_agent(before: State, make_edit: fn(edit State)) -> Text? {
+  broken_rule(before, "ana", :agent, make_edit)
+}
+
+test "only a manager defines a portal" {
+  expect broken_by_agent(agency(), state => state.portals.put("mar", plain_portal()))
+    == "only a manager defines a portal"
+}
+
+test "only staff draft a villa" {
+  expect broken_rule(agency(), "olga", :owner, state => state.villas.put("other", small_villa))
+    == "only staff draft a villa"
+}
+
+test "a villa keeps its owner, and a new draft has a new revision" {
+  revised = Villa { ..small_villa, revision: 2 }
+  expect broken_by_agent(agency(), state => state.villas.put("azul", revised)) is none
+
+  wrong = each(small_villa, Villa { ..revised, owner_id: "ana" })
+  expect broken_by_agent(agency(), state => state.villas.put("azul", wrong))
+    == "a villa keeps its owner, and a new draft has a new revision"
+}
+
+test "there are at most 100 portals and 2,000 villas" {
+  var full = agency()
+  for i in 1..100 { full.portals.put("{i}", plain_portal()) }
+  for i in 1..2_000 { full.villas.put("{i}", small_villa) }
+  expect broken_by_agent(full, _ => {}) is none
+  expect broken_by_agent(full, state => state.villas.put("more", small_villa))
+    == "There are too many villas."
+  expect broken_rule(full, "marta", :manager, state => state.portals.put("more", plain_portal()))
+    == "There are too many portals."
+}
