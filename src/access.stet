@@ -3,6 +3,7 @@ import error
 import json { Json }
 import server/http { SignedIn }
 import server/members { Member }
+import server/saved_state { Tx }
 import server/verbs
 import ./paging { Page, Paging }
 import ./state { State, Villa }
@@ -43,6 +44,13 @@ pub fn visible_villa(state: State, caller: SignedIn<Text>, id: Str) -> Villa {
 
   villa = error.found(state.villas.get(id))
   if not is_staff(caller.role) and villa.owner_id != caller.id { fail error.not_found() }
+  villa
+}
+
+// Inside a change, this asks `tx` who is calling, so that a proof of the rules knows it too.
+pub fn villa_to_confirm(state: State, caller: SignedIn<Text>, tx: Tx, id: Str) -> Villa {
+  villa = visible_villa(state, caller, id)
+  if villa.owner_id != tx.user_id { fail error.forbidden("only its owner can confirm a villa") }
   villa
 }
 

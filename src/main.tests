@@ -174,3 +174,60 @@ test "when two people edit the same revision, only one succeeds" with scenarios 
     expect ana.get("/villas/{villa}").int_at("revision") == 2
   })
 }
+
+// ## Confirming
+
+fn confirm(owner: TestClient, villa: Str, revision: Int) -> Reply {
+  owner.put("/villas/{villa}/confirmation", json.object().put("revision", revision).finish())
+}
+
+fn without_pool() -> Facts { Facts { ..casa_azul(), features: [] } }
+
+test "only the owner confirms a villa, and only the revision that they read" with scenarios {
+  with_server(() => {
+    Agency { marta, ana, olga, villa } = agency()
+    (otto, _) = add_person(marta, "otto", "owner")
+    expect [marta, ana, otto].map(client => confirm(client, villa, 1).status()) == [403, 403, 404]
+
+    expect revise(ana, villa, 1, without_pool()).status() == 200
+    expect confirm(olga, villa, 1).text_at("error") == "stale_revision"
+    expect confirm(olga, villa, 2).json_at("confirmed.facts") == json.encode(without_pool())
+  })
+}
+
+test "the confirmed facts outlast an edit of the draft, until they're retracted" with scenarios {
+  with_server(() => {
+    Agency { marta, ana, olga, villa } = agency()
+    expect confirm(olga, villa, 1).status() == 200
+    expect revise(ana, villa, 1, without_pool()).json_at("confirmed.facts")
+      == json.encode(casa_azul())
+    expect olga.get("/villas").int_at("items.0.confirmed_revision") == 1
+
+    (otto, _) = add_person(marta, "otto", "owner")
+    expect otto.delete("/villas/{villa}/confirmation").status() == 404
+    expect olga.delete("/villas/{villa}/confirmation").status() == 204
+    expect olga.get("/villas/{villa}").json_at("confirmed") == "null"
+  })
+}
+
+test "an edit that races with a confirmation is never what's confirmed" with scenarios {
+  with_server(() => {
+    Agency { ana, olga, villa, .. } = agency()
+    statuses = simulate(only: [], () => {
+      tasks.map_index(2, i => {
+        (if i == 0 {
+          confirm(olga, villa, 1)
+        } else {
+          revise(ana, villa, 1, without_pool())
+        }).status()
+      })
+    })
+
+    saved = olga.get("/villas/{villa}")
+    if statuses == [200, 200] {
+      expect saved.json_at("confirmed.facts") == json.encode(casa_azul())
+    } else {
+      expect statuses == [409, 200] and saved.json_at("confirmed") == "null"
+    }
+  })
+}

@@ -1,4 +1,5 @@
 // The stored data, and the rules that every change to it has to pass.
+import json { Json }
 import server/saved_state { Tx }
 import server/store
 import ./access { Role }
@@ -17,9 +18,13 @@ pub VillaIndexes is store.Indexes<Text, Villa> {
   fn add_keys(edit self, _id: Text, villa: Villa) { @owner.add(villa.owner_id) }
 }
 
+// A copy of the draft that the owner agreed to, which later edits of the draft don't touch.
+pub data Confirmation is Json { revision: Int, confirmed_at: Moment, facts: Facts }
+
 pub type State {
   pub portals: store.Table<Text, Profile> = store.Table(),
   pub villas: store.Table<Text, Villa, store.InMemory, VillaIndexes> = store.Table(),
+  pub confirmations: store.Table<Text, Confirmation> = store.Table(),  // by villa
 }
 
 pub State is store.Tables
@@ -31,7 +36,7 @@ pub State is saved_state.Stored {
 
   fn rules(before: State, after: State, edit tx: Tx) {
     // A new table won't compile until it's listed here.
-    State { portals, villas } = after
+    State { portals, villas, confirmations } = after
 
     by_manager = portals.all_changes(before.portals, (_, _, _) => tx.role == Role.manager.rank)
     tx.guard_rule("only a manager defines a portal", by_manager)
@@ -45,6 +50,16 @@ pub State is saved_state.Stored {
     })
 
     tx.guard_rule("a villa keeps its owner, and a new draft has a new revision", is_revised)
+
+    by_owner = confirmations.all_changes(before.confirmations, (id, _, confirmation) => {
+      confirmed = confirmation else return true
+      villa = before.villas.get(id) else return false
+      tx.user_id == villa.owner_id
+        and confirmed.revision == villa.revision
+        and confirmed.facts == villa.draft
+    })
+
+    tx.guard_rule("only a villa's owner confirms it, and just as it's drafted", by_owner)
 
     tx.guard_rule(
       "there are at most 100 portals",

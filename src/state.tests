@@ -47,6 +47,25 @@ test "a villa keeps its owner, and a new draft has a new revision" {
     == "a villa keeps its owner, and a new draft has a new revision"
 }
 
+const only_owner = "only a villa's owner confirms it, and just as it's drafted"
+
+fn confirmation_of(revision: Int, facts: Facts) -> Confirmation {
+  Confirmation { revision, confirmed_at: Moment.epoch(), facts }
+}
+
+test "only a villa's owner confirms it, and just as it's drafted" {
+  right = confirmation_of(1, casa_azul())
+  expect broken_rule(agency(), "olga", :owner, state => state.confirmations.put("azul", right))
+    is none
+  expect broken_rule(agency(), "otto", :owner, state => state.confirmations.put("azul", right))
+    == only_owner
+  expect broken_by_agent(agency(), state => state.confirmations.put("azul", right)) == only_owner
+
+  wrong = each(confirmation_of(2, casa_azul()), confirmation_of(1, small_villa.draft))
+  expect broken_rule(agency(), "olga", :owner, state => state.confirmations.put("azul", wrong))
+    == only_owner
+}
+
 test "there are at most 100 portals and 2,000 villas" {
   var full = agency()
   for i in 1..100 { full.portals.put("{i}", plain_portal()) }

@@ -1,4 +1,4 @@
-// The routes by which agents draft villas, and owners read theirs.
+// The routes by which agents draft villas, and owners confirm them.
 import error
 import json { Json }
 import server/http { Request, Response, SignedIn }
@@ -6,38 +6,51 @@ import server/verbs { Verbs }
 import ./access { Agent }
 import ./listing/facts { Facts }
 import ./paging { Page, Paging }
-import ./state { database, Villa }
+import ./state { Confirmation, database, State, Villa }
 
 pub fn add_routes(edit router: http.Router<Text>) {
   router.read("GET /villas", list)
   router.read("GET /villas/:id", show)
   router.write("POST /villas", create)
   router.write("PUT /villas/:id", revise)
+  router.write("PUT /villas/:id/confirmation", confirm)
+  router.write("DELETE /villas/:id/confirmation", retract)
 }
 
-data Summary is Json { id: Text, owner_id: Text, title: Text, revision: Int }
+data Summary { id: Text, owner_id: Text, title: Text, revision: Int, confirmed_revision: Int? }
+Summary is Json { writes_null = true }
+
+fn summary(state: State, id: Str, villa: Villa) -> Summary {
+  Summary {
+    id,
+    owner_id: villa.owner_id,
+    title: villa.draft.titles[0],
+    revision: villa.revision,
+    confirmed_revision: state.confirmations.read(id, confirmed => confirmed.revision),
+  }
+}
 
 fn list(caller: SignedIn<Text>, request: Request, wanted: Paging) -> Page<Summary> {
   database.read(request, state => {
-    access.visible_villas(state, caller, wanted, (id, villa) => {
-      Summary {
-        id,
-        owner_id: villa.owner_id,
-        title: villa.draft.titles[0],
-        revision: villa.revision,
-      }
-    })
+    access.visible_villas(state, caller, wanted, (id, villa) => summary(state, id, villa))
   })
 }
 
-data Details is Json { id: Text, owner_id: Text, revision: Int, draft: Facts }
+data Details { id: Text, owner_id: Text, revision: Int, draft: Facts, confirmed: Confirmation? }
+Details is Json { writes_null = true }
 
-fn details(id: Str, villa: Villa) -> Details {
-  Details { id, owner_id: villa.owner_id, revision: villa.revision, draft: villa.draft }
+fn details(state: State, id: Str, villa: Villa) -> Details {
+  Details {
+    id,
+    owner_id: villa.owner_id,
+    revision: villa.revision,
+    draft: villa.draft,
+    confirmed: state.confirmations.get(id),
+  }
 }
 
 fn show(caller: SignedIn<Text>, request: Request, id: Str) -> Details {
-  database.read(request, state => details(id, access.visible_villa(state, caller, id)))
+  database.read(request, state => details(state, id, access.visible_villa(state, caller, id)))
 }
 
 data NewVilla is Json { owner_id: Text, draft: Facts }
@@ -51,7 +64,7 @@ fn create(agent: Agent, request: Request, new: NewVilla) -> Response {
     id = tx.new_id()
     villa = Villa { owner_id: new.owner_id, revision: 1, draft: new.draft }
     state.villas.insert(id, villa)
-    http.json_of(201, details(id, villa))
+    http.json_of(201, details(state, id, villa))
   })
 }
 
@@ -64,7 +77,36 @@ fn revise(agent: Agent, request: Request, id: Str, revised: Revised) -> Response
     check_is_latest(current, revised.revision)
     villa = Villa { ..current, revision: current.revision + 1, draft: revised.draft }
     state.villas.put(id, villa)
-    http.json_of(200, details(id, villa))
+    http.json_of(200, details(state, id, villa))
+  })
+}
+
+// `revision` is the one that the owner read, so that they never confirm an edit that they haven't
+// seen.
+data Seen is Json { revision: Int }
+
+fn confirm(caller: SignedIn<Text>, request: Request, id: Str, seen: Seen) -> Response {
+  database.write(request, caller, (state, tx) => {
+    villa = access.villa_to_confirm(state, caller, tx, id)
+    check_is_latest(villa, seen.revision)
+    if state.confirmations.get(id)?.revision != villa.revision {
+      state.confirmations.put(id, Confirmation {
+        revision: villa.revision,
+        confirmed_at: tx.now,
+        facts: villa.draft,
+      })
+    }
+
+    http.json_of(200, details(state, id, villa))
+  })
+}
+
+// The owner or the staff do this when the confirmed facts are no longer true.
+fn retract(caller: SignedIn<Text>, request: Request, id: Str) -> Response {
+  database.write(request, caller, (state, _) => {
+    _ = access.visible_villa(state, caller, id)
+    state.confirmations.remove(id)
+    http.empty(204)
   })
 }
 
