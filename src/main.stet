@@ -11,6 +11,7 @@ import server/members
 import server/saved_state
 import ./access { Role }
 import ./accounts
+import ./editions
 import ./people
 import ./portals
 import ./state { database }
@@ -21,6 +22,7 @@ fn add_routes(edit router: http.Router<Text>) {
   people.add_routes(edit router)
   portals.add_routes(edit router)
   villas.add_routes(edit router)
+  editions.add_routes(edit router)
   router.health("/healthz", () => true)
 }
 

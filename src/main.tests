@@ -3,7 +3,7 @@ import json
 import tasks
 import server/scenarios { Reply, TestClient, anonymous, as_user, day, kill, start, wait }
 import ./listing/facts { Facts }
-import ./listing/samples { casa_azul, plain_portal_json }
+import ./listing/samples { casa_azul, plain_portal, plain_portal_json, rich_portal_json }
 
 fn with_server(scene: fn()) {
   scenarios.run(main, settings: ["MANAGER_NAME=marta", "MANAGER_PASSWORD=marta password"], scene)
@@ -112,6 +112,8 @@ test "only a manager defines a portal, and it survives a crash" with scenarios {
 
     kill()
     start([])
+    expect ana.get("/portals/sol").json_at("profile") == json.encode(plain_portal())
+    expect ana.get("/portals").text_at("items.0.id") == "sol"
     expect marta.put("/portals/sol", plain_portal_json).status() == 200
   })
 }
@@ -229,5 +231,31 @@ test "an edit that races with a confirmation is never what's confirmed" with sce
     } else {
       expect statuses == [409, 200] and saved.json_at("confirmed") == "null"
     }
+  })
+}
+
+// ## Editions
+
+// The portal "sol" has few categories, and "mar" has many.
+fn agency_with_portals() -> Agency {
+  people = agency()
+  expect people.marta.put("/portals/sol", plain_portal_json).status() == 201
+  expect people.marta.put("/portals/mar", rich_portal_json).status() == 201
+  people
+}
+
+test "staff preview an edition, with what it loses and lacks" with scenarios {
+  with_server(() => {
+    Agency { ana, olga, villa, .. } = agency_with_portals()
+    expect ana.get("/villas/{villa}/editions/sol").text_at("error") == "unconfirmed"
+    expect confirm(olga, villa, 1).status() == 200
+    expect revise(ana, villa, 1, Facts { ..casa_azul(), licence: none }).status() == 200
+
+    on_sol = ana.get("/villas/{villa}/editions/sol")
+    expect on_sol.json_at("edition.features") == `["PISCINA"]` and on_sol.int_at("lost.size") == 8
+    expect ana.get("/villas/{villa}/editions/mar").json_at("missing") == "[]"
+    expect ana.get("/villas/{villa}/editions/mar?of=draft").json_at("missing")
+      == `[{"field":"licence","reason":"not_given"}]`
+    expect ana.get("/villas/{villa}/editions/nowhere").status() == 404
   })
 }
