@@ -1,16 +1,18 @@
-// The routes by which staff preview a villa's editions.
+// The routes by which staff preview a villa's editions, release them and withdraw them.
 import error
 import json { Json }
-import server/http { Request }
+import server/http { Request, Response }
 import server/verbs { Verbs }
 import ./access { Agent }
 import ./listing/edition { Edition }
 import ./listing/gaps { Gap }
 import ./listing/losses { Loss }
-import ./state { database, Confirmation, State }
+import ./state { database, State }
 
 pub fn add_routes(edit router: http.Router<Text>) {
   router.read("GET /villas/:id/editions/:portal", preview)
+  router.write("PUT /villas/:id/releases/:portal", release)
+  router.write("DELETE /villas/:id/releases/:portal", withdraw)
 }
 
 type Source = confirmed | draft
@@ -25,7 +27,7 @@ fn preview(_: Agent, request: Request, id: Str, portal: Str, wanted: Previewed) 
     (revision, facts) = match wanted.of {
       :draft => (villa.revision, villa.draft)
       :confirmed => {
-        confirmed = confirmation_of(state, id)
+        confirmed = state.confirmations.get(id) else fail unconfirmed()
         (confirmed.revision, confirmed.facts)
       }
     }
@@ -39,7 +41,30 @@ fn preview(_: Agent, request: Request, id: Str, portal: Str, wanted: Previewed) 
   })
 }
 
-fn confirmation_of(state: State, id: Str) -> Confirmation {
-  state.confirmations.get(id)
-    else fail error.conflict("the owner hasn't confirmed this villa", code: "unconfirmed")
+fn release(agent: Agent, request: Request, id: Str, portal: Str) -> Response {
+  database.write(request, agent.caller, (state, tx) => {
+    check_both_exist(state, id, portal)
+    match state.release(portal, id, tx.now) {
+      none => http.empty(204)
+      some(:unconfirmed) => fail unconfirmed()
+      some(:incomplete) =>
+        fail error.conflict("the preview lists what this edition is missing", code: "incomplete")
+    }
+  })
+}
+
+fn withdraw(agent: Agent, request: Request, id: Str, portal: Str) -> Response {
+  database.write(request, agent.caller, (state, tx) => {
+    check_both_exist(state, id, portal)
+    state.withdraw(portal, id, tx.now)
+    http.empty(204)
+  })
+}
+
+fn check_both_exist(state: State, villa: Str, portal: Str) {
+  if not (state.villas.has(villa) and state.portals.has(portal)) { fail error.not_found() }
+}
+
+fn unconfirmed() -> error.Error {
+  error.conflict("the owner hasn't confirmed this villa", code: "unconfirmed")
 }

@@ -259,3 +259,70 @@ test "staff preview an edition, with what it loses and lacks" with scenarios {
     expect ana.get("/villas/{villa}/editions/nowhere").status() == 404
   })
 }
+
+// ## Releases
+
+fn release(agent: TestClient, villa: Str, portal: Str) -> Reply {
+  agent.put("/villas/{villa}/releases/{portal}", "")
+}
+
+// Casa Azul is confirmed, and released to both portals.
+fn agency_with_releases() -> Agency {
+  people = agency_with_portals()
+  expect confirm(people.olga, people.villa, 1).status() == 200
+  for portal in ["mar", "sol"] {
+    expect release(people.ana, people.villa, portal).status() == 204
+  }
+
+  people
+}
+
+// The villa's status on "mar", and then on "sol".
+fn statuses_of(client: TestClient, villa: Str) -> List<Text> {
+  reply = client.get("/villas/{villa}")
+  List.filled_by(2, at => reply.text_at("releases.{at}.status"))
+}
+
+test "only a confirmed and complete edition is released" with scenarios {
+  with_server(() => {
+    Agency { ana, olga, villa, .. } = agency_with_portals()
+    expect revise(ana, villa, 1, Facts { ..casa_azul(), licence: none }).status() == 200
+    expect release(ana, villa, "sol").text_at("error") == "unconfirmed"
+
+    expect confirm(olga, villa, 2).status() == 200
+    expect revise(ana, villa, 2, casa_azul()).status() == 200
+    expect release(ana, villa, "mar").text_at("error") == "incomplete"
+    expect release(ana, villa, "nowhere").status() == 404
+    expect release(olga, villa, "sol").status() == 403
+    expect release(ana, villa, "sol").status() == 204
+    expect ana.delete("/villas/{villa}/releases/sol").status() == 204
+    expect olga.get("/villas/{villa}").text_at("releases.0.status") == "withdrawn"
+  })
+}
+
+test "an edition that new facts leave incomplete stays down until it's released again"
+    with scenarios {
+  with_server(() => {
+    Agency { ana, olga, villa, .. } = agency_with_releases()
+    expect revise(ana, villa, 1, Facts { ..casa_azul(), licence: none }).status() == 200
+    expect statuses_of(ana, villa) == ["released", "released"]
+    expect confirm(olga, villa, 2).status() == 200
+    expect statuses_of(ana, villa) == ["incomplete", "released"]
+
+    expect revise(ana, villa, 2, casa_azul()).status() == 200
+    expect confirm(olga, villa, 3).status() == 200
+    expect statuses_of(ana, villa) == ["incomplete", "released"]
+    expect release(ana, villa, "mar").status() == 204
+    expect statuses_of(ana, villa) == ["released", "released"]
+  })
+}
+
+test "a tighter limit or a retraction takes an edition down" with scenarios {
+  with_server(() => {
+    Agency { marta, olga, villa, .. } = agency_with_releases()
+    expect marta.put("/portals/sol", `{"title_limit":50,"description_limit":22}`).status() == 200
+    expect statuses_of(olga, villa) == ["released", "incomplete"]
+    expect olga.delete("/villas/{villa}/confirmation").status() == 204
+    expect statuses_of(olga, villa) == ["unconfirmed", "incomplete"]
+  })
+}

@@ -35,9 +35,9 @@ fn show(_: Agent, portal: Str) -> PortalResponse {
 }
 
 fn define(manager: Manager, request: Request, portal: PortalId, profile: Profile) -> Response {
-  database.write(request, manager, (state, _) => {
+  database.write(request, manager, (state, tx) => {
     is_new = not state.portals.has(portal)
-    state.portals.put(portal, profile)
+    state.define_portal(portal, profile, tx.now)
     http.json_of(if is_new { 201 } else { 200 }, PortalResponse { id: portal, profile })
   })
 }

@@ -1,9 +1,12 @@
 // The stored data, and the rules that every change to it has to pass.
+part listings
+
 import json { Json }
 import server/saved_state { Tx }
 import server/store
 import ./access { Role }
 import ./listing/facts { Facts }
+import ./listing/gaps
 import ./listing/profile { Profile }
 
 const max_portals = 100
@@ -21,10 +24,13 @@ pub VillaIndexes is store.Indexes<Text, Villa> {
 // A copy of the draft that the owner agreed to, which later edits of the draft don't touch.
 pub data Confirmation is Json { revision: Int, confirmed_at: Moment, facts: Facts }
 
+// The readonly tables are edited through listings.stet, which keeps the portals informed.
 pub type State {
-  pub portals: store.Table<Text, Profile> = store.Table(),
+  pub readonly portals: store.Table<Text, Profile> = store.Table(),
   pub villas: store.Table<Text, Villa, store.InMemory, VillaIndexes> = store.Table(),
-  pub confirmations: store.Table<Text, Confirmation> = store.Table(),  // by villa
+  pub readonly confirmations: store.Table<Text, Confirmation> = store.Table(),  // by villa
+  pub readonly listings: store.Table<(Text, Text), Listing> = store.Table(),  // by portal and villa
+  last_sequences: store.Table<Text, Int> = store.Table(),  // by portal
 }
 
 pub State is store.Tables
@@ -36,7 +42,7 @@ pub State is saved_state.Stored {
 
   fn rules(before: State, after: State, edit tx: Tx) {
     // A new table won't compile until it's listed here.
-    State { portals, villas, confirmations } = after
+    State { portals, villas, confirmations, listings: _, last_sequences: _ } = after
 
     by_manager = portals.all_changes(before.portals, (_, _, _) => tx.role == Role.manager.rank)
     tx.guard_rule("only a manager defines a portal", by_manager)

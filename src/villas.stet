@@ -6,7 +6,7 @@ import server/verbs { Verbs }
 import ./access { Agent }
 import ./listing/facts { Facts }
 import ./paging { Page, Paging }
-import ./state { Confirmation, database, State, Villa }
+import ./state { Confirmation, database, Listing, State, Status, Villa }
 
 pub fn add_routes(edit router: http.Router<Text>) {
   router.read("GET /villas", list)
@@ -36,7 +36,17 @@ fn list(caller: SignedIn<Text>, request: Request, wanted: Paging) -> Page<Summar
   })
 }
 
-data Details { id: Text, owner_id: Text, revision: Int, draft: Facts, confirmed: Confirmation? }
+data PortalStatus is Json { portal: Text, status: Status, changed_at: Moment }
+
+data Details {
+  id: Text,
+  owner_id: Text,
+  revision: Int,
+  draft: Facts,
+  confirmed: Confirmation?,
+  releases: List<PortalStatus>,
+}
+
 Details is Json { writes_null = true }
 
 fn details(state: State, id: Str, villa: Villa) -> Details {
@@ -46,6 +56,10 @@ fn details(state: State, id: Str, villa: Villa) -> Details {
     revision: villa.revision,
     draft: villa.draft,
     confirmed: state.confirmations.get(id),
+    releases: state.portals.all().keys().filter_map(portal => {
+      Listing { status, changed_at, .. } = try state.listings.get((portal, id))
+      PortalStatus { portal, status, changed_at }
+    }),
   }
 }
 
@@ -90,11 +104,13 @@ fn confirm(caller: SignedIn<Text>, request: Request, id: Str, seen: Seen) -> Res
     villa = access.villa_to_confirm(state, caller, tx, id)
     check_is_latest(villa, seen.revision)
     if state.confirmations.get(id)?.revision != villa.revision {
-      state.confirmations.put(id, Confirmation {
+      confirmation = Confirmation {
         revision: villa.revision,
         confirmed_at: tx.now,
         facts: villa.draft,
-      })
+      }
+
+      state.confirm(id, confirmation, tx.now)
     }
 
     http.json_of(200, details(state, id, villa))
@@ -103,9 +119,9 @@ fn confirm(caller: SignedIn<Text>, request: Request, id: Str, seen: Seen) -> Res
 
 // The owner or the staff do this when the confirmed facts are no longer true.
 fn retract(caller: SignedIn<Text>, request: Request, id: Str) -> Response {
-  database.write(request, caller, (state, _) => {
+  database.write(request, caller, (state, tx) => {
     _ = access.visible_villa(state, caller, id)
-    state.confirmations.remove(id)
+    state.retract(id, tx.now)
     http.empty(204)
   })
 }

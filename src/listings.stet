@@ -1,0 +1,81 @@
+// Which villas are on which portals.
+//
+// An edition isn't stored. It's derived from the confirmed facts and the portal's definition each
+// time that it's read, so it can't fall behind either. What's stored is that it has changed.
+part of state
+
+// Every case but the first says why the villa was taken down.
+pub type Status = released | withdrawn | unconfirmed | incomplete
+pub Status is Json
+
+pub type Obstacle = unconfirmed | incomplete
+
+// The latest news of one villa for one portal. `sequence` orders all of that portal's news.
+pub data Listing { status: Status, sequence: Int, changed_at: Moment }
+
+// Why the villa can't be on the portal as things stand, or none if it can.
+pub fn State.obstacle(self, portal: Str, villa: Str) -> Obstacle? {
+  claim (result is none)
+    == (@portals.row(portal) is some(profile)
+      and @confirmations.row(villa) is some(confirmed)
+      and gaps.gaps_in(confirmed.facts, profile).is_empty())
+
+  profile = @portals.get(portal) else panic("portals are never removed")
+  confirmed = @confirmations.get(villa) else return :unconfirmed
+  if gaps.gaps_in(confirmed.facts, profile).is_empty() { none } else { :incomplete }
+}
+
+pub fn State.is_released(self, portal: Str, villa: Str) -> Bool {
+  @listings.get((portal, villa))?.status == :released
+}
+
+// Returns what stands in the way, if the villa can't be released.
+pub fn State.release(edit self, portal: Str, villa: Str, now: Moment) -> Obstacle? {
+  if @obstacle(portal, villa) is some(obstacle) { return obstacle }
+  if not @is_released(portal, villa) { @announce(portal, villa, :released, now) }
+  none
+}
+
+pub fn State.withdraw(edit self, portal: Str, villa: Str, now: Moment) {
+  if @is_released(portal, villa) { @announce(portal, villa, :withdrawn, now) }
+}
+
+pub fn State.define_portal(edit self, portal: Str, take profile: Profile, now: Moment) {
+  if @portals.get(portal) == profile { return }
+  @portals.put(portal, profile)
+  for (_, villa) in @listings.all().under(portal).keys() { @reissue(portal, villa, now) }
+}
+
+pub fn State.confirm(edit self, villa: Str, take confirmation: Confirmation, now: Moment) {
+  @confirmations.put(villa, confirmation)
+  @reissue_everywhere(villa, now)
+}
+
+pub fn State.retract(edit self, villa: Str, now: Moment) {
+  @confirmations.remove(villa)
+  @reissue_everywhere(villa, now)
+}
+
+fn State.reissue_everywhere(edit self, villa: Str, now: Moment) {
+  for portal in @portals.all().keys() { @reissue(portal, villa, now) }
+}
+
+// What a released edition is derived from has changed, so the portal has to replace or remove it.
+fn State.reissue(edit self, portal: Str, villa: Str, now: Moment) {
+  if not @is_released(portal, villa) { return }
+  status: Status = match @obstacle(portal, villa) {
+    none => :released
+    some(:unconfirmed) => :unconfirmed
+    some(:incomplete) => :incomplete
+  }
+
+  @announce(portal, villa, status, now)
+}
+
+fn State.announce(edit self, portal: Str, villa: Str, status: Status, now: Moment) {
+  sequence = @last_sequence(portal) + 1
+  @last_sequences.put(portal, sequence)
+  @listings.put((portal, villa), Listing { status, sequence, changed_at: now })
+}
+
+fn State.last_sequence(self, portal: Str) -> Int { @last_sequences.get(portal) else 0 }
