@@ -1,20 +1,22 @@
 // Who may do what. A handler's first parameter is one of the callers here.
 import error
 import json { Json }
+import server/api_keys
 import server/http { SignedIn }
 import server/members { Member }
 import server/saved_state { Tx }
 import server/verbs
 import ./paging { Page, Paging }
-import ./state { State, Villa }
+import ./state { database, State, Villa }
 
 const agent_rank = 2
+const manager_rank = 3
 
 // `rank` is the role's number in server/members, which saves it.
 pub table Role | rank: Int {
   owner        | 1
   agent        | agent_rank
-  manager      | 3
+  manager      | manager_rank
 }
 
 pub Role is Json
@@ -26,8 +28,24 @@ pub fn role_of(member: Member) -> Role {
 // main.stet makes managers the library's staff.
 pub type Manager = http.Staff<Text>
 
+// A manager too, in the form that server/api_keys takes.
+pub type KeyIssuer = verbs.HasRole<Text, manager_rank>
+
 // A manager may do whatever an agent may.
 pub type Agent = verbs.HasRole<Text, agent_rank>
+
+// A portal, which its key names. The key works on no other routes, and nothing else works on these.
+pub check Portal { pub readonly id: Text }
+
+pub const portal_keys_only = http.Options { caller_kinds: ["team_key"] }
+
+pub Portal is verbs.Caller<Text> {
+  checks = ["portal"]
+
+  fn admit(take by: SignedIn<Text>, _given: (), edit _tx: verbs.NoDatabase) -> Portal {
+    Portal { id: api_keys.team_of(database.members(), by) else fail error.new(401) }
+  }
+}
 
 // A manager may dismiss anyone else, even another manager. So there's always one left.
 pub fn permission_to_dismiss(manager: Manager, id: Str) -> members.Permission {

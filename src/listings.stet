@@ -13,6 +13,24 @@ pub type Obstacle = unconfirmed | incomplete
 // The latest news of one villa for one portal. `sequence` orders all of that portal's news.
 pub data Listing { status: Status, sequence: Int, changed_at: Moment }
 
+pub type Feed = editions | removals
+
+pub data ListingIndexes {
+  feed: store.Index<(Text, Text, Int)>,  // portal, feed and sequence
+  sequence: store.Index<(Text, Int)>,
+}
+
+pub ListingIndexes is store.Indexes<(Text, Text), Listing> {
+  fn add_keys(edit self, key: (Text, Text), listing: Listing) {
+    (portal, _) = key
+    feed: Feed = if listing.status is :released { :editions } else { :removals }
+    @feed.add((portal, feed.name, listing.sequence))
+
+    // If two shared a number, a batch that ended between them would skip the second.
+    @sequence.add_unique((portal, listing.sequence))
+  }
+}
+
 // Why the villa can't be on the portal as things stand, or none if it can.
 pub fn State.obstacle(self, portal: Str, villa: Str) -> Obstacle? {
   claim (result is none)
@@ -78,4 +96,4 @@ fn State.announce(edit self, portal: Str, villa: Str, status: Status, now: Momen
   @listings.put((portal, villa), Listing { status, sequence, changed_at: now })
 }
 
-fn State.last_sequence(self, portal: Str) -> Int { @last_sequences.get(portal) else 0 }
+pub fn State.last_sequence(self, portal: Str) -> Int { @last_sequences.get(portal) else 0 }

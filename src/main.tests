@@ -326,3 +326,88 @@ test "a tighter limit or a retraction takes an edition down" with scenarios {
     expect statuses_of(olga, villa) == ["unconfirmed", "incomplete"]
   })
 }
+
+// ## Feeds
+
+fn issue_key(manager: TestClient, portal: Str) -> Reply {
+  body = json.object().put("label", portal).put("password", "{manager.name} password")
+  manager.post("/portals/{portal}/keys", body.finish())
+}
+
+fn as_portal(manager: TestClient, portal: Str) -> TestClient {
+  as_user(portal).with_login(issue_key(manager, portal), token_at: "key")
+}
+
+// The sequence numbers in one of the portal's feeds.
+fn sequences(portal: TestClient, feed: Str, after: Int = 0) -> List<Int> {
+  reply = portal.get("/feeds/{feed}?after={after}")
+  List.filled_by(reply.int_at("items.size"), at => reply.int_at("items.{at}.sequence"))
+}
+
+test "each portal collects its own edition, of the confirmed facts and not of the draft"
+    with scenarios {
+  with_server(() => {
+    Agency { marta, ana, olga, villa } = agency_with_releases()
+    (sol, mar) = (as_portal(marta, "sol"), as_portal(marta, "mar"))
+    expect revise(ana, villa, 1, without_pool()).status() == 200
+    expect sol.get("/feeds/editions").json_at("items.0.edition.features") == `["PISCINA"]`
+    expect mar.get("/feeds/editions").json_at("items.0.edition")
+      == ana.get("/villas/{villa}/editions/mar").json_at("edition")
+    expect sequences(sol, "editions", after: 1) == []
+
+    expect confirm(olga, villa, 2).status() == 200
+    expect sol.get("/feeds/editions?after=1").json_at("items.0.edition.features") == "[]"
+  })
+}
+
+test "a villa moves between the feeds, and a repeated request isn't news" with scenarios {
+  with_server(() => {
+    Agency { marta, ana, olga, villa } = agency_with_releases()
+    sol = as_portal(marta, "sol")
+    expect release(ana, villa, "sol").status() == 204
+    expect confirm(olga, villa, 1).status() == 200
+    expect marta.put("/portals/sol", plain_portal_json).status() == 200
+    expect (sequences(sol, "editions"), sequences(sol, "removals")) == ([1], [])
+
+    for _ in 0..2 {
+      expect ana.delete("/villas/{villa}/releases/sol").status() == 204
+    }
+
+    expect (sequences(sol, "editions"), sequences(sol, "removals")) == ([], [2])
+    expect sequences(as_portal(marta, "mar"), "removals") == []
+
+    expect release(ana, villa, "sol").status() == 204
+    expect (sequences(sol, "editions"), sequences(sol, "removals")) == ([3], [])
+    expect sol.get("/feeds/editions?after=4").text_at("error") == "unknown_position"
+  })
+}
+
+test "a feed comes in batches" with scenarios {
+  with_server(() => {
+    Agency { marta, ana, olga, villa } = agency_with_releases()
+    second =
+      add_villa(ana, olga.get("/villas/{villa}").text_at("owner_id"), casa_azul()).text_at("id")
+    expect confirm(olga, second, 1).status() == 200 and release(ana, second, "sol").status() == 204
+
+    sol = as_portal(marta, "sol")
+    first = sol.get("/feeds/editions?limit=1")
+    expect first.text_at("items.0.villa_id") == villa and first.json_at("has_more") == "true"
+    last = sol.get("/feeds/editions?limit=1&after={first.int_at("next")}")
+    expect last.text_at("items.0.villa_id") == second and last.json_at("has_more") == "false"
+    expect sol.get("/feeds/editions?after=2").body == `{"items":[],"next":2,"has_more":false}`
+  })
+}
+
+test "a portal's key opens only the feeds, until it's revoked" with scenarios {
+  with_server(() => {
+    Agency { marta, ana, villa, .. } = agency_with_releases()
+    expect issue_key(ana, "sol").status() == 403 and issue_key(marta, "nowhere").status() == 404
+    sol = as_portal(marta, "sol")
+    expect sol.get("/villas/{villa}").status() == 401
+    expect marta.get("/feeds/editions").status() == 401
+
+    key = marta.get("/portals/sol/keys").text_at("items.0.id")
+    expect marta.delete("/portals/sol/keys/{key}").status() == 204
+    expect sol.get("/feeds/editions").status() == 401
+  })
+}

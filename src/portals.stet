@@ -1,9 +1,13 @@
-// The routes by which a manager defines portals, and agents read their definitions.
+// The routes by which a manager defines portals and issues their keys, and agents read their
+// definitions.
 import error
 import json { Json }
+import server/account { Password }
+import server/api_keys
 import server/http { Request, Response }
+import server/members
 import server/verbs { Verbs }
-import ./access { Agent, Manager }
+import ./access { Agent, KeyIssuer, Manager }
 import ./listing/profile { Profile }
 import ./paging { Page, Paging }
 import ./state { database }
@@ -14,6 +18,10 @@ pub fn add_routes(edit router: http.Router<Text>) {
 
   // allow(mass-assignment): a manager sets every field of a profile.
   router.write("PUT /portals/:portal", define)
+
+  router.read("GET /portals/:portal/keys", list_keys)
+  router.with(members.slow, group => group.write("POST /portals/:portal/keys", issue_key))
+  router.write("DELETE /portals/:portal/keys/:id", revoke_key)
 }
 
 const id_characters = ascii_set("abcdefghijklmnopqrstuvwxyz0123456789-")
@@ -39,5 +47,38 @@ fn define(manager: Manager, request: Request, portal: PortalId, profile: Profile
     is_new = not state.portals.has(portal)
     state.define_portal(portal, profile, tx.now)
     http.json_of(if is_new { 201 } else { 200 }, PortalResponse { id: portal, profile })
+  })
+}
+
+data KeysResponse is Json { items: List<api_keys.Key> }
+
+fn list_keys(_: Manager, portal: Str) -> KeysResponse {
+  if not database.state().portals.has(portal) { fail error.not_found() }
+  KeysResponse { items: api_keys.list(database.members(), :team(portal)) }
+}
+
+// A key outlasts the session that makes it, so a stolen session alone mustn't be enough.
+data NewKey is Json { label: Text, password: Password }
+
+fn issue_key(manager: KeyIssuer, request: Request, portal: Str, new: NewKey) -> Response {
+  api_keys.create(
+    request,
+    manager.caller,
+    new.password,
+    new.label,
+    database,
+    password_grace: 0s,
+    rights: :team(portal),
+    (state, _, key) => {
+      if not state.portals.has(portal) { fail error.not_found() }
+      http.json_of(201, key)
+    },
+  )
+}
+
+fn revoke_key(manager: Manager, request: Request, portal: Str, id: Str) -> Response {
+  database.write(request, manager, (_, tx) => {
+    api_keys.revoke(edit tx, :team(portal), id)
+    http.empty(204)
   })
 }

@@ -29,7 +29,9 @@ pub type State {
   pub readonly portals: store.Table<Text, Profile> = store.Table(),
   pub villas: store.Table<Text, Villa, store.InMemory, VillaIndexes> = store.Table(),
   pub readonly confirmations: store.Table<Text, Confirmation> = store.Table(),  // by villa
-  pub readonly listings: store.Table<(Text, Text), Listing> = store.Table(),  // by portal and villa
+  // by portal and villa
+  pub readonly listings: store.Table<(Text, Text), Listing, store.InMemory, ListingIndexes> =
+    store.Table(),
   last_sequences: store.Table<Text, Int> = store.Table(),  // by portal
 }
 
