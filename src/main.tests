@@ -411,3 +411,16 @@ test "a portal's key opens only the feeds, until it's revoked" with scenarios {
     expect sol.get("/feeds/editions").status() == 401
   })
 }
+
+test "deleting a villa leaves a removal notice for each portal that had it" with scenarios {
+  with_server(() => {
+    Agency { marta, ana, olga, villa } = agency_with_releases()
+    expect olga.delete("/villas/{villa}").status() == 403
+    expect ana.delete("/villas/{villa}").status() == 204
+    expect olga.get("/villas/{villa}").status() == 404
+    for portal in [as_portal(marta, "sol"), as_portal(marta, "mar")] {
+      expect sequences(portal, "editions") == []
+      expect portal.get("/feeds/removals").text_at("items.0.villa_id") == villa
+    }
+  })
+}

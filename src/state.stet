@@ -59,6 +59,12 @@ pub State is saved_state.Stored {
 
     tx.guard_rule("a villa keeps its owner, and a new draft has a new revision", is_revised)
 
+    is_forgotten = villas.all_changes(before.villas, (id, _, villa) => {
+      villa is not none or not confirmations.has(id)
+    })
+
+    tx.guard_rule("a deleted villa has no confirmed facts", is_forgotten)
+
     by_owner = confirmations.all_changes(before.confirmations, (id, _, confirmation) => {
       confirmed = confirmation else return true
       villa = before.villas.get(id) else return false

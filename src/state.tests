@@ -66,6 +66,19 @@ test "only a villa's owner confirms it, and just as it's drafted" {
     == only_owner
 }
 
+// Casa Azul is confirmed, and released to the portal.
+fn agency_with_release() -> State {
+  var state = agency()
+  state.confirm("azul", confirmation_of(1, casa_azul()), Moment.epoch())
+  expect state.release("sol", "azul", Moment.epoch()) is none
+  state
+}
+
+test "a deleted villa has no confirmed facts" {
+  expect broken_by_agent(agency_with_release(), state => state.villas.remove("azul"))
+    == "a deleted villa has no confirmed facts"
+}
+
 test "there are at most 100 portals and 2,000 villas" {
   var full = agency()
   for i in 1..100 { full.portals.put("{i}", plain_portal()) }

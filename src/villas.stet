@@ -13,6 +13,7 @@ pub fn add_routes(edit router: http.Router<Text>) {
   router.read("GET /villas/:id", show)
   router.write("POST /villas", create)
   router.write("PUT /villas/:id", revise)
+  router.write("DELETE /villas/:id", delete)
   router.write("PUT /villas/:id/confirmation", confirm)
   router.write("DELETE /villas/:id/confirmation", retract)
 }
@@ -92,6 +93,16 @@ fn revise(agent: Agent, request: Request, id: Str, revised: Revised) -> Response
     villa = Villa { ..current, revision: current.revision + 1, draft: revised.draft }
     state.villas.put(id, villa)
     http.json_of(200, details(state, id, villa))
+  })
+}
+
+// The portals' removal notices outlast the villa.
+fn delete(agent: Agent, request: Request, id: Str) -> Response {
+  database.write(request, agent.caller, (state, tx) => {
+    if not state.villas.has(id) { fail error.not_found() }
+    state.retract(id, tx.now)
+    state.villas.remove(id)
+    http.empty(204)
   })
 }
 
