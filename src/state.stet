@@ -44,10 +44,13 @@ pub State is saved_state.Stored {
 
   fn rules(before: State, after: State, edit tx: Tx) {
     // A new table won't compile until it's listed here.
-    State { portals, villas, confirmations, listings: _, last_sequences: _ } = after
+    State { portals, villas, confirmations, listings, last_sequences } = after
 
     by_manager = portals.all_changes(before.portals, (_, _, _) => tx.role == Role.manager.rank)
     tx.guard_rule("only a manager defines a portal", by_manager)
+
+    are_kept = portals.all_changes(before.portals, (_, _, profile) => profile is not none)
+    tx.guard_rule("portals are never removed", are_kept)
 
     by_staff = villas.all_changes(before.villas, (_, _, _) => access.is_staff(tx.role))
     tx.guard_rule("only staff draft a villa", by_staff)
@@ -75,6 +78,52 @@ pub State is saved_state.Stored {
 
     tx.guard_rule("only a villa's owner confirms it, and just as it's drafted", by_owner)
 
+    released_by_staff = listings.all_changes(before.listings, ((portal, villa), _, _) => {
+      access.is_staff(tx.role)
+        or before.is_released(portal, villa)
+        or not after.is_released(portal, villa)
+    })
+
+    tx.guard_rule("only staff release an edition", released_by_staff)
+
+    // The next two together keep every released edition confirmed and complete.
+    qualifies = listings.all_changes(before.listings, ((portal, villa), _, listing) => {
+      listing?.status != :released or after.obstacle(portal, villa) is none
+    })
+
+    tx.guard_rule("only a confirmed and complete edition is released", qualifies)
+
+    follows_facts = confirmations.all_changes(before.confirmations, (villa, _, _) => {
+      portals.all().keys().all(portal => is_down_or_reissued(before, after, portal, villa))
+    })
+
+    follows_portal = portals.all_changes(before.portals, (portal, _, _) => {
+      listings.all()
+        .under(portal)
+        .keys()
+        .all(((_, villa)) => is_down_or_reissued(before, after, portal, villa))
+    })
+
+    tx.guard_rule(
+      "an edition is reissued when its facts or its portal change",
+      follows_facts and follows_portal,
+    )
+
+    // A portal asks for what comes after the last number that it saw.
+    is_news = listings.all_changes(before.listings, ((portal, _), _, listing) => {
+      listing is some(latest)
+        and before.last_sequence(portal) < latest.sequence <= after.last_sequence(portal)
+    })
+
+    moves_forward = last_sequences.all_changes(before.last_sequences, (portal, _, _) => {
+      before.last_sequence(portal) <= after.last_sequence(portal)
+    })
+
+    tx.guard_rule(
+      "every change to a listing comes next in its portal's feeds",
+      is_news and moves_forward,
+    )
+
     tx.guard_rule(
       "there are at most 100 portals",
       portals.size() <= max_portals,
@@ -86,4 +135,9 @@ pub State is saved_state.Stored {
       message: "There are too many villas.",
     )
   }
+}
+
+fn is_down_or_reissued(before: State, after: State, portal: Str, villa: Str) -> Bool {
+  listing = after.listings.get((portal, villa)) else return true
+  listing.status is not :released or listing.sequence > before.last_sequence(portal)
 }

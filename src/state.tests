@@ -1,6 +1,6 @@
 // These tests break each rule in `State.rules` on purpose. The routes never do, so nothing else
 // would notice if a rule were weakened or removed.
-import ./listing/samples { casa_azul, plain_portal }
+import ./listing/samples { casa_azul, plain_portal, rich_portal }
 
 const small_villa = Villa {
   owner_id: "olga",
@@ -77,6 +77,52 @@ fn agency_with_release() -> State {
 test "a deleted villa has no confirmed facts" {
   expect broken_by_agent(agency_with_release(), state => state.villas.remove("azul"))
     == "a deleted villa has no confirmed facts"
+}
+
+test "portals are never removed" {
+  expect broken_rule(agency(), "marta", :manager, state => state.portals.remove("sol"))
+    == "portals are never removed"
+}
+
+test "only staff release an edition" {
+  var withdrawn = agency_with_release()
+  withdrawn.withdraw("sol", "azul", Moment.epoch())
+  expect broken_by_agent(withdrawn, state => announce_release(edit state)) is none
+  expect broken_rule(withdrawn, "olga", :owner, state => announce_release(edit state))
+    == "only staff release an edition"
+}
+
+fn announce_release(edit state: State) { state.announce("sol", "azul", :released, Moment.epoch()) }
+
+test "only a confirmed and complete edition is released" {
+  var incomplete = agency_with_release()
+  incomplete.define_portal("sol", Profile { title_limit: 1, description_limit: 1 }, Moment.epoch())
+  expect broken_by_agent(each(agency(), incomplete), state => announce_release(edit state))
+    == "only a confirmed and complete edition is released"
+}
+
+test "an edition is reissued when its facts or its portal change" {
+  rule = "an edition is reissued when its facts or its portal change"
+  expect broken_by_agent(agency_with_release(), state => state.confirmations.remove("azul")) == rule
+  expect broken_rule(
+    agency_with_release(),
+    "marta",
+    :manager,
+    state => state.portals.put("sol", rich_portal()),
+  ) == rule
+}
+
+test "every change to a listing comes next in its portal's feeds" {
+  rule = "every change to a listing comes next in its portal's feeds"
+  expect broken_by_agent(agency_with_release(), state => state.listings.remove(("sol", "azul")))
+    == rule
+  expect broken_by_agent(agency_with_release(), state => state.last_sequences.put("sol", 0)) == rule
+
+  misplaced = Listing { status: :withdrawn, sequence: each(1, 2), changed_at: Moment.epoch() }
+  expect broken_by_agent(
+    agency_with_release(),
+    state => state.listings.put(("sol", "azul"), misplaced),
+  ) == rule
 }
 
 test "there are at most 100 portals and 2,000 villas" {
