@@ -61,7 +61,16 @@ pub fn State.withdraw(edit self, portal: Str, villa: Str, now: Moment) {
 pub fn State.define_portal(edit self, portal: Str, take profile: Profile, now: Moment) {
   if @portals.get(portal) == profile { return }
   @portals.put(portal, profile)
-  for (_, villa) in @listings.all().under(portal).keys() { @reissue(portal, villa, now) }
+  keys = @listings.all().under(portal).keys()
+  for done, key in keys {
+    invariant only_adds_news(old self, self)
+    invariant every at in 0..done { is_down_or_reissued(old self, self, portal, keys[at].1) }
+    invariant every villa: Text {
+      @listings.has((portal, villa)) == (old @listings).has((portal, villa))
+    }
+
+    @reissue(portal, key.1, now)
+  }
 }
 
 pub fn State.confirm(edit self, villa: Str, take confirmation: Confirmation, now: Moment) {
@@ -75,7 +84,13 @@ pub fn State.retract(edit self, villa: Str, now: Moment) {
 }
 
 fn State.reissue_everywhere(edit self, villa: Str, now: Moment) {
-  for portal in @portals.all().keys() { @reissue(portal, villa, now) }
+  portals = @portals.all().keys()
+  for done, portal in portals {
+    invariant only_adds_news(old self, self)
+    invariant every at in 0..done { is_down_or_reissued(old self, self, portals[at], villa) }
+
+    @reissue(portal, villa, now)
+  }
 }
 
 // What a released edition is derived from has changed, so the portal has to replace or remove it.
@@ -97,3 +112,14 @@ fn State.announce(edit self, portal: Str, villa: Str, status: Status, now: Momen
 }
 
 pub fn State.last_sequence(self, portal: Str) -> Int { @last_sequences.get(portal) else 0 }
+
+// Whether every listing that has changed has one of its portal's new sequence numbers.
+spec fn only_adds_news(before: State, after: State) -> Bool {
+  every portal: Text {
+    before.last_sequence(portal) <= after.last_sequence(portal) and every villa: Text {
+      after.listings.row((portal, villa)) == before.listings.row((portal, villa))
+        or (after.listings.row((portal, villa)) is some(latest)
+          and before.last_sequence(portal) < latest.sequence <= after.last_sequence(portal))
+    }
+  }
+}

@@ -50,7 +50,8 @@ pub State is saved_state.Stored {
     tx.guard_rule("only a manager defines a portal", by_manager)
 
     are_kept = portals.all_changes(before.portals, (_, _, profile) => profile is not none)
-    tx.guard_rule("portals are never removed", are_kept)
+    kept_are_kept = tx.keeps_rule("portals are never removed", are_kept)
+    proved require kept_are_kept
 
     by_staff = villas.all_changes(before.villas, (_, _, _) => access.is_staff(tx.role))
     tx.guard_rule("only staff draft a villa", by_staff)
@@ -60,13 +61,16 @@ pub State is saved_state.Stored {
       now.owner_id == was.owner_id and (now.draft == was.draft or now.revision > was.revision)
     })
 
-    tx.guard_rule("a villa keeps its owner, and a new draft has a new revision", is_revised)
+    kept_is_revised =
+      tx.keeps_rule("a villa keeps its owner, and a new draft has a new revision", is_revised)
+    proved require kept_is_revised
 
     is_forgotten = villas.all_changes(before.villas, (id, _, villa) => {
       villa is not none or not confirmations.has(id)
     })
 
-    tx.guard_rule("a deleted villa has no confirmed facts", is_forgotten)
+    kept_is_forgotten = tx.keeps_rule("a deleted villa has no confirmed facts", is_forgotten)
+    proved require kept_is_forgotten
 
     by_owner = confirmations.all_changes(before.confirmations, (id, _, confirmation) => {
       confirmed = confirmation else return true
@@ -76,7 +80,9 @@ pub State is saved_state.Stored {
         and confirmed.facts == villa.draft
     })
 
-    tx.guard_rule("only a villa's owner confirms it, and just as it's drafted", by_owner)
+    kept_by_owner =
+      tx.keeps_rule("only a villa's owner confirms it, and just as it's drafted", by_owner)
+    proved require kept_by_owner
 
     released_by_staff = listings.all_changes(before.listings, ((portal, villa), _, _) => {
       access.is_staff(tx.role)
@@ -91,7 +97,8 @@ pub State is saved_state.Stored {
       listing?.status != :released or after.obstacle(portal, villa) is none
     })
 
-    tx.guard_rule("only a confirmed and complete edition is released", qualifies)
+    kept_qualifies = tx.keeps_rule("only a confirmed and complete edition is released", qualifies)
+    proved require kept_qualifies
 
     follows_facts = confirmations.all_changes(before.confirmations, (villa, _, _) => {
       portals.all().keys().all(portal => is_down_or_reissued(before, after, portal, villa))
@@ -104,10 +111,11 @@ pub State is saved_state.Stored {
         .all(((_, villa)) => is_down_or_reissued(before, after, portal, villa))
     })
 
-    tx.guard_rule(
+    kept_reissued = tx.keeps_rule(
       "an edition is reissued when its facts or its portal change",
       follows_facts and follows_portal,
     )
+    proved require kept_reissued
 
     // A portal asks for what comes after the last number that it saw.
     is_news = listings.all_changes(before.listings, ((portal, _), _, listing) => {
@@ -119,10 +127,11 @@ pub State is saved_state.Stored {
       before.last_sequence(portal) <= after.last_sequence(portal)
     })
 
-    tx.guard_rule(
+    kept_in_order = tx.keeps_rule(
       "every change to a listing comes next in its portal's feeds",
       is_news and moves_forward,
     )
+    proved require kept_in_order
 
     tx.guard_rule(
       "there are at most 100 portals",
