@@ -1,7 +1,10 @@
 // These tests run the real server on a simulated network, disk and clock.
 import json
 import tasks
+import server/access_test { Customer }
+import server/request_search
 import server/scenarios { Reply, TestClient, anonymous, as_user, day, kill, start, wait }
+import server/two_worlds
 import ./listing/facts { Facts }
 import ./listing/samples { casa_azul, plain_portal, plain_portal_json, rich_portal_json }
 
@@ -422,5 +425,123 @@ test "deleting a villa leaves a removal notice for each portal that had it" with
       expect sequences(portal, "editions") == []
       expect portal.get("/feeds/removals").text_at("items.0.villa_id") == villa
     }
+  })
+}
+
+// ## Races and failures
+
+test "a release that races with a retraction never leaves the villa on the portal" with scenarios {
+  with_server(() => {
+    Agency { marta, ana, olga, villa } = agency_with_portals()
+    sol = as_portal(marta, "sol")
+    expect confirm(olga, villa, 1).status() == 200
+    statuses = simulate(only: [], () => {
+      tasks.map_index(2, i => {
+        if i == 0 { return release(ana, villa, "sol").status() }
+        olga.delete("/villas/{villa}/confirmation").status()
+      })
+    })
+
+    expect statuses == [204, 204] or statuses == [409, 204]
+    expect sequences(sol, "editions") == []
+    expect sequences(sol, "removals").size == if statuses[0] == 204 { 1 } else { 0 }
+  })
+}
+
+// This runs many times, each with a different crash, power loss or disk fault inside `simulate`.
+test "whatever fails, the owner and both portals see the same confirmed facts" with scenarios {
+  with_server(() => {
+    Agency { marta, ana, olga, villa } = agency_with_releases()
+    (sol, mar) = (as_portal(marta, "sol"), as_portal(marta, "mar"))
+    expect revise(ana, villa, 1, Facts { ..without_pool(), licence: none }).status() == 200
+    reply = simulate(() => confirm(olga, villa, 2))
+
+    is_saved = olga.get("/villas/{villa}").int_at("confirmed.revision") == 2
+    if reply.end is :status(200) { expect is_saved }
+    expect sequences(sol, "editions") == if is_saved { [2] } else { [1] }
+    expect sol.get("/feeds/editions").contains("PISCINA") == not is_saved
+    expect sequences(mar, "removals").size == if is_saved { 1 } else { 0 }
+
+    // An owner who got no answer tries again.
+    expect confirm(olga, villa, 2).status() == 200
+    expect sequences(sol, "editions") == [2] and sequences(mar, "removals") == [2]
+  })
+}
+
+// ## Every route
+
+// One owner, and a portal that has one of their villas and has had another. The staff serve
+// everyone.
+fn set_up_owner(name: Str) -> Customer {
+  marta = log_in("marta")
+  (agent, _) = add_person(marta, "{name}-agent", "agent")
+  (newcomer, owner_id) = add_person(marta, name, "owner")
+  passwords =
+    json.object().put("old_password", "{name} password").put("new_password", "{name} new password")
+  owner = as_user(name).with_login(newcomer.post("/password", passwords.finish()))
+  portal = "{name}-portal"
+  expect marta.put("/portals/{portal}", plain_portal_json).status() == 201
+
+  draft = Facts { ..casa_azul(), titles: ["Casa {name}"] }
+  villa = add_villa(agent, owner_id, draft).text_at("id")
+  expect revise(agent, villa, 1, draft).status() == 200
+  expect confirm(owner, villa, 2).status() == 200
+  expect release(agent, villa, portal).status() == 204
+
+  deleted = add_villa(agent, owner_id, draft).text_at("id")
+  expect confirm(owner, deleted, 1).status() == 200
+  expect release(agent, deleted, portal).status() == 204
+  expect agent.delete("/villas/{deleted}").status() == 204
+
+  // The test copies these requests. Left to make up its own, it would aim them at the owner.
+  guest_id = invite(marta, "{name}-guest", "owner").text_at("id")
+  expect marta.delete("/people/{guest_id}").status() == 204
+  expect marta.post("/people/{guest_id}/invitation", "").status() == 201
+
+  (spare, spare_id) = add_person(marta, "{name}-spare", "agent")
+  Customer {
+    people: [owner, as_portal(marta, portal)],
+    staff: [marta, agent],
+    staff_only: [
+      "/people/*",
+      "/portals/*",
+      "POST /villas",
+      "PUT DELETE /villas/:id",
+      "/villas/:id/editions/*",
+      "/villas/:id/releases/*",
+    ],
+    refused: [
+      (agent, "POST PUT DELETE /people/*"),
+      (agent, "PUT /portals/:portal"),
+      (agent, "/portals/:portal/keys/*"),
+    ],
+    leavers: [(spare, marta.new_request("DELETE", "/people/{spare_id}", ""))],
+  }
+}
+
+test "each route keeps owners apart, and portals too" with scenarios {
+  set_time_limit(5m)
+
+  // An invitation's code works for whoever has it.
+  access_test.run(with_server, set_up_owner, [:shared_input("POST /join", "code")])
+}
+
+// This sends thousands of generated requests, and fails if one breaks a rule in state.stet, causes
+// a panic or gets a 500.
+test "no sequence of requests breaks a rule" (seed: request_search.Seed) with scenarios {
+  set_time_limit(5m)
+  request_search.run(with_server, seed, set_up_owner)
+}
+
+test "no other owner or portal can tell that a villa has been released" with scenarios {
+  two_worlds.run(with_server, worlds => {
+    Agency { marta, ana, olga, villa } = agency_with_portals()
+    (otto, _) = add_person(marta, "otto", "owner")
+    expect confirm(olga, villa, 1).status() == 200
+    _ = worlds.secretly(
+      owner: olga,
+      outsiders: [otto, as_portal(marta, "mar"), anonymous()],
+      () => release(ana, villa, "sol"),
+    )
   })
 }

@@ -51,6 +51,14 @@ pub const plain_portal_json = `
   }
   `
 
-pub fn casa_azul() -> Facts { json.decode_strict<Facts>(casa_azul_json) }
-pub fn rich_portal() -> Profile { json.decode_strict<Profile>(rich_portal_json) }
-pub fn plain_portal() -> Profile { json.decode_strict<Profile>(plain_portal_json) }
+pub fn casa_azul() -> Facts {
+  json.decode_strict<Facts>(casa_azul_json) catch e { panic("{e}") }
+}
+
+pub fn rich_portal() -> Profile {
+  json.decode_strict<Profile>(rich_portal_json) catch e { panic("{e}") }
+}
+
+pub fn plain_portal() -> Profile {
+  json.decode_strict<Profile>(plain_portal_json) catch e { panic("{e}") }
+}
