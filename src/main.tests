@@ -6,6 +6,7 @@ import server/request_search
 import server/scenarios { Reply, TestClient, anonymous, as_user, day, kill, start, wait }
 import server/two_worlds
 import ./listing/facts { Facts }
+import ./state { Feed }
 import ./listing/samples { casa_azul, plain_portal, plain_portal_json, rich_portal_json }
 
 fn with_server(scene: fn()) {
@@ -424,6 +425,110 @@ test "deleting a villa leaves a removal notice for each portal that had it" with
     for portal in [as_portal(marta, "sol"), as_portal(marta, "mar")] {
       expect sequences(portal, "editions") == []
       expect portal.get("/feeds/removals").text_at("items.0.villa_id") == villa
+    }
+  })
+}
+
+// ## A model of the feeds
+
+type House = usual | poolless | unlicensed
+type Demands = lax | strict  // A strict portal requires a licence, and has its own codes.
+
+type Step =
+  | edit_draft(House)
+  | confirm
+  | retract
+  | release
+  | withdraw
+  | define(Demands)
+  | collect(Feed)
+  | restart
+
+// What the portal "sol" ought to show, worked out from the rules in NOTES.md.
+data Model {
+  draft: House = :usual,
+  confirmed: House? = :usual,
+  demands: Demands = :lax,
+  is_up: Bool = true,
+}
+
+fn Model.apply(edit self, step: Step) {
+  match step {
+    :edit_draft(house) => @draft = house
+    :confirm => @confirmed = @draft
+    :retract => @confirmed = none
+    :release => @is_up = true
+    :withdraw => @is_up = false
+    :define(demands) => @demands = demands
+    :collect(_) | :restart => {}
+  }
+
+  if @confirmed is none or (@confirmed == :unlicensed and @demands is :strict) { @is_up = false }
+}
+
+fn Model.shown_features(self) -> Text? {
+  if not @is_up { return none }
+  if @confirmed == :poolless { return "[]" }
+  if @demands is :lax { `["PISCINA"]` } else { `["pool.private","pool.heated","bbq"]` }
+}
+
+// What the portal does show, having followed its feeds. It keeps a position in each.
+data Mirror { positions: Map<Feed, Int> = Map(), shown_features: Text? = none }
+
+fn Mirror.collect(edit self, portal: TestClient, feed: Feed) {
+  reply = portal.get("/feeds/{feed.name}?after={@positions.get(feed) else 0}")
+  @positions[feed] = reply.int_at("next")
+  if reply.int_at("items.size") == 0 { return }
+  @shown_features = if feed is :editions { reply.json_at("items.0.edition.features") } else { none }
+}
+
+fn take_step(people: Agency, step: Step) {
+  Agency { marta, ana, olga, villa } = people
+  revision = ana.get("/villas/{villa}").int_at("revision")
+  match step {
+    :edit_draft(house) => {
+      draft = match house {
+        :usual => casa_azul()
+        :poolless => without_pool()
+        :unlicensed => Facts { ..casa_azul(), licence: none }
+      }
+
+      expect revise(ana, villa, revision, draft).status() == 200
+    }
+    :confirm => expect confirm(olga, villa, revision).status() == 200
+    :retract => expect olga.delete("/villas/{villa}/confirmation").status() == 204
+    :release => _ = release(ana, villa, "sol")  // The model says whether this takes effect.
+    :withdraw => expect ana.delete("/villas/{villa}/releases/sol").status() == 204
+    :define(demands) => {
+      profile = if demands is :lax { plain_portal_json } else { rich_portal_json }
+      expect marta.put("/portals/sol", profile).status() == 200
+    }
+    :restart => {
+      kill()
+      start([])
+    }
+    :collect(_) => {}
+  }
+}
+
+test "a portal that collects its feeds at any times, in either order, ends up right" (
+  steps: List<Step>,
+) with scenarios {
+  set_time_limit(5m)
+  with_server(() => {
+    people = agency_with_releases()
+    sol = as_portal(people.marta, "sol")
+    var model = Model {}, mirror = Mirror {}
+    for step in steps {
+      take_step(people, step)
+      model.apply(step)
+      if step is :collect(feed) { mirror.collect(sol, feed) }
+
+      for order in [[Feed.editions, :removals], [:removals, :editions]] {
+        var caught_up = copy mirror
+        for feed in order { caught_up.collect(sol, feed) }
+        expect caught_up.shown_features == model.shown_features()
+      }
     }
   })
 }
