@@ -16,8 +16,11 @@ pub fn add_routes(edit router: http.Router<Text>) {
   router.read("GET /portals", list)
   router.read("GET /portals/:portal", show)
 
-  // allow(mass-assignment): a manager sets every field of a profile.
-  router.write("PUT /portals/:portal", define)
+  // This checks all of the portal's villas in one change, so that none is ever out of date.
+  router.with(http.Options { cpu: 30s }, group => {
+    // allow(mass-assignment): a manager sets every field of a profile.
+    group.write("PUT /portals/:portal", define)
+  })
 
   router.read("GET /portals/:portal/keys", list_keys)
   router.with(members.slow, group => group.write("POST /portals/:portal/keys", issue_key))

@@ -14,8 +14,13 @@ pub fn add_routes(edit router: http.Router<Text>) {
   router.write("POST /villas", create)
   router.write("PUT /villas/:id", revise)
   router.write("DELETE /villas/:id", delete)
-  router.write("PUT /villas/:id/confirmation", confirm)
   router.write("DELETE /villas/:id/confirmation", retract)
+
+  // This checks the villa against all of its portals in one change.
+  router.with(
+    http.Options { cpu: 3s },
+    group => group.write("PUT /villas/:id/confirmation", confirm),
+  )
 }
 
 data Summary { id: Text, owner_id: Text, title: Text, revision: Int, confirmed_revision: Int? }

@@ -1,56 +1,45 @@
 #!/usr/bin/env python3
-"""Tries the built server on real sockets and files.
-
-It runs in an empty folder, with the program's path in PROGRAM, a free port in PORT, and its
-address in URL.
-"""
-import json
-import os
-import subprocess
-import urllib.error
-import urllib.request
-
-PASSWORD = "a long password"
-
-
-def start():
-    settings = {"MANAGER_NAME": "marta", "MANAGER_PASSWORD": PASSWORD}
-    server = subprocess.Popen(
-        [os.environ["PROGRAM"]], env=os.environ | settings, stdout=subprocess.PIPE
-    )
-    assert server.stdout.readline(), "the server didn't start"
-    return server
-
-
-def call(token, method, path, body=None, status=200):
-    headers = {"Content-Type": "application/json"}
-    if token:
-        headers["Authorization"] = f"Bearer {token}"
-    data = None if body is None else json.dumps(body, ensure_ascii=False).encode()
-    request = urllib.request.Request(os.environ["URL"] + path, data, headers, method=method)
-    try:
-        response = urllib.request.urlopen(request, timeout=60)
-    except urllib.error.HTTPError as refusal:
-        response = refusal
-    text = response.read()
-    assert response.status == status, f"{method} {path}: {response.status} {text[:500]}"
-    return json.loads(text) if text else None
-
-
-def log_in(name):
-    return call(None, "POST", "/login", {"name": name, "password": PASSWORD})["token"]
-
+"""Takes one villa from its draft to its removal on the built server, which is killed on the way."""
+from client import add_person, call, issue_key, log_in, start
 
 server = start()
 try:
     marta = log_in("marta")
-    profile = {"title_limit": 50, "description_limit": 500}
+    olga, owner_id = add_person(marta, "olga", "owner")
+    pool = {"code": "PISCINA", "means": {"kind": "pool"}}
+    profile = {"title_limit": 50, "description_limit": 30, "features": [pool]}
     call(marta, "PUT", "/portals/sol", profile, status=201)
+    sol = issue_key(marta, "sol")
+
+    draft = {
+        "titles": ["Casa Azul"],
+        "town": "Jávea",
+        "beds": ["king"],
+        "max_guests": 4,
+        "features": [{"kind": "pool", "qualities": ["private"]}],
+        "description": ["Sea views.", "The terrace faces south."],
+        "notices": ["Steep steps."],
+    }
+    villa = call(marta, "POST", "/villas", {"owner_id": owner_id, "draft": draft}, status=201)["id"]
+    call(olga, "PUT", f"/villas/{villa}/confirmation", {"revision": 1})
+    call(marta, "PUT", f"/villas/{villa}/releases/sol", status=204)
 
     server.kill()
     server.wait()
     server = start()
-    call(marta, "PUT", "/portals/sol", profile, status=200)
+    [released] = call(sol, "GET", "/feeds/editions")["items"]
+    assert released["edition"] == {
+        "title": "Casa Azul",
+        "town": "Jávea",
+        "description": "Sea views. Steep steps.",
+        "sleeps": 2,
+        "beds": [],
+        "features": ["PISCINA"],
+    }, released
+
+    call(olga, "DELETE", f"/villas/{villa}/confirmation", status=204)
+    [removed] = call(sol, "GET", "/feeds/removals")["items"]
+    assert removed["villa_id"] == villa
 
     server.terminate()
     assert server.wait(30) == 0, "the server didn't stop cleanly"

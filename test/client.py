@@ -1,0 +1,52 @@
+"""What the scripts share.
+
+A script runs in an empty folder, with the program's path in PROGRAM, a free port in PORT, and its
+address in URL.
+"""
+import json
+import os
+import subprocess
+import urllib.error
+import urllib.request
+
+PASSWORD = "a long password"
+
+
+def start():
+    settings = {"MANAGER_NAME": "marta", "MANAGER_PASSWORD": PASSWORD}
+    server = subprocess.Popen(
+        [os.environ["PROGRAM"]], env=os.environ | settings, stdout=subprocess.PIPE
+    )
+    assert server.stdout.readline(), "the server didn't start"
+    return server
+
+
+def call(token, method, path, body=None, status=200):
+    headers = {"Content-Type": "application/json"}
+    if token:
+        headers["Authorization"] = f"Bearer {token}"
+    data = None if body is None else json.dumps(body, ensure_ascii=False).encode()
+    request = urllib.request.Request(os.environ["URL"] + path, data, headers, method=method)
+    try:
+        response = urllib.request.urlopen(request, timeout=60)
+    except urllib.error.HTTPError as refusal:
+        response = refusal
+    text = response.read()
+    assert response.status == status, f"{method} {path}: {response.status} {text[:500]}"
+    return json.loads(text) if text else None
+
+
+def log_in(name):
+    return call(None, "POST", "/login", {"name": name, "password": PASSWORD})["token"]
+
+
+def add_person(manager, name, role):
+    """Returns the new person's token and id."""
+    invited = call(manager, "POST", "/people", {"name": name, "role": role}, status=201)
+    call(None, "POST", "/join", {"code": invited["code"], "password": PASSWORD}, status=204)
+    return log_in(name), invited["id"]
+
+
+def issue_key(manager, portal):
+    body = {"label": portal, "password": PASSWORD}
+    return call(manager, "POST", f"/portals/{portal}/keys", body, status=201)["key"]
