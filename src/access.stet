@@ -53,6 +53,15 @@ pub fn permission_to_dismiss(manager: Manager, id: Str) -> members.Permission {
   members.allowed_by_app()
 }
 
+// Otherwise a dismissed manager could get back in with a code that they'd kept.
+pub fn check_invitation_stands(state: State, tx: Tx, invited: Member) {
+  inviter_id = state.inviters.get(invited.id) else panic("every code comes from an invitation")
+  inviter = tx.members.get(inviter_id) else panic("members are never removed")
+  if inviter.disabled {
+    fail error.forbidden("this invitation has been withdrawn", code: "bad_code")
+  }
+}
+
 // Agents and managers work with every villa.
 pub fn is_staff(rank: Int) -> Bool { rank >= agent_rank }
 

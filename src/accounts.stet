@@ -4,7 +4,9 @@ import server/account { Password }
 import server/http { Anyone, NoLimit, Request, Response, SignedIn }
 import server/members
 import server/password_reset
+import server/saved_state { Draft }
 import server/verbs { Verbs }
+import ./access
 import ./state { database }
 
 pub fn add_routes(edit router: http.Router<Text>) {
@@ -21,7 +23,16 @@ pub fn add_routes(edit router: http.Router<Text>) {
 data Acceptance is Json { code: Text, password: Password }
 
 fn join(_: Anyone<NoLimit>, request: Request, sent: Acceptance) -> Response {
-  password_reset.finish(request, sent.code, sent.password, database, (_, _) => http.empty(204))
+  password_reset.finish(
+    request,
+    sent.code,
+    sent.password,
+    database,
+    (Draft { state, tx }, member) => {
+      access.check_invitation_stands(state, tx, member)
+      http.empty(204)
+    },
+  )
 }
 
 fn log_in(_: Anyone<NoLimit>, request: Request) -> Response {

@@ -76,6 +76,17 @@ test "dismissing someone ends their invitation" with scenarios {
   })
 }
 
+test "dismissing a manager ends the invitations that they gave" with scenarios {
+  with_server(() => {
+    marta = log_in("marta")
+    (mia, id) = add_person(marta, "mia", "manager")
+    (spare, owner) = (invite(mia, "spare", "manager"), invite(mia, "olga", "owner"))
+    expect marta.delete("/people/{id}").status() == 204
+    expect accept(spare).status() == 403 and accept(owner).status() == 403
+    expect accept(marta.post("/people/{owner.text_at("id")}/invitation", "")).status() == 204
+  })
+}
+
 test "one manager is always left, even if two dismiss each other at once" with scenarios {
   with_server(() => {
     marta = log_in("marta")

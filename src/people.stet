@@ -39,11 +39,12 @@ data Invitation is Json { name: Text, role: Role }
 // The response has a code to hand over, with which the person chooses their own password.
 fn invite(manager: Manager, request: Request, invitation: Invitation) -> Response {
   code = auth.new_token()
-  response = database.write(request, manager, (_, tx) => {
+  response = database.write(request, manager, (state, tx) => {
     if tx.members.by_name(invitation.name) is not none { fail error.conflict(code: "taken") }
     permission = members.as_staff(manager)
     member = password_reset.invite_by_hand(edit tx, invitation.name, code, permission, database)
     members.set_role(edit tx, member.id, invitation.role.rank, permission, database)
+    state.inviters.put(member.id, tx.user_id)
     http.json_of(201, person(Member { ..member, role: invitation.role.rank }))
   })
 
@@ -54,12 +55,13 @@ fn invite(manager: Manager, request: Request, invitation: Invitation) -> Respons
 // their sessions and their old password. The library refuses it for another manager.
 fn invite_again(manager: Manager, request: Request, id: Str) -> Response {
   code = auth.new_token()
-  response = database.write(request, manager, (_, tx) => {
+  response = database.write(request, manager, (state, tx) => {
     name = error.found(tx.members.get(id)).name
     permission = members.as_staff(manager)
     members.enable(edit tx, id, permission, database)
     members.set_password(edit tx, id, members.no_password(), permission, database)
     member = password_reset.invite_by_hand(edit tx, name, code, permission, database)
+    state.inviters.put(member.id, tx.user_id)
     http.json_of(201, person(member))
   })
 

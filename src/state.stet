@@ -26,6 +26,7 @@ pub data Confirmation is Json { revision: Int, confirmed_at: Moment, facts: Fact
 
 // The readonly tables are edited through listings.stet, which keeps the portals informed.
 pub type State {
+  pub inviters: store.Table<Text, Text> = store.Table(),  // who last invited each member
   pub readonly portals: store.Table<Text, Profile> = store.Table(),
   pub villas: store.Table<Text, Villa, store.InMemory, VillaIndexes> = store.Table(),
   pub readonly confirmations: store.Table<Text, Confirmation> = store.Table(),  // by villa
@@ -44,7 +45,10 @@ pub State is saved_state.Stored {
 
   fn rules(before: State, after: State, edit tx: Tx) {
     // A new table won't compile until it's listed here.
-    State { portals, villas, confirmations, listings, last_sequences } = after
+    State { inviters, portals, villas, confirmations, listings, last_sequences } = after
+
+    is_honest = inviters.all_changes(before.inviters, (_, _, inviter) => inviter == tx.user_id)
+    tx.guard_rule("an invitation is recorded under whoever gave it", is_honest)
 
     by_manager = portals.all_changes(before.portals, (_, _, _) => tx.role == Role.manager.rank)
     tx.guard_rule("only a manager defines a portal", by_manager)

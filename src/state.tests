@@ -28,6 +28,11 @@ fn broken_by_agent(before: State, make_edit: fn(edit State)) -> Text? {
   broken_rule(before, "ana", :agent, make_edit)
 }
 
+test "an invitation is recorded under whoever gave it" {
+  expect broken_rule(agency(), "marta", :manager, state => state.inviters.put("olga", "mia"))
+    == "an invitation is recorded under whoever gave it"
+}
+
 test "only a manager defines a portal" {
   expect broken_by_agent(agency(), state => state.portals.put("mar", plain_portal()))
     == "only a manager defines a portal"
