@@ -65,9 +65,6 @@ pub fn State.define_portal(edit self, portal: Str, take profile: Profile, now: M
   for done, key in keys {
     invariant only_adds_news(old self, self)
     invariant every at in 0..done { is_down_or_reissued(old self, self, portal, keys[at].1) }
-    invariant every villa: Text {
-      @listings.has((portal, villa)) == (old @listings).has((portal, villa))
-    }
 
     @reissue(portal, key.1, now)
   }

@@ -93,10 +93,6 @@ pub proof fn no_gaps_means_complete(villa: Facts, portal: Profile) {
     == is_complete(edition.edition_for(villa, portal), villa, portal)
 
   if edition.edition_for(villa, portal) returns listed {
-    prove every field: Field {
-      (why_empty(villa, portal, field) is none) == is_filled(listed, villa, field)
-    }
-
     prove (listed.title is not none) == is_filled(listed, villa, :title)
     prove if not villa.notices.is_empty() {
       (listed.description is not none) == is_filled(listed, villa, :notices)

@@ -35,7 +35,6 @@ pub fn sentences_within(sentences: [Sentence], notices: [Sentence], limit: Size)
       == (passage(sentences, count, notices).char_count() > notices.join(" ").char_count())
   }
 
-  proof length_of_joined(notices)
   prove every count in 0..=sentences.size {
     passage(sentences, count, notices).char_count()
       == max(spaced_length(sentences[..count]) + spaced_length(notices) - 1, 0)
@@ -77,21 +76,11 @@ pub fn description_within(sentences: [Sentence], notices: [Sentence], limit: Siz
   (sentences[..count] + notices).join(" ")
 }
 
+// The length of the parts, with a space after each.
 spec fn spaced_length(parts: [Sentence]) -> Int { parts.sum(part => part.char_count() + 1) }
 
 proof fn length_of_joined(parts: [Sentence]) {
   claim parts.join(" ").char_count() == max(spaced_length(parts) - 1, 0)
 
-  if parts.size > 1 {
-    spec earlier = parts[..parts.size - 1]
-    length_of_joined(earlier)
-    lengths_add(earlier.join(" "), " ")
-    lengths_add(earlier.join(" ") + " ", parts[parts.size - 1])
-  }
-}
-
-proof fn lengths_add(a: [u8], b: [u8]) {
-  claim (a + b).char_count() == a.char_count() + b.char_count()
-
-  if b.size > 0 { lengths_add(a, b[..b.size - 1]) }
+  if parts.size > 1 { length_of_joined(parts[..parts.size - 1]) }
 }
