@@ -14,3 +14,21 @@
 5. A portal only gets what the villa's owner has confirmed, and only if it meets that portal's required fields and length limits.
 6. A portal is told whenever one of its editions changes or is taken down.
 7. An owner sees only their own villas, and a portal only its own feeds.
+
+## Other rules
+- Editing a draft changes nothing on a portal until the owner confirms it.
+- An edit or a confirmation that names an older revision gets 409 `stale_revision`.
+- A release gets 409 `unconfirmed` or `incomplete` if it can't be made. What's merely lost doesn't stop it.
+- A title and all of the notices have to fit, whatever the portal requires. Notices alone don't meet a required description.
+- Sleeping places count every confirmed bed, even one that the portal has no category for.
+- A feature is listed under each of its most specific categories, if none of them covers the others.
+- Lengths are in Unicode code points. Sentences are joined by one space, and each has to end with . ! ? or …, before any closing quote or bracket.
+- A portal can't have two feature categories that mean the same, but one code may have several meanings. Its bed categories can't repeat a code or a meaning.
+- A draft has up to 10 titles, 100 beds, 100 features, 200 sentences and 200 notices. A portal has up to 300 feature categories and 20 bands.
+- Repeating a release, a withdrawal, a confirmation or a portal's definition adds nothing to the feeds.
+- Removal notices are kept for good, and don't say why. A feed position that's beyond the latest news gets 409 `unknown_position`.
+- A villa's owner has to have the owner's role, so staff can't confirm their own drafts. If a villa changes hands, it's deleted and drafted again.
+- A person's role never changes. A manager can dismiss anyone but themselves, and can't invite another manager again.
+- An invitation works once, for a week, and ends if the invitee or the manager who gave it is dismissed. Managers are trusted: one who keeps a code can sign in as the invitee.
+- What a dismissed person confirmed or released stands, and so do the keys that they issued, until staff undo it.
+- A portal can't be deleted. To stop working with one, withdraw its editions and revoke its keys.

@@ -1,3 +1,131 @@
 # Villa Listings for Portals
 
 An HTTP service that turns one confirmed villa description into an edition for each rental portal, without overstating what the house offers.
+
+An agent drafts a villa, and its owner confirms it. A manager defines each portal's categories, required fields and length limits. Staff preview each edition, with a report of what it loses and lacks, and release it. Each portal collects its editions from one feed, and its removal notices from another.
+
+## Running it
+
+    stet build
+    MANAGER_NAME=marta MANAGER_PASSWORD='a long password' tmp/main
+
+It makes that first manager once. It listens on `HOST` and `PORT` (127.0.0.1:8080), and keeps its data in the folder `DATA` (data/).
+
+This takes a villa from its draft to a portal:
+
+```sh
+api() { curl -s -X "$2" "127.0.0.1:8080$3" -H "Authorization: Bearer $1" ${4:+--json "$4"}; }
+post() { curl -s "127.0.0.1:8080$1" --json "$2"; }
+field() { python3 -c "import json, sys; print(json.load(sys.stdin)['$1'])"; }
+
+# The manager defines a portal, and issues its key.
+marta=$(post /login '{"name": "marta", "password": "a long password"}' | field token)
+api $marta PUT /portals/sol '{
+  "title_limit": 20, "description_limit": 60, "required": ["licence", "sleeps"],
+  "features": [{"code": "PISCINA", "means": {"kind": "pool"}}],
+  "beds": [{"code": "DOBLE", "means": "double"}],
+  "beach": {"type": "units", "unit": "min_walk", "metres": 80}}'
+sol=$(api $marta POST /portals/sol/keys '{"label": "Sol", "password": "a long password"}' | field key)
+
+# She invites an owner, who chooses a password.
+invited=$(api $marta POST /people '{"name": "olga", "role": "owner"}')
+post /join '{"code": "'$(echo "$invited" | field code)'", "password": "another long one"}'
+olga=$(post /login '{"name": "olga", "password": "another long one"}' | field token)
+
+# A manager may do an agent's work, so she drafts the villa too.
+villa=$(api $marta POST /villas '{"owner_id": "'$(echo "$invited" | field id)'", "draft": {
+  "titles": ["Casa Azul, above the bay", "Casa Azul"], "town": "Jávea", "licence": "VT-123456-A",
+  "bedrooms": 2, "bathrooms": 1, "beds": ["king", "double"], "max_guests": 6,
+  "features": [{"kind": "pool", "qualities": ["private"]}], "beach_metres": 430,
+  "description": ["A whitewashed house with sea views.", "The terrace faces south."],
+  "notices": ["The pool is not fenced."]}}' | field id)
+
+api $olga PUT /villas/$villa/confirmation '{"revision": 1}'
+api $marta GET /villas/$villa/editions/sol
+api $marta PUT /villas/$villa/releases/sol
+api $sol GET /feeds/editions
+```
+
+The portal gets this edition. The preview also lists what was lost, such as that the pool is private.
+
+```json
+{"title": "Casa Azul", "town": "Jávea",
+ "description": "A whitewashed house with sea views. The pool is not fenced.",
+ "licence": "VT-123456-A", "bedrooms": 2, "bathrooms": 1, "sleeps": 4,
+ "beds": [{"code": "DOBLE", "count": 2}], "features": ["PISCINA"],
+ "beach": {"code": "min_walk", "count": 6, "within_metres": 480}}
+```
+
+## Routes
+
+"Staff" are agents and managers. A refusal is `{"error": CODE, "message": …}`. Lists of people, portals and villas take `?limit=` and `?from=`, which is the last page's `next`.
+
+| Route | Who | Body, or what it does |
+|-|-|-|
+| `POST /join` | anyone | `code`, `password`. Accepts an invitation |
+| `POST /login` | anyone | `name`, `password`. Returns a `token` |
+| `POST /logout`, `POST /password` | any person | The second takes `old_password` and `new_password` |
+| `GET /people` | staff | |
+| `POST /people` | manager | `name`, and `role`: `owner`, `agent` or `manager`. Returns a `code` to hand over |
+| `POST /people/:id/invitation` | manager | A new code, for an owner or agent who is locked out |
+| `DELETE /people/:id` | manager | Dismisses them |
+| `GET /portals`, `GET /portals/:portal` | staff | |
+| `PUT /portals/:portal` | manager | The portal's definition. Its id has lower-case letters, digits and hyphens |
+| `GET`, `POST /portals/:portal/keys` | manager | `label`, and the manager's `password`. The `key` is shown once |
+| `DELETE /portals/:portal/keys/:id` | manager | |
+| `GET /villas`, `GET /villas/:id` | staff, its owner | The draft, the confirmed facts and the status on each portal |
+| `POST /villas` | staff | `owner_id`, `draft` |
+| `PUT /villas/:id` | staff | `draft`, and the `revision` that it replaces |
+| `DELETE /villas/:id` | staff | Also takes it off every portal |
+| `PUT /villas/:id/confirmation` | its owner | The `revision` that they read |
+| `DELETE /villas/:id/confirmation` | staff, its owner | Also takes it off every portal |
+| `GET /villas/:id/editions/:portal` | staff | The `edition`, what's `lost` and what's `missing`. `?of=draft` previews the draft |
+| `PUT`, `DELETE /villas/:id/releases/:portal` | staff | Releases or withdraws the edition |
+| `GET /feeds/editions`, `GET /feeds/removals` | a portal's key | `?after=` and `?limit=` |
+| `GET /healthz` | anyone | |
+
+## Describing villas and portals
+
+Only `titles` and `town` are needed in a draft, and only the two limits in a portal. A portal's `required` can name any of an edition's fields, and `notices`.
+
+- **Features** have a `kind` and up to five `qualities`, in lower-case words of the agency's choosing. A portal's category `means` a feature too. It's true of a villa's feature that has that kind and all of those qualities.
+- **Beds** are `single`, `double`, `queen`, `king`, `bunk`, `bed` (of no stated size), `sofa_bed`, `double_sofa_bed` or `cot`. A king or a queen may be listed as a double, a double sofa bed as a sofa bed, and anything but a sofa bed or a cot as a bed. `bed`, `single` and `sofa_bed` sleep one, a cot none, and the others two.
+- **The beach** is in whole units, as above, or in bands: `{"type": "bands", "bands": [{"code": "CERCA", "up_to_metres": 500}]}`.
+- **Titles** go in order of preference, and the first that fits is used.
+- **A description** is a list of sentences, which are dropped from its end until it fits with the `notices`. So put a caveat in the same entry as what it qualifies, or in the notices.
+
+## Collecting the feeds
+
+Start each feed at `after=0`, and then send the `next` that it last returned. Add or replace a villa for an edition, and take it down for a removal notice. A feed has only each villa's latest news, so a notice may name a villa that you never collected. The two feeds share one `sequence`: if you fetch them at the same time, the higher number wins for a villa.
+
+## What's proved, and what's tested
+
+Proved for every villa and portal:
+
+- Each feature code in an edition is a category that one of the villa's features really belongs to.
+- Each line of beds counts no more than the villa has of that category. An edition sleeps no more than the beds hold, nor more than `max_guests`.
+- The beach is never put nearer than it is.
+- A description is its first few sentences, whole, and then every notice. It and the title are within the portal's limits.
+- Something is reported missing if, and only if, the edition lacks a title, the notices or a required field.
+- The functions that choose feature categories, bed categories, beach distances and sentences choose the most that's true and fits.
+
+Proved for every route, and also checked at every change:
+
+- Only a villa's owner confirms it, and just as it's drafted.
+- An edition is only released, or reissued, if it's confirmed and nothing is missing.
+- When confirmed facts or a portal's definition change, each edition that depends on them is reissued or taken down, with a new sequence number.
+
+Checked at every change, but not proved: only staff draft villas and release editions, only a manager defines portals, and the quotas hold.
+
+Only tested:
+
+- That an edition has those functions' full answers, and that its lines of beds together count no bed twice.
+- The list of what was lost, and the reasons for what's missing.
+- That each feed has just its own portal's news, of the confirmed facts, and that a portal that follows its feeds ends up right.
+- Who may see what and manage accounts, and what happens in a race or a crash.
+
+Nothing checks what free text says, apart from the owner who confirms it.
+
+## Sizes
+
+It holds 2,000 villas and 100 portals, and a request's body may have 64 KiB. Full of the slowest records that we could devise, it took about 425 MB of memory. Redefining a portal that had every villa then took 5 s, during which other writes wait.
