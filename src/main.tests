@@ -275,6 +275,25 @@ test "staff preview an edition, with what it loses and lacks" with scenarios {
   })
 }
 
+test "each list comes in pages" with scenarios {
+  with_server(() => {
+    Agency { marta, ana, olga, villa } = agency_with_portals()
+    owner_id = olga.get("/villas/{villa}").text_at("owner_id")
+    expect add_villa(ana, owner_id, casa_azul()).status() == 201
+    for (client, path) in [
+      (marta, "/people"),
+      (ana, "/portals"),
+      (ana, "/villas"),
+      (olga, "/villas"),
+    ] {
+      first = client.get("{path}?limit=1")
+      second = client.get("{path}?limit=1&from={first.text_at("next")}")
+      expect second.json_at("items.0") == client.get(path).json_at("items.1")
+      expect client.get(path).json_at("next") == "null"
+    }
+  })
+}
+
 // ## Releases
 
 fn release(agent: TestClient, villa: Str, portal: Str) -> Reply {
