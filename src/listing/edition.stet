@@ -28,6 +28,7 @@ pub Edition is Json
 pub fn edition_for(villa: Facts, portal: Profile) -> Edition {
   claim features.are_truthful(result.features, villa.features, portal.features)
   claim beds.are_truthful(result.beds, villa.beds, portal.beds)
+  claim beds.add_up(result.beds, villa.beds, portal.beds)
   claim result.sleeps <= beds.capacity(villa.beds)
   claim if villa.max_guests is some(most) { result.sleeps <= most }
   claim if result.beach is some(distance) {
