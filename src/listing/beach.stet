@@ -30,19 +30,23 @@ pub spec fn is_truthful(distance: Distance, metres: Metres, scale: Scale) -> Boo
   }
 }
 
-// Returns none if the beach is beyond every band.
-pub fn distance_on(scale: Scale, metres: Metres) -> Distance? {
-  claim if result is some(distance) { is_truthful(distance, metres, scale) }
-
-  // Nothing nearer would be true.
-  claim match scale {
-    :units(unit) => result is some(distance) and distance.within_metres - unit.metres < metres
+// Whether nothing nearer than `stated` would be true, and it's only none if nothing at all would
+// be.
+pub spec fn is_nearest(stated: Distance?, metres: Metres, scale: Scale) -> Bool {
+  match scale {
+    :units(unit) => stated is some(distance) and distance.within_metres - unit.metres < metres
     :bands(list) => every band in list.bands {
       if metres <= band.up_to_metres {
-        result is some(distance) and distance.within_metres <= band.up_to_metres
+        stated is some(distance) and distance.within_metres <= band.up_to_metres
       }
     }
   }
+}
+
+// Returns none if the beach is beyond every band.
+pub fn distance_on(scale: Scale, metres: Metres) -> Distance? {
+  claim if result is some(distance) { is_truthful(distance, metres, scale) }
+  claim is_nearest(result, metres, scale)
 
   match scale {
     :units(unit) => {

@@ -26,6 +26,7 @@ pub type Edition {
 pub Edition is Json
 
 pub fn edition_for(villa: Facts, portal: Profile) -> Edition {
+  // It overstates nothing, and is within the portal's limits.
   claim features.are_truthful(result.features, villa.features, portal.features)
   claim beds.are_truthful(result.beds, villa.beds, portal.beds)
   claim beds.add_up(result.beds, villa.beds, portal.beds)
@@ -44,6 +45,26 @@ pub fn edition_for(villa: Facts, portal: Profile) -> Edition {
   claim if result.description is some(text) {
     wording.is_faithful(text, villa.description, villa.notices)
       and text.char_count() <= portal.description_limit
+  }
+
+  // It says all that the portal has words and room for.
+  claim features.are_most_specific(result.features, villa.features, portal.features)
+  claim every code in result.features { result.features.count_of(code) == 1 }
+  claim every feature in villa.features {
+    features.is_covered(feature, result.features, portal.features)
+  }
+
+  claim beds.are_most_specific(result.beds, villa.beds, portal.beds)
+  claim result.sleeps == beds.capacity(villa.beds) or result.sleeps == villa.max_guests
+  claim if villa.beach_metres is some(metres) and portal.beach is some(scale) {
+    beach.is_nearest(result.beach, metres, scale)
+  }
+
+  claim wording.is_first_within(result.title, villa.titles, portal.title_limit)
+  claim match result.description {
+    some(text) =>
+      wording.is_fullest(text, villa.description, villa.notices, portal.description_limit)
+    none => villa.notices.join(" ").char_count() > portal.description_limit
   }
 
   claim result.town == villa.town and result.licence == villa.licence

@@ -72,21 +72,44 @@ pub spec fn are_truthful(codes: [Code], features: [Feature], categories: [Catego
   }
 }
 
-// The codes to advertise, each of them once.
-pub fn codes_for(features: [Feature], categories: [Category]) -> List<Code> {
-  claim are_truthful(result, features, categories)
-  claim every feature in features {
+// Whether `codes` has the most specific categories of each feature, and no others.
+pub spec fn are_most_specific(codes: [Code], features: [Feature], categories: [Category]) -> Bool {
+  has_all = every feature in features {
     every category in categories {
-      if is_most_specific(category, feature, categories) { result.has(category.code) }
+      if is_most_specific(category, feature, categories) { codes.has(category.code) }
     }
   }
 
-  claim every code in result {
+  has_all and every code in codes {
     any feature in features {
       any category in categories {
         category.code == code and is_most_specific(category, feature, categories)
       }
     }
+  }
+}
+
+// Whether each category that `feature` belongs to is listed, or else a narrower one of its own is.
+// So a pool is never left out of a portal that has a category for it.
+pub spec fn is_covered(feature: Feature, codes: [Code], categories: [Category]) -> Bool {
+  every wanted in categories {
+    if is_true_of(wanted.means, feature) {
+      any listed in categories {
+        codes.has(listed.code)
+          and is_true_of(listed.means, feature)
+          and is_true_of(wanted.means, listed.means)
+      }
+    }
+  }
+}
+
+// The codes to advertise.
+pub fn codes_for(features: [Feature], categories: [Category]) -> List<Code> {
+  claim are_truthful(result, features, categories)
+  claim are_most_specific(result, features, categories)
+  claim every code in result { result.count_of(code) == 1 }
+  claim every feature in features { is_covered(feature, result, categories) } by {
+    narrowing_ends(feature, categories)
   }
 
   var codes = List<Code>()
@@ -101,4 +124,29 @@ pub fn has_any_code(features: [Feature], categories: [Category]) -> Bool {
   claim result == not codes_for(features, categories).is_empty()
 
   features.any(feature => not most_specific(feature, categories).is_empty())
+}
+
+// Narrowing a true category ends at one that's most specific.
+proof fn narrowing_ends(feature: Feature, categories: [Category]) {
+  claim every wanted in categories {
+    if is_true_of(wanted.means, feature) {
+      any best in categories {
+        is_most_specific(best, feature, categories) and is_true_of(wanted.means, best.means)
+      }
+    }
+  } by {
+    narrowing_ends_within(categories.size, wanted, feature, categories)
+  }
+}
+
+// The same, where only the first `n` categories have to be beaten.
+proof fn narrowing_ends_within(n: Int, wanted: Category, feature: Feature, categories: [Category]) {
+  require 0 <= n <= categories.size, categories.has(wanted)
+  claim if is_true_of(wanted.means, feature) {
+    any best in categories {
+      is_most_specific(best, feature, categories[..n]) and is_true_of(wanted.means, best.means)
+    }
+  }
+
+  if n > 0 { narrowing_ends_within(n - 1, wanted, feature, categories) }
 }

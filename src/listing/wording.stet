@@ -1,12 +1,18 @@
 // Fits a title and a description to a portal's length limits, without cutting either mid-way.
 import ./words { Sentence, Title }
 
+// Whether `chosen` is the first of `titles` that fits, or none if none does.
+pub spec fn is_first_within(chosen: Text?, titles: [Title], limit: Int) -> Bool {
+  title = chosen else return every given in titles { given.char_count() > limit }
+  title.char_count() <= limit and any at in 0..titles.size {
+    titles[at] == title and every earlier in titles[..at] { earlier.char_count() > limit }
+  }
+}
+
 // `titles` are in the agent's order of preference.
 pub fn first_title_within(titles: [Title], limit: Int) -> Title? {
   claim if result is some(title) { titles.has(title) and title.char_count() <= limit }
-  claim if result is none {
-    every title in titles { title.char_count() > limit }
-  }
+  claim is_first_within(result, titles, limit)
 
   titles.first_where(title => title.char_count() <= limit)
 }
@@ -61,6 +67,14 @@ pub spec fn is_faithful(text: Str, sentences: [Sentence], notices: [Sentence]) -
   any count in 0..=sentences.size { text == passage(sentences, count, notices) }
 }
 
+// Whether `text` is faithful, and has no room for the sentence that comes next.
+pub spec fn is_fullest(text: Str, sentences: [Sentence], notices: [Sentence], limit: Int) -> Bool {
+  any count in 0..=sentences.size {
+    text == passage(sentences, count, notices)
+      and (count == sentences.size or passage(sentences, count + 1, notices).char_count() > limit)
+  }
+}
+
 // Returns none if the notices alone are too long.
 pub fn description_within(sentences: [Sentence], notices: [Sentence], limit: Size) -> Text? {
   claim (result is none) == (notices.join(" ").char_count() > limit)
@@ -68,6 +82,7 @@ pub fn description_within(sentences: [Sentence], notices: [Sentence], limit: Siz
     is_faithful(text, sentences, notices) and text.char_count() <= limit
   }
 
+  claim if result is some(text) { is_fullest(text, sentences, notices, limit) }
   claim if sentences_within(sentences, notices, limit) is some(count) {
     result is some(text) and text == passage(sentences, count, notices)
   }
