@@ -22,6 +22,7 @@
 - A title and all of the notices have to fit, whatever the portal requires. Notices alone don't meet a required description.
 - Sleeping places count every confirmed bed, even one that the portal has no category for.
 - A feature is listed under each of its most specific categories, if none of them covers the others.
+- A code that has several meanings states only what they all do. So a sauna that's listed as WELLNESS, which also covers hot tubs, is reported as a loss.
 - Lengths are in Unicode code points. Sentences are joined by one space, and each has to end with . ! ? or …, before any closing quote or bracket.
 - A portal can't have two feature categories that mean the same, but one code may have several meanings. Its bed categories can't repeat a code or a meaning.
 - A draft has up to 10 titles, 100 beds, 100 features, 200 sentences and 200 notices. A portal has up to 300 feature categories and 20 bands.

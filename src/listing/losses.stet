@@ -75,13 +75,17 @@ fn bed_loss(bed: Bed, villa: Facts, portal: Profile) -> BedLoss? {
 }
 
 fn feature_loss(feature: Feature, portal: Profile) -> FeatureLoss? {
-  categories = features.most_specific(feature, portal.features)
+  listed_as = features.codes_for([feature], portal.features)
+
+  // A code that has several meanings only says what they all do.
+  readings = listed_as.map(code => portal.features.filter(category => category.code == code))
+  of_kind = readings.filter(meanings => meanings.all(one => one.means.kind == feature.kind))
   unstated = feature.qualities.filter(quality => {
-    not categories.any(category => category.means.qualities.has(quality))
+    not of_kind.any(meanings => meanings.all(one => one.means.qualities.has(quality)))
   })
 
-  if not categories.is_empty() and unstated.is_empty() { return none }
-  FeatureLoss { feature, listed_as: categories.map(category => category.code), unstated }
+  if not of_kind.is_empty() and unstated.is_empty() { return none }
+  FeatureLoss { feature, listed_as, unstated }
 }
 
 fn beach_loss(villa: Facts, portal: Profile) -> BeachLoss? {

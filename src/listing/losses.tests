@@ -31,3 +31,25 @@ test "the whole description is lost if the notices don't fit" {
   portal = Profile { ..rich_portal(), description_limit: 5 }
   expect description_loss(casa_azul(), portal)?.dropped == casa_azul().description
 }
+
+fn portal_with(categories: features.Categories) -> Profile {
+  Profile { ..rich_portal(), features: categories }
+}
+
+test "a code that also means something else doesn't state the feature in full" {
+  (sauna, hot_tub) = (Feature { kind: "sauna" }, Feature { kind: "hot_tub" })
+  wellness = [sauna, hot_tub].map(means => features.Category { code: "WELLNESS", means })
+  expect feature_loss(sauna, portal_with(wellness))
+    == FeatureLoss { feature: sauna, listed_as: ["WELLNESS"], unstated: [] }
+}
+
+test "a quality is lost unless each of a code's meanings has it" {
+  pool = Feature { kind: "pool", qualities: ["indoor", "private", "heated"] }
+  either = [Word("private"), "heated"].map(quality => features.Category {
+    code: "INDOOR_PLUS",
+    means: Feature { kind: "pool", qualities: ["indoor", quality] },
+  })
+
+  expect feature_loss(pool, portal_with(either))
+    == FeatureLoss { feature: pool, listed_as: ["INDOOR_PLUS"], unstated: ["private", "heated"] }
+}
