@@ -1,9 +1,11 @@
 // What a villa's edition leaves out, or says less exactly than its facts do. A loss doesn't stop a
 // release.
+part loss_terms
+
 import json { Json }
 import ./beach
 import ./beds { Bed }
-import ./edition
+import ./edition { Edition }
 import ./facts { Facts }
 import ./features { Feature }
 import ./profile { Profile }
@@ -30,18 +32,20 @@ pub data FeatureLoss { feature: Feature, listed_as: List<Code>, unstated: List<W
 pub data BeachLoss { metres: Int, listed_as: beach.Distance? }
 
 pub fn losses_in(villa: Facts, portal: Profile) -> List<Loss> {
+  claim if edition.edition_for(villa, portal) returns listed {
+    reports_all(result, listed, villa, portal)
+  }
+
+  claim if edition.edition_for(villa, portal) returns listed {
+    are_real(result, listed, villa, portal)
+  }
+
   var losses = List<Loss>()
   if title_loss(villa, portal) is some(loss) { losses.push(:title(loss)) }
   if description_loss(villa, portal) is some(loss) { losses.push(:description(loss)) }
   if sleeps_loss(villa) is some(loss) { losses.push(:sleeps(loss)) }
-  for bed in Bed.all {
-    if bed_loss(bed, villa, portal) is some(loss) { losses.push(:bed(loss)) }
-  }
-
-  for feature in villa.features {
-    if feature_loss(feature, portal) is some(loss) { losses.push(:feature(loss)) }
-  }
-
+  losses.append(bed_losses(villa, portal))
+  losses.append(feature_losses(villa, portal))
   if beach_loss(villa, portal) is some(loss) { losses.push(:beach(loss)) }
   losses
 }
@@ -53,6 +57,13 @@ fn title_loss(villa: Facts, portal: Profile) -> TitleLoss? {
 }
 
 fn description_loss(villa: Facts, portal: Profile) -> DescriptionLoss? {
+  claim if edition.edition_for(villa, portal) returns listed {
+    match result {
+      some(loss) => is_real(:description(loss), listed, villa, portal)
+      none => states_description(listed, villa)
+    }
+  }
+
   // If the notices don't fit, then none of the description is shown.
   kept = wording.sentences_within(villa.description, villa.notices, portal.description_limit) else 0
   if kept == villa.description.size { return none }
@@ -66,7 +77,22 @@ fn sleeps_loss(villa: Facts) -> SleepsLoss? {
   SleepsLoss { max_guests, listed_as: places }
 }
 
+fn bed_losses(villa: Facts, portal: Profile) -> List<Loss> {
+  claim if edition.edition_for(villa, portal) returns listed {
+    reports_beds(result, listed, villa, portal) and are_real(result, listed, villa, portal)
+  }
+
+  Bed.all.filter_map(bed => Loss.bed(try bed_loss(bed, villa, portal)))
+}
+
 fn bed_loss(bed: Bed, villa: Facts, portal: Profile) -> BedLoss? {
+  claim if edition.edition_for(villa, portal) returns listed {
+    match result {
+      some(loss) => is_real(:bed(loss), listed, villa, portal) and loss.bed == bed
+      none => not villa.beds.has(bed) or states_bed(listed, bed, portal)
+    }
+  }
+
   count = villa.beds.count(other => other == bed)
   advertised = beds.advertised_as(bed, portal.beds)
   if count == 0 or advertised == bed { return none }
@@ -74,18 +100,36 @@ fn bed_loss(bed: Bed, villa: Facts, portal: Profile) -> BedLoss? {
   BedLoss { bed, count, listed_as: category?.code }
 }
 
+fn feature_losses(villa: Facts, portal: Profile) -> List<Loss> {
+  claim if edition.edition_for(villa, portal) returns listed {
+    reports_features(result, listed, villa, portal) and are_real(result, listed, villa, portal)
+  }
+
+  villa.features.filter_map(feature => Loss.feature(try feature_loss(feature, portal)))
+}
+
 fn feature_loss(feature: Feature, portal: Profile) -> FeatureLoss? {
+  claim (result is none) == is_told_in_full(feature, portal)
+  claim if result is some(loss) { loss.feature == feature and is_true_of_feature(loss, portal) }
+
   listed_as = features.codes_for([feature], portal.features)
-
-  // A code that has several meanings only says what they all do.
-  readings = listed_as.map(code => portal.features.filter(category => category.code == code))
-  of_kind = readings.filter(meanings => meanings.all(one => one.means.kind == feature.kind))
-  unstated = feature.qualities.filter(quality => {
-    not of_kind.any(meanings => meanings.all(one => one.means.qualities.has(quality)))
-  })
-
-  if not of_kind.is_empty() and unstated.is_empty() { return none }
+  unstated = feature.qualities.filter(quality => not codes_say(listed_as, feature, quality, portal))
+  if codes_say(listed_as, feature, none, portal) and unstated.is_empty() { return none }
   FeatureLoss { feature, listed_as, unstated }
+}
+
+// Whether the feature's codes say its kind, and `quality` if that's given. A code that has several
+// meanings only says what they all do.
+fn codes_say(codes: [Code], feature: Feature, quality: Word?, portal: Profile) -> Bool {
+  claim if features.are_most_specific(codes, [feature], portal.features) {
+    result == is_told(feature, quality, portal)
+  }
+
+  codes.any(code => portal.features.all(category => {
+    if category.code != code { return true }
+    if quality is some(word) and not category.means.qualities.has(word) { return false }
+    category.means.kind == feature.kind
+  }))
 }
 
 fn beach_loss(villa: Facts, portal: Profile) -> BeachLoss? {
