@@ -31,9 +31,26 @@ spec fn is_filled(listed: Edition, villa: Facts, field: Field) -> Bool {
   }
 }
 
+// What a gap in `field` has to be put down to.
+spec fn is_to_blame(reason: Reason, villa: Facts, field: Field) -> Bool {
+  (is_given, otherwise) = match field {
+    :title | :town => (true, Reason.too_long)
+    :description => (not villa.description.is_empty(), Reason.too_long)
+    :notices => (not villa.notices.is_empty(), Reason.too_long)
+    :beds => (not villa.beds.is_empty(), Reason.no_category)
+    :features => (not villa.features.is_empty(), Reason.no_category)
+    :beach => (villa.beach_metres is not none, Reason.no_category)
+    // Every portal can state these, if they're given.
+    :licence | :bedrooms | :bathrooms | :sleeps => return reason is :not_given
+  }
+
+  reason == if is_given { otherwise } else { Reason.not_given }
+}
+
 // Why the edition would have nothing in `field`, or none if it would have something.
 fn why_empty(villa: Facts, portal: Profile, field: Field) -> Reason? {
   claim (result is none) == is_filled(edition.edition_for(villa, portal), villa, field)
+  claim if result is some(reason) { is_to_blame(reason, villa, field) }
 
   match field {
     :title => {
@@ -80,12 +97,34 @@ pub spec fn is_complete(listed: Edition, villa: Facts, portal: Profile) -> Bool 
 }
 
 pub fn gaps_in(villa: Facts, portal: Profile) -> List<Gap> {
+  claim every gap in result {
+    is_needed(villa, portal, gap.field) and why_empty(villa, portal, gap.field) == gap.reason
+  }
+
+  claim every field: Field {
+    if is_needed(villa, portal, field) and why_empty(villa, portal, field) is not none {
+      result.any(gap => gap.field == field)
+    }
+  }
+
   claim result.is_empty() == every field: Field {
     if is_needed(villa, portal, field) { why_empty(villa, portal, field) is none }
   }
 
   needed = Field.all.filter(field => is_needed(villa, portal, field))
   needed.filter_map(field => Gap { field, reason: try why_empty(villa, portal, field) })
+}
+
+// A field is reported, with the right reason, just when it's wanted and the edition lacks it.
+pub proof fn each_gap_is_named(villa: Facts, portal: Profile, field: Field) {
+  claim if edition.edition_for(villa, portal) returns listed
+      and gaps_in(villa, portal) returns gaps {
+    is_wanted = portal.required.has(field)
+      or field is :title
+      or (field is :notices and not villa.notices.is_empty())
+    gaps.any(gap => gap.field == field) == (is_wanted and not is_filled(listed, villa, field))
+      and every gap in gaps { is_to_blame(gap.reason, villa, gap.field) }
+  }
 }
 
 pub proof fn no_gaps_means_complete(villa: Facts, portal: Profile) {
@@ -96,6 +135,18 @@ pub proof fn no_gaps_means_complete(villa: Facts, portal: Profile) {
     prove (listed.title is not none) == is_filled(listed, villa, :title)
     prove if not villa.notices.is_empty() {
       (listed.description is not none) == is_filled(listed, villa, :notices)
+    }
+
+    prove if villa.notices.is_empty() { listed.description is not none }
+    if gaps_in(villa, portal) returns gaps {
+      each_gap_is_named(villa, portal, :title)
+      each_gap_is_named(villa, portal, :notices)
+      if gaps.first() is some(gap) { each_gap_is_named(villa, portal, gap.field) }
+      prove every field in portal.required {
+        if gaps.is_empty() { is_filled(listed, villa, field) }
+      } by {
+        each_gap_is_named(villa, portal, field)
+      }
     }
   }
 }
