@@ -31,12 +31,40 @@ pub ListingIndexes is store.Indexes<(Text, Text), Listing> {
   }
 }
 
+// Whether the villa has confirmed facts, which lack nothing that the portal needs.
+pub spec fn State.qualifies(self, portal: Str, villa: Str) -> Bool {
+  @portals.row(portal) is some(profile)
+    and @confirmations.row(villa) is some(confirmed)
+    and gaps.gaps_in(confirmed.facts, profile).is_empty()
+}
+
+// What the feeds rely on. A new server starts with it, and `State.rules` has every change keep it.
+pub spec fn State.is_valid(self) -> Bool {
+  @is_numbered() and every portal: Text {
+    every villa: Text {
+      if @is_released(portal, villa) { @qualifies(portal, villa) }
+    }
+  }
+}
+
+// Whether each of a portal's listings has a sequence number of its own, from 1 up to the last.
+pub spec fn State.is_numbered(self) -> Bool {
+  every portal: Text {
+    @last_sequence(portal) >= 0 and every villa: Text {
+      if @listings.row((portal, villa)) is some(listing) {
+        0 < listing.sequence <= @last_sequence(portal) and every other: Text {
+          if @listings.row((portal, other))?.sequence == listing.sequence { other == villa }
+        }
+      }
+    }
+  }
+}
+
+pub proof fn new_state_is_valid() { claim State {}.is_valid() }
+
 // Why the villa can't be on the portal as things stand, or none if it can.
 pub fn State.obstacle(self, portal: Str, villa: Str) -> Obstacle? {
-  claim (result is none)
-    == (@portals.row(portal) is some(profile)
-      and @confirmations.row(villa) is some(confirmed)
-      and gaps.gaps_in(confirmed.facts, profile).is_empty())
+  claim (result is none) == @qualifies(portal, villa)
 
   profile = @portals.get(portal) else panic("portals are never removed")
   confirmed = @confirmations.get(villa) else return :unconfirmed
@@ -59,23 +87,35 @@ pub fn State.withdraw(edit self, portal: Str, villa: Str, now: Moment) {
 }
 
 pub fn State.define_portal(edit self, portal: Str, take profile: Profile, now: Moment) {
+  claim if (old self).is_valid() { @is_valid() and tells_of_every_change(old self, self) }
+
   if @portals.get(portal) == profile { return }
   @portals.put(portal, profile)
   keys = @listings.all().under(portal).keys()
   for done, key in keys {
     invariant only_adds_news(old self, self)
+    invariant news_qualifies(old self, self)
+    invariant if (old self).is_numbered() { @is_numbered() }
     invariant every at in 0..done { is_down_or_reissued(old self, self, portal, keys[at].1) }
 
     @reissue(portal, key.1, now)
   }
+
+  prove every villa: Text { is_down_or_reissued(old self, self, portal, villa) } by {
+    prove if @listings.row((portal, villa)) is not none { keys.has((portal, villa)) }
+  }
 }
 
 pub fn State.confirm(edit self, villa: Str, take confirmation: Confirmation, now: Moment) {
+  claim if (old self).is_valid() { @is_valid() and tells_of_every_change(old self, self) }
+
   @confirmations.put(villa, confirmation)
   @reissue_everywhere(villa, now)
 }
 
 pub fn State.retract(edit self, villa: Str, now: Moment) {
+  claim if (old self).is_valid() { @is_valid() and tells_of_every_change(old self, self) }
+
   @confirmations.remove(villa)
   @reissue_everywhere(villa, now)
 }
@@ -84,6 +124,8 @@ fn State.reissue_everywhere(edit self, villa: Str, now: Moment) {
   portals = @portals.all().keys()
   for done, portal in portals {
     invariant only_adds_news(old self, self)
+    invariant news_qualifies(old self, self)
+    invariant if (old self).is_numbered() { @is_numbered() }
     invariant every at in 0..done { is_down_or_reissued(old self, self, portals[at], villa) }
 
     @reissue(portal, villa, now)
@@ -103,6 +145,8 @@ fn State.reissue(edit self, portal: Str, villa: Str, now: Moment) {
 }
 
 fn State.announce(edit self, portal: Str, villa: Str, status: Status, now: Moment) {
+  claim if (old self).is_numbered() { @is_numbered() }
+
   sequence = @last_sequence(portal) + 1
   @last_sequences.put(portal, sequence)
   @listings.put((portal, villa), Listing { status, sequence, changed_at: now })
@@ -117,6 +161,35 @@ spec fn only_adds_news(before: State, after: State) -> Bool {
       after.listings.row((portal, villa)) == before.listings.row((portal, villa))
         or (after.listings.row((portal, villa)) is some(latest)
           and before.last_sequence(portal) < latest.sequence <= after.last_sequence(portal))
+    }
+  }
+}
+
+// Whether every listing that has changed, and is released, qualifies.
+spec fn news_qualifies(before: State, after: State) -> Bool {
+  every portal: Text {
+    every villa: Text {
+      after.listings.row((portal, villa)) == before.listings.row((portal, villa))
+        or not after.is_released(portal, villa)
+        or after.qualifies(portal, villa)
+    }
+  }
+}
+
+// Whether every edition that appears, goes or may read differently has a sequence number that its
+// portal can't have seen yet.
+spec fn tells_of_every_change(before: State, after: State) -> Bool {
+  every portal: Text {
+    every villa: Text {
+      is_same = before.is_released(portal, villa) == after.is_released(portal, villa)
+        and if after.is_released(portal, villa) {
+          before.confirmations.row(villa) == after.confirmations.row(villa)
+            and before.portals.row(portal) == after.portals.row(portal)
+        }
+
+      is_same
+        or (after.listings.row((portal, villa)) is some(latest)
+          and latest.sequence > before.last_sequence(portal))
     }
   }
 }

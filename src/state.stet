@@ -96,7 +96,6 @@ pub State is saved_state.Stored {
 
     tx.guard_rule("only staff release an edition", released_by_staff)
 
-    // The next two together keep every released edition confirmed and complete.
     qualifies = listings.all_changes(before.listings, ((portal, villa), _, listing) => {
       listing?.status != :released or after.obstacle(portal, villa) is none
     })
@@ -147,6 +146,12 @@ pub State is saved_state.Stored {
       villas.size() <= max_villas,
       message: "There are too many villas.",
     )
+
+    // The rules above only read what has changed. These speak of every row, and never run.
+    if not tx.skips_proof {
+      proved require if before.is_valid() { after.is_valid() }
+      proved require if before.is_valid() { tells_of_every_change(before, after) }
+    }
   }
 }
 
