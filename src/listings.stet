@@ -15,16 +15,22 @@ pub data Listing { status: Status, sequence: Int, changed_at: Moment }
 
 pub type Feed = editions | removals
 
+// Each is by portal and sequence number. The feeds have one each, since their proofs can't follow a
+// range of keys that have three parts.
 pub data ListingIndexes {
-  feed: store.Index<(Text, Text, Int)>,  // portal, feed and sequence
+  editions: store.Index<(Text, Int)>,
+  removals: store.Index<(Text, Int)>,
   sequence: store.Index<(Text, Int)>,
 }
 
 pub ListingIndexes is store.Indexes<(Text, Text), Listing> {
   fn add_keys(edit self, key: (Text, Text), listing: Listing) {
     (portal, _) = key
-    feed: Feed = if listing.status is :released { :editions } else { :removals }
-    @feed.add((portal, feed.name, listing.sequence))
+    if listing.status is :released {
+      @editions.add((portal, listing.sequence))
+    } else {
+      @removals.add((portal, listing.sequence))
+    }
 
     // If two shared a number, a batch that ended between them would skip the second.
     @sequence.add_unique((portal, listing.sequence))
