@@ -83,24 +83,31 @@ pub fn State.is_released(self, portal: Str, villa: Str) -> Bool {
 
 // Returns what stands in the way, if the villa can't be released.
 pub fn State.release(edit self, portal: Str, villa: Str, now: Moment) -> Obstacle? {
+  claim (result is none) == (old self).qualifies(portal, villa)
+  claim if result is none { @is_released(portal, villa) }
+
   if @obstacle(portal, villa) is some(obstacle) { return obstacle }
   if not @is_released(portal, villa) { @announce(portal, villa, :released, now) }
   none
 }
 
 pub fn State.withdraw(edit self, portal: Str, villa: Str, now: Moment) {
+  claim not @is_released(portal, villa)
+
   if @is_released(portal, villa) { @announce(portal, villa, :withdrawn, now) }
 }
 
 pub fn State.define_portal(edit self, portal: Str, take profile: Profile, now: Moment) {
+  claim @portals.row(portal) == old profile
   claim if (old self).is_valid() { @is_valid() and tells_of_every_change(old self, self) }
+  claim if (old self).is_valid() { keeps_up_what_qualifies(old self, self) }
 
   if @portals.get(portal) == profile { return }
   @portals.put(portal, profile)
   keys = @listings.all().under(portal).keys()
   for done, key in keys {
     invariant only_adds_news(old self, self)
-    invariant news_qualifies(old self, self)
+    invariant news_follows_facts(old self, self)
     invariant if (old self).is_numbered() { @is_numbered() }
     invariant every at in 0..done { is_down_or_reissued(old self, self, portal, keys[at].1) }
 
@@ -110,27 +117,41 @@ pub fn State.define_portal(edit self, portal: Str, take profile: Profile, now: M
   prove every villa: Text { is_down_or_reissued(old self, self, portal, villa) } by {
     prove if @listings.row((portal, villa)) is not none { keys.has((portal, villa)) }
   }
+
+  proof reissuing_is_enough(old self, self)
 }
 
 pub fn State.confirm(edit self, villa: Str, take confirmation: Confirmation, now: Moment) {
+  claim @confirmations.row(villa) == old confirmation
   claim if (old self).is_valid() { @is_valid() and tells_of_every_change(old self, self) }
+  claim if (old self).is_valid() { keeps_up_what_qualifies(old self, self) }
 
   @confirmations.put(villa, confirmation)
   @reissue_everywhere(villa, now)
+  proof reissuing_is_enough(old self, self)
 }
 
 pub fn State.retract(edit self, villa: Str, now: Moment) {
+  claim @confirmations.row(villa) is none
   claim if (old self).is_valid() { @is_valid() and tells_of_every_change(old self, self) }
+  claim if (old self).is_valid() { keeps_up_what_qualifies(old self, self) }
 
   @confirmations.remove(villa)
   @reissue_everywhere(villa, now)
+  proof reissuing_is_enough(old self, self)
 }
 
 fn State.reissue_everywhere(edit self, villa: Str, now: Moment) {
+  claim only_adds_news(old self, self) and news_follows_facts(old self, self)
+  claim if (old self).is_numbered() { @is_numbered() }
+  claim every portal: Text {
+    if @portals.row(portal) is not none { is_down_or_reissued(old self, self, portal, villa) }
+  }
+
   portals = @portals.all().keys()
   for done, portal in portals {
     invariant only_adds_news(old self, self)
-    invariant news_qualifies(old self, self)
+    invariant news_follows_facts(old self, self)
     invariant if (old self).is_numbered() { @is_numbered() }
     invariant every at in 0..done { is_down_or_reissued(old self, self, portals[at], villa) }
 
@@ -171,13 +192,23 @@ spec fn only_adds_news(before: State, after: State) -> Bool {
   }
 }
 
-// Whether every listing that has changed, and is released, qualifies.
-spec fn news_qualifies(before: State, after: State) -> Bool {
+// Whether every listing that has changed was released, and still is just if it qualifies.
+spec fn news_follows_facts(before: State, after: State) -> Bool {
   every portal: Text {
     every villa: Text {
       after.listings.row((portal, villa)) == before.listings.row((portal, villa))
-        or not after.is_released(portal, villa)
-        or after.qualifies(portal, villa)
+        or (before.is_released(portal, villa)
+          and after.is_released(portal, villa) == after.qualifies(portal, villa))
+    }
+  }
+}
+
+// Whether the released editions are just those that were released before, and still qualify.
+spec fn keeps_up_what_qualifies(before: State, after: State) -> Bool {
+  every portal: Text {
+    every villa: Text {
+      after.is_released(portal, villa)
+        == (before.is_released(portal, villa) and after.qualifies(portal, villa))
     }
   }
 }
@@ -188,14 +219,37 @@ spec fn tells_of_every_change(before: State, after: State) -> Bool {
   every portal: Text {
     every villa: Text {
       is_same = before.is_released(portal, villa) == after.is_released(portal, villa)
-        and if after.is_released(portal, villa) {
-          before.confirmations.row(villa) == after.confirmations.row(villa)
-            and before.portals.row(portal) == after.portals.row(portal)
-        }
+        and if after.is_released(portal, villa) { has_same_sources(before, after, portal, villa) }
 
       is_same
         or (after.listings.row((portal, villa)) is some(latest)
           and latest.sequence > before.last_sequence(portal))
     }
+  }
+}
+
+// Whether the edition is derived from the same facts and the same definition as before.
+spec fn has_same_sources(before: State, after: State, portal: Str, villa: Str) -> Bool {
+  before.confirmations.row(villa) == after.confirmations.row(villa)
+    and before.portals.row(portal) == after.portals.row(portal)
+}
+
+proof fn reissuing_is_enough(before: State, after: State) {
+  require only_adds_news(before, after), news_follows_facts(before, after)
+  require if before.is_valid() {
+    after.is_numbered() and every portal: Text {
+      every villa: Text {
+        if before.is_released(portal, villa) {
+          is_down_or_reissued(before, after, portal, villa)
+            or has_same_sources(before, after, portal, villa)
+        }
+      }
+    }
+  }
+
+  claim if before.is_valid() {
+    after.is_valid()
+      and tells_of_every_change(before, after)
+      and keeps_up_what_qualifies(before, after)
   }
 }
