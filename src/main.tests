@@ -1,5 +1,6 @@
 // These tests run the real server on a simulated network, disk and clock.
 import json
+import random
 import tasks
 import server/access_test { Customer }
 import server/request_search
@@ -461,106 +462,269 @@ test "deleting a villa leaves a removal notice for each portal that had it" with
 
 // ## A model of the feeds
 
+type Site = sol | mar                // the two portals
+type Plot = javea | denia | moraira  // where each villa is, which is also its town
 type House = usual | poolless | unlicensed
 type Demands = lax | strict  // A strict portal requires a licence, and has its own codes.
+type BatchSize = Int where 1 <= it <= 3
 
 type Step =
-  | edit_draft(House)
-  | confirm
-  | retract
-  | release
-  | withdraw
-  | define(Demands)
-  | collect(Feed)
+  | edit_draft(Plot, House)
+  | confirm(Plot)
+  | retract(Plot)
+  | redraft(Plot)  // deletes the villa, and drafts a new one
+  | release(Plot, Site)
+  | withdraw(Plot, Site)
+  | define(Site, Demands)
+  | collect(Site, Feed, BatchSize)
   | restart
 
-// What the portal "sol" ought to show, worked out from the rules in NOTES.md.
-data Model {
-  draft: House = :usual,
-  confirmed: House? = :usual,
-  demands: Demands = :lax,
-  is_up: Bool = true,
+fn facts_of(plot: Plot, house: House) -> Facts {
+  usual = Facts { ..casa_azul(), town: plot.name }
+  match house {
+    :usual => usual
+    :poolless => Facts { ..usual, features: [] }
+    :unlicensed => Facts { ..usual, licence: none }
+  }
 }
 
-fn Model.apply(edit self, step: Step) {
-  match step {
-    :edit_draft(house) => @draft = house
-    :confirm => @confirmed = @draft
-    :retract => @confirmed = none
-    :release => @is_up = true
-    :withdraw => @is_up = false
-    :define(demands) => @demands = demands
-    :collect(_) | :restart => {}
+// The edition, written out by hand.
+fn expected_edition(plot: Plot, house: House, demands: Demands) -> Text {
+  (title, terrace, beds, features, beach) = match demands {
+    :lax => (
+      "Casa Azul",
+      "",
+      `[{"code":"DOBLE","count":1},{"code":"INDIVIDUAL","count":2}]`,
+      `["PISCINA"]`,
+      `{"code":"CERCA","within_metres":500}`,
+    )
+    :strict => (
+      "Casa Azul, a quiet villa above the bay",
+      " The terrace faces south.",
+      `[{"code":"king","count":1},{"code":"twin","count":2},{"code":"sofa","count":1}]`,
+      `["pool.private","pool.heated","bbq"]`,
+      `{"code":"m","count":430,"within_metres":430}`,
+    )
   }
 
-  if @confirmed is none or (@confirmed == :unlicensed and @demands is :strict) { @is_up = false }
+  description = "A whitewashed house with sea views.{terrace} The pool is not fenced."
+  licence = if house is :unlicensed { "" } else { `"licence":"VT-123456-A",` }
+  "\{\"title\":\"{title}\",\"town\":\"{plot.name}\",\"description\":\"{description}\",{licence}"
+    + `"bedrooms":3,"bathrooms":2,"sleeps":6,`
+    + "\"beds\":{beds},\"features\":{if house is :poolless { "[]" } else { features }},"
+    + "\"beach\":{beach}}"
 }
 
-fn Model.shown_features(self) -> Text? {
-  if not @is_up { return none }
-  if @confirmed == :poolless { return "[]" }
-  if @demands is :lax { `["PISCINA"]` } else { `["pool.private","pool.heated","bbq"]` }
+data ModelVilla {
+  id: Text,
+  revision: Int = 1,
+  draft: House = :usual,
+  confirmed: (Int, House)? = none,
+  is_up: [Bool; 2] = [false, false],  // by Site
 }
 
-// What the portal does show, having followed its feeds. It keeps a position in each.
-data Mirror { positions: Map<Feed, Int> = Map(), shown_features: Text? = none }
+// What the portals ought to show and to hear, worked out from the rules in NOTES.md.
+data Model {
+  villas: List<ModelVilla>,                 // by Plot
+  demands: [Demands; 2] = [:lax, :strict],  // by Site
+  unheard: Set<(Site, Text)> = Set(),       // the villas that have news for each portal
+}
 
-fn Mirror.collect(edit self, portal: TestClient, feed: Feed) {
-  reply = portal.get("/feeds/{feed.name}?after={@positions.get(feed) else 0}")
+fn Model.shown(self, site: Site, id: Str) -> Text? {
+  at = try @villas.find_where(villa => villa.id == id and villa.is_up[Int(site)])
+  expected_edition(Plot.all[at], (try @villas[at].confirmed).1, @demands[Int(site)])
+}
+
+fn Model.obstacle(self, plot: Plot, site: Site) -> Text? {
+  (_, house) = @villas[Int(plot)].confirmed else return "unconfirmed"
+  if house is :unlicensed and @demands[Int(site)] is :strict { "incomplete" } else { none }
+}
+
+fn Model.set_up(edit self, plot: Plot, site: Site, is_up: Bool) {
+  edit villa = @villas[Int(plot)]
+  if villa.is_up[Int(site)] != is_up { @unheard.add((site, villa.id)) }
+  villa.is_up[Int(site)] = is_up
+}
+
+// What the edition comes from has changed.
+fn Model.follow(edit self, plot: Plot, site: Site) {
+  if not @villas[Int(plot)].is_up[Int(site)] { return }
+  @unheard.add((site, @villas[Int(plot)].id))
+  @set_up(plot, site, @obstacle(plot, site) is none)
+}
+
+fn Model.set_confirmed(edit self, plot: Plot, confirmed: (Int, House)?) {
+  if @villas[Int(plot)].confirmed == confirmed { return }
+  @villas[Int(plot)].confirmed = confirmed
+  for site in Site.all { @follow(plot, site) }
+}
+
+// What a portal does show, having followed its feeds. It keeps a position in each.
+data Mirror {
+  client: TestClient,
+  positions: Map<Feed, Int> = Map(),
+  // each villa's sequence number, and its edition if it's up
+  news: Map<Text, (Int, Text?)> = Map(),
+}
+
+// Collects one batch. Returns the ids of its villas, and whether there are more.
+fn Mirror.collect(edit self, feed: Feed, limit: BatchSize) -> (List<Text>, Bool) {
+  after = @positions.get(feed) else 0
+  reply = @client.get("/feeds/{feed.name}?after={after}&limit={limit}")
   @positions[feed] = reply.int_at("next")
-  if reply.int_at("items.size") == 0 { return }
-  @shown_features = if feed is :editions { reply.json_at("items.0.edition.features") } else { none }
+
+  var ids = List<Text>()
+  for at in 0..reply.int_at("items.size") {
+    (id, sequence) = (reply.text_at("items.{at}.villa_id"), reply.int_at("items.{at}.sequence"))
+    edition: Text? = if feed is :editions { reply.json_at("items.{at}.edition") } else { none }
+    if sequence > (@news.get(id)?.0 else 0) { @news[id] = (sequence, edition) }
+    ids.push(id)
+  }
+
+  has_more = reply.json_at("has_more") == "true"
+  expect if has_more { ids.size == limit } else { ids.size <= limit }
+  (ids, has_more)
 }
 
-fn take_step(people: Agency, step: Step) {
-  Agency { marta, ana, olga, villa } = people
-  revision = ana.get("/villas/{villa}").int_at("revision")
-  match step {
-    :edit_draft(house) => {
-      draft = match house {
-        :usual => casa_azul()
-        :poolless => without_pool()
-        :unlicensed => Facts { ..casa_azul(), licence: none }
-      }
+// The real server and its portals, beside the model.
+data Trial { people: Agency, owner_id: Text, model: Model, mirrors: List<Mirror> }
 
-      expect revise(ana, villa, revision, draft).status() == 200
+// Every villa starts on both portals, which haven't collected anything.
+fn Trial.new() -> Trial {
+  people = agency_with_portals()
+  owner_id = people.olga.get("/villas/{people.villa}").text_at("owner_id")
+  villas = Plot.all.map(plot => ModelVilla {
+    id: add_villa(people.ana, owner_id, facts_of(plot, :usual)).text_at("id"),
+  })
+
+  mirrors = Site.all.map(site => Mirror { client: as_portal(people.marta, site.name) })
+  var trial = Trial { people, owner_id, model: Model { villas }, mirrors }
+  for plot in Plot.all {
+    trial.take_step(:confirm(plot))
+    for site in Site.all { trial.take_step(:release(plot, site)) }
+  }
+
+  trial
+}
+
+fn Trial.take_step(edit self, step: Step) {
+  Agency { marta, ana, olga, .. } = @people
+  match step {
+    :edit_draft(plot, house) => {
+      edit villa = @model.villas[Int(plot)]
+      expect revise(ana, villa.id, villa.revision, facts_of(plot, house)).status() == 200
+      villa.revision += 1
+      villa.draft = house
     }
-    :confirm => expect confirm(olga, villa, revision).status() == 200
-    :retract => expect olga.delete("/villas/{villa}/confirmation").status() == 204
-    :release => _ = release(ana, villa, "sol")  // The model says whether this takes effect.
-    :withdraw => expect ana.delete("/villas/{villa}/releases/sol").status() == 204
-    :define(demands) => {
+    :confirm(plot) => {
+      ModelVilla { id, revision, draft, .. } = @model.villas[Int(plot)]
+      expect confirm(olga, id, revision).status() == 200
+      @model.set_confirmed(plot, (revision, draft))
+    }
+    :retract(plot) => {
+      expect olga.delete("/villas/{@id_of(plot)}/confirmation").status() == 204
+      @model.set_confirmed(plot, none)
+    }
+    :redraft(plot) => {
+      expect ana.delete("/villas/{@id_of(plot)}").status() == 204
+      @model.set_confirmed(plot, none)
+      id = add_villa(ana, @owner_id, facts_of(plot, :usual)).text_at("id")
+      @model.villas[Int(plot)] = ModelVilla { id }
+    }
+    :release(plot, site) => {
+      reply = release(ana, @id_of(plot), site.name)
+      if @model.obstacle(plot, site) is some(obstacle) {
+        expect reply.status() == 409 and reply.text_at("error") == obstacle
+      } else {
+        expect reply.status() == 204
+        @model.set_up(plot, site, true)
+      }
+    }
+    :withdraw(plot, site) => {
+      expect ana.delete("/villas/{@id_of(plot)}/releases/{site.name}").status() == 204
+      @model.set_up(plot, site, false)
+    }
+    :define(site, demands) => {
       profile = if demands is :lax { plain_portal_json } else { rich_portal_json }
-      expect marta.put("/portals/sol", profile).status() == 200
+      expect marta.put("/portals/{site.name}", profile).status() == 200
+      if replace(edit @model.demands[Int(site)], demands) != demands {
+        for plot in Plot.all { @model.follow(plot, site) }
+      }
     }
+    :collect(site, feed, limit) => _ = @collect(site, feed, limit)
     :restart => {
       kill()
       start([])
     }
-    :collect(_) => {}
   }
+}
+
+fn Trial.id_of(self, plot: Plot) -> Text { @model.villas[Int(plot)].id }
+
+// Each item has to be news to the portal, and true now. Returns whether there's more.
+fn Trial.collect(edit self, site: Site, feed: Feed, limit: BatchSize) -> Bool {
+  (ids, has_more) = @mirrors[Int(site)].collect(feed, limit)
+  for id in ids {
+    expect @model.unheard.swap_remove((site, id))
+    expect @mirrors[Int(site)].news[id].1 == @model.shown(site, id)
+  }
+
+  has_more
+}
+
+// Whichever feed a portal catches up on first, it then shows just what it ought to.
+fn Trial.expect_portals_can_catch_up(self) {
+  for (order, limit) in [([Feed.editions, :removals], 1), ([:removals, :editions], 2)] {
+    var trial = copy self
+    for site in Site.all {
+      for feed in order {
+        while trial.collect(site, feed, limit) {}
+      }
+
+      news = trial.mirrors[Int(site)].news
+      expect news.all((id, (_, edition)) => edition == @model.shown(site, id))
+      expect @model.villas.all(villa => news.has(villa.id) or not villa.is_up[Int(site)])
+    }
+
+    expect trial.model.unheard.is_empty()
+  }
+}
+
+fn follow_steps(steps: [Step]) {
+  with_server(() => {
+    var trial = Trial.new()
+    for step in steps {
+      trial.take_step(step)
+      trial.expect_portals_can_catch_up()
+    }
+  })
 }
 
 test "a portal that collects its feeds at any times, in either order, ends up right" (
   steps: List<Step>,
 ) with scenarios {
   set_time_limit(5m)
-  with_server(() => {
-    people = agency_with_releases()
-    sol = as_portal(people.marta, "sol")
-    var model = Model {}, mirror = Mirror {}
-    for step in steps {
-      take_step(people, step)
-      model.apply(step)
-      if step is :collect(feed) { mirror.collect(sol, feed) }
+  follow_steps(steps)
+}
 
-      for order in [[Feed.editions, :removals], [:removals, :editions]] {
-        var caught_up = copy mirror
-        for feed in order { caught_up.collect(sol, feed) }
-        expect caught_up.shown_features == model.shown_features()
-      }
+// Generated lists are short, and soon leave most villas down. This run is long, and mostly
+// releases, withdraws and collects.
+test "villas that keep moving between the feeds are never missed by small batches" (seed: u64)
+    with scenarios {
+  set_time_limit(5m)
+  var rng = random.new(seed)
+  follow_steps(List.filled_by(60, _ => {
+    (plot, site) = (Plot.all[rng.below(3)], Site.all[rng.below(2)])
+    match rng.below(20) {
+      0..=4 => Step.release(plot, site)
+      5..=7 => :withdraw(plot, site)
+      8..=9 => :confirm(plot)
+      10 => :edit_draft(plot, House.all[rng.below(3)])
+      11 => :define(site, Demands.all[rng.below(2)])
+      12 => if rng.below(2) == 0 { :retract(plot) } else { :redraft(plot) }
+      else => :collect(site, Feed.all[rng.below(2)], 1 + rng.below(2))
     }
-  })
+  }))
 }
 
 // ## Races and failures
