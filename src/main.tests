@@ -567,12 +567,21 @@ data Mirror {
   news: Map<Text, (Int, Text?)> = Map(),
 }
 
+fn Mirror.fetch(self, feed: Feed, limit: BatchSize) -> Reply {
+  @client.get("/feeds/{feed.name}?after={@positions.get(feed) else 0}&limit={limit}")
+}
+
 // Collects one batch. Returns the ids of its villas, and whether there are more.
 fn Mirror.collect(edit self, feed: Feed, limit: BatchSize) -> (List<Text>, Bool) {
-  after = @positions.get(feed) else 0
-  reply = @client.get("/feeds/{feed.name}?after={after}&limit={limit}")
-  @positions[feed] = reply.int_at("next")
+  reply = @fetch(feed, limit)
+  ids = @take_in(feed, reply)
+  has_more = reply.json_at("has_more") == "true"
+  expect if has_more { ids.size == limit } else { ids.size <= limit }
+  (ids, has_more)
+}
 
+fn Mirror.take_in(edit self, feed: Feed, reply: Reply) -> List<Text> {
+  @positions[feed] = reply.int_at("next")
   var ids = List<Text>()
   for at in 0..reply.int_at("items.size") {
     (id, sequence) = (reply.text_at("items.{at}.villa_id"), reply.int_at("items.{at}.sequence"))
@@ -581,9 +590,7 @@ fn Mirror.collect(edit self, feed: Feed, limit: BatchSize) -> (List<Text>, Bool)
     ids.push(id)
   }
 
-  has_more = reply.json_at("has_more") == "true"
-  expect if has_more { ids.size == limit } else { ids.size <= limit }
-  (ids, has_more)
+  ids
 }
 
 // The real server and its portals, beside the model.
@@ -744,6 +751,41 @@ test "a release that races with a retraction never leaves the villa on the porta
     expect statuses == [204, 204] or statuses == [409, 204]
     expect sequences(sol, "editions") == []
     expect sequences(sol, "removals").size == if statuses[0] == 204 { 1 } else { 0 }
+  })
+}
+
+test "a portal that fetches both feeds at once, while villas move between them, ends up right"
+    with scenarios {
+  with_server(() => {
+    trial = Trial.new()
+    Agency { marta, ana, olga, .. } = trial.people
+    (javea, denia) = (trial.id_of(:javea), trial.id_of(:denia))
+    sol = trial.mirrors[Int(Site.sol)]
+    replies = simulate(only: [], () => {
+      tasks.map_index(5, i => match i {
+        0 | 1 => sol.fetch(Feed.all[i], 2)
+        2 => {
+          expect ana.delete("/villas/{javea}/releases/sol").status() == 204
+          release(ana, javea, "sol")
+        }
+        3 => olga.delete("/villas/{denia}/confirmation")
+        else => marta.put("/portals/sol", rich_portal_json)
+      })
+    })
+
+    expect replies.map(reply => reply.status()) == [200, 200, 204, 204, 200]
+    for order in [[Feed.editions, :removals], [:removals, :editions]] {
+      var mirror = copy sol
+      for feed in order { _ = mirror.take_in(feed, replies[Int(feed)]) }
+      for feed in order {
+        while mirror.collect(feed, 1).1 {}
+      }
+
+      for plot in Plot.all {
+        edition: Text? = if plot is :denia { none } else { expected_edition(plot, :usual, :strict) }
+        expect mirror.news[trial.id_of(plot)].1 == edition
+      }
+    }
   })
 }
 
