@@ -68,6 +68,10 @@ pub fn is_staff(rank: Int) -> Bool { rank >= agent_rank }
 // Someone else's villa gets 404, as if it didn't exist.
 pub fn visible_villa(state: State, caller: SignedIn<Text>, id: Str) -> Villa {
   claim if succeeds { caller.role >= agent_rank or result.owner_id == caller.id }
+  claim if state.villas.row(id) is some(row)
+      and (caller.role >= agent_rank or row.owner_id == caller.id) {
+    succeeds and result == row
+  }
 
   villa = error.found(state.villas.get(id))
   if not is_staff(caller.role) and villa.owner_id != caller.id { fail error.not_found() }

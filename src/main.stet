@@ -15,6 +15,7 @@ import ./editions
 import ./feeds
 import ./people
 import ./portals
+import ./privacy
 import ./state { database }
 import ./villas
 

@@ -886,3 +886,47 @@ test "no other owner or portal can tell that a villa has been released" with sce
     )
   })
 }
+
+// Each write takes two more runs for each secret, so only the test above tries these.
+const writes_without_villas: List<Str> = [
+  "POST /join",
+  "POST /login",
+  "POST /logout",
+  "POST /password",
+  "POST /people",
+  "POST /people/:id/invitation",
+  "DELETE /people/:id",
+  "POST /portals/:portal/keys",
+  "DELETE /portals/:portal/keys/:id",
+]
+
+type Secret = drafted | revised | confirmed | retracted | deleted
+
+// Otto has a villa of his own on "mar", so his list and its feed aren't empty. Olga's is on "sol".
+test "no other owner or portal can tell what happens to a villa" with scenarios {
+  set_time_limit(5m)
+  secret = each(Secret.all)
+  two_worlds.run(with_server, except: writes_without_villas, worlds => {
+    Agency { marta, ana, olga, villa } = agency_with_portals()
+    (otto, otto_id) = add_person(marta, "otto", "owner")
+    own = add_villa(ana, otto_id, without_pool()).text_at("id")
+    expect confirm(otto, own, 1).status() == 200 and release(ana, own, "mar").status() == 204
+    expect confirm(olga, villa, 1).status() == 200 and release(ana, villa, "sol").status() == 204
+    olga_id = revise(ana, villa, 1, without_pool()).text_at("owner_id")
+
+    // Even its own portal hears nothing of a draft.
+    var outsiders: List<TestClient> = [otto, as_portal(marta, "mar"), anonymous()]
+    if secret is :drafted | :revised { outsiders.push(as_portal(marta, "sol")) }
+
+    _ = worlds.secretly(owner: olga, outsiders, () => match secret {
+      :drafted => add_villa(ana, olga_id, casa_azul())
+      :revised => revise(ana, villa, 2, Facts { ..casa_azul(), town: "Dénia" })
+      :confirmed => confirm(olga, villa, 2)
+      :retracted => olga.delete("/villas/{villa}/confirmation")
+      :deleted => ana.delete("/villas/{villa}")
+    })
+
+    // A cursor, or a refusal of a position, could count what's hidden.
+    worlds.also_get(["/villas?limit=1", "/feeds/editions?after=2", "/feeds/removals?after=2"])
+  })
+}

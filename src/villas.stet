@@ -3,7 +3,7 @@ import error
 import json { Json }
 import server/http { Request, Response, SignedIn }
 import server/verbs { Verbs }
-import ./access { Agent }
+import ./access { Agent, Role }
 import ./listing/facts { Facts }
 import ./paging { Page, Paging }
 import ./state { Confirmation, database, Listing, State, Status, Villa }
@@ -37,14 +37,22 @@ fn summary(state: State, id: Str, villa: Villa) -> Summary {
 }
 
 fn list(caller: SignedIn<Text>, request: Request, wanted: Paging) -> Page<Summary> {
-  database.read(request, state => {
-    access.visible_villas(state, caller, wanted, (id, villa) => summary(state, id, villa))
-  })
+  database.read(request, state => summaries_for(state, caller, wanted))
 }
 
-data PortalStatus is Json { portal: Text, status: Status, changed_at: Moment }
+fn summaries_for(state: State, caller: SignedIn<Text>, wanted: Paging) -> Page<Summary> {
+  claim every item in result.items {
+    state.villas.row(item.id) is some(villa)
+      and item == summary(state, item.id, villa)
+      and if caller.role == Role.owner.rank { villa.owner_id == caller.id }
+  }
 
-data Details {
+  access.visible_villas(state, caller, wanted, (id, villa) => summary(state, id, villa))
+}
+
+pub data PortalStatus is Json { portal: Text, status: Status, changed_at: Moment }
+
+pub data Details {
   id: Text,
   owner_id: Text,
   revision: Int,
@@ -53,7 +61,7 @@ data Details {
   releases: List<PortalStatus>,
 }
 
-Details is Json { writes_null = true }
+pub Details is Json { writes_null = true }
 
 fn details(state: State, id: Str, villa: Villa) -> Details {
   Details {
@@ -70,7 +78,12 @@ fn details(state: State, id: Str, villa: Villa) -> Details {
 }
 
 fn show(caller: SignedIn<Text>, request: Request, id: Str) -> Details {
-  database.read(request, state => details(state, id, access.visible_villa(state, caller, id)))
+  database.read(request, state => details_for(state, caller, id))
+}
+
+// privacy.stet proves that this gives away nothing of a villa that the caller can't see.
+pub fn details_for(state: State, caller: SignedIn<Text>, id: Str) -> Details {
+  details(state, id, access.visible_villa(state, caller, id))
 }
 
 data NewVilla is Json { owner_id: Text, draft: Facts }
