@@ -123,6 +123,7 @@ pub fn State.define_portal(edit self, portal: Str, take profile: Profile, now: M
 
 pub fn State.confirm(edit self, villa: Str, take confirmation: Confirmation, now: Moment) {
   claim @confirmations.row(villa) == old confirmation
+  claim only_adds_news(old self, self) and is_reissued_everywhere(old self, self, villa)
   claim if (old self).is_valid() { @is_valid() and tells_of_every_change(old self, self) }
   claim if (old self).is_valid() { keeps_up_what_qualifies(old self, self) }
 
@@ -133,6 +134,7 @@ pub fn State.confirm(edit self, villa: Str, take confirmation: Confirmation, now
 
 pub fn State.retract(edit self, villa: Str, now: Moment) {
   claim @confirmations.row(villa) is none
+  claim only_adds_news(old self, self) and is_reissued_everywhere(old self, self, villa)
   claim if (old self).is_valid() { @is_valid() and tells_of_every_change(old self, self) }
   claim if (old self).is_valid() { keeps_up_what_qualifies(old self, self) }
 
@@ -144,9 +146,7 @@ pub fn State.retract(edit self, villa: Str, now: Moment) {
 fn State.reissue_everywhere(edit self, villa: Str, now: Moment) {
   claim only_adds_news(old self, self) and news_follows_facts(old self, self)
   claim if (old self).is_numbered() { @is_numbered() }
-  claim every portal: Text {
-    if @portals.row(portal) is not none { is_down_or_reissued(old self, self, portal, villa) }
-  }
+  claim is_reissued_everywhere(old self, self, villa)
 
   portals = @portals.all().keys()
   for done, portal in portals {
@@ -200,6 +200,12 @@ spec fn news_follows_facts(before: State, after: State) -> Bool {
         or (before.is_released(portal, villa)
           and after.is_released(portal, villa) == after.qualifies(portal, villa))
     }
+  }
+}
+
+spec fn is_reissued_everywhere(before: State, after: State, villa: Str) -> Bool {
+  every portal: Text {
+    if after.portals.row(portal) is not none { is_down_or_reissued(before, after, portal, villa) }
   }
 }
 
