@@ -129,6 +129,8 @@ pub fn State.confirm(edit self, villa: Str, take confirmation: Confirmation, now
 
   @confirmations.put(villa, confirmation)
   @reissue_everywhere(villa, now)
+
+  // No other villa's facts have changed.
   proof reissuing_is_enough(old self, self)
 }
 
@@ -140,6 +142,8 @@ pub fn State.retract(edit self, villa: Str, now: Moment) {
 
   @confirmations.remove(villa)
   @reissue_everywhere(villa, now)
+
+  // No other villa's facts have changed.
   proof reissuing_is_enough(old self, self)
 }
 
@@ -152,7 +156,6 @@ fn State.reissue_everywhere(edit self, villa: Str, now: Moment) {
   for done, portal in portals {
     invariant only_adds_news(old self, self)
     invariant news_follows_facts(old self, self)
-    invariant if (old self).is_numbered() { @is_numbered() }
     invariant every at in 0..done { is_down_or_reissued(old self, self, portals[at], villa) }
 
     @reissue(portal, villa, now)

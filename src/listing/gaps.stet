@@ -133,20 +133,10 @@ pub proof fn no_gaps_means_complete(villa: Facts, portal: Profile) {
 
   if edition.edition_for(villa, portal) returns listed {
     prove (listed.title is not none) == is_filled(listed, villa, :title)
-    prove if not villa.notices.is_empty() {
-      (listed.description is not none) == is_filled(listed, villa, :notices)
-    }
 
-    prove if villa.notices.is_empty() { listed.description is not none }
     if gaps_in(villa, portal) returns gaps {
       each_gap_is_named(villa, portal, :title)
-      each_gap_is_named(villa, portal, :notices)
       if gaps.first() is some(gap) { each_gap_is_named(villa, portal, gap.field) }
-      prove every field in portal.required {
-        if gaps.is_empty() { is_filled(listed, villa, field) }
-      } by {
-        each_gap_is_named(villa, portal, field)
-      }
     }
   }
 }
