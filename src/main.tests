@@ -417,6 +417,18 @@ test "a villa moves between the feeds, and a repeated request isn't news" with s
   })
 }
 
+test "each item of a feed says when its news happened" with scenarios {
+  with_server(() => {
+    Agency { marta, ana, villa, .. } = agency_with_releases()
+    wait(day)
+    expect ana.delete("/villas/{villa}/releases/sol").status() == 204
+    wait(day)
+    released = as_portal(marta, "mar").get("/feeds/editions").text_at("items.0.updated_at")
+    removed = as_portal(marta, "sol").get("/feeds/removals").text_at("items.0.removed_at")
+    expect released.starts_with("2027-03-01T") and removed.starts_with("2027-03-02T")
+  })
+}
+
 test "a feed comes in batches" with scenarios {
   with_server(() => {
     Agency { marta, ana, olga, villa } = agency_with_releases()
