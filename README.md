@@ -100,14 +100,22 @@ Start each feed at `after=0`, and then send the `next` that it last returned. Ad
 
 ## What's proved, and what's tested
 
-Proved for every villa and portal:
+### An edition and its report
 
-- Each feature code in an edition is a category that one of the villa's features really belongs to.
-- Each line of beds counts no more than the villa has of that category. An edition sleeps no more than the beds hold, nor more than `max_guests`.
-- The beach is never put nearer than it is.
-- A description is its first few sentences, whole, and then every notice. It and the title are within the portal's limits.
-- Something is reported missing if, and only if, the edition lacks a title, the notices or a required field.
-- The functions that choose feature categories, bed categories, beach distances and sentences choose the most that's true and fits.
+Proved of the whole edition, for every villa and portal:
+
+- Its feature codes are just those of each feature's most specific true categories, once each. No feature is left out if the portal has a category that's true of it.
+- Each bed is counted once, under its most specific true category, if there is one. Adding up the lines gives no more beds of any kind, and no more places, than the villa has.
+- It sleeps as many as the beds hold, or `max_guests` if that's fewer.
+- The beach is at the nearest point on the portal's scale that's no nearer than it is. It's only left out if there's none.
+- The title is the first that fits. The description is as many of the first sentences as fit, whole, and then every notice. It's only left out if the notices alone don't fit.
+- The town, the licence and the numbers of rooms are as given.
+- The preferred title, the description, `max_guests`, the beach, each kind of bed and each feature is either stated in full or reported as lost, and never both. A loss says just what was dropped, and what's listed in its place.
+- A field is reported missing, with the right reason, if and only if the edition lacks it and it's the title, the villa's notices or a required field.
+
+These take as given what each kind of bed sleeps, and that each entry of a description is a whole sentence. Examples test the first. An entry's closing mark is checked when it's read, and the rest of free text only by the owner who confirms it.
+
+### Changes
 
 Proved for every route, and also checked at every change:
 
@@ -115,16 +123,31 @@ Proved for every route, and also checked at every change:
 - An edition is only released, or reissued, if it's confirmed and nothing is missing.
 - When confirmed facts or a portal's definition change, each edition that depends on them is reissued or taken down, with a new sequence number.
 
+Proved of a new server, and to be kept by every route. Nothing checks the stored data for these as it runs, and the feeds' proofs rest on them:
+
+- Every released edition is confirmed and complete, so the editions feed never meets one without facts.
+- Each listing's sequence number is its own on its portal. An edition that appears, goes or may read differently gets a higher one than the portal has seen.
+
+Proved of the functions that the routes call: a release is made if the edition is confirmed and complete, and a withdrawal takes it down. Confirming, retracting and redefining a portal take down just the editions that no longer qualify.
+
 Checked at every change, but not proved: only staff draft villas and release editions, only a manager defines portals, and the quotas hold.
 
-Only tested:
+### Feeds and privacy
 
-- That an edition has those functions' full answers, and that its lines of beds together count no bed twice.
-- The list of what was lost, and the reasons for what's missing.
-- That each feed has just its own portal's news, of the confirmed facts, and that a portal that follows its feeds ends up right.
-- Who may see what and manage accounts, and what happens in a race or a crash.
+Proved of the functions that build the replies:
 
-Nothing checks what free text says, apart from the owner who confirms it.
+- A batch has only its own portal's latest news for that feed, in order, and skips none between `after` and `next`. If `has_more` is false, nothing comes after it. It's only refused for a position beyond the latest news.
+- Each edition in it is that portal's edition of the confirmed facts, and is complete.
+- An owner who asks for a villa gets the same reply, or the same refusal, whatever other people's villas are. Their list has only their own.
+
+The proofs about stored data take the store's word for how its tables and indexes work.
+
+### Only tested
+
+- That a token or a key leads to the right person or portal, that each route passes the right caller and facts to those functions, and the JSON that it sends.
+- That a portal that follows its feeds ends up right. A model follows three villas on two portals, in small batches, and compares whole editions. It also shows that a repeated request isn't news.
+- That an owner's list has all of their villas, and that its cursors, the other routes and the feeds' refusals give nothing away. These tests run the server with and without a secret, and compare what outsiders are sent. Nothing checks how long a reply takes.
+- Who may manage accounts, and what happens in a race or a crash.
 
 ## Sizes
 
