@@ -32,6 +32,16 @@ test "a code that covers two kinds is listed once" {
   expect codes_for([sauna, hot_tub], wellness) == ["WELLNESS"]
 }
 
+test "a code that may mean something else doesn't take the place of a plain one" {
+  luxury =
+    [pool(["private"]), Feature { kind: "sauna" }].map(means => Category { code: "LUXURY", means })
+  expect codes_for([pool(["private"])], pools[..1] + luxury) == ["POOL", "LUXURY"]
+
+  // Here POOL has a second meaning, but all that it tells a guest is that there's a pool.
+  both = pool(["private", "heated"])
+  expect codes_for([both], pools[..2] + [Category { code: "POOL", means: both }]).has("PRIVATE")
+}
+
 test "two categories can't mean the same, in whatever order their qualities come" {
   one = Category { code: "A", means: pool(["private", "heated"]) }
   expect has_distinct_meanings(pools + [one])
