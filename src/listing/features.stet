@@ -89,15 +89,22 @@ pub spec fn are_most_specific(codes: [Code], features: [Feature], categories: [C
   }
 }
 
-// Whether each category that `feature` belongs to is listed, or else a narrower one of its own is.
-// So a pool is never left out of a portal that has a category for it.
+// Whether a guest who reads `code` knows that there's `told`, whichever of its meanings they take.
+pub spec fn tells(code: Code, told: Feature, categories: [Category]) -> Bool {
+  every meaning in categories {
+    if meaning.code == code { is_true_of(told, meaning.means) }
+  }
+}
+
+// Whether each category that `feature` belongs to is listed, or else a code of its own that tells a
+// guest as much is. So a pool is never left out of a portal that has a category for it.
 pub spec fn is_covered(feature: Feature, codes: [Code], categories: [Category]) -> Bool {
   every wanted in categories {
     if is_true_of(wanted.means, feature) {
       any listed in categories {
         codes.has(listed.code)
           and is_true_of(listed.means, feature)
-          and is_true_of(wanted.means, listed.means)
+          and (listed.code == wanted.code or tells(listed.code, wanted.means, categories))
       }
     }
   }
