@@ -2,7 +2,6 @@
 
 ## Open questions about the spec
 - **Who says what a portal's category means?** The manager does, in the agency's words. If they define the code `PRIVATE_POOL` as just a pool, the service can't tell.
-- **Is a code that has several meanings more specific than a plain one?** Each meaning is ranked by itself. So if `LUXURY` means a private pool or a sauna, a private pool is listed as `LUXURY` and not also as `POOL`, and that's reported as a loss.
 - **What are the "separate feeds"?** Both readings are met: each portal has its own, and its editions and its removal notices are in two different ones.
 - **Does an edition need a new release when the facts or the portal's definition change?** No. It follows the newly confirmed facts or the new definition at once, since the old one might overstate. If it then lacks something that the portal requires, it's removed, and needs a new release.
 - **Who releases an edition?** An agent or a manager.
@@ -24,7 +23,7 @@
 - A title and all of the notices have to fit, whatever the portal requires. Notices alone don't meet a required description.
 - Sleeping places count every confirmed bed, even one that the portal has no category for.
 - A feature is listed under each of its most specific categories, if none of them covers the others.
-- A code that has several meanings states only what they all do. So a sauna that's listed as WELLNESS, which also covers hot tubs, is reported as a loss.
+- A code that has several meanings states only what they all do. So a sauna that's listed as WELLNESS, which also covers hot tubs, is reported as a loss. And if LUXURY means a private pool or a sauna, a private pool is listed as POOL too.
 - Lengths are in Unicode code points. Sentences are joined by one space, and each has to end with . ! ? or …, before any closing quote or bracket.
 - A portal can't have two feature categories that mean the same, but one code may have several meanings. Its bed categories can't repeat a code or a meaning.
 - A draft has up to 10 titles, 100 beds, 100 features, 200 sentences and 200 notices. A portal has up to 300 feature categories and 20 bands.

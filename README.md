@@ -104,7 +104,7 @@ Start each feed at `after=0`, and then send the `next` that it last returned. Ad
 
 Proved of the whole edition, for every villa and portal:
 
-- Its feature codes are just those of each feature's most specific true categories, once each. No feature is left out if the portal has a category that's true of it.
+- Its feature codes are just those of each feature's most specific true categories, once each. A true category is only left out for a narrower one whose code says as much, whichever of its meanings a guest takes.
 - Each bed is counted once, under its most specific true category, if there is one. Adding up the lines gives no more beds of any kind, and no more places, than the villa has.
 - It sleeps as many as the beds hold, or `max_guests` if that's fewer.
 - The beach is at the nearest point on the portal's scale that's no nearer than it is. It's only left out if there's none.

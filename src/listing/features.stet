@@ -38,19 +38,77 @@ pub fn Feature.is_a(self, broader: Feature) -> Bool {
   @kind == broader.kind and broader.qualities.all(quality => @qualities.has(quality))
 }
 
-fn Feature.is_narrower_than(self, other: Feature) -> Bool { @is_a(other) and not other.is_a(self) }
+// Whether a guest who reads `code` knows that there's `told`, whichever of its meanings they take.
+pub spec fn tells(code: Code, told: Feature, categories: [Category]) -> Bool {
+  every meaning in categories {
+    if meaning.code == code { is_true_of(told, meaning.means) }
+  }
+}
 
-// Whether `category` is true of `feature`, and none of `categories` that says more is.
-pub spec fn is_most_specific(category: Category, feature: Feature, categories: [Category]) -> Bool {
-  is_true_of(category.means, feature) and every other in categories {
-    if is_true_of(other.means, feature) and is_true_of(category.means, other.means) {
-      is_true_of(other.means, category.means)
+// The narrowest feature that both of them are, or none if they're of different kinds.
+fn in_common(one: Feature, other: Feature) -> Feature? {
+  claim every told: Feature {
+    (result is some(common) and is_true_of(told, common))
+      == (is_true_of(told, one) and is_true_of(told, other))
+  }
+
+  if one.kind != other.kind { return none }
+  Feature { kind: one.kind, qualities: one.qualities.filter(word => other.qualities.has(word)) }
+}
+
+// What each code's meanings have in common, which is all that it tells a guest.
+type Gists = Map<Text, Feature?>
+
+spec fn are_gists_of(gists: Gists, categories: [Category]) -> Bool {
+  every code: Code {
+    match gists.get(code) {
+      none => every category in categories { category.code != code }
+      some(gist) => every told: Feature {
+        (gist is some(common) and is_true_of(told, common)) == tells(code, told, categories)
+      }
     }
   }
 }
 
+fn gists_of(categories: [Category]) -> Gists {
+  claim are_gists_of(result, categories)
+
+  var gists = Gists()
+  for done, category in categories {
+    invariant are_gists_of(gists, categories[..done])
+
+    gists[category.code] = match gists.get(category.code) {
+      none => some(category.means)
+      some(none) => none
+      some(some(so_far)) => in_common(so_far, category.means)
+    }
+  }
+
+  gists
+}
+
+// Whether `other` is narrower than `category`, and its code tells a guest as much. So a code that
+// may mean either a private pool or a sauna doesn't take the place of the one for a pool.
+spec fn displaces(other: Category, category: Category, categories: [Category]) -> Bool {
+  tells(other.code, category.means, categories) and not is_true_of(other.means, category.means)
+}
+
+fn Category.takes_place_of(self, category: Category, gists: Gists) -> Bool {
+  gists.get(@code) is some(some(gist))
+    and gist.is_a(category.means)
+    and not category.means.is_a(@means)
+}
+
+// Whether `category` is true of `feature`, and none of `categories` that displaces it is.
+pub spec fn is_most_specific(category: Category, feature: Feature, categories: [Category]) -> Bool {
+  is_true_of(category.means, feature) and every other in categories {
+    if is_true_of(other.means, feature) { not displaces(other, category, categories) }
+  }
+}
+
 // There can be several, as when a portal has "private pool" and "heated pool" but nothing for both.
-pub fn most_specific(feature: Feature, categories: [Category]) -> List<Category> {
+fn most_specific(feature: Feature, categories: [Category], gists: Gists) -> List<Category> {
+  proved require are_gists_of(gists, categories)
   claim every chosen in result {
     categories.has(chosen) and is_most_specific(chosen, feature, categories)
   }
@@ -59,8 +117,14 @@ pub fn most_specific(feature: Feature, categories: [Category]) -> List<Category>
     if is_most_specific(category, feature, categories) { result.has(category) }
   }
 
+  prove every other in categories {
+    every one in categories {
+      other.takes_place_of(one, gists) == displaces(other, one, categories)
+    }
+  }
+
   truthful = categories.filter(category => feature.is_a(category.means))
-  truthful.filter(one => not truthful.any(other => other.means.is_narrower_than(one.means)))
+  truthful.filter(one => not truthful.any(other => other.takes_place_of(one, gists)))
 }
 
 // Whether each of `codes` is a category that one of `features` really belongs to.
@@ -89,13 +153,6 @@ pub spec fn are_most_specific(codes: [Code], features: [Feature], categories: [C
   }
 }
 
-// Whether a guest who reads `code` knows that there's `told`, whichever of its meanings they take.
-pub spec fn tells(code: Code, told: Feature, categories: [Category]) -> Bool {
-  every meaning in categories {
-    if meaning.code == code { is_true_of(told, meaning.means) }
-  }
-}
-
 // Whether each category that `feature` belongs to is listed, or else a code of its own that tells a
 // guest as much is. So a pool is never left out of a portal that has a category for it.
 pub spec fn is_covered(feature: Feature, codes: [Code], categories: [Category]) -> Bool {
@@ -119,9 +176,10 @@ pub fn codes_for(features: [Feature], categories: [Category]) -> List<Code> {
     narrowing_ends(feature, categories)
   }
 
+  gists = gists_of(categories)
   var codes = List<Code>()
   for feature in features {
-    for category in most_specific(feature, categories) { codes.push_unique(category.code) }
+    for category in most_specific(feature, categories, gists) { codes.push_unique(category.code) }
   }
 
   codes
@@ -130,7 +188,7 @@ pub fn codes_for(features: [Feature], categories: [Category]) -> List<Code> {
 pub fn has_any_code(features: [Feature], categories: [Category]) -> Bool {
   claim result == not codes_for(features, categories).is_empty()
 
-  features.any(feature => not most_specific(feature, categories).is_empty())
+  features.any(feature => categories.any(category => feature.is_a(category.means)))
 }
 
 // Narrowing a true category ends at one that's most specific.
@@ -138,7 +196,8 @@ proof fn narrowing_ends(feature: Feature, categories: [Category]) {
   claim every wanted in categories {
     if is_true_of(wanted.means, feature) {
       any best in categories {
-        is_most_specific(best, feature, categories) and is_true_of(wanted.means, best.means)
+        is_most_specific(best, feature, categories)
+          and (best == wanted or tells(best.code, wanted.means, categories))
       }
     }
   } by {
@@ -151,7 +210,11 @@ proof fn narrowing_ends_within(n: Int, wanted: Category, feature: Feature, categ
   require 0 <= n <= categories.size, categories.has(wanted)
   claim if is_true_of(wanted.means, feature) {
     any best in categories {
-      is_most_specific(best, feature, categories[..n]) and is_true_of(wanted.means, best.means)
+      is_true_of(best.means, feature)
+        and (best == wanted or tells(best.code, wanted.means, categories))
+        and every other in categories[..n] {
+          if is_true_of(other.means, feature) { not displaces(other, best, categories) }
+        }
     }
   }
 
