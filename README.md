@@ -147,6 +147,7 @@ The proofs about stored data take the store's word for how its tables and indexe
 - That a token or a key leads to the right person or portal, that each route passes the right caller and facts to those functions, and the JSON that it sends.
 - That a portal that follows its feeds ends up right. A model follows three villas on two portals, in small batches, and compares whole editions. It also shows that a repeated request isn't news.
 - That an owner's list has all of their villas, and that its cursors, the other routes and the feeds' refusals give nothing away. These tests run the server with and without a secret, and compare what outsiders are sent. Nothing checks how long a reply takes.
+- That a new build reissues an earlier one's editions. That also rests on its programmer raising `edition.version`.
 - Who may manage accounts, and what happens in a race or a crash.
 
 ## Sizes

@@ -3,6 +3,7 @@
 import error
 import json { Json }
 import server/http { Request }
+import server/rules
 import server/verbs { Verbs }
 import ./access { Portal }
 import ./listing/edition { Edition }
@@ -15,6 +16,18 @@ pub fn add_routes(edit router: http.Router<Text>) {
     group.read("GET /feeds/editions", editions)
     group.read("GET /feeds/removals", removals)
   })
+}
+
+// Call this before serving. An edition is derived as it's read, so a new build could otherwise
+// change it without its portal being told.
+pub fn reissue_outdated() {
+  for portal in database.state().portals.all().keys() {
+    if not database.state().is_outdated(portal) { continue }
+    database.change(rules.no_caller(), (state, tx) => {
+      tx.allow_when_full()  // or else a full server couldn't start
+      state.reissue_portal(portal, tx.now)
+    })
+  }
 }
 
 data Position is http.Query { after: Size = 0, limit: PageSize = 50 }

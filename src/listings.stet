@@ -104,6 +104,22 @@ pub fn State.define_portal(edit self, portal: Str, take profile: Profile, now: M
 
   if @portals.get(portal) == profile { return }
   @portals.put(portal, profile)
+  @reissue_portal(portal, now)
+
+  // No other portal's definition has changed.
+  proof reissuing_is_enough(old self, self)
+}
+
+// Whether the portal's editions were issued by a build that may have derived them differently.
+pub fn State.is_outdated(self, portal: Str) -> Bool { @versions.get(portal) != edition.version }
+
+pub fn State.reissue_portal(edit self, portal: Str, now: Moment) {
+  claim not @is_outdated(portal)
+  claim only_adds_news(old self, self) and news_follows_facts(old self, self)
+  claim if (old self).is_numbered() { @is_numbered() }
+  claim every villa: Text { is_down_or_reissued(old self, self, portal, villa) }
+
+  @versions.put(portal, edition.version)
   keys = @listings.all().under(portal).keys()
   for done, key in keys {
     invariant only_adds_news(old self, self)
@@ -117,8 +133,6 @@ pub fn State.define_portal(edit self, portal: Str, take profile: Profile, now: M
   prove every villa: Text { is_down_or_reissued(old self, self, portal, villa) } by {
     prove if @listings.row((portal, villa)) is not none { keys.has((portal, villa)) }
   }
-
-  proof reissuing_is_enough(old self, self)
 }
 
 pub fn State.confirm(edit self, villa: Str, take confirmation: Confirmation, now: Moment) {

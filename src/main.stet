@@ -48,6 +48,7 @@ fn main() {
   http_config.validate(host)
   with saved_state.Store = database.open() {
     members.add_admin_from_env("MANAGER_NAME", "MANAGER_PASSWORD", database, Role.manager.rank)
+    feeds.reissue_outdated()
 
     cores.each(config.core_count(port), _ => {
       http.serve(

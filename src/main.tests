@@ -4,6 +4,7 @@ import random
 import tasks
 import server/access_test { Customer }
 import server/request_search
+import server/rules
 import server/scenarios { Reply, TestClient, anonymous, as_user, day, kill, start, wait }
 import server/two_worlds
 import ./listing/facts { Facts }
@@ -468,6 +469,32 @@ test "deleting a villa leaves a removal notice for each portal that had it" with
     for portal in [as_portal(marta, "sol"), as_portal(marta, "mar")] {
       expect sequences(portal, "editions") == []
       expect portal.get("/feeds/removals").text_at("items.0.villa_id") == villa
+    }
+  })
+}
+
+// Leaves the stopped server's data as if an earlier build had issued the portal's editions.
+fn backdate(portal: Str) {
+  scenarios.main_host().run_function(() => {
+    with saved_state.Store = database.open() {
+      database.change(rules.no_caller(), (state, tx) => {
+        state.reissue_portal(portal, tx.now)
+        state.versions.remove(portal)
+      })
+    }
+  })
+}
+
+test "editions that an earlier build issued are reissued, just once" with scenarios {
+  with_server(() => {
+    Agency { marta, .. } = agency_with_releases()
+    (sol, mar) = (as_portal(marta, "sol"), as_portal(marta, "mar"))
+    kill()
+    backdate("sol")  // This takes the sequence number 2.
+    for _ in 0..2 {
+      start([])
+      expect (sequences(sol, "editions"), sequences(mar, "editions")) == ([3], [1])
+      kill()
     }
   })
 }

@@ -5,6 +5,7 @@ import json { Json }
 import server/saved_state { Tx }
 import server/store
 import ./access { Role }
+import ./listing/edition
 import ./listing/facts { Facts }
 import ./listing/gaps
 import ./listing/profile { Profile }
@@ -34,6 +35,8 @@ pub type State {
   pub readonly listings: store.Table<(Text, Text), Listing, store.InMemory, ListingIndexes> =
     store.Table(),
   last_sequences: store.Table<Text, Int> = store.Table(),  // by portal
+  // the `edition.version` that each portal has been told of
+  pub versions: store.Table<Text, Int> = store.Table(),
 }
 
 pub State is store.Tables
@@ -45,7 +48,7 @@ pub State is saved_state.Stored {
 
   fn rules(before: State, after: State, edit tx: Tx) {
     // A new table won't compile until it's listed here.
-    State { inviters, portals, villas, confirmations, listings, last_sequences } = after
+    State { inviters, portals, villas, confirmations, listings, last_sequences, versions } = after
 
     is_honest = inviters.all_changes(before.inviters, (_, _, inviter) => inviter == tx.user_id)
     tx.guard_rule("an invitation is recorded under whoever gave it", is_honest)
@@ -108,10 +111,7 @@ pub State is saved_state.Stored {
     })
 
     follows_portal = portals.all_changes(before.portals, (portal, _, _) => {
-      listings.all()
-        .under(portal)
-        .keys()
-        .all(((_, villa)) => is_down_or_reissued(before, after, portal, villa))
+      are_all_down_or_reissued(before, after, portal)
     })
 
     kept_reissued = tx.keeps_rule(
@@ -119,6 +119,14 @@ pub State is saved_state.Stored {
       follows_facts and follows_portal,
     )
     proved require kept_reissued
+
+    follows_version = versions.all_changes(before.versions, (portal, _, _) => {
+      are_all_down_or_reissued(before, after, portal)
+    })
+
+    kept_follows_version =
+      tx.keeps_rule("an edition is reissued when a new build derives it", follows_version)
+    proved require kept_follows_version
 
     // A portal asks for what comes after the last number that it saw.
     is_news = listings.all_changes(before.listings, ((portal, _), _, listing) => {
@@ -158,4 +166,9 @@ pub State is saved_state.Stored {
 fn is_down_or_reissued(before: State, after: State, portal: Str, villa: Str) -> Bool {
   listing = after.listings.get((portal, villa)) else return true
   listing.status is not :released or listing.sequence > before.last_sequence(portal)
+}
+
+fn are_all_down_or_reissued(before: State, after: State, portal: Str) -> Bool {
+  keys = after.listings.all().under(portal).keys()
+  keys.all(((_, villa)) => is_down_or_reissued(before, after, portal, villa))
 }

@@ -117,6 +117,11 @@ test "an edition is reissued when its facts or its portal change" {
   ) == rule
 }
 
+test "an edition is reissued when a new build derives it" {
+  expect broken_by_agent(agency_with_release(), state => state.versions.put("sol", edition.version))
+    == "an edition is reissued when a new build derives it"
+}
+
 test "every change to a listing comes next in its portal's feeds" {
   rule = "every change to a listing comes next in its portal's feeds"
   expect broken_by_agent(agency_with_release(), state => state.listings.remove(("sol", "azul")))

@@ -8,6 +8,10 @@ import ./profile { Profile }
 import ./wording
 import ./words { Code }
 
+// Add one to this whenever the same facts and portal may get another edition than before, or other
+// gaps. The server then reissues every edition as it starts, so that the portals hear of it.
+pub const version = 2
+
 // Only this module can build or edit one, so every edition that's sent comes from `edition_for`. A
 // field is none if there's nothing truthful to put in it.
 pub type Edition {
