@@ -135,6 +135,17 @@ test "only a manager defines a portal, and it survives a crash" with scenarios {
   })
 }
 
+test "a portal can't give one code to two distances from the beach" with scenarios {
+  with_server(() => {
+    marta = log_in("marta")
+    bands = `[{"code":"FRONT","up_to_metres":50},{"code":"WALK","up_to_metres":5000}]`
+    profile =
+      `{"title_limit":50,"description_limit":500,"beach":{"type":"bands","bands":` + bands + "}}"
+    expect marta.put("/portals/sol", profile.replace("WALK", "FRONT")).status() == 400
+    expect marta.put("/portals/sol", profile).status() == 201
+  })
+}
+
 // ## Villas
 
 fn add_villa(agent: TestClient, owner_id: Str, draft: Facts) -> Reply {
