@@ -60,6 +60,14 @@ pub State is saved_state.Stored {
     kept_are_kept = tx.keeps_rule("portals are never removed", are_kept)
     proved require kept_are_kept
 
+    are_clear = portals.all_changes(before.portals, (_, _, profile) => {
+      scale = profile?.beach else return true
+      scale.is_unambiguous()
+    })
+
+    kept_are_clear = tx.keeps_rule("a beach code stands for one distance", are_clear)
+    proved require kept_are_clear
+
     by_staff = villas.all_changes(before.villas, (_, _, _) => access.is_staff(tx.role))
     tx.guard_rule("only staff draft a villa", by_staff)
 

@@ -1,5 +1,6 @@
 // These tests break each rule in `State.rules` on purpose. The routes never do, so nothing else
 // would notice if a rule were weakened or removed.
+import ./listing/beach
 import ./listing/samples { casa_azul, plain_portal, rich_portal }
 
 const small_villa = Villa {
@@ -36,6 +37,13 @@ test "an invitation is recorded under whoever gave it" {
 test "only a manager defines a portal" {
   expect broken_by_agent(agency(), state => state.portals.put("mar", plain_portal()))
     == "only a manager defines a portal"
+}
+
+test "a beach code stands for one distance" {
+  bands = [50, 5_000].map(up_to_metres => beach.Band { code: "FRONT", up_to_metres })
+  profile = Profile { ..plain_portal(), beach: :bands(beach.Bands { bands }) }
+  expect broken_rule(agency(), "marta", :manager, state => state.portals.put("sol", profile))
+    == "a beach code stands for one distance"
 }
 
 test "only staff draft a villa" {

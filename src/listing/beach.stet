@@ -30,6 +30,25 @@ pub spec fn is_truthful(distance: Distance, metres: Metres, scale: Scale) -> Boo
   }
 }
 
+// Whether each of the scale's codes stands for just one distance. This isn't part of the type,
+// since definitions that were saved without it have to stay readable.
+pub fn Scale.is_unambiguous(self) -> Bool {
+  :bands(list) = self else return true
+  list.bands.all(one => {
+    list.bands.all(other => other.code != one.code or other.up_to_metres == one.up_to_metres)
+  })
+}
+
+// A villa never gets the code of a band that it's beyond.
+pub proof fn no_code_is_too_near(scale: Scale, metres: Metres) {
+  require scale.is_unambiguous()
+  claim if scale is :bands(list) and distance_on(scale, metres) is some(distance) {
+    every band in list.bands {
+      if band.code == distance.code { metres <= band.up_to_metres }
+    }
+  }
+}
+
 // Whether nothing nearer than `stated` would be true, and it's only none if nothing at all would
 // be.
 pub spec fn is_nearest(stated: Distance?, metres: Metres, scale: Scale) -> Bool {
