@@ -121,6 +121,7 @@ Proved for every route, and also checked at every change:
 
 - Only a villa's owner confirms it, and just as it's drafted.
 - An edition is only released, or reissued, if it's confirmed and nothing is missing.
+- No portal is given one code for two distances from the beach. So a villa never gets the code of a band that it's beyond.
 - When confirmed facts or a portal's definition change, each edition that depends on them is reissued or taken down, with a new sequence number.
 
 Proved of a new server, and to be kept by every route. Nothing checks the stored data for these as it runs, and the feeds' proofs rest on them:

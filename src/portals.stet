@@ -47,6 +47,10 @@ fn show(_: Agent, portal: Str) -> PortalResponse {
 
 fn define(manager: Manager, request: Request, portal: PortalId, profile: Profile) -> Response {
   database.write(request, manager, (state, tx) => {
+    if profile.beach is some(scale) and not scale.is_unambiguous() {
+      fail error.bad_request("beach: can't give one code to two distances")
+    }
+
     is_new = not state.portals.has(portal)
     state.define_portal(portal, profile, tx.now)
     http.json_of(if is_new { 201 } else { 200 }, PortalResponse { id: portal, profile })
