@@ -4,6 +4,16 @@ test "a sentence has to be whole" {
   expect Sentence.of(each("", " ", "It has a", "Lovely. ", "One.\nTwo.", ")")) is none
 }
 
+test "any closing quote or bracket may follow a sentence's last mark" {
+  for pair in ["()", "[]", "«»", "»«", "‹›", "“”", "„“", "‘’", "‚‘", `""`, "''"] {
+    [opening, closing] = pair.char_list() else panic("a pair")
+    expect Sentence.of("{opening}La Perla.{closing}") is not none
+    expect Sentence.of("{opening}La Perla{closing}") is none
+  }
+
+  expect Sentence.of(each("Sea views.(", "Sea views.[", "Sea views. «")) is none
+}
+
 test "a word has one spelling" {
   expect Word.of("sea_view") is not none
   expect Word.of(each("", "Pool", "sea view")) is none
