@@ -24,7 +24,7 @@
 - Sleeping places count every confirmed bed, even one that the portal has no category for.
 - A feature is listed under each of its most specific categories, if none of them covers the others.
 - A code that has several meanings states only what they all do. So a sauna that's listed as WELLNESS, which also covers hot tubs, is reported as a loss. And if LUXURY means a private pool or a sauna, a private pool is listed as POOL too.
-- Lengths are in Unicode code points. Sentences are joined by one space, and each has to end with . ! ? or …, before any closing quote or bracket.
+- Lengths are in Unicode code points. Sentences are joined by one space, and each has to end with . ! ? or …, directly before any closing quote or bracket.
 - A portal can't have two feature categories that mean the same, but one code may have several meanings. Its bed categories can't repeat a code or a meaning, and its bands can't give one code to two distances. A definition that was saved with such bands stands until it's replaced.
 - A draft has up to 10 titles, 100 beds, 100 features, 200 sentences and 200 notices. A portal has up to 300 feature categories and 20 bands.
 - Repeating a release, a withdrawal, a confirmation or a portal's definition adds nothing to the feeds.

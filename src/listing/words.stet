@@ -24,8 +24,14 @@ pub type Sentence = Text
     "must be one line of up to 1,000 characters that ends with . ! ? or …"
 
 fn ends_a_sentence(text: Str) -> Bool {
-  (unquoted, _) = unicode.split_suffix_where(text, c => c is '"' | '\'' | ')' | '»' | '”' | '’')
+  (unquoted, _) = unicode.split_suffix_where(text, c => is_closer(c))
   [".", "!", "?", "…"].any(mark => unquoted.ends_with(mark))
+}
+
+// The quotes that open in one language close in another, as “ and « do in German.
+fn is_closer(c: Char) -> Bool {
+  c is '"' | '\''
+    or unicode.category(c) is :close_punctuation | :final_punctuation | :initial_punctuation
 }
 
 fn is_one_line(text: Str) -> Bool {
