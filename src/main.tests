@@ -8,6 +8,7 @@ import server/rules
 import server/scenarios { Reply, TestClient, anonymous, as_user, day, kill, start, wait }
 import server/two_worlds
 import ./listing/facts { Facts }
+import ./listing/words
 import ./state { Feed }
 import ./listing/samples { casa_azul, plain_portal, plain_portal_json, rich_portal_json }
 
@@ -259,6 +260,33 @@ test "an edit that races with a confirmation is never what's confirmed" with sce
     } else {
       expect statuses == [409, 200] and saved.json_at("confirmed") == "null"
     }
+  })
+}
+
+fn stored_size() -> Int { scenarios.stored_rows().sum(row => row.value.size) }
+
+// A draft whose reply is far larger than a request to confirm it. It doesn't compress well.
+fn wordy_villa() -> Facts {
+  var rng = random.new(1)
+  description = List.filled_by(50, _ => {
+    words.Sentence(List.filled_by(50, _ => "{rng.below(1 << 40)}").join(" ") + ".")
+  })
+
+  Facts { ..casa_azul(), description }
+}
+
+test "an owner can't fill the store by confirming again under new idempotency keys" with scenarios {
+  with_server(() => {
+    Agency { ana, olga, villa, .. } = agency()
+    expect revise(ana, villa, 1, wordy_villa()).status() == 200
+    expect confirm(olga, villa, 2).status() == 200
+
+    before = stored_size()
+    for i in 0..10 {
+      expect confirm(olga.with_header("idempotency-key", "{i}"), villa, 2).status() == 200
+    }
+
+    expect stored_size() - before < 10_000
   })
 }
 
