@@ -290,6 +290,23 @@ test "an owner can't fill the store by confirming again under new idempotency ke
   })
 }
 
+test "once a villa is confirmed, no request of its owner's stores much" with scenarios {
+  with_server(() => {
+    Agency { ana, olga, villa, .. } = agency_with_portals()
+    expect revise(ana, villa, 1, wordy_villa()).status() == 200
+    for (method, route) in scenarios.served_routes() {
+      if method == "GET" { continue }
+      owner = log_in("olga").with_header("idempotency-key", "{method}{route}")
+      expect confirm(olga, villa, 2).status() == 200
+
+      before = stored_size()
+      path = route.replace(":id", villa).replace(":portal", "sol")
+      _ = owner.call(method, path, `{"revision":2}`)
+      expect stored_size() - before < 1_000
+    }
+  })
+}
+
 // ## Editions
 
 // The portal "sol" has few categories, and "mar" has many.
