@@ -19,6 +19,7 @@
 ## Other rules
 - Editing a draft changes nothing on a portal until the owner confirms it.
 - An edit or a confirmation that names an older revision gets 409 `stale_revision`.
+- A confirmation that's repeated under the same `idempotency-key` gets 409 `already_done`, since its reply isn't kept.
 - A release gets 409 `unconfirmed` or `incomplete` if it can't be made. What's merely lost doesn't stop it.
 - A title and all of the notices have to fit, whatever the portal requires. Notices alone don't meet a required description.
 - Sleeping places count every confirmed bed, even one that the portal has no category for.

@@ -307,6 +307,17 @@ test "once a villa is confirmed, no request of its owner's stores much" with sce
   })
 }
 
+test "a confirmation that's sent again under its key doesn't undo a retraction" with scenarios {
+  with_server(() => {
+    Agency { ana, olga, villa, .. } = agency()
+    keyed = olga.with_header("idempotency-key", "once")
+    expect confirm(keyed, villa, 1).status() == 200
+    expect ana.delete("/villas/{villa}/confirmation").status() == 204
+    expect confirm(keyed, villa, 1).text_at("error") == "already_done"
+    expect olga.get("/villas/{villa}").json_at("confirmed") == "null"
+  })
+}
+
 // ## Editions
 
 // The portal "sol" has few categories, and "mar" has many.

@@ -142,6 +142,8 @@ fn confirm(caller: SignedIn<Text>, request: Request, id: Str, seen: Seen) -> Res
       state.confirm(id, confirmation, tx.now)
     }
 
+    // Otherwise it's stored under each idempotency key, and an owner could fill the store.
+    tx.mark_response_secret()
     http.json_of(200, details(state, id, villa))
   })
 }
