@@ -12,8 +12,8 @@ import urllib.request
 PASSWORD = "a long password"
 
 
-def start():
-    settings = {"MANAGER_NAME": "marta", "MANAGER_PASSWORD": PASSWORD}
+def start(**settings):
+    settings |= {"MANAGER_NAME": "marta", "MANAGER_PASSWORD": PASSWORD}
     server = subprocess.Popen(
         [os.environ["PROGRAM"]], env=os.environ | settings, stdout=subprocess.PIPE
     )
@@ -21,8 +21,11 @@ def start():
     return server
 
 
-def call(token, method, path, body=None, status=200):
+def send(token, method, path, body=None, key=None):
+    """Returns the reply's status and its body. `key` is an idempotency key."""
     headers = {"Content-Type": "application/json"}
+    if key:
+        headers["Idempotency-Key"] = key
     if token:
         headers["Authorization"] = f"Bearer {token}"
     data = None if body is None else json.dumps(body, ensure_ascii=False).encode()
@@ -31,8 +34,12 @@ def call(token, method, path, body=None, status=200):
         response = urllib.request.urlopen(request, timeout=60)
     except urllib.error.HTTPError as refusal:
         response = refusal
-    text = response.read()
-    assert response.status == status, f"{method} {path}: {response.status} {text[:500]}"
+    return response.status, response.read()
+
+
+def call(token, method, path, body=None, status=200, key=None):
+    got, text = send(token, method, path, body, key)
+    assert got == status, f"{method} {path}: {got} {text[:500]}"
     return json.loads(text) if text else None
 
 

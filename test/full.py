@@ -1,0 +1,39 @@
+#!/usr/bin/env python3
+"""Fills the built server's memory, and then takes villas off a portal in each way there is."""
+from client import add_person, call, issue_key, log_in, send, start
+
+SMALL = {"titles": ["Casa"], "town": "Jávea"}
+LARGE = SMALL | {"description": ["a" * 299 + "."] * 200}
+
+server = start(STET_MEMORY="128M")
+try:
+    marta = log_in("marta")
+    ana, _ = add_person(marta, "ana", "agent")
+    olga, owner_id = add_person(marta, "olga", "owner")
+    call(marta, "PUT", "/portals/sol", {"title_limit": 50, "description_limit": 50}, status=201)
+    sol = issue_key(marta, "sol")
+
+    def add_released_villa():
+        new_villa = {"owner_id": owner_id, "draft": SMALL}
+        villa = call(ana, "POST", "/villas", new_villa, status=201)["id"]
+        call(olga, "PUT", f"/villas/{villa}/confirmation", {"revision": 1})
+        call(ana, "PUT", f"/villas/{villa}/releases/sol", status=204)
+        return villa
+
+    ways = [(ana, "/releases/sol"), (ana, "/confirmation"), (olga, "/confirmation"), (ana, "")]
+    takedowns = [
+        (who, f"/villas/{add_released_villa()}{suffix}", key)
+        for who, suffix in ways
+        for key in [None, f"key{suffix}"]
+    ]
+
+    for who, path, key in takedowns:
+        status = 201
+        while status == 201:
+            status, _ = send(ana, "POST", "/villas", {"owner_id": owner_id, "draft": LARGE})
+        assert status == 507, status
+        call(who, "DELETE", path, status=204, key=key)
+
+    assert len(call(sol, "GET", "/feeds/removals")["items"]) == len(takedowns)
+finally:
+    server.kill()
