@@ -30,6 +30,7 @@
 - A draft has up to 10 titles, 100 beds, 100 features, 200 sentences and 200 notices. A portal has up to 300 feature categories and 20 bands.
 - Repeating a release, a withdrawal, a confirmation or a portal's definition adds nothing to the feeds.
 - A build that derives editions differently reissues them all when it first starts.
+- A villa can still be taken off a portal when the server's memory is full, and other writes get 507.
 - Removal notices are kept for good, and don't say why. A feed position that's beyond the latest news gets 409 `unknown_position`.
 - A villa's owner has to have the owner's role, so staff can't confirm their own drafts. If a villa changes hands, it's deleted and drafted again.
 - A person's role never changes. A manager can dismiss anyone but themselves, and can't invite another manager again.

@@ -56,6 +56,7 @@ fn release(agent: Agent, request: Request, id: Str, portal: Str) -> Response {
 fn withdraw(agent: Agent, request: Request, id: Str, portal: Str) -> Response {
   database.write(request, agent.caller, (state, tx) => {
     check_both_exist(state, id, portal)
+    tx.allow_when_full()  // The store doesn't count this as a removal.
     state.withdraw(portal, id, tx.now)
     http.empty(204)
   })
