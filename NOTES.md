@@ -5,6 +5,11 @@
 - **What are the "separate feeds"?** Both readings are met: each portal has its own, and its editions and its removal notices are in two different ones.
 - **Does an edition need a new release when the facts or the portal's definition change?** No. It follows the newly confirmed facts or the new definition at once, since the old one might overstate. If it then lacks something that the portal requires, it's removed, and needs a new release.
 - **Who releases an edition?** An agent or a manager.
+- **Should undoing a wrong definition bring its editions back?** It doesn't. One mistaken `required` can take every villa off a portal, and each then needs a new release. The alternatives are to refuse such a definition unless the manager insists, or to release them again automatically.
+- **May a manager act as an owner?** Any manager can, at any time: they invite the owner again, use the code themselves, and confirm whatever they like. The owner only finds that their password has stopped working. Dismissing the manager doesn't end that access, but inviting the owner again does. The alternative is to mail codes to owners, which needs a mail service.
+- **Should a dismissal undo more?** A dismissed owner's villas stay on the portals, and the owner can no longer retract them. A dismissed manager's portal keys still work. The alternative is to take those villas down and revoke those keys, which would cut off the portals that use them.
+- **Is free text checked against the facts?** Only by the owner. "Private pool. Sleeps 20." is published for a villa with no pool or beds. Invisible characters aren't refused either, so a zero-width space passes as a licence, and a Unicode line separator as part of one line.
+- **What if the data is restored from a backup?** Sequence numbers are then used again, so a portal can miss a removal notice without any error. README.md says what to do by hand. The alternative is a feed position that also names its history, which would change the portals' API.
 
 ## Rules that must always hold
 1. A feature or a bed is never advertised as something narrower than it is. A pool never becomes a private pool.
@@ -33,7 +38,7 @@
 - A villa can still be taken off a portal when the server's memory is full, and other writes get 507.
 - Removal notices are kept for good, and don't say why. A feed position that's beyond the latest news gets 409 `unknown_position`.
 - A villa's owner has to have the owner's role, so staff can't confirm their own drafts. If a villa changes hands, it's deleted and drafted again.
-- A person's role never changes. A manager can dismiss anyone but themselves, and can't invite another manager again.
-- An invitation works once, for a week, and ends if the invitee or the manager who gave it is dismissed. Managers are trusted: one who keeps a code can sign in as the invitee.
+- A person's role never changes. A manager can dismiss anyone but themselves, and can't invite another manager again. So a manager whose code has expired, or who has lost their password, needs a new name.
+- An invitation works once, for a week, and ends if the invitee or the manager who gave it is dismissed.
 - What a dismissed person confirmed or released stands, and so do the keys that they issued, until staff undo it.
 - A portal can't be deleted. To stop working with one, withdraw its editions and revoke its keys.

@@ -98,6 +98,8 @@ Only `titles` and `town` are needed in a draft, and only the two limits in a por
 
 Start each feed at `after=0`, and then send the `next` that it last returned. Add or replace a villa for an edition, and take it down for a removal notice. A feed has only each villa's latest news, so a notice may name a villa that you never collected. The two feeds share one `sequence`: if you fetch them at the same time, the higher number wins for a villa.
 
+If the service's data is ever restored from a backup, revoke the portals' keys before they can reach it. Give a portal its new key once it has dropped all of its villas, and will start again at `after=0`. Its old positions would skip news.
+
 ## What's proved, and what's tested
 
 ### An edition and its report
@@ -119,15 +121,15 @@ These take as given what each kind of bed sleeps, and that each entry of a descr
 
 Proved for every route, and also checked at every change:
 
-- Only a villa's owner confirms it, and just as it's drafted.
+- Only the account of a villa's owner confirms it, and just as it's drafted. A manager can take that account over, as NOTES.md says.
 - An edition is only released, or reissued, if it's confirmed and nothing is missing.
-- No portal is given one code for two distances from the beach. So a villa never gets the code of a band that it's beyond.
+- No new definition of a portal gives one code to two distances from the beach. So under one, a villa never gets the code of a band that it's beyond.
 - When confirmed facts or a portal's definition change, each edition that depends on them is reissued or taken down, with a new sequence number.
 
 Proved of a new server, and to be kept by every route. Nothing checks the stored data for these as it runs, and the feeds' proofs rest on them:
 
 - Every released edition is confirmed and complete, so the editions feed never meets one without facts.
-- Each listing's sequence number is its own on its portal. An edition that appears, goes or may read differently gets a higher one than the portal has seen.
+- Each listing's sequence number is its own on its portal. An edition that appears, goes or may read differently gets a higher one than the portal has seen, unless the data has been restored from a backup.
 
 Proved of the functions that the routes call: a release is made if the edition is confirmed and complete, and a withdrawal takes it down. Confirming, retracting and redefining a portal take down just the editions that no longer qualify.
 
@@ -149,8 +151,9 @@ The proofs about stored data take the store's word for how its tables and indexe
 - That a portal that follows its feeds ends up right. A model follows three villas on two portals, in small batches, and compares whole editions. It also shows that a repeated request isn't news.
 - That an owner's list has all of their villas, and that its cursors, the other routes and the feeds' refusals give nothing away. These tests run the server with and without a secret, and compare what outsiders are sent. Nothing checks how long a reply takes.
 - That a new build reissues an earlier one's editions. That also rests on its programmer raising `edition.version`.
+- That an owner's requests store little, and that a villa can be taken down when memory is full.
 - Who may manage accounts, and what happens in a race or a crash.
 
 ## Sizes
 
-It holds 2,000 villas and 100 portals, and a request's body may have 64 KiB. Full of the slowest records that we could devise, it took about 425 MB of memory. Redefining a portal that had every villa then took 5 s, during which other writes wait.
+It holds 2,000 villas and 100 portals, and a request's body may have 64 KiB. Full of the largest records, it took about 425 MB of memory. With the slowest that we could devise, redefining a portal that had every villa took 9 s, during which other writes wait. A build that reissues the editions takes up to that long for each portal, the first time that it starts.
