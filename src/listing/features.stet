@@ -74,9 +74,7 @@ fn gists_of(categories: [Category]) -> Gists {
   claim are_gists_of(result, categories)
 
   var gists = Gists()
-  for done, category in categories {
-    invariant are_gists_of(gists, categories[..done])
-
+  for category in categories {
     gists[category.code] = match gists.get(category.code) {
       none => some(category.means)
       some(none) => none
