@@ -1,15 +1,9 @@
 # Notes
 
 ## Open questions about the spec
-- **Who says what a portal's category means?** The manager does, in the agency's words. If they define the code `PRIVATE_POOL` as just a pool, the service can't tell.
-- **What are the "separate feeds"?** Both readings are met: each portal has its own, and its editions and its removal notices are in two different ones.
-- **Does an edition need a new release when the facts or the portal's definition change?** No. It follows the newly confirmed facts or the new definition at once, since the old one might overstate. If it then lacks something that the portal requires, it's removed, and needs a new release.
-- **Who releases an edition?** An agent or a manager.
 - **Should undoing a wrong definition bring its editions back?** It doesn't. One mistaken `required` can take every villa off a portal, and each then needs a new release. The alternatives are to refuse such a definition unless the manager insists, or to release them again automatically.
-- **May a manager act as an owner?** Any manager can, at any time: they invite the owner again, use the code themselves, and confirm whatever they like. The owner only finds that their password has stopped working. Dismissing the manager doesn't end that access, but inviting the owner again does. The alternative is to mail codes to owners, which needs a mail service.
-- **Should a dismissal undo more?** A dismissed owner's villas stay on the portals, and the owner can no longer retract them. A dismissed manager's portal keys still work. The alternative is to take those villas down and revoke those keys, which would cut off the portals that use them.
-- **Is free text checked against the facts?** Only by the owner. "Private pool. Sleeps 20." is published for a villa with no pool or beds. Invisible characters aren't refused either, so a zero-width space passes as a licence, and a Unicode line separator as part of one line.
-- **What if the data is restored from a backup?** Sequence numbers are then used again, so a portal can miss a removal notice without any error. README.md says what to do by hand. The alternative is a feed position that also names its history, which would change the portals' API.
+- **Should a dismissal undo more?** A dismissed owner's villas stay on the portals, and the owner can no longer retract them. The alternative is to take those villas down.
+- **Should invisible characters be refused?** They aren't, so a zero-width space passes as a licence, and a Unicode line separator as part of one line.
 
 ## Rules that must always hold
 1. A feature or a bed is never advertised as something narrower than it is. A pool never becomes a private pool.
@@ -22,6 +16,11 @@
 8. An edition says all that its portal has truthful words and room for. Each fact that it doesn't state in full is reported as lost or missing, and no other fact is reported as lost.
 
 ## Other rules
+- A manager says what a portal's code means, in the agency's words. If they define `PRIVATE_POOL` as just a pool, the service can't tell.
+- Only the owner checks what free text means. "Private pool. Sleeps 20." is published for a villa with no pool or beds, if they confirm it.
+- Any agent or manager may release an edition.
+- A released edition follows newly confirmed facts or a new definition at once, with no second release. If it then lacks something that the portal needs, it's removed, and needs a new release.
+- The feeds are separate in both senses: each portal has its own, and its editions and its removal notices are in two different ones.
 - Editing a draft changes nothing on a portal until the owner confirms it.
 - An edit or a confirmation that names an older revision gets 409 `stale_revision`.
 - A confirmation that's repeated under the same `idempotency-key` gets 409 `already_done`, since its reply isn't kept.
@@ -37,8 +36,10 @@
 - A build that derives editions differently reissues them all when it first starts.
 - A villa can still be taken off a portal when the server's memory is full, and other writes get 507.
 - Removal notices are kept for good, and don't say why. A feed position that's beyond the latest news gets 409 `unknown_position`.
+- After a restore from a backup, sequence numbers are used again, so a portal can miss a removal notice unless README.md's manual steps are taken.
+- Managers are trusted. Any of them can invite an owner or an agent again, use the code themselves, and act as that person until they're next invited or dismissed.
 - A villa's owner has to have the owner's role, so staff can't confirm their own drafts. If a villa changes hands, it's deleted and drafted again.
 - A person's role never changes. A manager can dismiss anyone but themselves, and can't invite another manager again. So a manager whose code has expired, or who has lost their password, needs a new name.
 - An invitation works once, for a week, and ends if the invitee or the manager who gave it is dismissed.
-- What a dismissed person confirmed or released stands, and so do the keys that they issued, until staff undo it.
+- What a dismissed person confirmed or released stands until staff undo it. A dismissed manager's portal keys work until they're revoked.
 - A portal can't be deleted. To stop working with one, withdraw its editions and revoke its keys.
