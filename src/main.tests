@@ -566,6 +566,116 @@ test "editions that an earlier build issued are reissued, just once" with scenar
   })
 }
 
+// ## Taking many villas down
+
+const roomy = `{"title_limit":30,"description_limit":200}`
+const demanding = `{"title_limit":10,"description_limit":200,"required":["licence"]}`
+
+// Olga owns `azul`, which has no licence, and `mirador`, which has a long title. Otto owns `casa`.
+data Coast {
+  marta: TestClient,
+  ana: TestClient,
+  olga_id: Text,
+  otto_id: Text,
+  azul: Text,
+  mirador: Text,
+  casa: Text,
+  sol: TestClient,
+  mar: TestClient,
+}
+
+// All three villas are released on both portals, so each portal's latest news is number 3.
+fn coast() -> Coast {
+  marta = log_in("marta")
+  (ana, _) = add_person(marta, "ana", "agent")
+  (olga, olga_id) = add_person(marta, "olga", "owner")
+  (otto, otto_id) = add_person(marta, "otto", "owner")
+  for portal in ["sol", "mar"] { expect marta.put("/portals/{portal}", roomy).status() == 201 }
+
+  town = "Jávea"
+  villas = [
+    (olga, olga_id, Facts { titles: ["Casa Azul"], town }),
+    (olga, olga_id, Facts { titles: ["Villa Mirador del Cabo"], town, licence: "VT-2-A" }),
+    (otto, otto_id, Facts { titles: ["Casa Sol"], town, licence: "VT-3-A" }),
+  ]
+
+  var ids = List<Text>()
+  for (owner, owner_id, draft) in villas {
+    id = add_villa(ana, owner_id, draft).text_at("id")
+    expect confirm(owner, id, 1).status() == 200
+    for portal in ["sol", "mar"] { expect release(ana, id, portal).status() == 204 }
+    ids.push(id)
+  }
+
+  (sol, mar) = (as_portal(marta, "sol"), as_portal(marta, "mar"))
+  Coast { marta, ana, olga_id, otto_id, azul: ids[0], mirador: ids[1], casa: ids[2], sol, mar }
+}
+
+// The villas in the portal's editions feed, and those in its removals feed.
+fn news(portal: TestClient, after: Int = 0) -> (List<Text>, List<Text>) {
+  (villas_in(portal, "editions", after), villas_in(portal, "removals", after))
+}
+
+fn villas_in(portal: TestClient, feed: Str, after: Int) -> List<Text> {
+  reply = portal.get("/feeds/{feed}?after={after}")
+  List.filled_by(reply.int_at("items.size"), at => reply.text_at("items.{at}.villa_id"))
+}
+
+test "a definition that would take down more than was allowed is refused, and says which"
+    with scenarios {
+  with_server(() => {
+    Coast { marta, azul, mirador, sol, .. } = coast()
+    for query in ["", "?remove_up_to=0", "?remove_up_to=1"] {
+      refusal = marta.put("/portals/sol{query}", demanding)
+      expect refusal.status() == 409 and refusal.text_at("error") == "would_remove"
+      expect refusal.int_at("villas.size") == 2
+      expect refusal.text_at("villas.0.villa_id") == azul
+      expect refusal.json_at("villas.0.missing") == `[{"field":"licence","reason":"not_given"}]`
+      expect refusal.text_at("villas.1.villa_id") == mirador
+      expect refusal.json_at("villas.1.missing") == `[{"field":"title","reason":"too_long"}]`
+    }
+
+    for most in ["-1", "all", "2.5"] {
+      expect marta.put("/portals/sol?remove_up_to={most}", demanding).status() == 400
+    }
+
+    expect marta.get("/portals/sol").int_at("profile.title_limit") == 30
+    expect news(sol, after: 3) == ([], [])
+  })
+}
+
+test "an accepted definition says what it took down, and undoing it brings nothing back"
+    with scenarios {
+  with_server(() => {
+    Coast { marta, azul, mirador, casa, sol, mar, .. } = coast()
+    accepted = marta.put("/portals/sol?remove_up_to=2", demanding)
+    expect accepted.status() == 200 and accepted.int_at("profile.title_limit") == 10
+    expect accepted.json_at("removed") == json.encode([azul, mirador])
+    expect news(sol, after: 3) == ([casa], [azul, mirador]) and news(mar, after: 3) == ([], [])
+
+    undone = marta.put("/portals/sol", roomy)
+    expect undone.status() == 200 and undone.json_at("removed") == "[]"
+    expect news(sol) == ([casa], [azul, mirador])
+    expect marta.put("/portals/new", demanding).json_at("removed") == "[]"
+  })
+}
+
+test "a release that races with a definition is never taken down unasked" with scenarios {
+  with_server(() => {
+    Coast { marta, ana, azul, mirador, casa, sol, .. } = coast()
+    expect ana.delete("/villas/{azul}/releases/sol").status() == 204
+    statuses = simulate(only: [], () => {
+      tasks.map_index(2, i => {
+        if i == 0 { return release(ana, azul, "sol").status() }
+        marta.put("/portals/sol?remove_up_to=1", demanding).status()
+      })
+    })
+
+    expect statuses == [204, 409] or statuses == [409, 200]
+    expect news(sol).0 == if statuses[0] == 204 { [mirador, casa, azul] } else { [casa] }
+  })
+}
+
 // ## A model of the feeds
 
 type Site = sol | mar                // the two portals
