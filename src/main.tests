@@ -683,6 +683,7 @@ type Plot = javea | denia | moraira  // where each villa is, which is also its t
 type House = usual | poolless | unlicensed
 type Demands = lax | strict  // A strict portal requires a licence, and has its own codes.
 type BatchSize = Int where 1 <= it <= 3
+type Allowance = Int where 0 <= it <= 3  // how many villas a definition may take down
 
 type Step =
   | edit_draft(Plot, House)
@@ -691,7 +692,7 @@ type Step =
   | redraft(Plot)  // deletes the villa, and drafts a new one
   | release(Plot, Site)
   | withdraw(Plot, Site)
-  | define(Site, Demands)
+  | define(Site, Demands, Allowance)
   | collect(Site, Feed, BatchSize)
   | restart
 
@@ -867,17 +868,36 @@ fn Trial.take_step(edit self, step: Step) {
       expect ana.delete("/villas/{@id_of(plot)}/releases/{site.name}").status() == 204
       @model.set_up(plot, site, false)
     }
-    :define(site, demands) => {
-      profile = if demands is :lax { plain_portal_json } else { rich_portal_json }
-      expect marta.put("/portals/{site.name}", profile).status() == 200
-      if replace(edit @model.demands[Int(site)], demands) != demands {
-        for plot in Plot.all { @model.follow(plot, site) }
-      }
-    }
+    :define(site, demands, allowance) => @define(site, demands, allowance)
     :collect(site, feed, limit) => _ = @collect(site, feed, limit)
     :restart => {
       kill()
       start([])
+    }
+  }
+}
+
+fn Trial.define(edit self, site: Site, demands: Demands, allowance: Allowance) {
+  var defined = copy @model
+  if replace(edit defined.demands[Int(site)], demands) != demands {
+    for plot in Plot.all { defined.follow(plot, site) }
+  }
+
+  removed = Plot.all
+    .map(plot => @id_of(plot))
+    .filter(id => @model.shown(site, id) is not none and defined.shown(site, id) is none)
+    .sorted()
+
+  profile = if demands is :lax { plain_portal_json } else { rich_portal_json }
+  reply = @people.marta.put("/portals/{site.name}?remove_up_to={allowance}", profile)
+  if removed.size <= allowance {
+    expect reply.status() == 200 and reply.json_at("removed") == json.encode(removed)
+    @model = defined
+  } else {
+    expect reply.status() == 409 and reply.int_at("villas.size") == removed.size
+    for at, id in removed {
+      expect reply.text_at("villas.{at}.villa_id") == id
+      expect reply.json_at("villas.{at}.missing") == `[{"field":"licence","reason":"not_given"}]`
     }
   }
 }
@@ -943,11 +963,25 @@ test "villas that keep moving between the feeds are never missed by small batche
       5..=7 => :withdraw(plot, site)
       8..=9 => :confirm(plot)
       10 => :edit_draft(plot, House.all[rng.below(3)])
-      11 => :define(site, Demands.all[rng.below(2)])
+      11 => :define(site, Demands.all[rng.below(2)], rng.below(4))
       12 => if rng.below(2) == 0 { :retract(plot) } else { :redraft(plot) }
       else => :collect(site, Feed.all[rng.below(2)], 1 + rng.below(2))
     }
   }))
+}
+
+// The runs above seldom have several unlicensed villas on a portal as it becomes strict.
+test "a definition takes down no more than was allowed, or else changes nothing" with scenarios {
+  set_time_limit(5m)
+  var steps = List<Step>()
+  for plot in Plot.all {
+    steps.push(:edit_draft(plot, each(House.usual, :unlicensed)))
+    steps.push(:confirm(plot))
+  }
+
+  // Neither an unconfirmed edit nor a villa that's already down counts.
+  steps.push(each(Step.edit_draft(:javea, :unlicensed), :withdraw(:denia, :sol)))
+  follow_steps(steps + [:define(:sol, :strict, each(0..4))])
 }
 
 // ## Races and failures
