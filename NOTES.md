@@ -1,7 +1,6 @@
 # Notes
 
 ## Open questions about the spec
-- **Should undoing a wrong definition bring its editions back?** It doesn't. One mistaken `required` can take every villa off a portal, and each then needs a new release. The alternatives are to refuse such a definition unless the manager insists, or to release them again automatically.
 - **Should a dismissal undo more?** A dismissed owner's villas stay on the portals, and the owner can no longer retract them. The alternative is to take those villas down.
 - **Should invisible characters be refused?** They aren't, so a zero-width space passes as a licence, and a Unicode line separator as part of one line.
 
@@ -14,6 +13,7 @@
 6. A portal is told whenever one of its editions changes or is taken down.
 7. An owner sees only their own villas, and a portal only its own feeds.
 8. An edition says all that its portal has truthful words and room for. Each fact that it doesn't state in full is reported as lost or missing, and no other fact is reported as lost.
+9. A portal's definition never takes down more editions than the manager allowed, and a refused one changes nothing.
 
 ## Other rules
 - A manager says what a portal's code means, in the agency's words. If they define `PRIVATE_POOL` as just a pool, the service can't tell.

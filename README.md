@@ -70,7 +70,7 @@ The portal gets this edition. The preview also lists what was lost, such as that
 | `POST /people/:id/invitation` | manager | A new code, for an owner or agent who is locked out |
 | `DELETE /people/:id` | manager | Dismisses them |
 | `GET /portals`, `GET /portals/:portal` | staff | |
-| `PUT /portals/:portal` | manager | The portal's definition. Its id has lower-case letters, digits and hyphens |
+| `PUT /portals/:portal` | manager | The portal's definition, and `?remove_up_to=`. Its id has lower-case letters, digits and hyphens |
 | `GET`, `POST /portals/:portal/keys` | manager | `label`, and the manager's `password`. The `key` is shown once |
 | `DELETE /portals/:portal/keys/:id` | manager | |
 | `GET /villas`, `GET /villas/:id` | staff, its owner | The draft, the confirmed facts and the status on each portal |
@@ -93,6 +93,12 @@ Only `titles` and `town` are needed in a draft, and only the two limits in a por
 - **The beach** is in whole units, as above, or in bands: `{"type": "bands", "bands": [{"code": "CERCA", "up_to_metres": 500}]}`.
 - **Titles** go in order of preference, and the first that fits is used.
 - **A description** is a list of sentences, which are dropped from its end until it fits with the `notices`. So put a caveat in the same entry as what it qualifies, or in the notices.
+
+## Redefining a portal
+
+A released edition that the new definition leaves incomplete comes down. `?remove_up_to=N` says how many may, and it's 0 unless you send it. If more would, the reply is 409 `would_remove` and nothing changes. Its `villas` has every villa that would come down, each with its `villa_id` and the `missing` that its preview would then give.
+
+An accepted definition's reply has `removed`, the ids of those that came down. Both lists are in order of id. Putting the old definition back releases nothing again, so keep that list.
 
 ## Collecting the feeds
 
@@ -132,6 +138,8 @@ Proved of a new server, and to be kept by every route. Nothing checks the stored
 - Each listing's sequence number is its own on its portal. An edition that appears, goes or may read differently gets a higher one than the portal has seen, unless the data has been restored from a backup.
 
 Proved of the functions that the routes call: a release is made if the edition is confirmed and complete, and a withdrawal takes it down. Confirming, retracting and redefining a portal take down just the editions that no longer qualify.
+
+Also proved of the function that redefines a portal: it names just the editions that it takes down, and they're no more than it was allowed. When it refuses, it changes nothing, and each villa that it names is released and would lack what it says. That the refusal names all of them, once each, and the order of both lists are only tested.
 
 Checked at every change, but not proved: only staff draft villas and release editions, only a manager defines portals, and the quotas hold.
 

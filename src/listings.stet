@@ -97,17 +97,72 @@ pub fn State.withdraw(edit self, portal: Str, villa: Str, now: Moment) {
   if @is_released(portal, villa) { @announce(portal, villa, :withdrawn, now) }
 }
 
-pub fn State.define_portal(edit self, portal: Str, take profile: Profile, now: Moment) {
-  claim @portals.row(portal) == old profile
+// How many released editions a manager lets a portal's new definition take down.
+pub type Allowance = Int where it >= 0
+
+pub data Shortfall is Json { villa_id: Text, missing: List<gaps.Gap> }
+pub data WouldRemove { villas: List<Shortfall> }
+
+// Returns the villas that came down, in order of id. If there would be more than `remove_up_to`, it
+// fails with WouldRemove.
+pub fn State.define_portal(
+  edit self,
+  portal: Str,
+  take profile: Profile,
+  remove_up_to: Allowance,
+  now: Moment,
+) -> List<Text> {
+  claim if fails WouldRemove { villas } {
+    identical(self, old self) and villas.size > remove_up_to and every short in villas {
+      @is_released(portal, short.villa_id)
+        and @confirmations.row(short.villa_id) is some(confirmed)
+        and short.missing == gaps.gaps_in(confirmed.facts, old profile)
+        and not short.missing.is_empty()
+    }
+  }
+
+  claim if succeeds {
+    result.size <= remove_up_to and @portals.row(portal) == old profile
+  }
+
+  claim if succeeds and (old self).is_valid() { are_taken_down(result, portal, old self, self) }
   claim if (old self).is_valid() { @is_valid() and tells_of_every_change(old self, self) }
   claim if (old self).is_valid() { keeps_up_what_qualifies(old self, self) }
 
-  if @portals.get(portal) == profile { return }
-  @portals.put(portal, profile)
-  @reissue_portal(portal, now)
+  if @portals.get(portal) == profile { return [] }
+
+  // Trying it on a copy saves checking every villa twice, which can take seconds.
+  var defined = copy self
+  defined.portals.put(portal, profile)
+  defined.reissue_portal(portal, now)
 
   // No other portal's definition has changed.
-  proof reissuing_is_enough(old self, self)
+  proof reissuing_is_enough(self, defined)
+
+  removed = @released_on(portal).filter(villa => not defined.is_released(portal, villa))
+  if removed.size > remove_up_to {
+    fail WouldRemove { villas: removed.map(villa => @shortfall(villa, profile)) }
+  }
+
+  self = defined
+  removed
+}
+
+// The villas come in order of id.
+fn State.released_on(self, portal: Str) -> List<Text> {
+  claim every villa: Text { result.has(villa) == @is_released(portal, villa) }
+
+  keys = @listings.all().under(portal).keys()
+  prove every villa: Text {
+    if @is_released(portal, villa) { keys.has((portal, villa)) }
+  }
+
+  keys.map(key => key.1).filter(villa => @is_released(portal, villa))
+}
+
+fn State.shortfall(self, villa: Str, profile: Profile) -> Shortfall {
+  confirmed = @confirmations.get(villa) else panic("a released villa is confirmed")
+  Shortfall { villa_id: villa, missing: gaps.gaps_in(confirmed.facts, profile) }
 }
 
 // Whether the portal's editions were issued by a build that may have derived them differently.
@@ -232,6 +287,16 @@ spec fn keeps_up_what_qualifies(before: State, after: State) -> Bool {
     every villa: Text {
       after.is_released(portal, villa)
         == (before.is_released(portal, villa) and after.qualifies(portal, villa))
+    }
+  }
+}
+
+// Whether the only editions that went down, on any portal, are those of `villas` on `portal`.
+spec fn are_taken_down(villas: [Text], portal: Str, before: State, after: State) -> Bool {
+  every other: Text {
+    every villa: Text {
+      (before.is_released(other, villa) and not after.is_released(other, villa))
+        == (other == portal and villas.has(villa))
     }
   }
 }

@@ -423,7 +423,8 @@ test "an edition that new facts leave incomplete stays down until it's released 
 test "a tighter limit or a retraction takes an edition down" with scenarios {
   with_server(() => {
     Agency { marta, olga, villa, .. } = agency_with_releases()
-    expect marta.put("/portals/sol", `{"title_limit":50,"description_limit":22}`).status() == 200
+    tighter = `{"title_limit":50,"description_limit":22}`
+    expect marta.put("/portals/sol?remove_up_to=1", tighter).status() == 200
     expect statuses_of(olga, villa) == ["released", "incomplete"]
     expect olga.delete("/villas/{villa}/confirmation").status() == 204
     expect statuses_of(olga, villa) == ["unconfirmed", "incomplete"]

@@ -10,7 +10,7 @@ import server/verbs { Verbs }
 import ./access { Agent, KeyIssuer, Manager }
 import ./listing/profile { Profile }
 import ./paging { Page, Paging }
-import ./state { database }
+import ./state { Allowance, database, Shortfall, WouldRemove }
 
 pub fn add_routes(edit router: http.Router<Text>) {
   router.read("GET /portals", list)
@@ -45,16 +45,36 @@ fn show(_: Agent, portal: Str) -> PortalResponse {
   PortalResponse { id: portal, profile: error.found(database.state().portals.get(portal)) }
 }
 
-fn define(manager: Manager, request: Request, portal: PortalId, profile: Profile) -> Response {
+data Allowed is http.Query { remove_up_to: Allowance = 0 }
+data Defined is Json { id: Text, profile: Profile, removed: List<Text> }
+
+// The usual refusal, with the villas that would come down.
+data Refused is Json { error: Text, message: Text, villas: List<Shortfall> }
+
+fn define(
+  manager: Manager,
+  request: Request,
+  portal: PortalId,
+  allowed: Allowed,
+  profile: Profile,
+) -> Response {
   database.write(request, manager, (state, tx) => {
     if profile.beach is some(scale) and not scale.is_unambiguous() {
       fail error.bad_request("beach: can't give one code to two distances")
     }
 
     is_new = not state.portals.has(portal)
-    state.define_portal(portal, profile, tx.now)
-    http.json_of(if is_new { 201 } else { 200 }, PortalResponse { id: portal, profile })
+    removed = state.define_portal(portal, profile, allowed.remove_up_to, tx.now) catch refusal {
+      return would_remove(refusal)
+    }
+
+    http.json_of(if is_new { 201 } else { 200 }, Defined { id: portal, profile, removed })
   })
+}
+
+fn would_remove(refusal: WouldRemove) -> Response {
+  message = "this takes villas off the portal, so it needs ?remove_up_to={refusal.villas.size}"
+  http.json(409, json.encode(Refused { error: "would_remove", message, villas: refusal.villas }))
 }
 
 data KeysResponse is Json { items: List<api_keys.Key> }

@@ -71,7 +71,7 @@ try:
         return villa
 
     with ThreadPoolExecutor(8) as threads:
-        villa, *_ = threads.map(add_released_villa, range(VILLAS))
+        villa, *others = threads.map(add_released_villa, range(VILLAS))
     call(marta, "POST", "/villas", new_villa, status=409)
 
     # One villa on every portal.
@@ -88,7 +88,9 @@ try:
     timed(portal, "GET", "/feeds/editions?limit=100")
     assert count_feed(portal, "editions") == VILLAS
     timed(marta, "DELETE", f"/villas/{villa}", status=204)
-    timed(marta, "PUT", "/portals/p0", profile(1))
+    refusal = timed(marta, "PUT", f"/portals/p0?remove_up_to={VILLAS - 2}", profile(1), status=409)
+    accepted = timed(marta, "PUT", f"/portals/p0?remove_up_to={VILLAS - 1}", profile(1))
+    assert [item["villa_id"] for item in refusal["villas"]] == accepted["removed"] == sorted(others)
 
     server.kill()
     server.wait()
