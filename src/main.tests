@@ -677,6 +677,50 @@ test "a release that races with a definition is never taken down unasked" with s
   })
 }
 
+test "dismissing an owner takes their villas down, until they confirm and staff release afresh"
+    with scenarios {
+  with_server(() => {
+    Coast { marta, ana, olga_id, azul, mirador, casa, sol, mar, .. } = coast()
+    expect marta.put("/portals/sol?remove_up_to=2", demanding).status() == 200
+    expect marta.put("/portals/sol", roomy).status() == 200
+    sol_seen = sol.get("/feeds/editions").int_at("next")
+
+    // Dismissing her again adds nothing, and nor does a restart.
+    for step in 0..3 {
+      if step < 2 {
+        expect marta.delete("/people/{olga_id}").status() == 204
+      } else {
+        kill()
+        start([])
+      }
+
+      expect news(mar) == ([casa], [azul, mirador]) and sequences(mar, "removals") == [4, 5]
+      expect news(sol).0 == [casa] and news(sol, after: sol_seen) == ([], [])
+      expect ana.get("/villas/{azul}").text_at("draft.titles.0") == "Casa Azul"
+      expect ana.get("/villas/{mirador}").text_at("draft.licence") == "VT-2-A"
+      expect release(ana, azul, "mar").text_at("error") == "unconfirmed"
+    }
+
+    expect accept(marta.post("/people/{olga_id}/invitation", "")).status() == 204
+    expect release(ana, azul, "mar").text_at("error") == "unconfirmed"
+    expect confirm(log_in("olga"), azul, 1).status() == 200
+    expect news(mar, after: 5) == ([], []) and news(sol, after: sol_seen) == ([], [])
+    expect release(ana, azul, "mar").status() == 204
+    expect news(mar) == ([casa, azul], [mirador])
+  })
+}
+
+test "dismissing staff takes nothing down" with scenarios {
+  with_server(() => {
+    Coast { marta, azul, mirador, casa, sol, .. } = coast()
+    (mario, id) = add_person(marta, "mario", each("agent", "manager"))
+    expect mario.delete("/villas/{casa}/releases/sol").status() == 204
+    expect release(mario, casa, "sol").status() == 204
+    expect marta.delete("/people/{id}").status() == 204
+    expect news(sol) == ([azul, mirador, casa], [])
+  })
+}
+
 // ## A model of the feeds
 
 type Site = sol | mar                // the two portals

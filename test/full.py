@@ -13,10 +13,10 @@ try:
     call(marta, "PUT", "/portals/sol", {"title_limit": 50, "description_limit": 50}, status=201)
     sol = issue_key(marta, "sol")
 
-    def add_released_villa():
+    def add_released_villa(owner=olga, owner_id=owner_id):
         new_villa = {"owner_id": owner_id, "draft": SMALL}
         villa = call(ana, "POST", "/villas", new_villa, status=201)["id"]
-        call(olga, "PUT", f"/villas/{villa}/confirmation", {"revision": 1})
+        call(owner, "PUT", f"/villas/{villa}/confirmation", {"revision": 1})
         call(ana, "PUT", f"/villas/{villa}/releases/sol", status=204)
         return villa
 
@@ -26,6 +26,11 @@ try:
         for who, suffix in ways
         for key in [None, f"key{suffix}"]
     ]
+
+    for name, key in [("otto", None), ("oona", "dismissal")]:
+        leaver, leaver_id = add_person(marta, name, "owner")
+        add_released_villa(leaver, leaver_id)
+        takedowns.append((marta, f"/people/{leaver_id}", key))
 
     for who, path, key in takedowns:
         status = 201

@@ -1,0 +1,27 @@
+#!/usr/bin/env python3
+"""Starts the built server on data that an earlier build saved.
+
+The build of commit 8c96212 wrote old_data.zip. Two villas are released on the portal "sol". The
+first is Olga's, who has been dismissed. The second is Otto's, and its licence is a zero-width space.
+"""
+import zipfile
+from pathlib import Path
+
+from client import call, issue_key, log_in, start
+
+zipfile.ZipFile(Path(__file__).with_name("old_data.zip")).extractall()
+server = start()
+try:
+    marta = log_in("marta")
+    sol = issue_key(marta, "sol")
+    olgas, ottos = call(marta, "GET", "/villas")["items"]
+
+    def villas_in(feed):
+        return [item["villa_id"] for item in call(sol, "GET", f"/feeds/{feed}")["items"]]
+
+    assert (villas_in("editions"), villas_in("removals")) == ([olgas["id"], ottos["id"]], [])
+
+    call(marta, "DELETE", f"/people/{olgas['owner_id']}", status=204)
+    assert (villas_in("editions"), villas_in("removals")) == ([ottos["id"]], [olgas["id"]])
+finally:
+    server.kill()
