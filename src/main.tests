@@ -725,6 +725,7 @@ test "dismissing staff takes nothing down" with scenarios {
 
 type Site = sol | mar                // the two portals
 type Plot = javea | denia | moraira  // where each villa is, which is also its town
+type Owner = olga | otto
 type House = usual | poolless | unlicensed
 type Demands = lax | strict  // A strict portal requires a licence, and has its own codes.
 type BatchSize = Int where 1 <= it <= 3
@@ -738,8 +739,14 @@ type Step =
   | release(Plot, Site)
   | withdraw(Plot, Site)
   | define(Site, Demands, Allowance)
+  | dismiss(Owner)
+  | invite_again(Owner)
   | collect(Site, Feed, BatchSize)
   | restart
+
+fn owner_of(plot: Plot) -> Owner {
+  if plot is :moraira { :otto } else { :olga }
+}
 
 fn facts_of(plot: Plot, house: House) -> Facts {
   usual = Facts { ..casa_azul(), town: plot.name }
@@ -855,19 +862,26 @@ fn Mirror.take_in(edit self, feed: Feed, reply: Reply) -> List<Text> {
   ids
 }
 
-// The real server and its portals, beside the model.
-data Trial { people: Agency, owner_id: Text, model: Model, mirrors: List<Mirror> }
+data Account { id: Text, client: TestClient, is_dismissed: Bool = false }
+
+// The real server, its owners and its portals, beside the model.
+data Trial { people: Agency, owners: List<Account>, model: Model, mirrors: List<Mirror> }
 
 // Every villa starts on both portals, which haven't collected anything.
 fn Trial.new() -> Trial {
   people = agency_with_portals()
-  owner_id = people.olga.get("/villas/{people.villa}").text_at("owner_id")
+  olga_id = people.olga.get("/villas/{people.villa}").text_at("owner_id")
+  (otto, otto_id) = add_person(people.marta, "otto", "owner")
+  owners: List<Account> = [
+    Account { id: olga_id, client: people.olga },
+    Account { id: otto_id, client: otto },
+  ]
   villas = Plot.all.map(plot => ModelVilla {
-    id: add_villa(people.ana, owner_id, facts_of(plot, :usual)).text_at("id"),
+    id: add_villa(people.ana, owners[Int(owner_of(plot))].id, facts_of(plot, :usual)).text_at("id"),
   })
 
   mirrors = Site.all.map(site => Mirror { client: as_portal(people.marta, site.name) })
-  var trial = Trial { people, owner_id, model: Model { villas }, mirrors }
+  var trial = Trial { people, owners, model: Model { villas }, mirrors }
   for plot in Plot.all {
     trial.take_step(:confirm(plot))
     for site in Site.all { trial.take_step(:release(plot, site)) }
@@ -877,7 +891,7 @@ fn Trial.new() -> Trial {
 }
 
 fn Trial.take_step(edit self, step: Step) {
-  Agency { marta, ana, olga, .. } = @people
+  Agency { marta, ana, .. } = copy @people
   match step {
     :edit_draft(plot, house) => {
       edit villa = @model.villas[Int(plot)]
@@ -886,18 +900,21 @@ fn Trial.take_step(edit self, step: Step) {
       villa.draft = house
     }
     :confirm(plot) => {
+      owner = @present_owner(plot)
       ModelVilla { id, revision, draft, .. } = @model.villas[Int(plot)]
-      expect confirm(olga, id, revision).status() == 200
+      expect confirm(owner.client, id, revision).status() == 200
       @model.set_confirmed(plot, (revision, draft))
     }
     :retract(plot) => {
-      expect olga.delete("/villas/{@id_of(plot)}/confirmation").status() == 204
+      owner = @present_owner(plot)
+      expect owner.client.delete("/villas/{@id_of(plot)}/confirmation").status() == 204
       @model.set_confirmed(plot, none)
     }
     :redraft(plot) => {
       expect ana.delete("/villas/{@id_of(plot)}").status() == 204
       @model.set_confirmed(plot, none)
-      id = add_villa(ana, @owner_id, facts_of(plot, :usual)).text_at("id")
+      owner = @present_owner(plot)
+      id = add_villa(ana, owner.id, facts_of(plot, :usual)).text_at("id")
       @model.villas[Int(plot)] = ModelVilla { id }
     }
     :release(plot, site) => {
@@ -914,12 +931,34 @@ fn Trial.take_step(edit self, step: Step) {
       @model.set_up(plot, site, false)
     }
     :define(site, demands, allowance) => @define(site, demands, allowance)
+    :dismiss(owner) => {
+      expect marta.delete("/people/{@owners[Int(owner)].id}").status() == 204
+      @owners[Int(owner)].is_dismissed = true
+      for plot in Plot.all {
+        if owner_of(plot) == owner { @model.set_confirmed(plot, none) }
+      }
+    }
+    :invite_again(owner) => @invite_again(owner)
     :collect(site, feed, limit) => _ = @collect(site, feed, limit)
     :restart => {
       kill()
       start([])
     }
   }
+}
+
+// This changes nothing in the model, whether or not they were dismissed.
+fn Trial.invite_again(edit self, owner: Owner) {
+  id = @owners[Int(owner)].id
+  expect accept(@people.marta.post("/people/{id}/invitation", "")).status() == 204
+  @owners[Int(owner)] = Account { id, client: log_in(owner.name) }
+}
+
+// The plot's owner, who is first invited back if they've been dismissed.
+fn Trial.present_owner(edit self, plot: Plot) -> Account {
+  owner = owner_of(plot)
+  if @owners[Int(owner)].is_dismissed { @invite_again(owner) }
+  @owners[Int(owner)]
 }
 
 fn Trial.define(edit self, site: Site, demands: Demands, allowance: Allowance) {
@@ -1003,13 +1042,14 @@ test "villas that keep moving between the feeds are never missed by small batche
   var rng = random.new(seed)
   follow_steps(List.filled_by(60, _ => {
     (plot, site) = (Plot.all[rng.below(3)], Site.all[rng.below(2)])
-    match rng.below(20) {
+    match rng.below(21) {
       0..=4 => Step.release(plot, site)
       5..=7 => :withdraw(plot, site)
       8..=9 => :confirm(plot)
       10 => :edit_draft(plot, House.all[rng.below(3)])
       11 => :define(site, Demands.all[rng.below(2)], rng.below(4))
       12 => if rng.below(2) == 0 { :retract(plot) } else { :redraft(plot) }
+      13 => :dismiss(owner_of(plot))
       else => :collect(site, Feed.all[rng.below(2)], 1 + rng.below(2))
     }
   }))
@@ -1046,6 +1086,27 @@ test "a release that races with a retraction never leaves the villa on the porta
     expect statuses == [204, 204] or statuses == [409, 204]
     expect sequences(sol, "editions") == []
     expect sequences(sol, "removals").size == if statuses[0] == 204 { 1 } else { 0 }
+  })
+}
+
+test "a dismissal that races with a confirmation and a release leaves the villa on no portal"
+    with scenarios {
+  with_server(() => {
+    Agency { marta, ana, olga, villa } = agency_with_releases()
+    (sol, mar) = (as_portal(marta, "sol"), as_portal(marta, "mar"))
+    olga_id = revise(ana, villa, 1, without_pool()).text_at("owner_id")
+    expect ana.delete("/villas/{villa}/releases/sol").status() == 204
+    statuses = simulate(only: [], () => {
+      tasks.map_index(3, i => match i {
+        0 => marta.delete("/people/{olga_id}").status()
+        1 => confirm(olga, villa, 2).status()
+        else => release(ana, villa, "sol").status()
+      })
+    })
+
+    expect statuses[0] == 204 and statuses[1] is 200 | 401 and statuses[2] is 204 | 409
+    expect ana.get("/villas/{villa}").json_at("confirmed") == "null"
+    expect news(sol) == ([], [villa]) and news(mar) == ([], [villa])
   })
 }
 
@@ -1101,6 +1162,21 @@ test "whatever fails, the owner and both portals see the same confirmed facts" w
     // An owner who got no answer tries again.
     expect confirm(olga, villa, 2).status() == 200
     expect sequences(sol, "editions") == [2] and sequences(mar, "removals") == [2]
+  })
+}
+
+test "whatever fails, an owner is dismissed just if all of their villas come down" with scenarios {
+  with_server(() => {
+    Coast { marta, olga_id, azul, mirador, casa, sol, mar, .. } = coast()
+    olga = log_in("olga")
+    reply = simulate(() => marta.delete("/people/{olga_id}"))
+
+    is_dismissed = olga.get("/villas").status() == 401
+    if reply.end is :status(204) { expect is_dismissed }
+    for portal in [sol, mar] {
+      expect news(portal).0 == if is_dismissed { [casa] } else { [azul, mirador, casa] }
+      expect news(portal).1 == if is_dismissed { [azul, mirador] } else { [] }
+    }
   })
 }
 
