@@ -1,7 +1,7 @@
 # Notes
 
 ## Open questions about the spec
-- **Should a dismissal undo more?** A dismissed owner's villas stay on the portals, and the owner can no longer retract them. The alternative is to take those villas down.
+- **What if a dismissal is too large for one step in the memory that's left?** The ticket asks for both one step and a full server, but a full one of 128 MB has room to take down only about 1,500 editions at once. So the villas then come down one at a time, in the same request, and the owner is dismissed last. A crash partway leaves some villas retracted and the owner not yet dismissed. The alternative is to refuse it with 507.
 - **Should invisible characters be refused?** They aren't, so a zero-width space passes as a licence, and a Unicode line separator as part of one line.
 
 ## Rules that must always hold
@@ -14,6 +14,8 @@
 7. An owner sees only their own villas, and a portal only its own feeds.
 8. An edition says all that its portal has truthful words and room for. Each fact that it doesn't state in full is reported as lost or missing, and no other fact is reported as lost.
 9. A portal's definition never takes down more editions than the manager allowed, and a refused one changes nothing.
+10. From an owner's dismissal until they confirm again, no portal is given their villa, and each portal that had it is told.
+11. Data that an earlier build saved still opens.
 
 ## Other rules
 - A manager says what a portal's code means, in the agency's words. If they define `PRIVATE_POOL` as just a pool, the service can't tell.
@@ -34,12 +36,12 @@
 - A draft has up to 10 titles, 100 beds, 100 features, 200 sentences and 200 notices. A portal has up to 300 feature categories and 20 bands.
 - Repeating a release, a withdrawal, a confirmation or a portal's definition adds nothing to the feeds.
 - A build that derives editions differently reissues them all when it first starts.
-- A villa can still be taken off a portal when the server's memory is full, and other writes get 507.
+- A villa can still be taken off a portal when the server's memory is full, and an owner can still be dismissed. Other writes get 507.
 - Removal notices are kept for good, and don't say why. A feed position that's beyond the latest news gets 409 `unknown_position`.
 - After a restore from a backup, sequence numbers are used again, so a portal can miss a removal notice unless README.md's manual steps are taken.
 - Managers are trusted. Any of them can invite an owner or an agent again, use the code themselves, and act as that person until they're next invited or dismissed.
 - A villa's owner has to have the owner's role, so staff can't confirm their own drafts. If a villa changes hands, it's deleted and drafted again.
 - A person's role never changes. A manager can dismiss anyone but themselves, and can't invite another manager again. So a manager whose code has expired, or who has lost their password, needs a new name.
 - An invitation works once, for a week, and ends if the invitee or the manager who gave it is dismissed.
-- What a dismissed person confirmed or released stands until staff undo it. A dismissed manager's portal keys work until they're revoked.
+- Dismissing staff takes nothing down. A dismissed manager's portal keys work until they're revoked.
 - A portal can't be deleted. To stop working with one, withdraw its editions and revoke its keys.

@@ -68,7 +68,7 @@ The portal gets this edition. The preview also lists what was lost, such as that
 | `GET /people` | staff | |
 | `POST /people` | manager | `name`, and `role`: `owner`, `agent` or `manager`. Returns a `code` to hand over |
 | `POST /people/:id/invitation` | manager | A new code, for an owner or agent who is locked out |
-| `DELETE /people/:id` | manager | Dismisses them |
+| `DELETE /people/:id` | manager | Dismisses them, and takes an owner's villas off every portal |
 | `GET /portals`, `GET /portals/:portal` | staff | |
 | `PUT /portals/:portal` | manager | The portal's definition, and `?remove_up_to=`. Its id has lower-case letters, digits and hyphens |
 | `GET`, `POST /portals/:portal/keys` | manager | `label`, and the manager's `password`. The `key` is shown once |
@@ -99,6 +99,10 @@ Only `titles` and `town` are needed in a draft, and only the two limits in a por
 A released edition that the new definition leaves incomplete comes down. `?remove_up_to=N` says how many may, and it's 0 unless you send it. If more would, the reply is 409 `would_remove` and nothing changes. Its `villas` has every villa that would come down, each with its `villa_id` and the `missing` that its preview would then give.
 
 An accepted definition's reply has `removed`, the ids of those that came down. Both lists are in order of id. Putting the old definition back releases nothing again, so keep that list.
+
+## Dismissing people
+
+Dismissing an owner retracts all of their confirmations, and each portal that had one of their villas gets a removal notice. The drafts stay. Inviting them again restores nothing: they confirm afresh, and staff release afresh. If an owner was dismissed under an earlier build and their villas are still up, dismiss them again.
 
 ## Collecting the feeds
 
@@ -141,6 +145,8 @@ Proved of the functions that the routes call: a release is made if the edition i
 
 Also proved of the function that redefines a portal: it names just the editions that it takes down, and they're no more than it was allowed. When it refuses, it changes nothing, and each villa that it names is released and would lack what it says. That the refusal names all of them, once each, and the order of both lists are only tested.
 
+Proved for every route: before anyone is dismissed, all of their villas' confirmations are retracted, and nobody else's. That takes those villas off every portal, and tells each. That a dismissed owner can't then confirm is the sign-in library's job, and is only tested.
+
 Checked at every change, but not proved: only staff draft villas and release editions, only a manager defines portals, and the quotas hold.
 
 ### Feeds and privacy
@@ -156,12 +162,15 @@ The proofs about stored data take the store's word for how its tables and indexe
 ### Only tested
 
 - That a token or a key leads to the right person or portal, that each route passes the right caller and facts to those functions, and the JSON that it sends.
-- That a portal that follows its feeds ends up right. A model follows three villas on two portals, in small batches, and compares whole editions. It also shows that a repeated request isn't news.
+- That a portal that follows its feeds ends up right. A model follows two owners' three villas on two portals, in small batches, and compares whole editions. It also shows that a repeated request isn't news.
 - That an owner's list has all of their villas, and that its cursors, the other routes and the feeds' refusals give nothing away. These tests run the server with and without a secret, and compare what outsiders are sent. Nothing checks how long a reply takes.
 - That a new build reissues an earlier one's editions. That also rests on its programmer raising `edition.version`.
-- That an owner's requests store little, and that a villa can be taken down when memory is full.
+- That an owner's requests store little, and that a villa can be taken down, or an owner dismissed, when memory is full.
+- That data from the build before `remove_up_to` opens, with its releases as they were.
 - Who may manage accounts, and what happens in a race or a crash.
 
 ## Sizes
 
 It holds 2,000 villas and 100 portals, and a request's body may have 64 KiB. Full of the largest records, it took about 425 MB of memory. With the slowest that we could devise, redefining a portal that had every villa took 9 s, during which other writes wait. A build that reissues the editions takes up to that long for each portal, the first time that it starts.
+
+Dismissing an owner who had every villa on every portal took 5 s and about 250 MB more, and other writes wait for that too. slow/dismissal.py tries it. If the memory isn't there, the villas come down one at a time before the owner is dismissed, so send the request again if it gets no answer.

@@ -72,8 +72,8 @@ pub proof fn new_state_is_valid() { claim State {}.is_valid() }
 pub fn State.obstacle(self, portal: Str, villa: Str) -> Obstacle? {
   claim (result is none) == @qualifies(portal, villa)
 
-  profile = @portals.get(portal) else panic("portals are never removed")
   confirmed = @confirmations.get(villa) else return :unconfirmed
+  profile = @portals.get(portal) else panic("portals are never removed")
   if gaps.gaps_in(confirmed.facts, profile).is_empty() { none } else { :incomplete }
 }
 
@@ -205,6 +205,8 @@ pub fn State.confirm(edit self, villa: Str, take confirmation: Confirmation, now
 
 pub fn State.retract(edit self, villa: Str, now: Moment) {
   claim @confirmations.row(villa) is none
+    and @confirmations.differs_only_at(old @confirmations, villa)
+  claim only_takes_down(old self, self)
   claim only_adds_news(old self, self) and is_reissued_everywhere(old self, self, villa)
   claim if (old self).is_valid() { @is_valid() and tells_of_every_change(old self, self) }
   claim if (old self).is_valid() { keeps_up_what_qualifies(old self, self) }
@@ -216,15 +218,51 @@ pub fn State.retract(edit self, villa: Str, now: Moment) {
   proof reissuing_is_enough(old self, self)
 }
 
+pub fn State.villas_of(self, owner: Str) -> List<Text> {
+  @villas.all_with_key(it => it.owner, owner).keys()
+}
+
+pub fn State.retract_all_of(edit self, owner: Str, now: Moment) {
+  claim every villa: Text {
+    if @villas.row(villa)?.owner_id == owner {
+      @confirmations.row(villa) is none and is_reissued_everywhere(old self, self, villa)
+    } else {
+      @confirmations.row(villa) == (old self).confirmations.row(villa)
+    }
+  }
+
+  claim only_adds_news(old self, self) and only_takes_down(old self, self)
+  claim if (old self).is_valid() { @is_valid() and tells_of_every_change(old self, self) }
+  claim if (old self).is_valid() { keeps_up_what_qualifies(old self, self) }
+
+  villas = @villas_of(owner)
+  for done, villa in villas {
+    invariant only_adds_news(old self, self) and only_takes_down(old self, self)
+    invariant if (old self).is_valid() { @is_valid() and tells_of_every_change(old self, self) }
+    invariant if (old self).is_valid() { keeps_up_what_qualifies(old self, self) }
+    invariant every other: Text {
+      if villas[..done].has(other) {
+        @confirmations.row(other) is none and is_reissued_everywhere(old self, self, other)
+      } else {
+        @confirmations.row(other) == (old self).confirmations.row(other)
+      }
+    }
+
+    @retract(villa, now)
+  }
+}
+
 fn State.reissue_everywhere(edit self, villa: Str, now: Moment) {
   claim only_adds_news(old self, self) and news_follows_facts(old self, self)
   claim if (old self).is_numbered() { @is_numbered() }
   claim is_reissued_everywhere(old self, self, villa)
+  claim if @confirmations.row(villa) is none { only_takes_down(old self, self) }
 
   portals = @portals.all().keys()
   for done, portal in portals {
     invariant only_adds_news(old self, self)
     invariant news_follows_facts(old self, self)
+    invariant if @confirmations.row(villa) is none { only_takes_down(old self, self) }
     invariant every at in 0..done { is_down_or_reissued(old self, self, portals[at], villa) }
 
     @reissue(portal, villa, now)
@@ -271,6 +309,16 @@ spec fn news_follows_facts(before: State, after: State) -> Bool {
       after.listings.row((portal, villa)) == before.listings.row((portal, villa))
         or (before.is_released(portal, villa)
           and after.is_released(portal, villa) == after.qualifies(portal, villa))
+    }
+  }
+}
+
+// Whether every listing that has changed is down.
+spec fn only_takes_down(before: State, after: State) -> Bool {
+  every portal: Text {
+    every villa: Text {
+      after.listings.row((portal, villa)) == before.listings.row((portal, villa))
+        or not after.is_released(portal, villa)
     }
   }
 }

@@ -16,8 +16,13 @@ import ./feeds
 import ./people
 import ./portals
 import ./privacy
-import ./state { database }
+import ./state { database, State }
 import ./villas
+
+// However an owner comes to be dismissed, their confirmations are retracted in the same change.
+claim before members.disable(_, dismissed, _, _) inside people.shut_out {
+  State.retract_all_of(owner: dismissed) returned _
+}
 
 fn add_routes(edit router: http.Router<Text>) {
   accounts.add_routes(edit router)

@@ -1,20 +1,27 @@
 // The routes by which a manager invites and dismisses people. Nobody joins by themselves.
 import error
 import json { Json }
+import tasks
 import server/auth
 import server/http { Request, Response }
 import server/members { Member }
 import server/password_reset
+import server/saved_state { Tx }
 import server/verbs { Verbs }
 import ./access { Agent, Manager, Role }
 import ./paging { Page, Paging }
-import ./state { database }
+import ./state { database, State }
 
 pub fn add_routes(edit router: http.Router<Text>) {
   router.read("GET /people", list)
   router.write("POST /people", invite)
   router.write("POST /people/:id/invitation", invite_again)
-  router.write("DELETE /people/:id", dismiss)
+
+  // This takes all of an owner's villas off every portal in one change, which may be 200,000
+  // editions.
+  router.with(http.Options { cpu: 30s, memory: 1 << 30, time_limit: 5m }, group => {
+    group.write("DELETE /people/:id", dismiss)
+  })
 }
 
 data Person is Json { id: Text, name: Text, role: Role, is_invited: Bool, is_dismissed: Bool }
@@ -68,10 +75,38 @@ fn invite_again(manager: Manager, request: Request, id: Str) -> Response {
   response.with_token("code", code)
 }
 
-// The account is kept, since villas refer to their owners.
 fn dismiss(manager: Manager, request: Request, id: Str) -> Response {
-  database.write(request, manager, (_, tx) => {
-    members.disable(edit tx, id, access.permission_to_dismiss(manager, id), database)
+  tasks.isolated(() => {
+    database.write(request, manager, (state, tx) => {
+      shut_out(edit state, edit tx, manager, id)
+      http.empty(204)
+    })
+  }) catch tasks.StopReport { reason, .. } {
+    if reason is not :memory {
+      fail error.outcome_unknown("stopped: {reason}", :other, :app)
+    }
+
+    dismiss_in_parts(manager, id)
     http.empty(204)
-  })
+  }
+}
+
+// A change needs about 1 KB for each edition while it runs, which a full server may not have. The
+// owner is shut out last, so that they're never dismissed with a villa still up.
+fn dismiss_in_parts(manager: Manager, id: Str) {
+  for villa in database.state().villas_of(id) {
+    database.change(manager, (state, tx) => {
+      tx.allow_when_full()
+      state.retract(villa, tx.now)
+    })
+  }
+
+  database.change(manager, (state, tx) => shut_out(edit state, edit tx, manager, id))
+}
+
+// The account is kept, since villas refer to their owners.
+fn shut_out(edit state: State, edit tx: Tx, manager: Manager, id: Str) {
+  tx.allow_when_full()
+  state.retract_all_of(id, tx.now)  // An owner who is shut out can't do that themselves.
+  members.disable(edit tx, id, access.permission_to_dismiss(manager, id), database)
 }
