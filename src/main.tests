@@ -194,6 +194,37 @@ test "only an owner can be named as a villa's owner" with scenarios {
   })
 }
 
+test "a draft or a portal with invisible text is refused, naming the field" with scenarios {
+  with_server(() => {
+    Agency { marta, ana, olga, villa } = agency()
+    owner_id = olga.get("/villas/{villa}").text_at("owner_id")
+    for (field, draft) in [
+      ("draft.licence", Facts { ..casa_azul(), licence: "\u{200b}" }),
+      ("draft.titles[0]", Facts { ..casa_azul(), titles: ["a\u{2028}b"] }),
+      ("draft.town", Facts { ..casa_azul(), town: "Já\u{85}vea" }),
+      ("draft.description[0]", Facts { ..casa_azul(), description: ["."] }),
+      ("draft.notices[0]", Facts { ..casa_azul(), notices: ["Not \u{202e}fenced."] }),
+    ] {
+      for refusal in [add_villa(ana, owner_id, draft), revise(ana, villa, 1, draft)] {
+        expect refusal.status() == 400 and refusal.text_at("field") == field
+      }
+    }
+
+    refusal = marta.put("/portals/sol", plain_portal_json.replace("PISCINA", "PO\u{2029}OL"))
+    expect refusal.status() == 400 and refusal.text_at("field") == "features[0].code"
+
+    legible = Facts {
+      titles: ["Casa 🌊", "海の家"],
+      town: "Jávea",
+      licence: "123",
+      notices: ["¿Niños? ¡Sí!"],
+    }
+
+    expect add_villa(ana, owner_id, legible).status() == 201
+    expect revise(ana, villa, 1, legible).status() == 200
+  })
+}
+
 test "when two people edit the same revision, only one succeeds" with scenarios {
   with_server(() => {
     Agency { marta, ana, villa, .. } = agency()

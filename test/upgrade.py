@@ -1,8 +1,9 @@
 #!/usr/bin/env python3
 """Starts the built server on data that an earlier build saved.
 
-The build of commit 8c96212 wrote old_data.zip. Two villas are released on the portal "sol". The
-first is Olga's, who has been dismissed. The second is Otto's, and its licence is a zero-width space.
+The build of commit 8c96212 wrote old_data.zip. Two villas are released on the portal "sol", which
+has U+2029 in a feature's code. The first is Olga's, who has been dismissed. The second is Otto's,
+and its licence is a zero-width space.
 """
 import zipfile
 from pathlib import Path
@@ -20,6 +21,15 @@ try:
         return [item["villa_id"] for item in call(sol, "GET", f"/feeds/{feed}")["items"]]
 
     assert (villas_in("editions"), villas_in("removals")) == ([olgas["id"], ottos["id"]], [])
+
+    # What was saved stands, but can't be sent again.
+    edition = call(sol, "GET", "/feeds/editions")["items"][1]["edition"]
+    assert (edition["licence"], edition["features"]) == ("\u200b", ["PO\u2029OL"]), edition
+    path = f"/villas/{ottos['id']}"
+    revised = {"revision": 1, "draft": call(marta, "GET", path)["draft"]}
+    assert call(marta, "PUT", path, revised, status=400)["field"] == "draft.licence"
+    profile = call(marta, "GET", "/portals/sol")["profile"]
+    assert call(marta, "PUT", "/portals/sol", profile, status=400)["field"] == "features[0].code"
 
     call(marta, "DELETE", f"/people/{olgas['owner_id']}", status=204)
     assert (villas_in("editions"), villas_in("removals")) == ([ottos["id"]], [olgas["id"]])
