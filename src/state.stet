@@ -8,6 +8,7 @@ import ./access { Role }
 import ./listing/edition
 import ./listing/facts { Facts }
 import ./listing/gaps
+import ./listing/legibility
 import ./listing/profile { Profile }
 
 const max_portals = 100
@@ -67,6 +68,17 @@ pub State is saved_state.Stored {
 
     kept_are_clear = tx.keeps_rule("a beach code stands for one distance", are_clear)
     proved require kept_are_clear
+
+    codes_are_legible = portals.all_changes(before.portals, (_, _, profile) => {
+      legibility.flaw_in_profile(profile else return true) is none
+    })
+
+    drafts_are_legible = villas.all_changes(before.villas, (_, _, villa) => {
+      legibility.flaw_in_draft(villa?.draft else return true) is none
+    })
+
+    kept_legible = tx.keeps_rule("new text is legible", codes_are_legible and drafts_are_legible)
+    proved require kept_legible
 
     by_staff = villas.all_changes(before.villas, (_, _, _) => access.is_staff(tx.role))
     tx.guard_rule("only staff draft a villa", by_staff)

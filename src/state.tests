@@ -46,6 +46,16 @@ test "a beach code stands for one distance" {
     == "a beach code stands for one distance"
 }
 
+test "new text is legible" {
+  blank = Villa { ..small_villa, draft: Facts { ..small_villa.draft, licence: "\u{200b}" } }
+  expect broken_by_agent(agency(), state => state.villas.put("other", blank)) == "new text is legible"
+
+  scale = beach.Scale.units(beach.Unit { unit: "k\u{2028}m", metres: 1_000 })
+  profile = Profile { ..plain_portal(), beach: scale }
+  expect broken_rule(agency(), "marta", :manager, state => state.portals.put("sol", profile))
+    == "new text is legible"
+}
+
 test "only staff draft a villa" {
   expect broken_rule(agency(), "olga", :owner, state => state.villas.put("other", small_villa))
     == "only staff draft a villa"
