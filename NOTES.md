@@ -2,7 +2,6 @@
 
 ## Open questions about the spec
 - **What if a dismissal is too large for one step in the memory that's left?** The ticket asks for both one step and a full server, but a full one of 128 MB has room to take down only about 1,500 editions at once. So the villas then come down one at a time, in the same request, and the owner is dismissed last. A crash partway leaves some villas retracted and the owner not yet dismissed. The alternative is to refuse it with 507.
-- **Should invisible characters be refused?** They aren't, so a zero-width space passes as a licence, and a Unicode line separator as part of one line.
 
 ## Rules that must always hold
 1. A feature or a bed is never advertised as something narrower than it is. A pool never becomes a private pool.
@@ -31,6 +30,7 @@
 - Sleeping places count every confirmed bed, even one that the portal has no category for.
 - A feature is listed under each of its most specific categories, if none of them covers the others.
 - A code that has several meanings states only what they all do. So a sauna that's listed as WELLNESS, which also covers hot tubs, is reported as a loss. And if LUXURY means a private pool or a sauna, a private pool is listed as POOL too.
+- A draft that was saved with illegible text can still be confirmed and released as it is.
 - Lengths are in Unicode code points. Sentences are joined by one space, and each has to end with . ! ? or …, directly before any closing quote or bracket.
 - A portal can't have two feature categories that mean the same, but one code may have several meanings. Its bed categories can't repeat a code or a meaning, and its bands can't give one code to two distances. A definition that was saved with such bands stands until it's replaced.
 - A draft has up to 10 titles, 100 beds, 100 features, 200 sentences and 200 notices. A portal has up to 300 feature categories and 20 bands.

@@ -94,6 +94,10 @@ Only `titles` and `town` are needed in a draft, and only the two limits in a por
 - **Titles** go in order of preference, and the first that fits is used.
 - **A description** is a list of sentences, which are dropped from its end until it fits with the `notices`. So put a caveat in the same entry as what it qualifies, or in the notices.
 
+Each title, the town, the licence, each sentence and each notice needs at least one Unicode letter or number. None of them, and no code or unit in a portal's definition, may have a control character, U+2028, U+2029, U+202A to U+202E, or U+2066 to U+2069. Otherwise the reply is 400, and its `field` says where. Records that were saved before this rule stand until they're replaced.
+
+The rule goes no further. Other invisible characters, such as a zero-width space, are allowed beside a letter. So is a letter that looks blank, such as U+3164, or like another. Nothing checks that a licence is real, or that text makes sense.
+
 ## Redefining a portal
 
 A released edition that the new definition leaves incomplete comes down. `?remove_up_to=N` says how many may, and it's 0 unless you send it. If more would, the reply is 409 `would_remove` and nothing changes. Its `villas` has every villa that would come down, each with its `villa_id` and the `missing` that its preview would then give.
@@ -134,6 +138,7 @@ Proved for every route, and also checked at every change:
 - Only the account of a villa's owner confirms it, and just as it's drafted. A manager can take that account over, as NOTES.md says.
 - An edition is only released, or reissued, if it's confirmed and nothing is missing.
 - No new definition of a portal gives one code to two distances from the beach. So under one, a villa never gets the code of a band that it's beyond.
+- No new draft or definition is saved unless it passes the check for invisible text. That check itself is only tested, on every Unicode character and in every text field.
 - When confirmed facts or a portal's definition change, each edition that depends on them is reissued or taken down, with a new sequence number.
 
 Proved of a new server, and to be kept by every route. Nothing checks the stored data for these as it runs, and the feeds' proofs rest on them:

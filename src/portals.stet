@@ -8,6 +8,7 @@ import server/http { Request, Response }
 import server/members
 import server/verbs { Verbs }
 import ./access { Agent, KeyIssuer, Manager }
+import ./listing/legibility
 import ./listing/profile { Profile }
 import ./paging { Page, Paging }
 import ./state { Allowance, database, Shortfall, WouldRemove }
@@ -61,6 +62,10 @@ fn define(
   database.write(request, manager, (state, tx) => {
     if profile.beach is some(scale) and not scale.is_unambiguous() {
       fail error.bad_request("beach: can't give one code to two distances")
+    }
+
+    if legibility.flaw_in_profile(profile) is some(field) {
+      fail error.with_field(error.bad_request("can't have control characters"), field)
     }
 
     is_new = not state.portals.has(portal)

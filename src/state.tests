@@ -48,7 +48,8 @@ test "a beach code stands for one distance" {
 
 test "new text is legible" {
   blank = Villa { ..small_villa, draft: Facts { ..small_villa.draft, licence: "\u{200b}" } }
-  expect broken_by_agent(agency(), state => state.villas.put("other", blank)) == "new text is legible"
+  expect broken_by_agent(agency(), state => state.villas.put("other", blank))
+    == "new text is legible"
 
   scale = beach.Scale.units(beach.Unit { unit: "k\u{2028}m", metres: 1_000 })
   profile = Profile { ..plain_portal(), beach: scale }

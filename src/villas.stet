@@ -5,6 +5,7 @@ import server/http { Request, Response, SignedIn }
 import server/verbs { Verbs }
 import ./access { Agent, Role }
 import ./listing/facts { Facts }
+import ./listing/legibility
 import ./paging { Page, Paging }
 import ./state { Confirmation, database, Listing, State, Status, Villa }
 
@@ -90,6 +91,7 @@ data NewVilla is Json { owner_id: Text, draft: Facts }
 
 fn create(agent: Agent, request: Request, new: NewVilla) -> Response {
   database.write(request, agent.caller, (state, tx) => {
+    check_is_legible(new.draft)
     if not (tx.members.get(new.owner_id) is some(owner) and access.may_own_villas(owner)) {
       fail error.bad_request("owner_id isn't the id of an owner", code: "not_an_owner")
     }
@@ -106,6 +108,7 @@ data Revised is Json { revision: Int, draft: Facts }
 
 fn revise(agent: Agent, request: Request, id: Str, revised: Revised) -> Response {
   database.write(request, agent.caller, (state, _) => {
+    check_is_legible(revised.draft)
     current = error.found(state.villas.get(id))
     check_is_latest(current, revised.revision)
     villa = Villa { ..current, revision: current.revision + 1, draft: revised.draft }
@@ -155,6 +158,12 @@ fn retract(caller: SignedIn<Text>, request: Request, id: Str) -> Response {
     state.retract(id, tx.now)
     http.empty(204)
   })
+}
+
+fn check_is_legible(draft: Facts) {
+  field = legibility.flaw_in_draft(draft) else return
+  refusal = error.bad_request("needs a letter or a number, and can't have control characters")
+  fail error.with_field(refusal, "draft.{field}")
 }
 
 fn check_is_latest(villa: Villa, revision: Int) {
