@@ -90,6 +90,33 @@ test "dismissing a manager ends the invitations that they gave" with scenarios {
   })
 }
 
+// The `invited_by` of the person with this name, as JSON.
+fn inviter_of(staff: TestClient, name: Str) -> Text {
+  people = staff.get("/people")
+  names = List.filled_by(people.int_at("items.size"), at => people.text_at("items.{at}.name"))
+  people.json_at("items.{names.find(name) else panic("a person's name")}.invited_by")
+}
+
+test "the list of people shows who gave each their latest code" with scenarios {
+  with_server(() => {
+    Coast { marta, otto_id, casa, sol, mar, .. } = coast()
+    (mario, mario_id) = add_person(marta, "mario", "manager")
+    expect accept(mario.post("/people/{otto_id}/invitation", "")).status() == 204
+    (by_marta, by_mario) = (marta.get("/people").json_at("items.0.id"), json.encode(mario_id))
+    expect ["marta", "olga", "mario", "otto"].map(name => inviter_of(marta, name))
+      == ["null", by_marta, by_marta, by_mario]
+
+    expect marta.delete("/people/{mario_id}").status() == 204
+    expect inviter_of(marta, "otto") == by_mario
+    expect news(sol).0.has(casa) and news(mar).0.has(casa)
+
+    held_by_mario = log_in("otto")
+    expect marta.post("/people/{otto_id}/invitation", "").status() == 201
+    expect inviter_of(marta, "otto") == by_marta
+    expect held_by_mario.get("/villas").status() == 401
+  })
+}
+
 test "one manager is always left, even if two dismiss each other at once" with scenarios {
   with_server(() => {
     marta = log_in("marta")
