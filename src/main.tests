@@ -117,6 +117,37 @@ test "the list of people shows who gave each their latest code" with scenarios {
   })
 }
 
+type Inviter = marta | mario
+type Invitee = ana | otto
+type Takeovers = List<(Inviter, Invitee)> where it.size <= 6
+
+// Each manager uses the codes that they give, and keeps the session.
+test "an account that a manager holds always shows as invited by them" (takeovers: Takeovers)
+    with scenarios {
+  with_server(() => {
+    marta = log_in("marta")
+    (mario, mario_id) = add_person(marta, "mario", "manager")
+    (managers, manager_ids) =
+      ([marta, mario], [marta.get("/people").text_at("items.0.id"), mario_id])
+    ids = [invite(marta, "ana", "agent"), invite(mario, "otto", "owner")].map(
+      it => it.text_at("id")
+    )
+
+    var sessions = List<(Inviter, Invitee, TestClient)>()
+    for (inviter, invitee) in takeovers {
+      invitation = managers[Int(inviter)].post("/people/{ids[Int(invitee)]}/invitation", "")
+      expect accept(invitation).status() == 204
+      sessions.push((inviter, invitee, log_in(invitee.name)))
+    }
+
+    expect marta.delete("/people/{mario_id}").status() == 204
+    for (holder, invitee, session) in sessions {
+      if session.get("/villas").status() == 401 { continue }
+      expect inviter_of(marta, invitee.name) == json.encode(manager_ids[Int(holder)])
+    }
+  })
+}
+
 test "one manager is always left, even if two dismiss each other at once" with scenarios {
   with_server(() => {
     marta = log_in("marta")
