@@ -65,7 +65,7 @@ The portal gets this edition. The preview also lists what was lost, such as that
 | `POST /join` | anyone | `code`, `password`. Accepts an invitation |
 | `POST /login` | anyone | `name`, `password`. Returns a `token` |
 | `POST /logout`, `POST /password` | any person | The second takes `old_password` and `new_password` |
-| `GET /people` | staff | |
+| `GET /people` | staff | Each has `invited_by`, the id of the manager who gave their latest code. It's null for the first manager |
 | `POST /people` | manager | `name`, and `role`: `owner`, `agent` or `manager`. Returns a `code` to hand over |
 | `POST /people/:id/invitation` | manager | A new code, for an owner or agent who is locked out |
 | `DELETE /people/:id` | manager | Dismisses them, and takes an owner's villas off every portal |
@@ -107,6 +107,13 @@ An accepted definition's reply has `removed`, the ids of those that came down. B
 ## Dismissing people
 
 Dismissing an owner retracts all of their confirmations, and each portal that had one of their villas gets a removal notice. The drafts stay. Inviting them again restores nothing: they confirm afresh, and staff release afresh. If an owner was dismissed under an earlier build and their villas are still up, dismiss them again.
+
+Dismissing staff takes nothing down. But a manager may have used any code that they gave, and may have kept any key. So after dismissing a manager, go through every page of `GET /people` for those whose `invited_by` is that manager's id:
+
+1. **Dismiss each manager** among them, since a manager can't be invited again, and take all of these steps for them too. Invite any whom you still want under a new name.
+2. **Invite each owner and agent again,** and hand over the code yourself. That ends the account's sessions and its password. Dismiss any whom you don't know, and leave those who are already dismissed.
+3. **Have those owners check their villas,** since what was confirmed in their name stands. To take an owner's villas down meanwhile, dismiss them before you invite them again.
+4. **Replace the manager's keys.** In each portal's `GET /portals/:portal/keys`, those have the manager's id as their `creator`. Issue a new key, give it to the portal, and revoke the old one. Do the same for any other key that they saw.
 
 ## Collecting the feeds
 
@@ -172,7 +179,7 @@ The proofs about stored data take the store's word for how its tables and indexe
 - That a new build reissues an earlier one's editions. That also rests on its programmer raising `edition.version`.
 - That an owner's requests store little, and that a villa can be taken down, or an owner dismissed, when memory is full.
 - That data from the build before `remove_up_to` opens, with its releases as they were.
-- Who may manage accounts, and what happens in a race or a crash.
+- Who may manage accounts, that `invited_by` names whoever gave the code that an account is held by, and what happens in a race or a crash.
 
 ## Sizes
 

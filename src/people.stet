@@ -24,21 +24,32 @@ pub fn add_routes(edit router: http.Router<Text>) {
   })
 }
 
-data Person is Json { id: Text, name: Text, role: Role, is_invited: Bool, is_dismissed: Bool }
+data Person {
+  id: Text,
+  name: Text,
+  role: Role,
+  is_invited: Bool,
+  is_dismissed: Bool,
+  invited_by: Text?,  // the manager who gave their latest code
+}
 
-fn person(member: Member) -> Person {
+Person is Json { writes_null = true }
+
+fn person(state: State, member: Member) -> Person {
   Person {
     id: member.id,
     name: member.name,
     role: access.role_of(member),
     is_invited: member.invited,
     is_dismissed: member.disabled,
+    invited_by: state.inviters.get(member.id),
   }
 }
 
 fn list(_: Agent, wanted: Paging) -> Page<Person> {
   page = database.members().list(wanted.from, wanted.limit)
-  Page { items: page.items.map(member => person(member)), next: page.next }
+  state = database.state()  // This is read second, so that it has every listed member's inviter.
+  Page { items: page.items.map(member => person(state, member)), next: page.next }
 }
 
 data Invitation is Json { name: Text, role: Role }
@@ -52,7 +63,7 @@ fn invite(manager: Manager, request: Request, invitation: Invitation) -> Respons
     member = password_reset.invite_by_hand(edit tx, invitation.name, code, permission, database)
     members.set_role(edit tx, member.id, invitation.role.rank, permission, database)
     state.inviters.put(member.id, tx.user_id)
-    http.json_of(201, person(Member { ..member, role: invitation.role.rank }))
+    http.json_of(201, person(state, Member { ..member, role: invitation.role.rank }))
   })
 
   response.with_token("code", code)
@@ -69,7 +80,7 @@ fn invite_again(manager: Manager, request: Request, id: Str) -> Response {
     members.set_password(edit tx, id, members.no_password(), permission, database)
     member = password_reset.invite_by_hand(edit tx, name, code, permission, database)
     state.inviters.put(member.id, tx.user_id)
-    http.json_of(201, person(member))
+    http.json_of(201, person(state, member))
   })
 
   response.with_token("code", code)

@@ -22,6 +22,9 @@ try:
 
     assert (villas_in("editions"), villas_in("removals")) == ([olgas["id"], ottos["id"]], [])
 
+    people = call(marta, "GET", "/people")["items"]
+    assert [person["invited_by"] for person in people] == [None] + [people[0]["id"]] * 2
+
     # What was saved stands, but can't be sent again.
     edition = call(sol, "GET", "/feeds/editions")["items"][1]["edition"]
     assert (edition["licence"], edition["features"]) == ("\u200b", ["PO\u2029OL"]), edition
