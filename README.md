@@ -176,7 +176,7 @@ The proofs about stored data take the store's word for how its tables and indexe
 - That a token or a key leads to the right person or portal, that each route passes the right caller and facts to those functions, and the JSON that it sends.
 - That a portal that follows its feeds ends up right. A model follows two owners' three villas on two portals, in small batches, and compares whole editions. It also shows that a repeated request isn't news.
 - That an owner's list has all of their villas, and that its cursors, the other routes and the feeds' refusals give nothing away. These tests run the server with and without a secret, and compare what outsiders are sent. Nothing checks how long a reply takes.
-- That a new build reissues an earlier one's editions. That also rests on its programmer raising `edition.version`.
+- That a new build reissues an earlier one's editions. That rests on `edition.version` being raised, so a test fails, and says to raise it, if any of 2,000 fixed cases gets another edition or other gaps under the same version. It can miss a change that shows in none of them.
 - That an owner's requests store little, and that a villa can be taken down, or an owner dismissed, when memory is full.
 - That data from the build before `remove_up_to` opens, with its releases as they were.
 - Who may manage accounts, that `invited_by` names whoever gave the code that an account is held by, and what happens in a race or a crash.
