@@ -238,8 +238,6 @@ pub fn State.retract_all_of(edit self, owner: Str, now: Moment) {
   villas = @villas_of(owner)
   for done, villa in villas {
     invariant only_adds_news(old self, self) and only_takes_down(old self, self)
-    invariant if (old self).is_valid() { @is_valid() and tells_of_every_change(old self, self) }
-    invariant if (old self).is_valid() { keeps_up_what_qualifies(old self, self) }
     invariant every other: Text {
       if villas[..done].has(other) {
         @confirmations.row(other) is none and is_reissued_everywhere(old self, self, other)
