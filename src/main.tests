@@ -1038,6 +1038,7 @@ fn Trial.take_step(edit self, step: Step) {
 
 // This changes nothing in the model, whether or not they were dismissed.
 fn Trial.invite_again(edit self, owner: Owner) {
+  wait(1m)  // The server limits how often one address may join.
   id = @owners[Int(owner)].id
   expect accept(@people.marta.post("/people/{id}/invitation", "")).status() == 204
   @owners[Int(owner)] = Account { id, client: log_in(owner.name) }
