@@ -111,8 +111,8 @@ Dismissing an owner retracts all of their confirmations, and each portal that ha
 Dismissing staff takes nothing down. But a manager may have used any code that they gave, and may have kept any key. So after dismissing a manager, go through every page of `GET /people` for those whose `invited_by` is that manager's id:
 
 1. **Dismiss each manager** among them, since a manager can't be invited again, and take all of these steps for them too. Invite any whom you still want under a new name.
-2. **Invite each owner and agent again,** and hand over the code yourself. That ends the account's sessions and its password. Dismiss any whom you don't know, and leave those who are already dismissed.
-3. **Have those owners check their villas,** since what was confirmed in their name stands. To take an owner's villas down meanwhile, dismiss them before you invite them again.
+2. **Invite each owner and agent again,** and hand over the code yourself. That ends the account's sessions and its password. Dismiss any whom you don't know, and leave those who are already dismissed. To take an owner's villas down until they've checked them, dismiss the owner before you invite them again.
+3. **Have those owners check their villas,** since what was confirmed in their name stands.
 4. **Replace the manager's keys.** In each portal's `GET /portals/:portal/keys`, those have the manager's id as their `creator`. Issue a new key, give it to the portal, and revoke the old one. Do the same for any other key that they saw.
 
 ## Collecting the feeds
@@ -157,7 +157,7 @@ Proved of the functions that the routes call: a release is made if the edition i
 
 Also proved of the function that redefines a portal: it names just the editions that it takes down, and they're no more than it was allowed. When it refuses, it changes nothing, and each villa that it names is released and would lack what it says. That the refusal names all of them, once each, and the order of both lists are only tested.
 
-Proved for every route: before anyone is dismissed, all of their villas' confirmations are retracted, and nobody else's. That takes those villas off every portal, and tells each. That a dismissed owner can't then confirm is the sign-in library's job, and is only tested.
+Proved for every route: before anyone is dismissed, all of their villas' confirmations are retracted. The function that does that is proved to take those villas off every portal, to tell each, and to leave everyone else's up. That a dismissed owner can't then confirm is the sign-in library's job, and is only tested.
 
 Checked at every change, but not proved: only staff draft villas and release editions, only a manager defines portals, and the quotas hold.
 
