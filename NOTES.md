@@ -1,7 +1,7 @@
 # Notes
 
 ## Open questions about the spec
-- **What if a dismissal is too large for one step in the memory that's left?** The ticket asks for both one step and a full server, but a full one of 128 MB has room to take down only about 1,500 editions at once. So the villas then come down one at a time, in the same request, and the owner is dismissed last. A crash partway leaves some villas retracted and the owner not yet dismissed. The alternative is to refuse it with 507.
+- **Should a sentence be allowed to end with another script's mark?** A translation obeys its text's rules, so one that ends with 。 ؟ or । gets 400. Until that changes, a Chinese, Japanese, Arabic or Hindi sentence has to end with . ! ? or …
 
 ## Rules that must always hold
 1. A feature or a bed is never advertised as something narrower than it is. A pool never becomes a private pool.
@@ -11,22 +11,30 @@
 5. A portal only gets what the villa's owner has confirmed, and only if it meets that portal's required fields and length limits.
 6. A portal is told whenever one of its editions changes or is taken down.
 7. An owner sees only their own villas, and a portal only its own feeds.
-8. An edition says all that its portal has truthful words and room for. Each fact that it doesn't state in full is reported as lost or missing, and no other fact is reported as lost.
+8. An edition says all that its portal has truthful words and room for, in the edition's language. Each fact that it doesn't state in full is reported as lost or missing, and no other fact is reported as lost.
 9. A portal's definition never takes down more editions than the manager allowed, and a refused one changes nothing.
 10. From an owner's dismissal until they confirm again, no portal is given their villa, and each portal that had it is told.
-11. Data that an earlier build saved still opens.
+11. Data that an earlier build saved still opens, and its editions read as before.
+12. On a portal that lists languages, an edition's title and description are wholly in the one that it names, which the portal listed. Every piece is confirmed text, or that text's confirmed translation.
+13. No portal gets an edition without every notice, whole, in that edition's language and within its limit.
+14. A draft's translation is of one of that draft's own titles, sentences or notices, and obeys every rule for that text.
 
 ## Other rules
 - A manager says what a portal's code means, in the agency's words. If they define `PRIVATE_POOL` as just a pool, the service can't tell.
-- Only the owner checks what free text means. "Private pool. Sleeps 20." is published for a villa with no pool or beds, if they confirm it.
+- Only the owner checks what free text or a translation means. "Private pool. Sleeps 20." is published for a villa with no pool or beds, if they confirm it.
 - Any agent or manager may release an edition.
-- A released edition follows newly confirmed facts or a new definition at once, with no second release. If it then lacks something that the portal needs, it's removed, and needs a new release.
+- A released edition follows newly confirmed facts or a new definition at once, with no second release, and may change language as it does. If it then lacks something that the portal needs, it's removed, and needs a new release.
 - The feeds are separate in both senses: each portal has its own, and its editions and its removal notices are in two different ones.
 - Editing a draft changes nothing on a portal until the owner confirms it.
 - An edit or a confirmation that names an older revision gets 409 `stale_revision`.
 - A confirmation that's repeated under the same `idempotency-key` gets 409 `already_done`, since its reply isn't kept.
 - A release gets 409 `unconfirmed` or `incomplete` if it can't be made. What's merely lost doesn't stop it.
 - A title and all of the notices have to fit, whatever the portal requires. Notices alone don't meet a required description.
+- An edition is in the first of its portal's languages in which no title, description or notices are missing. A description is only missing if it's required, so a portal that doesn't require one may get a language in which none of the sentences is translated.
+- A draft that gives no `language` can't be released on a portal that lists any.
+- The ten languages that a draft may be translated into are counted over all of its entries. An entry's `into` may be empty.
+- A text that's used more than once has one entry. If it's both a title and a sentence or notice, its translations obey the rules for both.
+- A draft is shown with `"translations": []`, and a portal with `"languages": []`, if it has none.
 - Sleeping places count every confirmed bed, even one that the portal has no category for.
 - A feature is listed under each of its most specific categories, if none of them covers the others.
 - A code that has several meanings states only what they all do. So a sauna that's listed as WELLNESS, which also covers hot tubs, is reported as a loss. And if LUXURY means a private pool or a sauna, a private pool is listed as POOL too.
@@ -37,6 +45,7 @@
 - Repeating a release, a withdrawal, a confirmation or a portal's definition adds nothing to the feeds.
 - A build that derives editions differently reissues them all when it first starts.
 - A villa can still be taken off a portal when the server's memory is full, and an owner can still be dismissed. Other writes get 507.
+- A dismissal that doesn't fit in memory as one step takes the owner's villas down one at a time, in the same request, and dismisses the owner last. A crash partway leaves some villas retracted and the owner not yet dismissed.
 - Removal notices are kept for good, and don't say why. A feed position that's beyond the latest news gets 409 `unknown_position`.
 - After a restore from a backup, sequence numbers are used again, so a portal can miss a removal notice unless README.md's manual steps are taken.
 - Managers are trusted. Any of them can invite an owner or an agent again, use the code themselves, and act as that person until they're next invited or dismissed.
