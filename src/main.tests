@@ -10,7 +10,9 @@ import server/two_worlds
 import ./listing/facts { Facts }
 import ./listing/words
 import ./state { Feed }
-import ./listing/samples { casa_azul, plain_portal, plain_portal_json, rich_portal_json }
+import ./listing/samples {
+  casa_azul, plain_portal, plain_portal_json, rich_portal_json, spanish_villa, translation,
+}
 
 fn with_server(scene: fn()) {
   scenarios.run(main, settings: ["MANAGER_NAME=marta", "MANAGER_PASSWORD=marta password"], scene)
@@ -810,6 +812,52 @@ test "dismissing staff takes nothing down" with scenarios {
   })
 }
 
+// ## Languages
+
+const no_parties = "No se admiten fiestas."
+
+// The Spanish villa with a second notice, which is in English, and in German if that's given.
+fn without_parties(german: Text?) -> Facts {
+  var draft = spanish_villa(), entry = translation(no_parties, [("en", "No parties.")])
+  if german is some(text) { entry.into["de"] = text }
+  draft.notices.push(no_parties)
+  draft.translations.push(entry)
+  draft
+}
+
+test "a draft whose translations break a rule is refused, naming the field" with scenarios {
+  with_server(() => {
+    Agency { ana, villa, .. } = agency()
+    draft = without_parties("Keine Partys.")
+    saved = revise(ana, villa, 1, draft)
+    expect saved.json_at("draft") == json.encode(draft)
+
+    created = json.object().put("owner_id", saved.text_at("owner_id")).put("draft", draft).finish()
+    revised = json.object().put("revision", 2).put("draft", draft).finish()
+    for (right, wrong, field) in [
+      (`["Piscina sin vallar."`, `["Piscina vallada."`, "translations[5].text"),
+      (`"text":"Casa Azul con vistas"`, `"text":"Casa Azul"`, "translations[1].text"),
+      ("Keine Partys.", "Keine Partys", "translations[6].into.de"),
+      (`"Blaues Haus"`, `"\u200b"`, "translations[1].into.de"),
+      (`"en":"Blue House"`, `"es":"Blue House"`, "translations[1].into.es"),
+      (`"de":"Blaues Haus"`, `"DE":"Blaues Haus"`, "translations[1].into.DE"),
+      (`"en":"Blue House"`, `"de":"Blue House"`, "translations[1].into.de"),
+      (`"language":"es",`, "", "language"),
+      (`"language":"es"`, `"language":"spa"`, "language"),
+    ] {
+      for refusal in [
+        ana.post("/villas", created.replace(right, wrong)),
+        ana.put("/villas/{villa}", revised.replace(right, wrong)),
+      ] {
+        expect refusal.status() == 400 and refusal.text_at("field") == "draft.{field}"
+      }
+    }
+
+    expect ana.get("/villas/{villa}").body == saved.body
+    expect ana.get("/villas").int_at("items.size") == 1
+  })
+}
+
 // ## A model of the feeds
 
 type Site = sol | mar                // the two portals
@@ -1284,7 +1332,13 @@ fn set_up_owner(name: Str) -> Customer {
   portal = "{name}-portal"
   expect marta.put("/portals/{portal}", plain_portal_json).status() == 201
 
-  draft = Facts { ..casa_azul(), titles: ["Casa {name}"] }
+  draft = Facts {
+    ..casa_azul(),
+    titles: ["Casa {name}"],
+    language: "en",
+    translations: [translation("Casa {name}", [("de", "Haus {name}")])],
+  }
+
   villa = add_villa(agent, owner_id, draft).text_at("id")
   expect revise(agent, villa, 1, draft).status() == 200
   expect confirm(owner, villa, 2).status() == 200

@@ -10,6 +10,7 @@ import ./listing/facts { Facts }
 import ./listing/gaps
 import ./listing/legibility
 import ./listing/profile { Profile }
+import ./listing/translations
 
 const max_portals = 100
 const max_villas = 2_000
@@ -79,6 +80,13 @@ pub State is saved_state.Stored {
 
     kept_legible = tx.keeps_rule("new text is legible", codes_are_legible and drafts_are_legible)
     proved require kept_legible
+
+    are_matched = villas.all_changes(before.villas, (_, _, villa) => {
+      translations.flaw_in(villa?.draft else return true) is none
+    })
+
+    kept_matched = tx.keeps_rule("a draft's translations match its text", are_matched)
+    proved require kept_matched
 
     by_staff = villas.all_changes(before.villas, (_, _, _) => access.is_staff(tx.role))
     tx.guard_rule("only staff draft a villa", by_staff)

@@ -1,7 +1,7 @@
 // These tests break each rule in `State.rules` on purpose. The routes never do, so nothing else
 // would notice if a rule were weakened or removed.
 import ./listing/beach
-import ./listing/samples { casa_azul, plain_portal, rich_portal }
+import ./listing/samples { casa_azul, plain_portal, rich_portal, spanish_villa }
 
 const small_villa = Villa {
   owner_id: "olga",
@@ -55,6 +55,16 @@ test "new text is legible" {
   profile = Profile { ..plain_portal(), beach: scale }
   expect broken_rule(agency(), "marta", :manager, state => state.portals.put("sol", profile))
     == "new text is legible"
+}
+
+test "a draft's translations match its text" {
+  reworded = Villa {
+    ..small_villa,
+    draft: Facts { ..spanish_villa(), notices: ["Piscina vallada."] },
+  }
+
+  expect broken_by_agent(agency(), state => state.villas.put("other", reworded))
+    == "a draft's translations match its text"
 }
 
 test "only staff draft a villa" {

@@ -6,6 +6,7 @@ import server/verbs { Verbs }
 import ./access { Agent, Role }
 import ./listing/facts { Facts }
 import ./listing/legibility
+import ./listing/translations
 import ./paging { Page, Paging }
 import ./state { Confirmation, database, Listing, State, Status, Villa }
 
@@ -92,6 +93,7 @@ data NewVilla is Json { owner_id: Text, draft: Facts }
 fn create(agent: Agent, request: Request, new: NewVilla) -> Response {
   database.write(request, agent.caller, (state, tx) => {
     check_is_legible(new.draft)
+    check_translations(new.draft)
     if not (tx.members.get(new.owner_id) is some(owner) and access.may_own_villas(owner)) {
       fail error.bad_request("owner_id isn't the id of an owner", code: "not_an_owner")
     }
@@ -109,6 +111,7 @@ data Revised is Json { revision: Int, draft: Facts }
 fn revise(agent: Agent, request: Request, id: Str, revised: Revised) -> Response {
   database.write(request, agent.caller, (state, _) => {
     check_is_legible(revised.draft)
+    check_translations(revised.draft)
     current = error.found(state.villas.get(id))
     check_is_latest(current, revised.revision)
     villa = Villa { ..current, revision: current.revision + 1, draft: revised.draft }
@@ -164,6 +167,21 @@ fn check_is_legible(draft: Facts) {
   field = legibility.flaw_in_draft(draft) else return
   refusal = error.bad_request("needs a letter or a number, and can't have control characters")
   fail error.with_field(refusal, "draft.{field}")
+}
+
+fn check_translations(draft: Facts) {
+  flaw = translations.flaw_in(draft) else return
+  fail error.with_field(error.bad_request(explanation(flaw.fault)), "draft.{flaw.field}")
+}
+
+table explanation(fault: translations.Fault) -> error.Sentence {
+  :no_language        => "is needed if there are translations"
+  :unknown_text       => "must be exactly one of the draft's titles, sentences or notices"
+  :repeated_text      => "already has an entry"
+  :own_language       => "is the draft's own language"
+  :too_many_languages => "can be into up to ten languages"
+  :not_a_title        => "must be one line of up to 200 characters"
+  :not_a_sentence     => "must be one line of up to 1,000 characters that ends with . ! ? or …"
 }
 
 fn check_is_latest(villa: Villa, revision: Int) {

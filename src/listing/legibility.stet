@@ -14,7 +14,18 @@ pub fn flaw_in_draft(draft: Facts) -> Text? {
     return "description[{at}]"
   }
 
-  "notices[{try draft.notices.find_where(notice => not is_legible(notice))}]"
+  if draft.notices.find_where(notice => not is_legible(notice)) is some(at) {
+    return "notices[{at}]"
+  }
+
+  // An entry's own text has to be one of those above.
+  for at, entry in draft.translations {
+    for language, translated in entry.into {
+      if not is_legible(translated) { return "translations[{at}].into.{language}" }
+    }
+  }
+
+  none
 }
 
 // The same for a portal's codes. They need no letter or number, since a portal may use a symbol.

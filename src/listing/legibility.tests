@@ -1,5 +1,5 @@
 import json
-import ./samples { casa_azul, plain_portal, rich_portal }
+import ./samples { casa_azul, plain_portal, rich_portal, spanish_villa }
 
 fn is_forbidden(code: Int) -> Bool {
   code is 0..=0x1f | 0x7f..=0x9f | 0x2028 | 0x2029 | 0x202a..=0x202e | 0x2066..=0x2069
@@ -39,6 +39,18 @@ test "every text of a draft is checked, and named" {
   expect drafts.map(draft => flaw_in_draft(draft) else "unchecked") == [
     "titles[0]", "titles[1]", "town", "licence", "description[0]", "description[1]", "notices[0]",
   ]
+}
+
+test "every translation is checked, and named" {
+  for at, entry in spanish_villa().translations {
+    for language, translated in entry.into {
+      for illegible in ["…", "a\u{2028}{translated}"] {
+        var draft = spanish_villa()
+        draft.translations[at].into[language] = illegible
+        expect flaw_in_draft(draft) == "translations[{at}].into.{language}"
+      }
+    }
+  }
 }
 
 fn flaws_in_spoiled(sample: Profile) -> List<Text> {

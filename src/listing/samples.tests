@@ -1,7 +1,8 @@
-// A villa and two portals that the tests share, as a client would send them.
+// The villas and portals that the tests share, as a client would send them.
 import json
-import ./facts { Facts }
+import ./facts { Facts, Translation }
 import ./profile { Profile }
+import ./words { Language }
 
 pub const casa_azul_json = `
   {
@@ -16,6 +17,26 @@ pub const casa_azul_json = `
     "beach_metres": 430,
     "description": ["A whitewashed house with sea views.", "The terrace faces south."],
     "notices": ["The pool is not fenced."]
+  }
+  `
+
+const spanish_villa_json = `
+  {
+    "titles": ["Casa Azul con vistas", "Casa Azul"],
+    "town": "Jávea",
+    "description": ["Casa con vistas al mar.", "Terraza al sur.", "Hay barbacoa."],
+    "notices": ["Piscina sin vallar."],
+    "language": "es",
+    "translations": [
+      {"text": "Casa Azul con vistas", "into": {"de": "Blaues Haus mit Meerblick"}},
+      {"text": "Casa Azul", "into": {"de": "Blaues Haus", "en": "Blue House"}},
+      {"text": "Casa con vistas al mar.",
+       "into": {"de": "Haus mit Meerblick.", "en": "House with sea views."}},
+      {"text": "Terraza al sur.", "into": {"en": "South terrace."}},
+      {"text": "Hay barbacoa.", "into": {"de": "Mit Grill.", "en": "Barbecue."}},
+      {"text": "Piscina sin vallar.",
+       "into": {"de": "Der Pool ist nicht eingezäunt.", "en": "Unfenced pool."}}
+    ]
   }
   `
 
@@ -53,6 +74,14 @@ pub const plain_portal_json = `
 
 pub fn casa_azul() -> Facts {
   json.decode_strict<Facts>(casa_azul_json) catch e { panic("{e}") }
+}
+
+pub fn spanish_villa() -> Facts {
+  json.decode_strict<Facts>(spanish_villa_json) catch e { panic("{e}") }
+}
+
+pub fn translation(text: Str, into: List<(Language, Text)>) -> Translation {
+  Translation { text, into: Map.of_pairs(into) }
 }
 
 pub fn rich_portal() -> Profile {

@@ -9,6 +9,9 @@ pub type Word = Text
   where 1 <= it.size <= 40 and it.bytes.all(byte => word_characters.has(byte)),
     "must be 1 to 40 lower-case letters, digits or underscores"
 
+pub type Language = Text
+  where it.size == 2 and it.bytes.all(byte => byte is 'a'..='z'), "must be two lower-case letters"
+
 // One of a portal's terms, spelled as that portal wants it.
 pub type Code = Text
   where is_one_line(it) and it.char_count() <= 60, "must be one line of up to 60 characters"

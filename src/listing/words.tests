@@ -18,3 +18,8 @@ test "a word has one spelling" {
   expect Word.of("sea_view") is not none
   expect Word.of(each("", "Pool", "sea view")) is none
 }
+
+test "a language is two lower-case letters" {
+  expect Language.of(each("de", "az")) is not none
+  expect Language.of(each("", "d", "DE", "deu", "d1", "ñ", "de-AT")) is none
+}
