@@ -1,0 +1,28 @@
+import ./samples { spanish_villa }
+
+test "in its own language, or for a portal that lists none, a villa has all of its text" {
+  villa = spanish_villa()
+  texts = texts_in(villa, each(some(Language("es")), none))
+  expect texts.titles == ["Casa Azul con vistas", "Casa Azul"]
+  expect texts.sentences == ["Casa con vistas al mar.", "Terraza al sur.", "Hay barbacoa."]
+  expect texts.notices is some(["Piscina sin vallar."])
+}
+
+test "an untranslated title is skipped, but an untranslated sentence ends the description" {
+  villa = spanish_villa()
+  expect texts_in(villa, "en").titles == ["Blue House"]
+  expect texts_in(villa, "de").sentences == ["Haus mit Meerblick."]
+}
+
+test "a language has all of the notices, or none" {
+  var villa = spanish_villa()
+  expect texts_in(villa, "en").notices is some(["Unfenced pool."])
+  villa.notices.insert(each(0, 1), "No se admiten fiestas.")
+  expect texts_in(villa, "en").notices is none
+}
+
+test "a villa that gives no language has nothing in any" {
+  villa = Facts { ..spanish_villa(), language: none }
+  texts = texts_in(villa, Language(each("es", "de")))
+  expect texts.titles.is_empty() and texts.sentences.is_empty() and texts.notices is none
+}
