@@ -5,8 +5,9 @@ import ./beds
 import ./facts { Facts }
 import ./features
 import ./profile { Profile }
+import ./texts { Texts, passage_in, said_in, texts_in, titles_in }
 import ./wording
-import ./words { Code }
+import ./words { Code, Language }
 
 // Add one to this whenever the same facts and portal may get another edition than before, or other
 // gaps. The server then reissues every edition as it starts, so that the portals hear of it.
@@ -16,6 +17,7 @@ pub const version = 2
 // Only this module can build or edit one, so every edition that's sent comes from `edition_for`. A
 // field is none if there's nothing truthful to put in it.
 pub type Edition {
+  pub readonly language: Language?,  // none if the portal lists none
   pub readonly title: Text?,
   pub readonly town: Text,
   pub readonly description: Text?,
@@ -44,12 +46,13 @@ pub fn edition_for(villa: Facts, portal: Profile) -> Edition {
   }
 
   claim if result.title is some(title) {
-    villa.titles.any(given => given == title) and title.char_count() <= portal.title_limit
+    villa.titles.any(given => said_in(villa, result.language, given) == title)
+      and title.char_count() <= portal.title_limit
   }
 
   claim if result.description is some(text) {
-    wording.is_faithful(text, villa.description, villa.notices)
-      and text.char_count() <= portal.description_limit
+    text.char_count() <= portal.description_limit
+      and any count in 0..=villa.description.size { result.has_sentences(villa, count) }
   }
 
   // It says all that the portal has words and room for.
@@ -65,22 +68,29 @@ pub fn edition_for(villa: Facts, portal: Profile) -> Edition {
     beach.is_nearest(result.beach, metres, scale)
   }
 
-  claim wording.is_first_within(result.title, villa.titles, portal.title_limit)
-  claim match result.description {
-    some(text) =>
-      wording.is_fullest(text, villa.description, villa.notices, portal.description_limit)
-    none => villa.notices.join(" ").char_count() > portal.description_limit
+  claim wording.is_first_within(result.title, titles_in(villa, result.language), portal.title_limit)
+  claim if result.description is none {
+    not fits(villa, portal, result.language, 0)
+  } else {
+    any count in 0..=villa.description.size {
+      result.has_sentences(villa, count)
+        and (count == villa.description.size or not fits(villa, portal, result.language, count + 1))
+    }
   }
 
   claim result.town == villa.town and result.licence == villa.licence
   claim result.bedrooms == villa.bedrooms and result.bathrooms == villa.bathrooms
 
+  edition_from(texts_in(villa, none), villa, portal)
+}
+
+// The edition as it would be in the language of `texts`.
+internal fn edition_from(texts: Texts, villa: Facts, portal: Profile) -> Edition {
   Edition {
-    title: wording.first_title_within(villa.titles, portal.title_limit),
+    language: texts.language,
+    title: wording.first_title_within(texts.titles, portal.title_limit),
     town: villa.town,
-    description: wording.description_within(
-      villa.description, villa.notices, portal.description_limit,
-    ),
+    description: description_from(texts, portal),
     licence: villa.licence,
     bedrooms: villa.bedrooms,
     bathrooms: villa.bathrooms,
@@ -91,6 +101,33 @@ pub fn edition_for(villa: Facts, portal: Profile) -> Edition {
   }
 }
 
+fn description_from(texts: Texts, portal: Profile) -> Text? {
+  wording.description_within(texts.sentences, try texts.notices, portal.description_limit)
+}
+
+// How many sentences that description has, or none if there's no description.
+pub fn sentences_kept(texts: Texts, portal: Profile) -> Size? {
+  wording.sentences_within(texts.sentences, try texts.notices, portal.description_limit)
+}
+
 pub fn beach_distance(villa: Facts, portal: Profile) -> beach.Distance? {
   beach.distance_on(try portal.beach, try villa.beach_metres)
+}
+
+// Whether the description is the villa's first `count` sentences and then every notice, each of
+// them whole and in the edition's language.
+pub spec fn Edition.has_sentences(self, villa: Facts, count: Int) -> Bool {
+  require 0 <= count <= villa.description.size
+
+  @description is some(text)
+    and passage_in(villa, @language, count) is some(passage)
+    and text == passage
+}
+
+// Whether the first `count` sentences and the notices are available, and within the portal's limit.
+spec fn fits(villa: Facts, portal: Profile, language: Language?, count: Int) -> Bool {
+  require 0 <= count <= villa.description.size
+
+  passage_in(villa, language, count) is some(passage)
+    and passage.char_count() <= portal.description_limit
 }

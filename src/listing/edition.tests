@@ -2,6 +2,7 @@ import ./samples { casa_azul, plain_portal, rich_portal }
 
 test "a portal with room for everything gets everything" {
   expect edition_for(casa_azul(), rich_portal()) == Edition {
+    language: none,
     title: "Casa Azul, a quiet villa above the bay",
     town: "Jávea",
     description: "A whitewashed house with sea views. The terrace faces south. The pool is not fenced.",
@@ -21,6 +22,7 @@ test "a portal with room for everything gets everything" {
 
 test "a portal with few categories gets broader ones" {
   expect edition_for(casa_azul(), plain_portal()) == Edition {
+    language: none,
     title: "Casa Azul",
     town: "Jávea",
     description: "A whitewashed house with sea views. The pool is not fenced.",

@@ -8,9 +8,11 @@ import ./edition { Edition }
 import ./facts { Facts }
 import ./features
 import ./profile { Field, Profile }
+import ./texts { Texts, passage_in, said_in, texts_in }
 import ./wording
+import ./words { Language }
 
-pub type Reason = not_given | no_category | too_long
+pub type Reason = not_given | no_category | too_long | untranslated
 pub data Gap is Json { field: Field, reason: Reason }
 
 // Whether the edition has something in `field`. Notices alone don't make a description.
@@ -18,8 +20,9 @@ spec fn is_filled(listed: Edition, villa: Facts, field: Field) -> Bool {
   match field {
     :title => listed.title is not none
     :town => not listed.town.is_empty()
-    :description =>
-      listed.description is some(text) and text.char_count() > villa.notices.join(" ").char_count()
+    :description => listed.description is some(text)
+      and passage_in(villa, listed.language, 0) is some(notices)
+      and text.char_count() > notices.char_count()
     :notices => listed.description is not none and not villa.notices.is_empty()
     :licence => listed.licence is not none
     :bedrooms => listed.bedrooms is not none
@@ -32,7 +35,8 @@ spec fn is_filled(listed: Edition, villa: Facts, field: Field) -> Bool {
 }
 
 // What a gap in `field` has to be put down to.
-spec fn is_to_blame(reason: Reason, villa: Facts, field: Field) -> Bool {
+spec fn is_to_blame(reason: Reason, villa: Facts, language: Language?, field: Field) -> Bool {
+  if is_untranslated(villa, language, field) { return reason is :untranslated }
   (is_given, otherwise) = match field {
     :title | :town => (true, Reason.too_long)
     :description => (not villa.description.is_empty(), Reason.too_long)
@@ -47,20 +51,37 @@ spec fn is_to_blame(reason: Reason, villa: Facts, field: Field) -> Bool {
   reason == if is_given { otherwise } else { Reason.not_given }
 }
 
+spec fn is_untranslated(villa: Facts, language: Language?, field: Field) -> Bool {
+  match field {
+    :title => every title in villa.titles { said_in(villa, language, title) is none }
+    :description => not villa.description.is_empty() and passage_in(villa, language, 1) is none
+    :notices => passage_in(villa, language, 0) is none
+    else => false
+  }
+}
+
 // Why the edition would have nothing in `field`, or none if it would have something.
-fn why_empty(villa: Facts, portal: Profile, field: Field) -> Reason? {
-  claim (result is none) == is_filled(edition.edition_for(villa, portal), villa, field)
-  claim if result is some(reason) { is_to_blame(reason, villa, field) }
+fn why_empty(texts: Texts, villa: Facts, portal: Profile, field: Field) -> Reason? {
+  claim if texts.are_of(villa) {
+    (result is none) == is_filled(edition.edition_from(texts, villa, portal), villa, field)
+  }
+
+  claim if texts.are_of(villa) and result is some(reason) {
+    is_to_blame(reason, villa, texts.language, field)
+  }
 
   match field {
-    :title => {
-      unless(wording.first_title_within(villa.titles, portal.title_limit) is not none, :too_long)
-    }
+    :title => unless(not texts.titles.is_empty(), :untranslated) else unless(
+      wording.first_title_within(texts.titles, portal.title_limit) is not none,
+      :too_long,
+    )
     :town => none
     :description => unless(not villa.description.is_empty(), :not_given)
-      else unless(sentences_kept(villa, portal) is some(count) and count > 0, :too_long)
+      else unless(not texts.sentences.is_empty() and texts.notices is not none, :untranslated)
+      else unless(edition.sentences_kept(texts, portal) is some(count) and count > 0, :too_long)
     :notices => unless(not villa.notices.is_empty(), :not_given)
-      else unless(sentences_kept(villa, portal) is not none, :too_long)
+      else unless(texts.notices is not none, :untranslated)
+      else unless(edition.sentences_kept(texts, portal) is not none, :too_long)
     :licence => unless(villa.licence is not none, :not_given)
     :bedrooms => unless(villa.bedrooms is not none, :not_given)
     :bathrooms => unless(villa.bathrooms is not none, :not_given)
@@ -78,10 +99,6 @@ fn unless(is_met: Bool, reason: Reason) -> Reason? {
   if is_met { none } else { reason }
 }
 
-fn sentences_kept(villa: Facts, portal: Profile) -> Size? {
-  wording.sentences_within(villa.description, villa.notices, portal.description_limit)
-}
-
 // Every portal needs a title, and a villa's notices are mandatory whatever the portal asks for.
 fn is_needed(villa: Facts, portal: Profile, field: Field) -> Bool {
   field is :title
@@ -97,22 +114,28 @@ pub spec fn is_complete(listed: Edition, villa: Facts, portal: Profile) -> Bool 
 }
 
 pub fn gaps_in(villa: Facts, portal: Profile) -> List<Gap> {
+  gaps_among(Field.all, texts_in(villa, none), villa, portal)
+}
+
+fn gaps_among(fields: [Field], texts: Texts, villa: Facts, portal: Profile) -> List<Gap> {
   claim every gap in result {
-    is_needed(villa, portal, gap.field) and why_empty(villa, portal, gap.field) == gap.reason
+    fields.has(gap.field)
+      and is_needed(villa, portal, gap.field)
+      and why_empty(texts, villa, portal, gap.field) == gap.reason
   }
 
-  claim every field: Field {
-    if is_needed(villa, portal, field) and why_empty(villa, portal, field) is not none {
+  claim every field in fields {
+    if is_needed(villa, portal, field) and why_empty(texts, villa, portal, field) is not none {
       result.any(gap => gap.field == field)
     }
   }
 
-  claim result.is_empty() == every field: Field {
-    if is_needed(villa, portal, field) { why_empty(villa, portal, field) is none }
+  claim result.is_empty() == every field in fields {
+    if is_needed(villa, portal, field) { why_empty(texts, villa, portal, field) is none }
   }
 
-  needed = Field.all.filter(field => is_needed(villa, portal, field))
-  needed.filter_map(field => Gap { field, reason: try why_empty(villa, portal, field) })
+  needed = fields.filter(field => is_needed(villa, portal, field))
+  needed.filter_map(field => Gap { field, reason: try why_empty(texts, villa, portal, field) })
 }
 
 // A field is reported, with the right reason, just when it's wanted and the edition lacks it.
@@ -123,7 +146,7 @@ pub proof fn each_gap_is_named(villa: Facts, portal: Profile, field: Field) {
       or field is :title
       or (field is :notices and not villa.notices.is_empty())
     gaps.any(gap => gap.field == field) == (is_wanted and not is_filled(listed, villa, field))
-      and every gap in gaps { is_to_blame(gap.reason, villa, gap.field) }
+      and every gap in gaps { is_to_blame(gap.reason, villa, listed.language, gap.field) }
   }
 }
 

@@ -1,4 +1,4 @@
-import ./samples { casa_azul, plain_portal, rich_portal }
+import ./samples { casa_azul, plain_portal, rich_portal, spanish_villa }
 
 fn described(villa: Facts, portal: Profile) -> List<Text> {
   gaps_in(villa, portal).map(gap => "{gap.field.name} {gap.reason.name}")
@@ -42,4 +42,33 @@ test "a title and the notices have to fit, even if the portal doesn't require th
 test "notices alone don't make a required description" {
   portal = Profile { title_limit: 9, description_limit: 58, required: [:description] }
   expect described(casa_azul(), portal) == ["description too_long"]
+}
+
+fn described_in(language: Language, villa: Facts, portal: Profile) -> List<Text> {
+  gaps = gaps_among(Field.all, texts_in(villa, language), villa, portal)
+  gaps.map(gap => "{gap.field.name} {gap.reason.name}")
+}
+
+test "the limits count the text of the edition's language" {
+  portal = Profile { title_limit: 10, description_limit: 29, required: [:description] }
+  expect described_in("es", spanish_villa(), portal) == ["description too_long"]
+  expect described_in("de", spanish_villa(), portal)
+    == ["title too_long", "description too_long", "notices too_long"]
+}
+
+test "text that the villa has, but not in that language, is missing as untranslated" {
+  portal = Profile { title_limit: 1, description_limit: 1, required: [:description, :notices] }
+  expect described_in("fr", spanish_villa(), portal)
+    == ["title untranslated", "description untranslated", "notices untranslated"]
+  expect described_in("fr", Facts { titles: ["Casa"], town: "Dénia" }, portal)
+    == ["title untranslated", "description not_given", "notices not_given"]
+}
+
+test "an untranslated first sentence is a gap only if a description is required" {
+  var villa = spanish_villa()
+  villa.description.swap(0, 1)
+  portal = Profile { title_limit: 20, description_limit: 80 }
+  expect described_in("de", villa, portal) == []
+  expect described_in("de", villa, Profile { ..portal, required: [:description] })
+    == ["description untranslated"]
 }

@@ -50,12 +50,12 @@ spec fn is_real(loss: Loss, listed: Edition, villa: Facts, portal: Profile) -> B
   }
 }
 
-spec fn states_title(listed: Edition, villa: Facts) -> Bool { listed.title == villa.titles[0] }
+spec fn states_title(listed: Edition, villa: Facts) -> Bool {
+  listed.title is some(title) and said_in(villa, listed.language, villa.titles[0]) == title
+}
 
 spec fn states_description(listed: Edition, villa: Facts) -> Bool {
-  villa.description.is_empty()
-    or (listed.description is some(text)
-      and text == wording.passage(villa.description, villa.description.size, villa.notices))
+  villa.description.is_empty() or listed.has_sentences(villa, villa.description.size)
 }
 
 spec fn states_guests(listed: Edition, villa: Facts) -> Bool {
@@ -103,10 +103,9 @@ spec fn is_told(feature: Feature, quality: Word?, portal: Profile) -> Bool {
 // Whether `dropped` is just what follows the sentences that the edition has.
 spec fn is_the_rest(dropped: [Sentence], listed: Edition, villa: Facts) -> Bool {
   kept = villa.description.size - dropped.size
-  kept >= 0 and dropped == villa.description[kept..] and match listed.description {
-    some(text) => text == wording.passage(villa.description, kept, villa.notices)
-    none => kept == 0
-  }
+  kept >= 0
+    and dropped == villa.description[kept..]
+    and if listed.description is none { kept == 0 } else { listed.has_sentences(villa, kept) }
 }
 
 spec fn is_true_of_bed(loss: BedLoss, villa: Facts, portal: Profile) -> Bool {

@@ -9,6 +9,7 @@ import ./edition { Edition }
 import ./facts { Facts }
 import ./features { Feature }
 import ./profile { Profile }
+import ./texts { Texts, said_in, texts_in }
 import ./wording
 import ./words { Code, Sentence, Word }
 
@@ -40,9 +41,10 @@ pub fn losses_in(villa: Facts, portal: Profile) -> List<Loss> {
     are_real(result, listed, villa, portal)
   }
 
+  texts = texts_in(villa, none)
   var losses = List<Loss>()
-  if title_loss(villa, portal) is some(loss) { losses.push(:title(loss)) }
-  if description_loss(villa, portal) is some(loss) { losses.push(:description(loss)) }
+  if title_loss(texts, villa, portal) is some(loss) { losses.push(:title(loss)) }
+  if description_loss(texts, villa, portal) is some(loss) { losses.push(:description(loss)) }
   if sleeps_loss(villa) is some(loss) { losses.push(:sleeps(loss)) }
   losses.append(bed_losses(villa, portal))
   losses.append(feature_losses(villa, portal))
@@ -50,22 +52,22 @@ pub fn losses_in(villa: Facts, portal: Profile) -> List<Loss> {
   losses
 }
 
-fn title_loss(villa: Facts, portal: Profile) -> TitleLoss? {
+fn title_loss(texts: Texts, villa: Facts, portal: Profile) -> TitleLoss? {
   preferred = villa.titles[0]
-  if wording.first_title_within(villa.titles, portal.title_limit) == preferred { return none }
+  if wording.first_title_within(texts.titles, portal.title_limit) == preferred { return none }
   TitleLoss { too_long: preferred }
 }
 
-fn description_loss(villa: Facts, portal: Profile) -> DescriptionLoss? {
-  claim if edition.edition_for(villa, portal) returns listed {
+fn description_loss(texts: Texts, villa: Facts, portal: Profile) -> DescriptionLoss? {
+  claim if texts.are_of(villa) and edition.edition_from(texts, villa, portal) returns listed {
     match result {
       some(loss) => is_real(:description(loss), listed, villa, portal)
       none => states_description(listed, villa)
     }
   }
 
-  // If the notices don't fit, then none of the description is shown.
-  kept = wording.sentences_within(villa.description, villa.notices, portal.description_limit) else 0
+  // If the notices can't be shown, then none of the description is.
+  kept = edition.sentences_kept(texts, portal) else 0
   if kept == villa.description.size { return none }
   DescriptionLoss { dropped: copy villa.description[kept..] }
 }

@@ -29,7 +29,8 @@ test "the beach is lost on a portal that has no scale for it" {
 
 test "the whole description is lost if the notices don't fit" {
   portal = Profile { ..rich_portal(), description_limit: 5 }
-  expect description_loss(casa_azul(), portal)?.dropped == casa_azul().description
+  villa = casa_azul()
+  expect description_loss(texts_in(villa, none), villa, portal)?.dropped == villa.description
 }
 
 fn portal_with(categories: features.Categories) -> Profile {

@@ -2,6 +2,7 @@
 //
 // The language is none for a portal that lists none, which gets the villa's own text.
 import ./facts { Facts, Translation }
+import ./wording
 import ./words { Language, Sentence }
 
 // What the villa says in `language` for one of its own texts, or none if that's unavailable.
@@ -18,6 +19,19 @@ spec fn translation_of(text: Str, language: Language, entries: [Translation]) ->
   translation_of(text, language, entries[..entries.size - 1])
 }
 
+pub spec fn titles_in(villa: Facts, language: Language?) -> [Str] {
+  villa.titles.filter_map(title => said_in(villa, language, title))
+}
+
+// The first `count` sentences and then every notice, or none if any of those is unavailable.
+pub spec fn passage_in(villa: Facts, language: Language?, count: Int) -> [u8]? {
+  require 0 <= count <= villa.description.size
+
+  own = villa.description[..count] + villa.notices
+  if own.any(text => said_in(villa, language, text) is none) { return none }
+  own.map(text => said_in(villa, language, text) else "").join(" ")
+}
+
 // All that an edition in `language` can be written from.
 pub type Texts {
   pub readonly language: Language?,
@@ -26,27 +40,17 @@ pub type Texts {
   pub readonly notices: List<Str>?,   // none if any is unavailable
 }
 
-// Whether `texts` has just what the villa says in its language.
+// Whether these are just what the villa says in their language.
 pub spec fn Texts.are_of(self, villa: Facts) -> Bool {
-  @titles == villa.titles.filter_map(title => said_in(villa, @language, title))
-    and is_available_start(@sentences, villa.description, villa, @language)
-    and match @notices {
-      some(notices) => notices.size == villa.notices.size
-        and is_available_start(notices, villa.notices, villa, @language)
-      none => any notice in villa.notices { said_in(villa, @language, notice) is none }
+  @titles == titles_in(villa, @language)
+    and @sentences.size <= villa.description.size
+    and every count in 0..=villa.description.size {
+      if count <= @sentences.size and @notices is some(notices) {
+        passage_in(villa, @language, count) == wording.passage(@sentences, count, notices)
+      } else {
+        passage_in(villa, @language, count) is none
+      }
     }
-}
-
-// Whether `pieces` are the first of `own` in `language`, up to one that's unavailable.
-pub spec fn is_available_start(
-  pieces: [Str],
-  own: [Sentence],
-  villa: Facts,
-  language: Language?,
-) -> Bool {
-  pieces.size <= own.size
-    and (pieces.size == own.size or said_in(villa, language, own[pieces.size]) is none)
-    and every at in 0..pieces.size { said_in(villa, language, own[at]) == pieces[at] }
 }
 
 pub fn texts_in(villa: Facts, language: Language?) -> Texts {

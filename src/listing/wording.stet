@@ -1,8 +1,7 @@
 // Fits a title and a description to a portal's length limits, without cutting either mid-way.
-import ./words { Sentence, Title }
 
 // Whether `chosen` is the first of `titles` that fits, or none if none does.
-pub spec fn is_first_within(chosen: Text?, titles: [Title], limit: Int) -> Bool {
+pub spec fn is_first_within(chosen: Text?, titles: [Str], limit: Int) -> Bool {
   title = chosen else return every given in titles { given.char_count() > limit }
   title.char_count() <= limit and any at in 0..titles.size {
     titles[at] == title and every earlier in titles[..at] { earlier.char_count() > limit }
@@ -10,7 +9,7 @@ pub spec fn is_first_within(chosen: Text?, titles: [Title], limit: Int) -> Bool 
 }
 
 // `titles` are in the agent's order of preference.
-pub fn first_title_within(titles: [Title], limit: Int) -> Title? {
+pub fn first_title_within(titles: [Str], limit: Int) -> Text? {
   claim if result is some(title) { titles.has(title) and title.char_count() <= limit }
   claim is_first_within(result, titles, limit)
 
@@ -18,7 +17,7 @@ pub fn first_title_within(titles: [Title], limit: Int) -> Title? {
 }
 
 // The first `count` sentences, and then all of the notices.
-pub spec fn passage(sentences: [Sentence], count: Int, notices: [Sentence]) -> [u8] {
+pub spec fn passage(sentences: [Str], count: Int, notices: [Str]) -> [u8] {
   require 0 <= count <= sentences.size
 
   (sentences[..count] + notices).join(" ")
@@ -28,7 +27,7 @@ pub spec fn passage(sentences: [Sentence], count: Int, notices: [Sentence]) -> [
 //
 // It stops at the first that doesn't fit. Going on to a shorter one could join "It's heated." to
 // the wrong sentence.
-pub fn sentences_within(sentences: [Sentence], notices: [Sentence], limit: Size) -> Size? {
+pub fn sentences_within(sentences: [Str], notices: [Str], limit: Size) -> Size? {
   claim (result is none) == (notices.join(" ").char_count() > limit)
   claim if result is some(count) {
     count <= sentences.size
@@ -63,12 +62,12 @@ pub fn sentences_within(sentences: [Sentence], notices: [Sentence], limit: Size)
 }
 
 // Whether `text` is the first few sentences, each of them whole, and then every notice.
-pub spec fn is_faithful(text: Str, sentences: [Sentence], notices: [Sentence]) -> Bool {
+pub spec fn is_faithful(text: Str, sentences: [Str], notices: [Str]) -> Bool {
   any count in 0..=sentences.size { text == passage(sentences, count, notices) }
 }
 
 // Whether `text` is faithful, and has no room for the sentence that comes next.
-pub spec fn is_fullest(text: Str, sentences: [Sentence], notices: [Sentence], limit: Int) -> Bool {
+pub spec fn is_fullest(text: Str, sentences: [Str], notices: [Str], limit: Int) -> Bool {
   any count in 0..=sentences.size {
     text == passage(sentences, count, notices)
       and (count == sentences.size or passage(sentences, count + 1, notices).char_count() > limit)
@@ -76,7 +75,7 @@ pub spec fn is_fullest(text: Str, sentences: [Sentence], notices: [Sentence], li
 }
 
 // Returns none if the notices alone are too long.
-pub fn description_within(sentences: [Sentence], notices: [Sentence], limit: Size) -> Text? {
+pub fn description_within(sentences: [Str], notices: [Str], limit: Size) -> Text? {
   claim (result is none) == (notices.join(" ").char_count() > limit)
   claim if result is some(text) {
     is_faithful(text, sentences, notices) and text.char_count() <= limit
@@ -92,9 +91,9 @@ pub fn description_within(sentences: [Sentence], notices: [Sentence], limit: Siz
 }
 
 // The length of the parts, with a space after each.
-spec fn spaced_length(parts: [Sentence]) -> Int { parts.sum(part => part.char_count() + 1) }
+spec fn spaced_length(parts: [Str]) -> Int { parts.sum(part => part.char_count() + 1) }
 
-proof fn length_of_joined(parts: [Sentence]) {
+proof fn length_of_joined(parts: [Str]) {
   claim parts.join(" ").char_count() == max(spaced_length(parts) - 1, 0)
 
   if parts.size > 1 { length_of_joined(parts[..parts.size - 1]) }

@@ -1,5 +1,5 @@
-const story: List<Sentence> = ["Sea views.", "The pool is approx. 8 m long.", "Warm."]
-const warnings: List<Sentence> = ["No parties.", "Steep steps."]
+const story: List<Str> = ["Sea views.", "The pool is approx. 8 m long.", "Warm."]
+const warnings: List<Str> = ["No parties.", "Steep steps."]
 
 test "a description loses whole sentences from its end, and never a notice" {
   whole = "Sea views. The pool is approx. 8 m long. Warm. No parties. Steep steps."
@@ -25,7 +25,7 @@ test "lengths are in characters" {
 }
 
 test "the first title that fits is chosen, and none is cut" {
-  titles: List<Title> = ["Casa Azul by the sea", "Azul", "Casa Azul"]
+  titles: List<Str> = ["Casa Azul by the sea", "Azul", "Casa Azul"]
   expect first_title_within(titles, 20) == "Casa Azul by the sea"
   expect first_title_within(titles, 19) == "Azul"
   expect first_title_within(titles, 3) is none
