@@ -8,6 +8,7 @@ import server/rules
 import server/scenarios { Reply, TestClient, anonymous, as_user, day, kill, start, wait }
 import server/two_worlds
 import ./listing/facts { Facts }
+import ./listing/profile { Profile }
 import ./listing/words
 import ./state { Feed }
 import ./listing/samples {
@@ -858,6 +859,182 @@ test "a draft whose translations break a rule is refused, naming the field" with
   })
 }
 
+fn portal_in(
+  languages: List<Text>,
+  description_limit: Int = 80,
+  required: Str = "description",
+) -> Text {
+  json.object()
+    .put("title_limit", 20)
+    .put("description_limit", description_limit)
+    .put("required", [Text(required)])
+    .put("languages", languages)
+    .finish()
+}
+
+test "a portal lists up to five different languages" with scenarios {
+  with_server(() => {
+    marta = log_in("marta")
+    five: List<Text> = ["de", "en", "es", "fr", "nl"]
+    for (languages, field) in [
+      (five + ["sv"], "languages"),
+      (["de", "de"], "languages"),
+      (["de", "EN"], "languages[1]"),
+    ] {
+      refusal = marta.put("/portals/nord", portal_in(languages))
+      expect refusal.status() == 400 and refusal.text_at("field") == field
+    }
+
+    expect marta.put("/portals/nord", portal_in(five)).status() == 201
+    expect marta.get("/portals/nord").json_at("profile.languages") == json.encode(five)
+  })
+}
+
+// "sol" lists no languages, "nord" has German and then English, and "haus" has only German.
+data Abroad { people: Agency, sol: TestClient, nord: TestClient, haus: TestClient }
+
+// The Spanish villa is revision 2. It's released on each portal, as that portal's news number 1.
+fn abroad() -> Abroad {
+  people = agency()
+  Agency { marta, ana, olga, villa } = people
+  expect revise(ana, villa, 1, spanish_villa()).status() == 200
+  expect confirm(olga, villa, 2).status() == 200
+  for (portal, profile) in [
+    ("sol", portal_in([])),
+    ("nord", portal_in(["de", "en"])),
+    ("haus", portal_in(["de"])),
+  ] {
+    expect marta.put("/portals/{portal}", profile).status() == 201
+    expect release(ana, villa, portal).status() == 204
+  }
+
+  Abroad {
+    people,
+    sol: as_portal(marta, "sol"),
+    nord: as_portal(marta, "nord"),
+    haus: as_portal(marta, "haus"),
+  }
+}
+
+// The one edition that's news to the portal, as JSON.
+fn edition_after(portal: TestClient, after: Int) -> Text {
+  reply = portal.get("/feeds/editions?after={after}")
+  expect reply.int_at("items.size") == 1
+  reply.json_at("items.0.edition")
+}
+
+// An edition of the Spanish villa, written out by hand.
+fn worded(language: Str?, title: Str, description: Str) -> Text {
+  named = if language is some(code) { "\"language\":\"{code}\"," } else { "" }
+  "\{{named}\"title\":\"{title}\",\"town\":\"Jávea\",\"description\":\"{description}\","
+    + `"sleeps":0,"beds":[],"features":[]}`
+}
+
+const in_german = "Haus mit Meerblick. Der Pool ist nicht eingezäunt."
+const description_too_long = `[{"field":"description","reason":"too_long"}]`
+
+test "each portal gets its own language, or the villa's text if it lists none" with scenarios {
+  with_server(() => {
+    Abroad { sol, nord, haus, .. } = abroad()
+    in_spanish = "Casa con vistas al mar. Terraza al sur. Hay barbacoa. Piscina sin vallar."
+    expect edition_after(sol, 0) == worded(none, "Casa Azul con vistas", in_spanish)
+    for portal in [nord, haus] {
+      expect edition_after(portal, 0) == worded("de", "Blaues Haus", in_german)
+    }
+  })
+}
+
+test "an edition that changes language under a new definition isn't a removal" with scenarios {
+  with_server(() => {
+    Abroad { people: Agency { marta, .. }, nord, haus, .. } = abroad()
+    expect marta.put("/portals/nord", portal_in(["de", "en"], 50)).status() == 200
+    expect edition_after(nord, 1) == worded("de", "Blaues Haus", in_german)
+
+    tighter = marta.put("/portals/nord", portal_in(["de", "en"], 49))
+    expect tighter.status() == 200 and tighter.json_at("removed") == "[]"
+    expect edition_after(nord, 2)
+      == worded("en", "Blue House", "House with sea views. Unfenced pool.")
+
+    refusal = marta.put("/portals/haus", portal_in(["de"], 49))
+    expect refusal.status() == 409 and refusal.text_at("error") == "would_remove"
+    expect refusal.json_at("villas.0.missing") == description_too_long
+    expect news(haus, after: 1) == ([], [])
+
+    expect marta.put("/portals/nord", portal_in(["de", "en"])).status() == 200
+    expect edition_after(nord, 3) == worded("de", "Blaues Haus", in_german)
+  })
+}
+
+test "a new notice reaches each portal in one of its languages, or takes the villa down"
+    with scenarios {
+  with_server(() => {
+    Abroad { people: Agency { ana, olga, villa, .. }, sol, nord, haus } = abroad()
+    expect revise(ana, villa, 2, without_parties(german: none)).status() == 200
+    for portal in [sol, nord, haus] { expect news(portal, after: 1) == ([], []) }
+
+    expect confirm(olga, villa, 3).status() == 200
+    in_spanish = "Casa con vistas al mar. Piscina sin vallar. No se admiten fiestas."
+    in_english = "House with sea views. South terrace. Barbecue. Unfenced pool. No parties."
+    expect edition_after(sol, 1) == worded(none, "Casa Azul con vistas", in_spanish)
+    expect edition_after(nord, 1) == worded("en", "Blue House", in_english)
+    expect news(haus) == ([], [villa])
+
+    preview = ana.get("/villas/{villa}/editions/haus")
+    expect preview.json_at("edition")
+      == `{"language":"de","title":"Blaues Haus","town":"Jávea","sleeps":0,"beds":[],"features":[]}`
+    expect preview.json_at("missing")
+      == `[{"field":"description","reason":"untranslated"},`
+        + `{"field":"notices","reason":"untranslated"}]`
+
+    refusal = release(ana, villa, "haus")
+    expect refusal.status() == 409 and refusal.text_at("error") == "incomplete"
+  })
+}
+
+test "a translation only counts once the owner has confirmed it" with scenarios {
+  with_server(() => {
+    Abroad { people: Agency { ana, olga, villa, .. }, nord, haus, .. } = abroad()
+    expect revise(ana, villa, 2, without_parties(german: none)).status() == 200
+    expect confirm(olga, villa, 3).status() == 200
+
+    expect revise(ana, villa, 3, without_parties(german: "Keine Partys.")).status() == 200
+    expect ana.get("/villas/{villa}/editions/haus?of=draft").json_at("missing") == "[]"
+    expect release(ana, villa, "haus").text_at("error") == "incomplete"
+
+    expect confirm(olga, villa, 4).status() == 200
+    german = worded("de", "Blaues Haus", "{in_german} Keine Partys.")
+    expect edition_after(nord, 2) == german and news(haus, after: 2) == ([], [])
+    expect release(ana, villa, "haus").status() == 204
+    expect edition_after(haus, 2) == german
+
+    kill()
+    start([])
+    for portal in [nord, haus] {
+      expect edition_after(portal, 2) == german and news(portal, after: 3) == ([], [])
+    }
+  })
+}
+
+test "a new notice that races with a change of languages is never left out" with scenarios {
+  with_server(() => {
+    Abroad { people: Agency { marta, ana, olga, villa }, nord, .. } = abroad()
+    expect revise(ana, villa, 2, without_parties(german: none)).status() == 200
+    statuses = simulate(only: [], () => {
+      tasks.map_index(2, i => {
+        if i == 0 { return confirm(olga, villa, 3).status() }
+        marta.put("/portals/nord", portal_in(["de"])).status()
+      })
+    })
+
+    expect statuses == [200, 200] or statuses == [200, 409]
+    if statuses[1] == 200 {
+      expect news(nord) == ([], [villa])
+    } else {
+      expect edition_after(nord, 1).contains("Unfenced pool. No parties.")
+    }
+  })
+}
+
 // ## A model of the feeds
 
 type Site = sol | mar                // the two portals
@@ -1330,7 +1507,8 @@ fn set_up_owner(name: Str) -> Customer {
     json.object().put("old_password", "{name} password").put("new_password", "{name} new password")
   owner = as_user(name).with_login(newcomer.post("/password", passwords.finish()))
   portal = "{name}-portal"
-  expect marta.put("/portals/{portal}", plain_portal_json).status() == 201
+  profile = json.encode(Profile { ..plain_portal(), languages: ["de", "en"] })
+  expect marta.put("/portals/{portal}", profile).status() == 201
 
   draft = Facts {
     ..casa_azul(),

@@ -4,6 +4,7 @@ import ./beach
 import ./beds
 import ./facts { Facts }
 import ./features
+import ./gaps
 import ./profile { Profile }
 import ./texts { Texts, passage_in, said_in, texts_in, titles_in }
 import ./wording
@@ -33,6 +34,8 @@ pub type Edition {
 pub Edition is Json
 
 pub fn edition_for(villa: Facts, portal: Profile) -> Edition {
+  claim is_best_language(result.language, villa, portal)
+
   // It overstates nothing, and is within the portal's limits.
   claim features.are_truthful(result.features, villa.features, portal.features)
   claim beds.are_truthful(result.beds, villa.beds, portal.beds)
@@ -81,7 +84,7 @@ pub fn edition_for(villa: Facts, portal: Profile) -> Edition {
   claim result.town == villa.town and result.licence == villa.licence
   claim result.bedrooms == villa.bedrooms and result.bathrooms == villa.bathrooms
 
-  edition_from(texts_in(villa, none), villa, portal)
+  edition_from(texts_in(villa, gaps.language_for(villa, portal)), villa, portal)
 }
 
 // The edition as it would be in the language of `texts`.
@@ -130,4 +133,21 @@ spec fn fits(villa: Facts, portal: Profile, language: Language?, count: Int) -> 
 
   passage_in(villa, language, count) is some(passage)
     and passage.char_count() <= portal.description_limit
+}
+
+// Whether an edition in `language` would have a title, the notices and any other text that the
+// portal requires.
+pub spec fn is_usable(villa: Facts, portal: Profile, language: Language) -> Bool {
+  titles_in(villa, language).any(title => title.char_count() <= portal.title_limit)
+    and fits(villa, portal, language, 0)
+    and (if portal.required.has(:notices) { not villa.notices.is_empty() })
+    and if portal.required.has(:description) {
+      not villa.description.is_empty() and fits(villa, portal, language, 1)
+    }
+}
+
+// Whether `chosen` is the portal's first usable language, or just its first if none is usable.
+pub spec fn is_best_language(chosen: Language?, villa: Facts, portal: Profile) -> Bool {
+  at = portal.languages.find_where(language => is_usable(villa, portal, language)) else 0
+  chosen == portal.languages.get(at)
 }

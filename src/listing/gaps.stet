@@ -114,7 +114,22 @@ pub spec fn is_complete(listed: Edition, villa: Facts, portal: Profile) -> Bool 
 }
 
 pub fn gaps_in(villa: Facts, portal: Profile) -> List<Gap> {
-  gaps_among(Field.all, texts_in(villa, none), villa, portal)
+  gaps_among(Field.all, texts_in(villa, language_for(villa, portal)), villa, portal)
+}
+
+// The language of the villa's edition, or none if the portal lists none.
+pub fn language_for(villa: Facts, portal: Profile) -> Language? {
+  claim edition.is_best_language(result, villa, portal)
+
+  portal.languages.first_where(language => text_gaps(villa, portal, language).is_empty())
+    else portal.languages.first()
+}
+
+// The gaps that would stop the edition from being in `language`.
+pub fn text_gaps(villa: Facts, portal: Profile, language: Language) -> List<Gap> {
+  claim result.is_empty() == edition.is_usable(villa, portal, language)
+
+  gaps_among([:title, :description, :notices], texts_in(villa, language), villa, portal)
 }
 
 fn gaps_among(fields: [Field], texts: Texts, villa: Facts, portal: Profile) -> List<Gap> {

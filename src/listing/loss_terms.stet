@@ -34,7 +34,8 @@ spec fn are_real(losses: [Loss], listed: Edition, villa: Facts, portal: Profile)
 // the edition has in its place.
 spec fn is_real(loss: Loss, listed: Edition, villa: Facts, portal: Profile) -> Bool {
   match loss {
-    :title(lost) => not states_title(listed, villa) and lost.too_long == villa.titles[0]
+    :title(lost) =>
+      not states_title(listed, villa) and is_true_of_title(lost, listed, villa, portal)
     :description(lost) =>
       not states_description(listed, villa) and is_the_rest(lost.dropped, listed, villa)
     :sleeps(lost) => not states_guests(listed, villa)
@@ -97,6 +98,15 @@ spec fn is_told(feature: Feature, quality: Word?, portal: Profile) -> Bool {
             and if quality is some(word) { meaning.means.qualities.has(word) }
         }
       }
+  }
+}
+
+spec fn is_true_of_title(loss: TitleLoss, listed: Edition, villa: Facts, portal: Profile) -> Bool {
+  preferred = villa.titles[0]
+  match said_in(villa, listed.language, preferred) {
+    some(title) => title.char_count() > portal.title_limit
+      and loss == TitleLoss { too_long: preferred }
+    none => loss == TitleLoss { untranslated: preferred }
   }
 }
 

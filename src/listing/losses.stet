@@ -8,10 +8,10 @@ import ./beds { Bed }
 import ./edition { Edition }
 import ./facts { Facts }
 import ./features { Feature }
+import ./gaps
 import ./profile { Profile }
-import ./texts { Texts, said_in, texts_in }
-import ./wording
-import ./words { Code, Sentence, Word }
+import ./texts { Texts, said_in, text_in, texts_in }
+import ./words { Code, Language, Sentence, Word }
 
 pub type Loss =
   | title(TitleLoss)
@@ -23,8 +23,10 @@ pub type Loss =
 
 pub Loss is Json { tag = :member("about") }
 
-pub data TitleLoss { too_long: Text }
+// These quote the villa's own text, whatever the edition's language. A title has one of its fields.
+pub data TitleLoss { too_long: Text? = none, untranslated: Text? = none }
 pub data DescriptionLoss { dropped: List<Sentence> }
+
 pub data SleepsLoss { max_guests: Int, listed_as: Int }
 
 // In these, `listed_as` is none or empty if the thing was left out altogether.
@@ -41,9 +43,9 @@ pub fn losses_in(villa: Facts, portal: Profile) -> List<Loss> {
     are_real(result, listed, villa, portal)
   }
 
-  texts = texts_in(villa, none)
+  texts = texts_in(villa, gaps.language_for(villa, portal))
   var losses = List<Loss>()
-  if title_loss(texts, villa, portal) is some(loss) { losses.push(:title(loss)) }
+  if title_loss(villa, portal, texts.language) is some(loss) { losses.push(:title(loss)) }
   if description_loss(texts, villa, portal) is some(loss) { losses.push(:description(loss)) }
   if sleeps_loss(villa) is some(loss) { losses.push(:sleeps(loss)) }
   losses.append(bed_losses(villa, portal))
@@ -52,9 +54,10 @@ pub fn losses_in(villa: Facts, portal: Profile) -> List<Loss> {
   losses
 }
 
-fn title_loss(texts: Texts, villa: Facts, portal: Profile) -> TitleLoss? {
+fn title_loss(villa: Facts, portal: Profile, language: Language?) -> TitleLoss? {
   preferred = villa.titles[0]
-  if wording.first_title_within(texts.titles, portal.title_limit) == preferred { return none }
+  title = text_in(villa, language, preferred) else return TitleLoss { untranslated: preferred }
+  if title.char_count() <= portal.title_limit { return none }
   TitleLoss { too_long: preferred }
 }
 

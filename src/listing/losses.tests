@@ -1,4 +1,4 @@
-import ./samples { casa_azul, plain_portal, rich_portal }
+import ./samples { casa_azul, plain_portal, rich_portal, spanish_villa }
 
 test "nothing is lost on a portal that can say everything" {
   expect losses_in(Facts { ..casa_azul(), max_guests: 6 }, rich_portal()) == []
@@ -53,4 +53,17 @@ test "a quality is lost unless each of a code's meanings has it" {
 
   expect feature_loss(pool, portal_with(either))
     == FeatureLoss { feature: pool, listed_as: ["INDOOR_PLUS"], unstated: ["private", "heated"] }
+}
+
+test "a loss of text quotes the villa's own, whatever the edition's language" {
+  (language, why) = each((Language("de"), "too_long"), (Language("en"), "untranslated"))
+  portal = Profile { title_limit: 20, description_limit: 50, languages: [language] }
+  expect losses_in(spanish_villa(), portal).map(loss => json.encode(loss)) == [
+    json.object().put("about", "title").put(why, "Casa Azul con vistas").finish(),
+    `{"about":"description","dropped":["Terraza al sur.","Hay barbacoa."]}`,
+  ]
+}
+
+test "the preferred title isn't lost by being translated" {
+  expect title_loss(spanish_villa(), rich_portal(), "de") is none
 }

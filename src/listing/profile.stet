@@ -1,8 +1,9 @@
-// How a portal describes villas: its categories, required fields and length limits.
+// How a portal describes villas: its languages, categories, required fields and length limits.
 import json { Json }
 import ./beach
 import ./beds
 import ./features
+import ./words { Language }
 
 // A portal's limits count characters (Unicode code points), and not bytes.
 pub type LengthLimit = Int where 1 <= it <= 100_000
@@ -24,6 +25,10 @@ pub Field is Json
 
 pub type Fields = List<Field> where it.size <= Field.all.size, "has too many fields"
 
+pub type Languages = List<Language>
+  where it.size <= 5 and it.all(language => it.count(other => other == language) == 1),
+    "can have up to five different languages"
+
 pub data Profile is Json {
   title_limit: LengthLimit,
   description_limit: LengthLimit,
@@ -31,4 +36,5 @@ pub data Profile is Json {
   features: features.Categories = [],
   beds: beds.Categories = [],
   beach: beach.Scale? = none,
+  languages: Languages = [],  // the best first
 }

@@ -66,6 +66,12 @@ pub fn texts_in(villa: Facts, language: Language?) -> Texts {
   }
 }
 
+pub fn text_in(villa: Facts, language: Language?, text: Str) -> Text? {
+  claim result == said_in(villa, language, text)
+
+  glossary_for(villa, language).look_up(text)
+}
+
 // Redefining a portal looks up every text of every villa, so it can't search a list for each.
 type Glossary = own_text | translated(Map<Str, Str>)
 
