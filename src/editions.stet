@@ -7,6 +7,8 @@ import ./access { Agent }
 import ./listing/edition { Edition }
 import ./listing/gaps { Gap }
 import ./listing/losses { Loss }
+import ./listing/texts
+import ./listing/words { Language }
 import ./state { database, State }
 
 pub fn add_routes(edit router: http.Router<Text>) {
@@ -18,7 +20,13 @@ pub fn add_routes(edit router: http.Router<Text>) {
 type Source = confirmed | draft
 data Previewed is http.Query { of: Source = :confirmed }
 
-data Preview is Json { revision: Int, edition: Edition, lost: List<Loss>, missing: List<Gap> }
+data Preview is Json {
+  revision: Int,
+  edition: Edition,
+  lost: List<Loss>,
+  missing: List<Gap>,
+  untranslated: Map<Language, List<Text>>?,  // none if the portal lists no languages
+}
 
 fn preview(_: Agent, request: Request, id: Str, portal: Str, wanted: Previewed) -> Preview {
   database.read(request, state => {
@@ -32,11 +40,14 @@ fn preview(_: Agent, request: Request, id: Str, portal: Str, wanted: Previewed) 
       }
     }
 
+    untranslated =
+      Map.of(profile.languages, language => (language, texts.unavailable_in(facts, language)))
     Preview {
       revision,
       edition: edition.edition_for(facts, profile),
       lost: losses.losses_in(facts, profile),
       missing: gaps.gaps_in(facts, profile),
+      untranslated: if profile.languages.is_empty() { none } else { untranslated },
     }
   })
 }

@@ -944,9 +944,48 @@ test "each portal gets its own language, or the villa's text if it lists none" w
   })
 }
 
+const last_two_dropped = `{"about":"description","dropped":["Terraza al sur.","Hay barbacoa."]}`
+
+test "a preview lists what's left to translate, if its portal has languages" with scenarios {
+  with_server(() => {
+    Agency { ana, villa, .. } = abroad().people
+    on_sol = ana.get("/villas/{villa}/editions/sol")
+    expect on_sol.json_at("lost") == "[]" and not on_sol.contains("untranslated")
+
+    for portal in ["nord", "haus"] {
+      expect ana.get("/villas/{villa}/editions/{portal}").json_at("lost")
+        == `[{"about":"title","too_long":"Casa Azul con vistas"},` + "{last_two_dropped}]"
+    }
+
+    expect ana.get("/villas/{villa}/editions/nord").json_at("untranslated")
+      == `{"de":["Terraza al sur."],"en":["Casa Azul con vistas"]}`
+  })
+}
+
+test "a gap in another field doesn't change the edition's language" with scenarios {
+  with_server(() => {
+    Abroad { people: Agency { marta, ana, olga, villa }, sol, .. } = abroad()
+    draft = without_parties(german: "Keine Partys.")
+    expect revise(ana, villa, 2, draft).status() == 200 and confirm(olga, villa, 3).status() == 200
+    expect marta.put("/portals/costa", portal_in(["fr", "es"], required: "licence")).status() == 201
+
+    preview = ana.get("/villas/{villa}/editions/costa")
+    description = sol.get("/feeds/editions").text_at("items.0.edition.description")
+    expect preview.json_at("edition") == worded("es", "Casa Azul con vistas", description)
+    expect preview.json_at("missing") == `[{"field":"licence","reason":"not_given"}]`
+    expect preview.json_at("lost")
+      == `[{"about":"language","language":"fr","missing":[`
+        + `{"field":"title","reason":"untranslated"},{"field":"notices","reason":"untranslated"}]},`
+        + "{last_two_dropped}]"
+
+    all_seven = json.encode(draft.translations.map(entry => entry.text))
+    expect preview.json_at("untranslated") == `{"fr":` + all_seven + `,"es":[]}`
+  })
+}
+
 test "an edition that changes language under a new definition isn't a removal" with scenarios {
   with_server(() => {
-    Abroad { people: Agency { marta, .. }, nord, haus, .. } = abroad()
+    Abroad { people: Agency { marta, ana, villa, .. }, nord, haus, .. } = abroad()
     expect marta.put("/portals/nord", portal_in(["de", "en"], 50)).status() == 200
     expect edition_after(nord, 1) == worded("de", "Blaues Haus", in_german)
 
@@ -954,6 +993,12 @@ test "an edition that changes language under a new definition isn't a removal" w
     expect tighter.status() == 200 and tighter.json_at("removed") == "[]"
     expect edition_after(nord, 2)
       == worded("en", "Blue House", "House with sea views. Unfenced pool.")
+
+    expect ana.get("/villas/{villa}/editions/nord").json_at("lost")
+      == `[{"about":"language","language":"de","missing":`
+        + description_too_long
+        + `},{"about":"title","untranslated":"Casa Azul con vistas"},`
+        + "{last_two_dropped}]"
 
     refusal = marta.put("/portals/haus", portal_in(["de"], 49))
     expect refusal.status() == 409 and refusal.text_at("error") == "would_remove"
@@ -985,6 +1030,7 @@ test "a new notice reaches each portal in one of its languages, or takes the vil
     expect preview.json_at("missing")
       == `[{"field":"description","reason":"untranslated"},`
         + `{"field":"notices","reason":"untranslated"}]`
+    expect preview.json_at("untranslated") == `{"de":["Terraza al sur.","No se admiten fiestas."]}`
 
     refusal = release(ana, villa, "haus")
     expect refusal.status() == 409 and refusal.text_at("error") == "incomplete"

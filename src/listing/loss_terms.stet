@@ -5,12 +5,25 @@ part of losses
 // Whether each fact that a portal can lose is either stated in full or reported. The edition always
 // has the town, the licence and the rooms, and notices that don't fit are a gap.
 spec fn reports_all(losses: [Loss], listed: Edition, villa: Facts, portal: Profile) -> Bool {
-  reports_beds(losses, listed, villa, portal)
+  reports_languages(losses, listed, portal)
+    and reports_beds(losses, listed, villa, portal)
     and reports_features(losses, listed, villa, portal)
     and (states_title(listed, villa) or losses.any(loss => loss is :title(_)))
     and (states_description(listed, villa) or losses.any(loss => loss is :description(_)))
     and (states_guests(listed, villa) or losses.any(loss => loss is :sleeps(_)))
     and (states_beach(listed, villa) or losses.any(loss => loss is :beach(_)))
+}
+
+// Whether the losses begin with the languages that were passed over, in the portal's order.
+spec fn reports_languages(losses: [Loss], listed: Edition, portal: Profile) -> Bool {
+  skipped = passed_over(listed, portal)
+  skipped.size <= losses.size and every at in 0..skipped.size {
+    losses[at] is :language(lost) and lost.language == skipped[at]
+  }
+}
+
+spec fn passed_over(listed: Edition, portal: Profile) -> [Language] {
+  portal.languages[..portal.languages.find_where(language => language == listed.language) else 0]
 }
 
 spec fn reports_beds(losses: [Loss], listed: Edition, villa: Facts, portal: Profile) -> Bool {
@@ -34,6 +47,11 @@ spec fn are_real(losses: [Loss], listed: Edition, villa: Facts, portal: Profile)
 // the edition has in its place.
 spec fn is_real(loss: Loss, listed: Edition, villa: Facts, portal: Profile) -> Bool {
   match loss {
+    :language(lost) => passed_over(listed, portal).has(lost.language)
+      and not lost.missing.is_empty()
+      and if gaps.text_gaps(villa, portal, lost.language) returns missing {
+        lost.missing == missing
+      }
     :title(lost) =>
       not states_title(listed, villa) and is_true_of_title(lost, listed, villa, portal)
     :description(lost) =>

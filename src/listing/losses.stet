@@ -8,12 +8,13 @@ import ./beds { Bed }
 import ./edition { Edition }
 import ./facts { Facts }
 import ./features { Feature }
-import ./gaps
+import ./gaps { Gap }
 import ./profile { Profile }
 import ./texts { Texts, said_in, text_in, texts_in }
 import ./words { Code, Language, Sentence, Word }
 
 pub type Loss =
+  | language(LanguageLoss)
   | title(TitleLoss)
   | description(DescriptionLoss)
   | sleeps(SleepsLoss)
@@ -22,6 +23,9 @@ pub type Loss =
   | beach(BeachLoss)
 
 pub Loss is Json { tag = :member("about") }
+
+// A language that the portal prefers to the edition's.
+pub data LanguageLoss { language: Language, missing: List<Gap> }
 
 // These quote the villa's own text, whatever the edition's language. A title has one of its fields.
 pub data TitleLoss { too_long: Text? = none, untranslated: Text? = none }
@@ -44,7 +48,7 @@ pub fn losses_in(villa: Facts, portal: Profile) -> List<Loss> {
   }
 
   texts = texts_in(villa, gaps.language_for(villa, portal))
-  var losses = List<Loss>()
+  var losses = language_losses(villa, portal, texts.language)
   if title_loss(villa, portal, texts.language) is some(loss) { losses.push(:title(loss)) }
   if description_loss(texts, villa, portal) is some(loss) { losses.push(:description(loss)) }
   if sleeps_loss(villa) is some(loss) { losses.push(:sleeps(loss)) }
@@ -52,6 +56,14 @@ pub fn losses_in(villa: Facts, portal: Profile) -> List<Loss> {
   losses.append(feature_losses(villa, portal))
   if beach_loss(villa, portal) is some(loss) { losses.push(:beach(loss)) }
   losses
+}
+
+fn language_losses(villa: Facts, portal: Profile, chosen: Language?) -> List<Loss> {
+  at = portal.languages.find(chosen else return []) else panic("the portal listed it")
+  portal.languages[..at].map(language => Loss.language(LanguageLoss {
+    language,
+    missing: gaps.text_gaps(villa, portal, language),
+  }))
 }
 
 fn title_loss(villa: Facts, portal: Profile, language: Language?) -> TitleLoss? {

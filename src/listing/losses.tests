@@ -67,3 +67,24 @@ test "a loss of text quotes the villa's own, whatever the edition's language" {
 test "the preferred title isn't lost by being translated" {
   expect title_loss(spanish_villa(), rich_portal(), "de") is none
 }
+
+test "each language that was passed over is lost, in order, with its gaps in the text" {
+  portal = Profile {
+    title_limit: 10,
+    description_limit: 80,
+    required: [:licence],
+    languages: ["fr", "de", "en", "nl"],
+  }
+
+  expect losses_in(spanish_villa(), portal).map(loss => json.encode(loss)) == [
+    `{"about":"language","language":"fr","missing":[{"field":"title","reason":"untranslated"},{"field":"notices","reason":"untranslated"}]}`,
+    `{"about":"language","language":"de","missing":[{"field":"title","reason":"too_long"}]}`,
+    `{"about":"title","untranslated":"Casa Azul con vistas"}`,
+  ]
+}
+
+test "if no language will do, the edition is in the first, so none was passed over" {
+  portal = Profile { title_limit: 1, description_limit: 80, languages: ["fr", "de", "es"] }
+  expect edition.edition_for(spanish_villa(), portal).language == "fr"
+  expect not losses_in(spanish_villa(), portal).any(loss => loss is :language(_))
+}

@@ -72,6 +72,33 @@ pub fn text_in(villa: Facts, language: Language?, text: Str) -> Text? {
   glossary_for(villa, language).look_up(text)
 }
 
+// What's left to translate: titles, sentences and then notices, in order and once each.
+pub fn unavailable_in(villa: Facts, language: Language) -> List<Text> {
+  claim every text: Text {
+    result.has(text) == (is_own_text(villa, text) and said_in(villa, language, text) is none)
+  }
+
+  claim every text in result { result.count_of(text) == 1 }
+
+  own = villa.titles.map(title => Str(title))
+    + villa.description.map(sentence => Str(sentence))
+    + villa.notices.map(notice => Str(notice))
+
+  glossary = glossary_for(villa, language)
+  var unavailable = List<Text>()
+  for text in own {
+    if glossary.look_up(text) is none { unavailable.push_unique(text) }
+  }
+
+  unavailable
+}
+
+spec fn is_own_text(villa: Facts, text: Str) -> Bool {
+  villa.titles.any(title => title == text)
+    or villa.description.any(sentence => sentence == text)
+    or villa.notices.any(notice => notice == text)
+}
+
 // Redefining a portal looks up every text of every villa, so it can't search a list for each.
 type Glossary = own_text | translated(Map<Str, Str>)
 

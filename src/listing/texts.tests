@@ -26,3 +26,17 @@ test "a villa that gives no language has nothing in any" {
   texts = texts_in(villa, Language(each("es", "de")))
   expect texts.titles.is_empty() and texts.sentences.is_empty() and texts.notices is none
 }
+
+test "the translator's list has titles, sentences and then notices, once each" {
+  villa = Facts {
+    titles: ["Sol", "¡Ven!", "Sol"],
+    town: "Jávea",
+    description: ["Zona tranquila.", "¡Ven!", "Hay barbacoa."],
+    notices: ["Sin vallar.", "Zona tranquila."],
+    language: "es",
+  }
+
+  expect unavailable_in(villa, "de")
+    == ["Sol", "¡Ven!", "Zona tranquila.", "Hay barbacoa.", "Sin vallar."]
+  expect unavailable_in(villa, "es") == []
+}
