@@ -6,6 +6,7 @@ address in URL.
 import json
 import os
 import subprocess
+import time
 import urllib.error
 import urllib.request
 
@@ -28,7 +29,8 @@ def send(token, method, path, body=None, key=None):
         headers["Idempotency-Key"] = key
     if token:
         headers["Authorization"] = f"Bearer {token}"
-    data = None if body is None else json.dumps(body, ensure_ascii=False).encode()
+    text = json.dumps(body, ensure_ascii=False, separators=(",", ":"))
+    data = None if body is None else text.encode()
     request = urllib.request.Request(os.environ["URL"] + path, data, headers, method=method)
     try:
         response = urllib.request.urlopen(request, timeout=60)
@@ -41,6 +43,13 @@ def call(token, method, path, body=None, status=200, key=None):
     got, text = send(token, method, path, body, key)
     assert got == status, f"{method} {path}: {got} {text[:500]}"
     return json.loads(text) if text else None
+
+
+def timed(*request, **options):
+    began = time.monotonic()
+    reply = call(*request, **options)
+    print(f"{time.monotonic() - began:6.3f} s  {request[1]} {request[2]}")
+    return reply
 
 
 def log_in(name):

@@ -1,9 +1,8 @@
 #!/usr/bin/env python3
 """Fills the built server to its limits with the records that take longest, and uses each route."""
-import time
 from concurrent.futures import ThreadPoolExecutor
 
-from client import add_person, call, issue_key, log_in, start
+from client import add_person, call, issue_key, log_in, start, timed
 
 VILLAS = 2000
 PORTALS = 100
@@ -37,13 +36,6 @@ def profile(description_limit):
         "beds": [{"code": "BED", "means": "bed"}],
         "beach": {"type": "units", "unit": "m", "metres": 1},
     }
-
-
-def timed(*request, **options):
-    began = time.monotonic()
-    reply = call(*request, **options)
-    print(f"{time.monotonic() - began:6.3f} s  {request[1]} {request[2]}")
-    return reply
 
 
 def count_feed(portal, feed):
