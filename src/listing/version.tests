@@ -5,41 +5,75 @@ import random { Rng }
 import ./beach
 import ./beds { Bed }
 import ./edition
-import ./facts { Facts }
+import ./facts { Facts, Translation }
 import ./features { Feature }
 import ./gaps
 import ./profile { Field, Profile }
-import ./words { Code, Sentence, Title, Word }
+import ./texts
+import ./words { Code, Language, Sentence, Title, Word }
 
 // What each version makes of the cases below. Only ever add to this, and never edit a line: a new
 // fingerprint needs a new version. That goes for new cases too, since a needless reissue is
 // harmless.
 const fingerprints: List<(Int, u64)> = [(2, 12858140176569768159)]
 
+// The same for the cases once they have languages. Those needed no new version, since no portal
+// that was saved before them lists any.
+const translated_fingerprints: List<(Int, u64)> = [(2, 785076269840081436)]
+
 test "raise edition.version whenever editions or their gaps change" {
-  found = fingerprint()
-  (latest, recorded) = fingerprints.last() else panic("there's a first version")
+  expect_is_latest(fingerprint(has_languages: false), fingerprints, "fingerprints")
+}
+
+test "raise edition.version whenever translated editions or their gaps change" {
+  expect_is_latest(
+    fingerprint(has_languages: true),
+    translated_fingerprints,
+    "translated_fingerprints",
+  )
+}
+
+fn expect_is_latest(found: u64, known: [(Int, u64)], name: Str) {
+  (latest, recorded) = known.last() else panic("there's a first version")
   if (latest, recorded) != (edition.version, found) {
     next = latest + 1
-    panic("raise edition.version to {next}, and add ({next}, {found}) to `fingerprints`")
+    panic("raise edition.version to {next}, and add ({next}, {found}) to `{name}`")
   }
 
-  expect every at in 1..fingerprints.size { fingerprints[at - 1].0 < fingerprints[at].0 }
+  expect every at in 1..known.size { known[at - 1].0 < known[at].0 }
 }
 
 // A seed gives the same numbers on every machine, and in later releases of Stet.
-fn fingerprint() -> u64 {
+fn fingerprint(has_languages: Bool) -> u64 {
   var rng = random.new(1), said = ""
   for number in 0..2_000 {
     // Most cases are small, so that they often land just on a limit.
     size = if number % 50 == 0 { 100 } else { 4 }
-    villa = some_villa(edit rng, size)
-    portal = some_portal(edit rng, size)
+    var villa = some_villa(edit rng, size), portal = some_portal(edit rng, size)
+    if has_languages {
+      translate(edit villa, edit rng, size)
+      portal.languages = rng.sample(languages, rng.between(0, languages.size))
+    }
+
     said += json.encode(edition.edition_for(villa, portal))
       + json.encode(gaps.gaps_in(villa, portal))
   }
 
   fnv.hash_64(said)
+}
+
+const languages: List<Language> = ["es", "de", "en", "fr"]
+
+fn translate(edit villa: Facts, edit rng: Rng, size: Int) {
+  if rng.chance(0.1) { return }
+  villa.language = languages[0]
+  villa.translations = texts.unavailable_in(villa, languages[1]).map(text => Translation {
+    text,
+    into: Map.of(
+      languages[1..].filter(_ => rng.below(size) > 0),
+      language => (language, some_text(edit rng, size) + "."),
+    ),
+  })
 }
 
 fn some_villa(edit rng: Rng, size: Int) -> Facts {
