@@ -7,7 +7,7 @@ import server/request_search
 import server/rules
 import server/scenarios { Reply, TestClient, anonymous, as_user, day, kill, start, wait }
 import server/two_worlds
-import ./listing/facts { Facts }
+import ./listing/facts { Facts, Translation }
 import ./listing/profile { Profile }
 import ./listing/words
 import ./state { Feed }
@@ -1086,10 +1086,13 @@ test "a new notice that races with a change of languages is never left out" with
 type Site = sol | mar                // the two portals
 type Plot = javea | denia | moraira  // where each villa is, which is also its town
 type Owner = olga | otto
-type House = usual | poolless | unlicensed
-type Demands = lax | strict  // A strict portal requires a licence, and has its own codes.
+type House = usual | poolless | unlicensed | no_german_notice
 type BatchSize = Int where 1 <= it <= 3
 type Allowance = Int where 0 <= it <= 3  // how many villas a definition may take down
+
+// A strict portal requires a licence, and has its own codes. The last two are lax, but list German,
+// or German and then English.
+type Demands = lax | strict | german | bilingual
 
 type Step =
   | edit_draft(Plot, House)
@@ -1109,18 +1112,43 @@ fn owner_of(plot: Plot) -> Owner {
 }
 
 fn facts_of(plot: Plot, house: House) -> Facts {
-  usual = Facts { ..casa_azul(), town: plot.name }
+  translations: List<Translation> = [
+    translation("Casa Azul", [("de", "Blaues Haus")]),
+    translation("A whitewashed house with sea views.", [("de", "Haus mit Meerblick.")]),
+    translation("The pool is not fenced.", [("de", "Der Pool ist nicht eingezäunt.")]),
+  ]
+
+  usual = Facts { ..casa_azul(), town: plot.name, language: "en", translations }
   match house {
     :usual => usual
     :poolless => Facts { ..usual, features: [] }
     :unlicensed => Facts { ..usual, licence: none }
+    :no_german_notice => Facts { ..usual, translations: copy translations[..2] }
+  }
+}
+
+fn profile_of(demands: Demands) -> Text {
+  match demands {
+    :lax => plain_portal_json
+    :strict => rich_portal_json
+    :german => json.encode(Profile { ..plain_portal(), languages: ["de"] })
+    :bilingual => json.encode(Profile { ..plain_portal(), languages: ["de", "en"] })
+  }
+}
+
+// The `missing` that keeps such a house off such a portal, if any does.
+fn expected_gaps(house: House, demands: Demands) -> Text? {
+  match (house, demands) {
+    (:unlicensed, :strict) => `[{"field":"licence","reason":"not_given"}]`
+    (:no_german_notice, :german) => `[{"field":"notices","reason":"untranslated"}]`
+    else => none
   }
 }
 
 // The edition, written out by hand.
 fn expected_edition(plot: Plot, house: House, demands: Demands) -> Text {
-  (title, terrace, beds, features, beach) = match demands {
-    :lax => (
+  (own_title, terrace, beds, features, beach) = match demands {
+    :lax | :german | :bilingual => (
       "Casa Azul",
       "",
       `[{"code":"DOBLE","count":1},{"code":"INDIVIDUAL","count":2}]`,
@@ -1136,9 +1164,16 @@ fn expected_edition(plot: Plot, house: House, demands: Demands) -> Text {
     )
   }
 
-  description = "A whitewashed house with sea views.{terrace} The pool is not fenced."
+  in_english = "A whitewashed house with sea views.{terrace} The pool is not fenced."
+  (language, title, description) = match (demands, house) {
+    (:lax | :strict, _) => ("", own_title, in_english)
+    (:bilingual, :no_german_notice) => (`"language":"en",`, own_title, in_english)
+    else => (`"language":"de",`, "Blaues Haus", Text(in_german))
+  }
+
   licence = if house is :unlicensed { "" } else { `"licence":"VT-123456-A",` }
-  "\{\"title\":\"{title}\",\"town\":\"{plot.name}\",\"description\":\"{description}\",{licence}"
+  "\{{language}\"title\":\"{title}\",\"town\":\"{plot.name}\","
+    + "\"description\":\"{description}\",{licence}"
     + `"bedrooms":3,"bathrooms":2,"sleeps":6,`
     + "\"beds\":{beds},\"features\":{if house is :poolless { "[]" } else { features }},"
     + "\"beach\":{beach}}"
@@ -1166,7 +1201,7 @@ fn Model.shown(self, site: Site, id: Str) -> Text? {
 
 fn Model.obstacle(self, plot: Plot, site: Site) -> Text? {
   (_, house) = @villas[Int(plot)].confirmed else return "unconfirmed"
-  if house is :unlicensed and @demands[Int(site)] is :strict { "incomplete" } else { none }
+  if expected_gaps(house, @demands[Int(site)]) is not none { "incomplete" } else { none }
 }
 
 fn Model.set_up(edit self, plot: Plot, site: Site, is_up: Bool) {
@@ -1333,7 +1368,7 @@ fn Trial.define(edit self, site: Site, demands: Demands, allowance: Allowance) {
     .filter(id => @model.shown(site, id) is not none and defined.shown(site, id) is none)
     .sorted()
 
-  profile = if demands is :lax { plain_portal_json } else { rich_portal_json }
+  profile = profile_of(demands)
   reply = @people.marta.put("/portals/{site.name}?remove_up_to={allowance}", profile)
   if removed.size <= allowance {
     expect reply.status() == 200 and reply.json_at("removed") == json.encode(removed)
@@ -1342,7 +1377,9 @@ fn Trial.define(edit self, site: Site, demands: Demands, allowance: Allowance) {
     expect reply.status() == 409 and reply.int_at("villas.size") == removed.size
     for at, id in removed {
       expect reply.text_at("villas.{at}.villa_id") == id
-      expect reply.json_at("villas.{at}.missing") == `[{"field":"licence","reason":"not_given"}]`
+      (_, house) =
+        @model.villas.first_where(villa => villa.id == id)?.confirmed else panic("it was up")
+      expect reply.json_at("villas.{at}.missing") == expected_gaps(house, demands)
     }
   }
 }
@@ -1407,8 +1444,8 @@ test "villas that keep moving between the feeds are never missed by small batche
       0..=4 => Step.release(plot, site)
       5..=7 => :withdraw(plot, site)
       8..=9 => :confirm(plot)
-      10 => :edit_draft(plot, House.all[rng.below(3)])
-      11 => :define(site, Demands.all[rng.below(2)], rng.below(4))
+      10 => :edit_draft(plot, House.all[rng.below(House.all.size)])
+      11 => :define(site, Demands.all[rng.below(Demands.all.size)], rng.below(4))
       12 => if rng.below(2) == 0 { :retract(plot) } else { :redraft(plot) }
       13 => :dismiss(owner_of(plot))
       else => :collect(site, Feed.all[rng.below(2)], 1 + rng.below(2))
@@ -1428,6 +1465,14 @@ test "a definition takes down no more than was allowed, or else changes nothing"
   // Neither an unconfirmed edit nor a villa that's already down counts.
   steps.push(each(Step.edit_draft(:javea, :unlicensed), :withdraw(:denia, :sol)))
   follow_steps(steps + [:define(:sol, :strict, each(0..4))])
+}
+
+test "editions follow a notice's translation, and a portal's languages, in either order"
+    with scenarios {
+  edited: List<Step> = [:edit_draft(:javea, :no_german_notice), :confirm(:javea)]
+  defined: List<Step> = [:define(:sol, each(Demands.german, :bilingual), each(0, 1))]
+  mended: List<Step> = [:edit_draft(:javea, :usual), :confirm(:javea), :release(:javea, :sol)]
+  follow_steps(each(edited + defined, defined + edited) + mended)
 }
 
 // ## Races and failures
