@@ -839,6 +839,8 @@ test "a draft whose translations break a rule is refused, naming the field" with
       (`["Piscina sin vallar."`, `["Piscina vallada."`, "translations[5].text"),
       (`"text":"Casa Azul con vistas"`, `"text":"Casa Azul"`, "translations[1].text"),
       ("Keine Partys.", "Keine Partys", "translations[6].into.de"),
+      ("Keine Partys.", "", "translations[6].into.de"),
+      (`"Blaues Haus"`, `""`, "translations[1].into.de"),
       (`"Blaues Haus"`, `"\u200b"`, "translations[1].into.de"),
       (`"en":"Blue House"`, `"es":"Blue House"`, "translations[1].into.es"),
       (`"de":"Blaues Haus"`, `"DE":"Blaues Haus"`, "translations[1].into.DE"),

@@ -11,9 +11,10 @@ pub type Beds = List<Bed> where it.size <= 100, "can have up to 100 beds"
 pub type Features = List<Feature> where it.size <= 100, "can have up to 100 features"
 pub type Rooms = Int where 0 <= it <= 100
 pub type Guests = Int where 1 <= it <= 200
+pub type Translated = Text where not it.is_empty(), "can't be empty"
 
 // `text` is one of the villa's titles, sentences or notices. translations.stet has the rules.
-pub data Translation { text: Text, into: Map<Language, Text> }
+pub data Translation { text: Text, into: Map<Language, Translated> }
 
 pub data Facts is Json {
   titles: Titles,  // in order of preference

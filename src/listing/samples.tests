@@ -1,6 +1,6 @@
 // The villas and portals that the tests share, as a client would send them.
 import json
-import ./facts { Facts, Translation }
+import ./facts { Facts, Translated, Translation }
 import ./profile { Profile }
 import ./words { Language }
 
@@ -80,7 +80,7 @@ pub fn spanish_villa() -> Facts {
   json.decode_strict<Facts>(spanish_villa_json) catch e { panic("{e}") }
 }
 
-pub fn translation(text: Str, into: List<(Language, Text)>) -> Translation {
+pub fn translation(text: Str, into: List<(Language, Translated)>) -> Translation {
   Translation { text, into: Map.of_pairs(into) }
 }
 

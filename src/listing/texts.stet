@@ -14,6 +14,8 @@ pub spec fn said_in(villa: Facts, language: Language?, text: Str) -> Str? {
 
 // A draft has just one entry for a text, so it doesn't matter that this starts from the last.
 spec fn translation_of(text: Str, language: Language, entries: [Translation]) -> Str? {
+  claim if result is some(translated) { not translated.is_empty() }
+
   last = try entries.last()
   if last.text == text and last.into.get(language) is some(translated) { return Str(translated) }
   translation_of(text, language, entries[..entries.size - 1])
@@ -44,6 +46,7 @@ pub type Texts {
 pub spec fn Texts.are_of(self, villa: Facts) -> Bool {
   @titles == titles_in(villa, @language)
     and @sentences.size <= villa.description.size
+    and @sentences.all(sentence => not sentence.is_empty())
     and every count in 0..=villa.description.size {
       if count <= @sentences.size and @notices is some(notices) {
         passage_in(villa, @language, count) == wording.passage(@sentences, count, notices)

@@ -1,4 +1,4 @@
-import ./facts { Translation }
+import ./facts { Translated, Translation }
 import ./samples { casa_azul, spanish_villa, translation }
 
 fn described(translations: List<Translation>) -> Text? {
@@ -38,14 +38,14 @@ fn in_german(text: Str, german: Str) -> Text? { described([translation(text, [("
 
 test "a title's translation is a title" {
   expect in_german("Casa", "ü".repeat(200)) is none
-  expect in_german("Casa", each("ü".repeat(201), "", " Haus", "Das\nHaus"))
+  expect in_german("Casa", each("ü".repeat(201), " Haus", "Das\nHaus"))
     == "translations[0].into.de not_a_title"
 }
 
 test "a sentence's translation is a whole sentence, and so is a notice's" {
   text = each("Hay barbacoa.", "Sin vallar.")
   expect in_german(text, "ü".repeat(999) + ".") is none
-  expect in_german(text, each("ü".repeat(1_000) + ".", "", "Kein Zaun", "Kein\nZaun."))
+  expect in_german(text, each("ü".repeat(1_000) + ".", "Kein Zaun", "Kein\nZaun."))
     == "translations[0].into.de not_a_sentence"
 }
 
@@ -56,7 +56,7 @@ test "a text that's a title and a sentence has the rules of both" {
 }
 
 fn into_each(text: Str, letters: Str) -> Translation {
-  translation(text, letters.char_list().map(letter => (Language("a{letter}"), Text("Ja."))))
+  translation(text, letters.char_list().map(letter => (Language("a{letter}"), Translated("Ja."))))
 }
 
 test "the ten languages are counted over the whole draft" {

@@ -5,7 +5,7 @@ import random { Rng }
 import ./beach
 import ./beds { Bed }
 import ./edition
-import ./facts { Facts, Translation }
+import ./facts { Facts, Translated, Translation }
 import ./features { Feature }
 import ./gaps
 import ./profile { Field, Profile }
@@ -71,7 +71,7 @@ fn translate(edit villa: Facts, edit rng: Rng, size: Int) {
     text,
     into: Map.of(
       languages[1..].filter(_ => rng.below(size) > 0),
-      language => (language, some_text(edit rng, size) + "."),
+      language => (language, Translated(some_text(edit rng, size) + ".")),
     ),
   })
 }
