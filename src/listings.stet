@@ -41,6 +41,7 @@ pub ListingIndexes is store.Indexes<(Text, Text), Listing> {
 pub spec fn State.qualifies(self, portal: Str, villa: Str) -> Bool {
   @portals.row(portal) is some(profile)
     and @confirmations.row(villa) is some(confirmed)
+    and gaps.gaps_in(confirmed.facts, profile) returns _
     and gaps.gaps_in(confirmed.facts, profile).is_empty()
 }
 
@@ -227,7 +228,7 @@ pub fn State.retract_all_of(edit self, owner: Str, now: Moment) {
     if @villas.row(villa)?.owner_id == owner {
       @confirmations.row(villa) is none and is_reissued_everywhere(old self, self, villa)
     } else {
-      @confirmations.row(villa) == (old self).confirmations.row(villa)
+      identical(@confirmations.row(villa), (old self).confirmations.row(villa))
     }
   }
 
@@ -242,7 +243,7 @@ pub fn State.retract_all_of(edit self, owner: Str, now: Moment) {
       if villas[..done].has(other) {
         @confirmations.row(other) is none and is_reissued_everywhere(old self, self, other)
       } else {
-        @confirmations.row(other) == (old self).confirmations.row(other)
+        identical(@confirmations.row(other), (old self).confirmations.row(other))
       }
     }
 
@@ -364,7 +365,7 @@ spec fn tells_of_every_change(before: State, after: State) -> Bool {
 
 // Whether the edition is derived from the same facts and the same definition as before.
 spec fn has_same_sources(before: State, after: State, portal: Str, villa: Str) -> Bool {
-  before.confirmations.row(villa) == after.confirmations.row(villa)
+  identical(before.confirmations.row(villa), after.confirmations.row(villa))
     and before.portals.row(portal) == after.portals.row(portal)
 }
 

@@ -59,6 +59,10 @@ pub fn losses_in(villa: Facts, portal: Profile) -> List<Loss> {
 }
 
 fn language_losses(villa: Facts, portal: Profile, chosen: Language?) -> List<Loss> {
+  claim if edition.edition_for(villa, portal) returns listed and listed.language == chosen {
+    reports_languages(result, listed, portal) and are_real(result, listed, villa, portal)
+  }
+
   at = portal.languages.find(chosen else return []) else panic("the portal listed it")
   portal.languages[..at].map(language => Loss.language(LanguageLoss {
     language,
@@ -67,6 +71,13 @@ fn language_losses(villa: Facts, portal: Profile, chosen: Language?) -> List<Los
 }
 
 fn title_loss(villa: Facts, portal: Profile, language: Language?) -> TitleLoss? {
+  claim if edition.edition_for(villa, portal) returns listed and listed.language == language {
+    match result {
+      some(loss) => is_real(:title(loss), listed, villa, portal)
+      none => states_title(listed, villa)
+    }
+  }
+
   preferred = villa.titles[0]
   title = text_in(villa, language, preferred) else return TitleLoss { untranslated: preferred }
   if title.char_count() <= portal.title_limit { return none }

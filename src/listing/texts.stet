@@ -3,7 +3,7 @@
 // The language is none for a portal that lists none, which gets the villa's own text.
 import ./facts { Facts, Translation }
 import ./wording
-import ./words { Language, Sentence }
+import ./words { Language, Sentence, Title }
 
 // What the villa says in `language` for one of its own texts, or none if that's unavailable.
 pub spec fn said_in(villa: Facts, language: Language?, text: Str) -> Str? {
@@ -22,6 +22,10 @@ spec fn translation_of(text: Str, language: Language, entries: [Translation]) ->
 }
 
 pub spec fn titles_in(villa: Facts, language: Language?) -> [Str] {
+  claim if said_in(villa, language, villa.titles[0]) is some(title) { result.first() == title } by {
+    first_stays_first(villa.titles, villa, language)
+  }
+
   villa.titles.filter_map(title => said_in(villa, language, title))
 }
 
@@ -89,7 +93,11 @@ pub fn unavailable_in(villa: Facts, language: Language) -> List<Text> {
 
   glossary = glossary_for(villa, language)
   var unavailable = List<Text>()
-  for text in own {
+  for done, text in own {
+    invariant every other: Text {
+      unavailable.has(other) == (own[..done].has(other) and said_in(villa, language, other) is none)
+    }
+
     if glossary.look_up(text) is none { unavailable.push_unique(text) }
   }
 
@@ -138,4 +146,14 @@ fn Glossary.available_start(self, own: [Sentence]) -> List<Str> {
   var pieces = List<Str>()
   for text in own { pieces.push(@look_up(text) else break) }
   pieces
+}
+
+proof fn first_stays_first(titles: [Title], villa: Facts, language: Language?) {
+  claim if titles.first() is some(own) and said_in(villa, language, own) is some(said) {
+    titles.filter_map(title => said_in(villa, language, title)).first() == said
+  }
+
+  if titles.size > 1 {
+    first_stays_first(titles[..titles.size - 1], villa, language)
+  }
 }

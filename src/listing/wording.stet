@@ -35,6 +35,12 @@ pub fn sentences_within(sentences: [Str], notices: [Str], limit: Size) -> Size? 
       and (count == sentences.size or passage(sentences, count + 1, notices).char_count() > limit)
   }
 
+  claim if result is some(count) {
+    every other in 0..=sentences.size {
+      (other <= count) == (passage(sentences, other, notices).char_count() <= limit)
+    }
+  }
+
   claim if result is some(count) and sentences.all(sentence => not sentence.is_empty()) {
     (count > 0)
       == (passage(sentences, count, notices).char_count() > notices.join(" ").char_count())
