@@ -8,9 +8,9 @@ import ./edition { Edition }
 import ./facts { Facts }
 import ./features
 import ./profile { Field, Profile }
-import ./texts { Texts, passage_in, said_in, texts_in }
+import ./texts { Texts, passage_has_notice, passage_in, said_in, texts_in }
 import ./wording
-import ./words { Language }
+import ./words { Language, Sentence }
 
 pub type Reason = not_given | no_category | too_long | untranslated
 pub data Gap is Json { field: Field, reason: Reason }
@@ -128,6 +128,15 @@ pub fn language_for(villa: Facts, portal: Profile) -> Language? {
 // The gaps that would stop the edition from being in `language`.
 pub fn text_gaps(villa: Facts, portal: Profile, language: Language) -> List<Gap> {
   claim result.is_empty() == edition.is_usable(villa, portal, language)
+  claim every gap in result { is_to_blame(gap.reason, villa, language, gap.field) }
+  claim if edition.edition_from(texts_in(villa, language), villa, portal) returns listed {
+    every field: Field {
+      result.any(gap => gap.field == field)
+        == (field is :title | :description | :notices
+          and is_needed(villa, portal, field)
+          and not is_filled(listed, villa, field))
+    }
+  }
 
   gaps_among([:title, :description, :notices], texts_in(villa, language), villa, portal)
 }
@@ -175,6 +184,30 @@ pub proof fn no_gaps_means_complete(villa: Facts, portal: Profile) {
     if gaps_in(villa, portal) returns gaps {
       each_gap_is_named(villa, portal, :title)
       if gaps.first() is some(gap) { each_gap_is_named(villa, portal, gap.field) }
+    }
+  }
+}
+
+// The harm to rule out: a guest books without a warning, since it was left out, cut short or in a
+// language that their portal didn't ask for.
+pub proof fn no_guest_goes_unwarned(villa: Facts, portal: Profile, notice: Sentence) {
+  require villa.notices.has(notice)
+  claim if gaps_in(villa, portal).is_empty() and edition.edition_for(villa, portal) returns listed {
+    (portal.languages.is_empty() or portal.languages.any(language => language == listed.language))
+      and listed.description is some(text)
+      and text.char_count() <= portal.description_limit
+      and said_in(villa, listed.language, notice) is some(warning)
+      and text.contains(warning)
+  }
+
+  no_gaps_means_complete(villa, portal)
+  if edition.edition_for(villa, portal) returns listed {
+    prove every count in 0..=villa.description.size {
+      if passage_in(villa, listed.language, count) is some(passage) {
+        said_in(villa, listed.language, notice) is some(warning) and passage.contains(warning)
+      }
+    } by {
+      passage_has_notice(villa, listed.language, count, notice)
     }
   }
 }

@@ -157,3 +157,22 @@ proof fn first_stays_first(titles: [Title], villa: Facts, language: Language?) {
     first_stays_first(titles[..titles.size - 1], villa, language)
   }
 }
+
+pub proof fn passage_has_notice(villa: Facts, language: Language?, count: Int, notice: Sentence) {
+  require 0 <= count <= villa.description.size, villa.notices.has(notice)
+  claim if passage_in(villa, language, count) is some(passage) {
+    said_in(villa, language, notice) is some(said) and passage.contains(said)
+  }
+
+  own = villa.description[..count] + villa.notices
+  joined_has(
+    own.map(text => said_in(villa, language, text) else ""),
+    said_in(villa, language, notice) else "",
+  )
+}
+
+proof fn joined_has(parts: [Str], part: Str) {
+  claim if parts.has(part) { parts.join(" ").contains(part) }
+
+  if parts.size > 1 { joined_has(parts[..parts.size - 1], part) }
+}

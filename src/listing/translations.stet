@@ -19,11 +19,17 @@ pub type Fault =
 pub data Flaw { field: Text, fault: Fault }
 
 pub fn flaw_in(draft: Facts) -> Flaw? {
+  claim if result is none {
+    every at in 0..draft.translations.size { is_sound(draft, at) }
+  }
+
   if draft.translations.is_empty() { return none }
   own = draft.language else return Flaw { field: "language", fault: :no_language }
 
   var languages = Set<Language>()
   for at, entry in draft.translations {
+    invariant every earlier in 0..at { is_sound(draft, earlier) }
+
     if fault_in_text(draft, at) is some(fault) {
       return Flaw { field: "translations[{at}].text", fault }
     }
@@ -63,4 +69,19 @@ fn is_title(draft: Facts, text: Str) -> Bool { draft.titles.any(title => title =
 
 fn is_sentence(draft: Facts, text: Str) -> Bool {
   draft.description.any(sentence => sentence == text) or draft.notices.any(notice => notice == text)
+}
+
+// Whether the entry is the first for a text that the draft has, and obeys that text's rules.
+spec fn is_sound(draft: Facts, at: Int) -> Bool {
+  require 0 <= at < draft.translations.size
+
+  entry = draft.translations[at]
+  of_title = any title in draft.titles { title == entry.text }
+  of_sentence = any sentence in draft.description + draft.notices { sentence == entry.text }
+  (of_title or of_sentence)
+    and (every earlier in draft.translations[..at] { earlier.text != entry.text })
+    and every _, translated in entry.into {
+      (if of_title { Title.of(translated) is not none })
+        and if of_sentence { Sentence.of(translated) is not none }
+    }
 }
