@@ -2,7 +2,7 @@
 
 An HTTP service that turns one confirmed villa description into an edition for each rental portal, without overstating what the house offers.
 
-An agent drafts a villa, and its owner confirms it. A manager defines each portal's categories, required fields and length limits. Staff preview each edition, with a report of what it loses and lacks, and release it. Each portal collects its editions from one feed, and its removal notices from another.
+An agent drafts a villa, and its owner confirms it. A manager defines each portal's languages, categories, required fields and length limits. Staff preview each edition, with a report of what it loses and lacks, and release it. Each portal collects its editions from one feed, and its removal notices from another.
 
 ## Running it
 
@@ -79,7 +79,7 @@ The portal gets this edition. The preview also lists what was lost, such as that
 | `DELETE /villas/:id` | staff | Also takes it off every portal |
 | `PUT /villas/:id/confirmation` | its owner | The `revision` that they read |
 | `DELETE /villas/:id/confirmation` | staff, its owner | Also takes it off every portal |
-| `GET /villas/:id/editions/:portal` | staff | The `edition`, what's `lost` and what's `missing`. `?of=draft` previews the draft |
+| `GET /villas/:id/editions/:portal` | staff | The `edition`, and what's `lost`, `missing` and `untranslated`. `?of=draft` previews the draft |
 | `PUT`, `DELETE /villas/:id/releases/:portal` | staff | Releases or withdraws the edition |
 | `GET /feeds/editions`, `GET /feeds/removals` | a portal's key | `?after=` and `?limit=` |
 | `GET /healthz` | anyone | |
@@ -94,9 +94,46 @@ Only `titles` and `town` are needed in a draft, and only the two limits in a por
 - **Titles** go in order of preference, and the first that fits is used.
 - **A description** is a list of sentences, which are dropped from its end until it fits with the `notices`. So put a caveat in the same entry as what it qualifies, or in the notices.
 
-Each title, the town, the licence, each sentence and each notice needs at least one Unicode letter or number. None of them, and no code or unit in a portal's definition, may have a control character, U+2028, U+2029, U+202A to U+202E, or U+2066 to U+2069. Otherwise the reply is 400, and its `field` says where. Records that were saved before this rule stand until they're replaced.
+Each title, the town, the licence, each sentence, each notice and each translation needs at least one Unicode letter or number. None of them, and no code or unit in a portal's definition, may have a control character, U+2028, U+2029, U+202A to U+202E, or U+2066 to U+2069. Otherwise the reply is 400, and its `field` says where. Records that were saved before this rule stand until they're replaced.
 
 The rule goes no further. Other invisible characters, such as a zero-width space, are allowed beside a letter. So is a letter that looks blank, such as U+3164, or like another. Nothing checks that a licence is real, or that text makes sense.
+
+## Languages
+
+A draft may give its own `language`, and `translations` into up to ten others. The owner confirms them along with the rest. **Only the owner checks what a translation means:** if they confirm "Fenced pool." for "Piscina sin vallar.", that's what is published.
+
+```json
+{"titles": ["Casa Azul"], "town": "Jávea", "language": "es",
+ "description": ["Casa con vistas al mar.", "Terraza al sur."],
+ "notices": ["Piscina sin vallar."],
+ "translations": [
+   {"text": "Casa Azul", "into": {"de": "Blaues Haus", "en": "Blue House"}},
+   {"text": "Casa con vistas al mar.", "into": {"de": "Haus mit Meerblick.", "en": "House with sea views."}},
+   {"text": "Piscina sin vallar.", "into": {"en": "Unfenced pool."}}]}
+```
+
+A language is two lower-case letters. Each `text` is exactly one of the draft's titles, sentences or notices, and has one entry, so rewording a notice means changing its entry too. A translation obeys every rule for its text. Anything else gets 400, with a `field` such as `draft.translations[2].into.en`. Any text may be left untranslated, and nothing else, such as the town, is translated.
+
+A portal may list up to five `languages`, best first. With none, it gets the draft's own text. Otherwise its edition is in the first of them in which none of `title`, `description` and `notices` is missing. If there's no such language, the preview shows the first, and it can't be released. A draft that gives no `language` has no text in any.
+
+The notice above has no German, so this is the preview on `{"title_limit": 20, "description_limit": 80, "languages": ["de", "en"]}`:
+
+```json
+{"revision": 1,
+ "edition": {"language": "en", "title": "Blue House", "town": "Jávea",
+             "description": "House with sea views. Unfenced pool.",
+             "sleeps": 0, "beds": [], "features": []},
+ "lost": [{"about": "language", "language": "de", "missing": [{"field": "notices", "reason": "untranslated"}]},
+          {"about": "description", "dropped": ["Terraza al sur."]}],
+ "missing": [],
+ "untranslated": {"de": ["Terraza al sur.", "Piscina sin vallar."], "en": ["Terraza al sur."]}}
+```
+
+The limits count the translated text. An untranslated title is skipped, and the description stops before the first untranslated sentence. Losses quote the draft's own text, and `untranslated` is the translator's list. A portal with no languages has neither that list nor `language`.
+
+A released edition may change language when its villa is confirmed or its portal is redefined. The portal is told, and that doesn't count toward `remove_up_to`.
+
+Data from before there were languages opens as it is. The earlier build refuses this one's data, so take a backup if you may go back.
 
 ## Redefining a portal
 
@@ -131,12 +168,18 @@ Proved of the whole edition, for every villa and portal:
 - Each bed is counted once, under its most specific true category, if there is one. Adding up the lines gives no more beds of any kind, and no more places, than the villa has.
 - It sleeps as many as the beds hold, or `max_guests` if that's fewer.
 - The beach is at the nearest point on the portal's scale that's no nearer than it is. It's only left out if there's none.
-- The title is the first that fits. The description is as many of the first sentences as fit, whole, and then every notice. It's only left out if the notices alone don't fit.
+- Its language is the first of the portal's in which no title, description or notices are missing, or else the portal's first. It has none just if the portal lists none.
+- Every piece of its title and description is in that language: the villa's own text if that's the villa's language or there's none, and otherwise that text's translation.
+- The title is the first that's available and fits. The description is as many of the first sentences as are available and fit, whole, and then every notice. It's only left out if a notice is unavailable, or the notices alone don't fit.
+- If nothing is missing, it has every notice, whole, in its language and within the portal's limit.
 - The town, the licence and the numbers of rooms are as given.
 - The preferred title, the description, `max_guests`, the beach, each kind of bed and each feature is either stated in full or reported as lost, and never both. A loss says just what was dropped, and what's listed in its place.
+- The losses begin with the languages that were passed over, in order, each with just its gaps in the title, the description and the notices.
 - A field is reported missing, with the right reason, if and only if the edition lacks it and it's the title, the villa's notices or a required field.
 
-These take as given what each kind of bed sleeps, and that each entry of a description is a whole sentence. Examples test the first. An entry's closing mark is checked when it's read, and the rest of free text only by the owner who confirms it.
+The translator's list for a language is proved to have just the texts that are unavailable in it, once each. Its order, and that a preview has one for each of the portal's languages, are only tested.
+
+These take as given what each kind of bed sleeps, and that each entry of a description is a whole sentence. Examples test the first. An entry's closing mark is checked when it's read, and a translation's when it's saved. The rest of free text, and whether it's in the language that it claims, is checked only by the owner who confirms it.
 
 ### Changes
 
@@ -146,6 +189,7 @@ Proved for every route, and also checked at every change:
 - An edition is only released, or reissued, if it's confirmed and nothing is missing.
 - No new definition of a portal gives one code to two distances from the beach. So under one, a villa never gets the code of a band that it's beyond.
 - No new draft or definition is saved unless it passes the check for invisible text. That check itself is only tested, on every Unicode character and in every text field.
+- No draft is saved unless each of its translations is of a text that it has, is in that text's only entry, and has the form of a title or a sentence as that text does. The rules on which languages it may have, and that a good draft is accepted, are only tested.
 - When confirmed facts or a portal's definition change, each edition that depends on them is reissued or taken down, with a new sequence number.
 
 Proved of a new server, and to be kept by every route. Nothing checks the stored data for these as it runs, and the feeds' proofs rest on them:
@@ -174,15 +218,17 @@ The proofs about stored data take the store's word for how its tables and indexe
 ### Only tested
 
 - That a token or a key leads to the right person or portal, that each route passes the right caller and facts to those functions, and the JSON that it sends.
-- That a portal that follows its feeds ends up right. A model follows two owners' three villas on two portals, in small batches, and compares whole editions. It also shows that a repeated request isn't news.
+- That a portal that follows its feeds ends up right. A model follows two owners' three villas on two portals whose languages change, in small batches, and compares whole editions. It also shows that a repeated request isn't news.
 - That an owner's list has all of their villas, and that its cursors, the other routes and the feeds' refusals give nothing away. These tests run the server with and without a secret, and compare what outsiders are sent. Nothing checks how long a reply takes.
-- That a new build reissues an earlier one's editions. That rests on `edition.version` being raised, so a test fails, and says to raise it, if any of 2,000 fixed cases gets another edition or other gaps under the same version. It can miss a change that shows in none of them.
+- That a new build reissues an earlier one's editions. That rests on `edition.version` being raised, so a test fails, and says to raise it, if any of 4,000 fixed cases, half of them with languages, gets another edition or other gaps under the same version. It can miss a change that shows in none of them.
 - That an owner's requests store little, and that a villa can be taken down, or an owner dismissed, when memory is full.
-- That data from the build before `remove_up_to` opens, with its releases as they were.
+- That data from the builds before `remove_up_to` and before languages opens, with its releases and editions as they were.
 - Who may manage accounts, that `invited_by` names whoever gave the code that an account is held by, and what happens in a race or a crash.
 
 ## Sizes
 
 It holds 2,000 villas and 100 portals, and a request's body may have 64 KiB. Full of the largest records, it took about 425 MB of memory. With the slowest that we could devise, redefining a portal that had every villa took 9 s, during which other writes wait. A build that reissues the editions takes up to that long for each portal, the first time that it starts.
+
+Many short translations take more memory than that. With 400 texts in ten languages in every villa, it took about 2.2 GB, and redefining a portal took under a second. test/largest_translated.py tries it.
 
 Dismissing an owner who had every villa on every portal took 5 s and about 250 MB more, and other writes wait for that too. slow/dismissal.py tries it. If the memory isn't there, the villas come down one at a time before the owner is dismissed, so send the request again if it gets no answer.
