@@ -1,7 +1,8 @@
 # Notes
 
 ## Open questions about the spec
-- **Should a sentence be allowed to end with another script's mark?** A translation obeys its text's rules, so one that ends with 。 ؟ or । gets 400. Until that changes, a Chinese, Japanese, Arabic or Hindi sentence has to end with . ! ? or …
+- **Is it right that a banned word in a notice keeps the villa off that portal?** The ticket leaves out any text that has one, but rules 2 and 13 never let a notice be left out. So `notices` is missing as `banned`, and the villa needs another of the portal's languages, or a reworded notice.
+- **Should a banned word be allowed combining marks?** They aren't Unicode letters or numbers, so such a word gets 400. That rules out most Hindi words, whose vowel signs are marks.
 
 ## Rules that must always hold
 1. A feature or a bed is never advertised as something narrower than it is. A pool never becomes a private pool.
@@ -11,13 +12,14 @@
 5. A portal only gets what the villa's owner has confirmed, and only if it meets that portal's required fields and length limits.
 6. A portal is told whenever one of its editions changes or is taken down.
 7. An owner sees only their own villas, and a portal only its own feeds.
-8. An edition says all that its portal has truthful words and room for, in the edition's language. Each fact that it doesn't state in full is reported as lost or missing, and no other fact is reported as lost.
+8. An edition says all that its portal allows, and has truthful words and room for, in the edition's language. Each fact that it doesn't state in full is reported as lost or missing, and no other fact is reported as lost.
 9. A portal's definition never takes down more editions than the manager allowed, and a refused one changes nothing.
 10. From an owner's dismissal until they confirm again, no portal is given their villa, and each portal that had it is told.
 11. Data that an earlier build saved still opens, and its editions read as before.
 12. On a portal that lists languages, an edition's title and description are wholly in the one that it names, which the portal listed. Every piece is confirmed text, or that text's confirmed translation.
 13. No portal gets an edition without every notice, whole, in that edition's language and within its limit.
 14. A draft's translation is of one of that draft's own titles, sentences or notices, and obeys every rule for that text.
+15. No portal gets a title or a description with a word that it bans.
 
 ## Other rules
 - A manager says what a portal's code means, in the agency's words. If they define `PRIVATE_POOL` as just a pool, the service can't tell.
@@ -29,17 +31,21 @@
 - An edit or a confirmation that names an older revision gets 409 `stale_revision`.
 - A confirmation that's repeated under the same `idempotency-key` gets 409 `already_done`, since its reply isn't kept.
 - A release gets 409 `unconfirmed` or `incomplete` if it can't be made. What's merely lost doesn't stop it.
-- A title and all of the notices have to fit, whatever the portal requires. Notices alone don't meet a required description.
+- A title and all of the notices have to fit and have no banned word, whatever the portal requires. Notices alone don't meet a required description.
+- An edition with a banned notice has no description, so a required `description` is missing as `banned` too.
+- Case is ignored by Unicode's full folding, so banning "straße" bans "STRASSE" and "strasse". Turkish İ and ı don't match i and I.
+- An accent counts the same whether it's typed with its letter or as a combining mark after it. Any visible mark after a letter or a number is part of that word. An invisible mark, such as a variation selector, ends the word.
+- A portal may repeat a banned word, and each entry counts toward the 50. They're shown as they were sent.
 - An edition is in the first of its portal's languages in which no title, description or notices are missing. A description is only missing if it's required, so a portal that doesn't require one may get a language in which none of the sentences is translated.
 - A draft that gives no `language` can't be released on a portal that lists any.
 - The ten languages that a draft may be translated into are counted over all of its entries. An entry's `into` may be empty.
 - A text that's used more than once has one entry. If it's both a title and a sentence or notice, its translations obey the rules for both.
-- A draft is shown with `"translations": []`, and a portal with `"languages": []`, if it has none.
+- A draft is shown with `"translations": []`, and a portal with `"languages": []` or `"banned_words": []`, if it has none.
 - Sleeping places count every confirmed bed, even one that the portal has no category for.
 - A feature is listed under each of its most specific categories, if none of them covers the others.
 - A code that has several meanings states only what they all do. So a sauna that's listed as WELLNESS, which also covers hot tubs, is reported as a loss. And if LUXURY means a private pool or a sauna, a private pool is listed as POOL too.
 - A draft that was saved with illegible text can still be confirmed and released as it is.
-- Lengths are in Unicode code points. Sentences are joined by one space, and each has to end with . ! ? or …, directly before any closing quote or bracket.
+- Lengths are in Unicode code points. Sentences are joined by one space, and each has to end with one of . ! ? … 。 ！ ？ ؟ ।, directly before any closing quote or bracket.
 - A portal can't have two feature categories that mean the same, but one code may have several meanings. Its bed categories can't repeat a code or a meaning, and its bands can't give one code to two distances. A definition that was saved with such bands stands until it's replaced.
 - A draft has up to 10 titles, 100 beds, 100 features, 200 sentences and 200 notices. A portal has up to 300 feature categories and 20 bands.
 - Repeating a release, a withdrawal, a confirmation or a portal's definition adds nothing to the feeds.
