@@ -861,6 +861,19 @@ test "a draft whose translations break a rule is refused, naming the field" with
   })
 }
 
+test "a translation may end with its own script's full stop" with scenarios {
+  with_server(() => {
+    Agency { ana, villa, .. } = agency()
+    var draft = spanish_villa()
+    draft.translations[5].into["zh"] = "泳池没有围栏。"
+    expect revise(ana, villa, 1, draft).status() == 200
+
+    draft.translations[5].into["zh"] = "泳池没有围栏"
+    refusal = revise(ana, villa, 2, draft)
+    expect refusal.status() == 400 and refusal.text_at("field") == "draft.translations[5].into.zh"
+  })
+}
+
 fn portal_in(
   languages: List<Text>,
   description_limit: Int = 80,

@@ -181,7 +181,7 @@ table explanation(fault: translations.Fault) -> error.Sentence {
   :own_language       => "is the draft's own language"
   :too_many_languages => "can be into up to ten languages"
   :not_a_title        => "must be one line of up to 200 characters"
-  :not_a_sentence     => "must be one line of up to 1,000 characters that ends with . ! ? or …"
+  :not_a_sentence     => "must be one line of up to 1,000 characters that ends with . ! ? … 。 ！ ？ ؟ or ।"
 }
 
 fn check_is_latest(villa: Villa, revision: Int) {

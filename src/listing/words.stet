@@ -24,11 +24,11 @@ pub type Title = Text
 // parted can share one.
 pub type Sentence = Text
   where is_one_line(it) and it.char_count() <= 1_000 and ends_a_sentence(it),
-    "must be one line of up to 1,000 characters that ends with . ! ? or …"
+    "must be one line of up to 1,000 characters that ends with . ! ? … 。 ！ ？ ؟ or ।"
 
 fn ends_a_sentence(text: Str) -> Bool {
   (unquoted, _) = unicode.split_suffix_where(text, c => is_closer(c))
-  [".", "!", "?", "…"].any(mark => unquoted.ends_with(mark))
+  [".", "!", "?", "…", "。", "！", "？", "؟", "।"].any(mark => unquoted.ends_with(mark))
 }
 
 // The quotes that open in one language close in another, as “ and « do in German.

@@ -4,6 +4,12 @@ test "a sentence has to be whole" {
   expect Sentence.of(each("", " ", "It has a", "Lovely. ", "One.\nTwo.", ")")) is none
 }
 
+test "a sentence may end with another script's mark" {
+  mark = each("。", "！", "？", "؟", "।")
+  expect Sentence.of(each("泳池没有围栏{mark}", "「泳池没有围栏{mark}」")) is not none
+  expect Sentence.of(each("泳池{mark}没有围栏", "泳池没有围栏、", "泳池没有围栏，")) is none
+}
+
 test "any closing quote or bracket may follow a sentence's last mark" {
   for pair in ["()", "[]", "«»", "»«", "‹›", "“”", "„“", "‘’", "‚‘", `""`, "''"] {
     [opening, closing] = pair.char_list() else panic("a pair")
