@@ -4,6 +4,7 @@
 import unicode
 import ./facts { Facts }
 import ./profile { Profile }
+import ./words { is_letter_or_number }
 
 // The path of the first text that breaks the rule, such as "titles[1]", or none if none does.
 pub fn flaw_in_draft(draft: Facts) -> Text? {
@@ -46,10 +47,6 @@ pub fn flaw_in_profile(profile: Profile) -> Text? {
 
 fn is_legible(text: Str) -> Bool {
   text.chars.any(c => is_letter_or_number(c)) and not has_control(text)
-}
-
-fn is_letter_or_number(c: Char) -> Bool {
-  unicode.is_letter(c) or unicode.category(c) is :decimal_number | :letter_number | :other_number
 }
 
 // Besides the control characters, these are the ones that break a line or set its direction.

@@ -40,3 +40,7 @@ fn is_closer(c: Char) -> Bool {
 fn is_one_line(text: Str) -> Bool {
   not text.is_empty() and unicode.trim(text) == text and text.bytes.all(byte => byte >= ' ')
 }
+
+pub fn is_letter_or_number(c: Char) -> Bool {
+  unicode.is_letter(c) or unicode.category(c) is :decimal_number | :letter_number | :other_number
+}

@@ -1,0 +1,43 @@
+// Finds the words that a portal bans. Case is ignored, but accents count.
+import unicode
+import ./words { is_letter_or_number }
+
+pub type BannedWord = Text
+  where 1 <= it.char_count() <= 40 and it.chars.all(c => is_letter_or_number(c)),
+    "must be 1 to 40 letters or numbers"
+
+pub type BannedWords = List<BannedWord> where it.size <= 50, "can have up to 50 words"
+
+// A portal's banned words, made ready for checking many texts.
+pub type Ban { folded_words: Set<Text> }
+
+pub fn Ban.new(banned: [BannedWord]) -> Ban {
+  Ban { folded_words: Set.of(banned.map(word => folded(word))) }
+}
+
+pub fn Ban.forbids(self, text: Str) -> Bool {
+  not @folded_words.is_empty() and words_in(folded(text)).any(word => @folded_words.has(word))
+}
+
+// The one spelling of a text, whatever its case and however its accents were typed. Folding can
+// part a letter from its accent, so they're joined again.
+fn folded(text: Str) -> Text { unicode.nfc(unicode.fold_full(unicode.nfc(text))) }
+
+// Each whole run of letters and numbers, with their accents.
+fn words_in(text: Str) -> List<Str> {
+  var found = List<Str>(), rest = text
+  loop {
+    (_, from_word) = unicode.split_prefix_where(rest, c => not is_letter_or_number(c))
+    if from_word.is_empty() { return found }
+    (word, after) =
+      unicode.split_prefix_where(from_word, c => is_letter_or_number(c) or is_accent(c))
+    found.push(word)
+    rest = after
+  }
+}
+
+// An invisible mark, such as the one that makes a digit into an emoji, mustn't hide a word.
+fn is_accent(c: Char) -> Bool {
+  unicode.category(c) is :nonspacing_mark | :spacing_mark | :enclosing_mark
+    and not unicode.is_default_ignorable(c)
+}
