@@ -8,6 +8,11 @@ pub type BannedWord = Text
 
 pub type BannedWords = List<BannedWord> where it.size <= 50, "can have up to 50 words"
 
+// Claims take the word of `forbids` for this, and bans.tests checks that.
+pub spec fn has_banned_word(text: Str, banned: [BannedWord]) -> Bool {
+  not banned.is_empty() and Ban(banned).forbids(text)
+}
+
 // A portal's banned words, made ready for checking many texts.
 pub type Ban { folded_words: Set<Text> }
 

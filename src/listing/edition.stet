@@ -1,12 +1,13 @@
 // A villa as one portal shows it.
 import json { Json }
+import ./bans { has_banned_word }
 import ./beach
 import ./beds
 import ./facts { Facts }
 import ./features
 import ./gaps
 import ./profile { Profile }
-import ./texts { Texts, passage_in, said_in, texts_in, titles_in }
+import ./texts { Texts, is_passage_allowed, passage_in, said_in, texts_in, titles_in }
 import ./wording
 import ./words { Code, Language }
 
@@ -51,14 +52,17 @@ pub fn edition_for(villa: Facts, portal: Profile) -> Edition {
   claim if result.title is some(title) {
     villa.titles.any(given => said_in(villa, result.language, given) == title)
       and title.char_count() <= portal.title_limit
+      and not has_banned_word(title, portal.banned_words)
   }
 
   claim if result.description is some(text) {
-    text.char_count() <= portal.description_limit
-      and any count in 0..=villa.description.size { result.has_sentences(villa, count) }
+    text.char_count() <= portal.description_limit and any count in 0..=villa.description.size {
+      result.has_sentences(villa, count)
+        and is_passage_allowed(villa, result.language, portal.banned_words, count)
+    }
   }
 
-  // It says all that the portal has words and room for.
+  // It says all that the portal allows, and has words and room for.
   claim features.are_most_specific(result.features, villa.features, portal.features)
   claim every code in result.features { result.features.count_of(code) == 1 }
   claim every feature in villa.features {
@@ -71,7 +75,11 @@ pub fn edition_for(villa: Facts, portal: Profile) -> Edition {
     beach.is_nearest(result.beach, metres, scale)
   }
 
-  claim wording.is_first_within(result.title, titles_in(villa, result.language), portal.title_limit)
+  claim wording.is_first_within(
+    result.title,
+    titles_in(villa, result.language, portal.banned_words),
+    portal.title_limit,
+  )
   claim if result.description is none {
     not fits(villa, portal, result.language, 0)
   } else {
@@ -84,7 +92,11 @@ pub fn edition_for(villa: Facts, portal: Profile) -> Edition {
   claim result.town == villa.town and result.licence == villa.licence
   claim result.bedrooms == villa.bedrooms and result.bathrooms == villa.bathrooms
 
-  edition_from(texts_in(villa, gaps.language_for(villa, portal)), villa, portal)
+  edition_from(
+    texts_in(villa, gaps.language_for(villa, portal), portal.banned_words),
+    villa,
+    portal,
+  )
 }
 
 // The edition as it would be in the language of `texts`.
@@ -127,18 +139,20 @@ pub spec fn Edition.has_sentences(self, villa: Facts, count: Int) -> Bool {
     and text == passage
 }
 
-// Whether the first `count` sentences and the notices are available, and within the portal's limit.
+// Whether the first `count` sentences and the notices are available, allowed and within the limit.
 spec fn fits(villa: Facts, portal: Profile, language: Language?, count: Int) -> Bool {
   require 0 <= count <= villa.description.size
 
-  passage_in(villa, language, count) is some(passage)
+  is_passage_allowed(villa, language, portal.banned_words, count)
+    and passage_in(villa, language, count) is some(passage)
     and passage.char_count() <= portal.description_limit
 }
 
 // Whether an edition in `language` would have a title, the notices and any other text that the
 // portal requires.
 pub spec fn is_usable(villa: Facts, portal: Profile, language: Language) -> Bool {
-  titles_in(villa, language).any(title => title.char_count() <= portal.title_limit)
+  titles_in(villa, language, portal.banned_words)
+      .any(title => title.char_count() <= portal.title_limit)
     and fits(villa, portal, language, 0)
     and (if portal.required.has(:notices) { not villa.notices.is_empty() })
     and if portal.required.has(:description) {

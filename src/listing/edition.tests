@@ -35,3 +35,8 @@ test "a portal with few categories gets broader ones" {
     beach: beach.Distance { code: "CERCA", within_metres: 500 },
   }
 }
+
+test "the town, the licence and codes aren't checked for banned words" {
+  banning = Profile { ..plain_portal(), banned_words: ["Jávea", "VT", "PISCINA", "DOBLE", "CERCA"] }
+  expect edition_for(casa_azul(), banning) == edition_for(casa_azul(), plain_portal())
+}

@@ -8,11 +8,13 @@ import ./edition { Edition }
 import ./facts { Facts }
 import ./features
 import ./profile { Field, Profile }
-import ./texts { Texts, passage_has_notice, passage_in, said_in, texts_in }
+import ./texts {
+  Texts, allowed_in, is_passage_allowed, passage_has_notice, passage_in, said_in, texts_in,
+}
 import ./wording
 import ./words { Language, Sentence }
 
-pub type Reason = not_given | no_category | too_long | untranslated
+pub type Reason = not_given | no_category | too_long | untranslated | banned
 pub data Gap is Json { field: Field, reason: Reason }
 
 // Whether the edition has something in `field`. Notices alone don't make a description.
@@ -35,8 +37,15 @@ spec fn is_filled(listed: Edition, villa: Facts, field: Field) -> Bool {
 }
 
 // What a gap in `field` has to be put down to.
-spec fn is_to_blame(reason: Reason, villa: Facts, language: Language?, field: Field) -> Bool {
+spec fn is_to_blame(
+  reason: Reason,
+  villa: Facts,
+  portal: Profile,
+  language: Language?,
+  field: Field,
+) -> Bool {
   if is_untranslated(villa, language, field) { return reason is :untranslated }
+  if is_banned(villa, portal, language, field) { return reason is :banned }
   (is_given, otherwise) = match field {
     :title | :town => (true, Reason.too_long)
     :description => (not villa.description.is_empty(), Reason.too_long)
@@ -60,27 +69,39 @@ spec fn is_untranslated(villa: Facts, language: Language?, field: Field) -> Bool
   }
 }
 
+// This is only asked of a field that isn't untranslated.
+spec fn is_banned(villa: Facts, portal: Profile, language: Language?, field: Field) -> Bool {
+  banned = portal.banned_words
+  match field {
+    :title => every title in villa.titles { allowed_in(villa, language, banned, title) is none }
+    :description =>
+      not villa.description.is_empty() and not is_passage_allowed(villa, language, banned, 1)
+    :notices => not is_passage_allowed(villa, language, banned, 0)
+    else => false
+  }
+}
+
 // Why the edition would have nothing in `field`, or none if it would have something.
 fn why_empty(texts: Texts, villa: Facts, portal: Profile, field: Field) -> Reason? {
-  claim if texts.are_of(villa) {
+  claim if texts.are_of(villa, portal.banned_words) {
     (result is none) == is_filled(edition.edition_from(texts, villa, portal), villa, field)
   }
 
-  claim if texts.are_of(villa) and result is some(reason) {
-    is_to_blame(reason, villa, texts.language, field)
+  claim if texts.are_of(villa, portal.banned_words) and result is some(reason) {
+    is_to_blame(reason, villa, portal, texts.language, field)
   }
 
   match field {
-    :title => unless(not texts.titles.is_empty(), :untranslated) else unless(
+    :title => why_no_text(texts, villa, portal, field) else unless(
       wording.first_title_within(texts.titles, portal.title_limit) is not none,
       :too_long,
     )
     :town => none
     :description => unless(not villa.description.is_empty(), :not_given)
-      else unless(not texts.sentences.is_empty() and texts.notices is not none, :untranslated)
+      else why_no_text(texts, villa, portal, field)
       else unless(edition.sentences_kept(texts, portal) is some(count) and count > 0, :too_long)
     :notices => unless(not villa.notices.is_empty(), :not_given)
-      else unless(texts.notices is not none, :untranslated)
+      else why_no_text(texts, villa, portal, field)
       else unless(edition.sentences_kept(texts, portal) is not none, :too_long)
     :licence => unless(villa.licence is not none, :not_given)
     :bedrooms => unless(villa.bedrooms is not none, :not_given)
@@ -92,6 +113,22 @@ fn why_empty(texts: Texts, villa: Facts, portal: Profile, field: Field) -> Reaso
       else unless(features.has_any_code(villa.features, portal.features), :no_category)
     :beach => unless(villa.beach_metres is not none, :not_given)
       else unless(edition.beach_distance(villa, portal) is not none, :no_category)
+  }
+}
+
+// Why there's no text for `field`, of any length, or none if there is some.
+fn why_no_text(texts: Texts, villa: Facts, portal: Profile, field: Field) -> Reason? {
+  if has_text(texts, field) { return none }
+  if portal.banned_words.is_empty() { return :untranslated }
+  if has_text(texts_in(villa, texts.language, banned: []), field) { :banned } else { :untranslated }
+}
+
+fn has_text(texts: Texts, field: Field) -> Bool {
+  match field {
+    :title => not texts.titles.is_empty()
+    :description => not texts.sentences.is_empty() and texts.notices is not none
+    :notices => texts.notices is not none
+    else => true
   }
 }
 
@@ -114,7 +151,8 @@ pub spec fn is_complete(listed: Edition, villa: Facts, portal: Profile) -> Bool 
 }
 
 pub fn gaps_in(villa: Facts, portal: Profile) -> List<Gap> {
-  gaps_among(Field.all, texts_in(villa, language_for(villa, portal)), villa, portal)
+  texts = texts_in(villa, language_for(villa, portal), portal.banned_words)
+  gaps_among(Field.all, texts, villa, portal)
 }
 
 // The language of the villa's edition, or none if the portal lists none.
@@ -128,8 +166,12 @@ pub fn language_for(villa: Facts, portal: Profile) -> Language? {
 // The gaps that would stop the edition from being in `language`.
 pub fn text_gaps(villa: Facts, portal: Profile, language: Language) -> List<Gap> {
   claim result.is_empty() == edition.is_usable(villa, portal, language)
-  claim every gap in result { is_to_blame(gap.reason, villa, language, gap.field) }
-  claim if edition.edition_from(texts_in(villa, language), villa, portal) returns listed {
+  claim every gap in result { is_to_blame(gap.reason, villa, portal, language, gap.field) }
+  claim if edition.edition_from(
+    texts_in(villa, language, portal.banned_words),
+    villa,
+    portal,
+  ) returns listed {
     every field: Field {
       result.any(gap => gap.field == field)
         == (field is :title | :description | :notices
@@ -138,7 +180,8 @@ pub fn text_gaps(villa: Facts, portal: Profile, language: Language) -> List<Gap>
     }
   }
 
-  gaps_among([:title, :description, :notices], texts_in(villa, language), villa, portal)
+  texts = texts_in(villa, language, portal.banned_words)
+  gaps_among([:title, :description, :notices], texts, villa, portal)
 }
 
 fn gaps_among(fields: [Field], texts: Texts, villa: Facts, portal: Profile) -> List<Gap> {
@@ -170,7 +213,9 @@ pub proof fn each_gap_is_named(villa: Facts, portal: Profile, field: Field) {
       or field is :title
       or (field is :notices and not villa.notices.is_empty())
     gaps.any(gap => gap.field == field) == (is_wanted and not is_filled(listed, villa, field))
-      and every gap in gaps { is_to_blame(gap.reason, villa, listed.language, gap.field) }
+      and every gap in gaps {
+        is_to_blame(gap.reason, villa, portal, listed.language, gap.field)
+      }
   }
 }
 

@@ -45,7 +45,7 @@ test "notices alone don't make a required description" {
 }
 
 fn described_in(language: Language, villa: Facts, portal: Profile) -> List<Text> {
-  gaps = gaps_among(Field.all, texts_in(villa, language), villa, portal)
+  gaps = gaps_among(Field.all, texts_in(villa, language, portal.banned_words), villa, portal)
   gaps.map(gap => "{gap.field.name} {gap.reason.name}")
 }
 
@@ -71,4 +71,47 @@ test "an untranslated first sentence is a gap only if a description is required"
   expect described_in("de", villa, portal) == []
   expect described_in("de", villa, Profile { ..portal, required: [:description] })
     == ["description untranslated"]
+}
+
+test "a title is missing as banned only if every available one is" {
+  portal = Profile { title_limit: 5, description_limit: 80, banned_words: ["vistas", "blue"] }
+  expect described_in("es", spanish_villa(), portal) == ["title too_long"]
+  expect described_in("en", spanish_villa(), portal) == ["title banned"]
+}
+
+test "a banned first sentence is a gap only if a description is required" {
+  portal = Profile { title_limit: 20, description_limit: 80, banned_words: ["mar"] }
+  expect described(spanish_villa(), portal) == []
+  expect described(spanish_villa(), Profile { ..portal, required: [:description] })
+    == ["description banned"]
+}
+
+test "a banned notice is never just left out" {
+  portal = Profile { title_limit: 20, description_limit: 80, banned_words: ["piscina"] }
+  expect described(spanish_villa(), portal) == ["notices banned"]
+  expect edition.edition_for(spanish_villa(), portal).description is none
+  expect described(spanish_villa(), Profile { ..portal, required: [:description] })
+    == ["description banned", "notices banned"]
+}
+
+test "untranslated comes before banned, and banned before too long" {
+  portal = Profile {
+    title_limit: 1,
+    description_limit: 1,
+    required: [:description],
+    banned_words: ["haus", "pool"],
+  }
+
+  var villa = spanish_villa()
+  expect described_in("de", villa, portal)
+    == ["title banned", "description banned", "notices banned"]
+
+  villa.description.swap(0, 1)
+  expect described_in("de", villa, portal)
+    == ["title banned", "description untranslated", "notices banned"]
+
+  villa = spanish_villa()
+  villa.notices.insert(each(0, 1), "No se admiten fiestas.")
+  expect described_in("de", villa, portal)
+    == ["title banned", "description untranslated", "notices untranslated"]
 }

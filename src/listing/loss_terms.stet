@@ -122,6 +122,8 @@ spec fn is_told(feature: Feature, quality: Word?, portal: Profile) -> Bool {
 spec fn is_true_of_title(loss: TitleLoss, listed: Edition, villa: Facts, portal: Profile) -> Bool {
   preferred = villa.titles[0]
   match said_in(villa, listed.language, preferred) {
+    some(title) if has_banned_word(title, portal.banned_words) => loss
+      == TitleLoss { banned: preferred }
     some(title) => title.char_count() > portal.title_limit
       and loss == TitleLoss { too_long: preferred }
     none => loss == TitleLoss { untranslated: preferred }

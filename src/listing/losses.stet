@@ -3,6 +3,7 @@
 part loss_terms
 
 import json { Json }
+import ./bans { Ban, has_banned_word }
 import ./beach
 import ./beds { Bed }
 import ./edition { Edition }
@@ -28,7 +29,7 @@ pub Loss is Json { tag = :member("about") }
 pub data LanguageLoss { language: Language, missing: List<Gap> }
 
 // These quote the villa's own text, whatever the edition's language. A title has one of its fields.
-pub data TitleLoss { too_long: Text? = none, untranslated: Text? = none }
+pub data TitleLoss { too_long: Text? = none, untranslated: Text? = none, banned: Text? = none }
 pub data DescriptionLoss { dropped: List<Sentence> }
 
 pub data SleepsLoss { max_guests: Int, listed_as: Int }
@@ -47,7 +48,7 @@ pub fn losses_in(villa: Facts, portal: Profile) -> List<Loss> {
     are_real(result, listed, villa, portal)
   }
 
-  texts = texts_in(villa, gaps.language_for(villa, portal))
+  texts = texts_in(villa, gaps.language_for(villa, portal), portal.banned_words)
   var losses = language_losses(villa, portal, texts.language)
   if title_loss(villa, portal, texts.language) is some(loss) { losses.push(:title(loss)) }
   if description_loss(texts, villa, portal) is some(loss) { losses.push(:description(loss)) }
@@ -80,12 +81,14 @@ fn title_loss(villa: Facts, portal: Profile, language: Language?) -> TitleLoss? 
 
   preferred = villa.titles[0]
   title = text_in(villa, language, preferred) else return TitleLoss { untranslated: preferred }
+  if Ban(portal.banned_words).forbids(title) { return TitleLoss { banned: preferred } }
   if title.char_count() <= portal.title_limit { return none }
   TitleLoss { too_long: preferred }
 }
 
 fn description_loss(texts: Texts, villa: Facts, portal: Profile) -> DescriptionLoss? {
-  claim if texts.are_of(villa) and edition.edition_from(texts, villa, portal) returns listed {
+  claim if texts.are_of(villa, portal.banned_words)
+      and edition.edition_from(texts, villa, portal) returns listed {
     match result {
       some(loss) => is_real(:description(loss), listed, villa, portal)
       none => states_description(listed, villa)

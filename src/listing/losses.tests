@@ -30,7 +30,7 @@ test "the beach is lost on a portal that has no scale for it" {
 test "the whole description is lost if the notices don't fit" {
   portal = Profile { ..rich_portal(), description_limit: 5 }
   villa = casa_azul()
-  expect description_loss(texts_in(villa, none), villa, portal)?.dropped == villa.description
+  expect description_loss(texts_in(villa, none, []), villa, portal)?.dropped == villa.description
 }
 
 fn portal_with(categories: features.Categories) -> Profile {
@@ -87,4 +87,10 @@ test "if no language will do, the edition is in the first, so none was passed ov
   portal = Profile { title_limit: 1, description_limit: 80, languages: ["fr", "de", "es"] }
   expect edition.edition_for(spanish_villa(), portal).language == "fr"
   expect not losses_in(spanish_villa(), portal).any(loss => loss is :language(_))
+}
+
+test "a preferred title is lost as banned even if it's too long, and quotes the villa's own" {
+  portal = Profile { title_limit: each(20, 40), description_limit: 80, banned_words: ["meerblick"] }
+  expect title_loss(spanish_villa(), portal, "de") == TitleLoss { banned: "Casa Azul con vistas" }
+  expect title_loss(spanish_villa(), portal, "es") is none
 }

@@ -1,5 +1,7 @@
-// How a portal describes villas: its languages, categories, required fields and length limits.
+// How a portal describes villas: its languages, categories, required fields, length limits and
+// banned words.
 import json { Json }
+import ./bans { BannedWords }
 import ./beach
 import ./beds
 import ./features
@@ -37,4 +39,5 @@ pub data Profile is Json {
   beds: beds.Categories = [],
   beach: beach.Scale? = none,
   languages: Languages = [],  // the best first
+  banned_words: BannedWords = [],
 }

@@ -1,6 +1,8 @@
-// Finds the titles, sentences and notices that a villa has in one language.
+// Finds the titles, sentences and notices that a villa has in one language, without those that
+// have a banned word.
 //
 // The language is none for a portal that lists none, which gets the villa's own text.
+import ./bans { Ban, BannedWord, has_banned_word }
 import ./facts { Facts, Translation }
 import ./wording
 import ./words { Language, Sentence, Title }
@@ -21,12 +23,20 @@ spec fn translation_of(text: Str, language: Language, entries: [Translation]) ->
   translation_of(text, language, entries[..entries.size - 1])
 }
 
-pub spec fn titles_in(villa: Facts, language: Language?) -> [Str] {
-  claim if said_in(villa, language, villa.titles[0]) is some(title) { result.first() == title } by {
-    first_stays_first(villa.titles, villa, language)
+// The same as `said_in`, but none too if that has a banned word.
+pub spec fn allowed_in(villa: Facts, language: Language?, banned: [BannedWord], text: Str) -> Str? {
+  said = try said_in(villa, language, text)
+  if has_banned_word(said, banned) { none } else { said }
+}
+
+pub spec fn titles_in(villa: Facts, language: Language?, banned: [BannedWord]) -> [Str] {
+  claim if allowed_in(villa, language, banned, villa.titles[0]) is some(title) {
+    result.first() == title
+  } by {
+    first_stays_first(villa.titles, villa, language, banned)
   }
 
-  villa.titles.filter_map(title => said_in(villa, language, title))
+  villa.titles.filter_map(title => allowed_in(villa, language, banned, title))
 }
 
 // The first `count` sentences and then every notice, or none if any of those is unavailable.
@@ -38,37 +48,53 @@ pub spec fn passage_in(villa: Facts, language: Language?, count: Int) -> [u8]? {
   own.map(text => said_in(villa, language, text) else "").join(" ")
 }
 
+// Whether each piece of that passage is available, and has no banned word.
+pub spec fn is_passage_allowed(
+  villa: Facts,
+  language: Language?,
+  banned: [BannedWord],
+  count: Int,
+) -> Bool {
+  require 0 <= count <= villa.description.size
+
+  (every text in villa.description[..count] {
+    allowed_in(villa, language, banned, text) is not none
+  }) and every text in villa.notices { allowed_in(villa, language, banned, text) is not none }
+}
+
 // All that an edition in `language` can be written from.
 pub type Texts {
   pub readonly language: Language?,
-  pub readonly titles: List<Str>,     // those that are available
-  pub readonly sentences: List<Str>,  // those before the first that's unavailable
-  pub readonly notices: List<Str>?,   // none if any is unavailable
+  pub readonly titles: List<Str>,     // those that are available and allowed
+  pub readonly sentences: List<Str>,  // those before the first that isn't
+  pub readonly notices: List<Str>?,   // none if any isn't
 }
 
-// Whether these are just what the villa says in their language.
-pub spec fn Texts.are_of(self, villa: Facts) -> Bool {
-  @titles == titles_in(villa, @language)
+// Whether these are just what the villa says in their language, without those words.
+pub spec fn Texts.are_of(self, villa: Facts, banned: [BannedWord]) -> Bool {
+  @titles == titles_in(villa, @language, banned)
     and @sentences.size <= villa.description.size
     and @sentences.all(sentence => not sentence.is_empty())
     and every count in 0..=villa.description.size {
       if count <= @sentences.size and @notices is some(notices) {
-        passage_in(villa, @language, count) == wording.passage(@sentences, count, notices)
+        is_passage_allowed(villa, @language, banned, count)
+          and passage_in(villa, @language, count) == wording.passage(@sentences, count, notices)
       } else {
-        passage_in(villa, @language, count) is none
+        not is_passage_allowed(villa, @language, banned, count)
       }
     }
 }
 
-pub fn texts_in(villa: Facts, language: Language?) -> Texts {
-  claim result.language == language and result.are_of(villa)
+pub fn texts_in(villa: Facts, language: Language?, banned: [BannedWord]) -> Texts {
+  claim result.language == language and result.are_of(villa, banned)
 
-  glossary = glossary_for(villa, language)
-  notices = glossary.available_start(villa.notices)
+  ban = Ban(banned)
+  glossary = glossary_for(villa, language).without(ban)
+  notices = glossary.allowed_start(villa.notices, ban)
   Texts {
     language,
-    titles: villa.titles.filter_map(title => glossary.look_up(title)),
-    sentences: glossary.available_start(villa.description),
+    titles: villa.titles.filter_map(title => glossary.look_up_allowed(title, ban)),
+    sentences: glossary.allowed_start(villa.description, ban),
     notices: if notices.size == villa.notices.size { notices } else { none },
   }
 }
@@ -139,22 +165,44 @@ fn Glossary.look_up(self, text: Str) -> Str? {
   }
 }
 
-fn Glossary.available_start(self, own: [Sentence]) -> List<Str> {
-  claim result.size <= own.size and every at in 0..result.size { @look_up(own[at]) == result[at] }
-  claim result.size == own.size or @look_up(own[result.size]) is none
+// Translations are checked here, and not at each use, since a long one may have hundreds.
+fn Glossary.without(take self, ban: Ban) -> Glossary {
+  from self
+
+  if edit self is :translated(by_text) { by_text.retain((_, said) => not ban.forbids(said)) }
+  self
+}
+
+// The glossary has to be `without(ban)`.
+fn Glossary.look_up_allowed(self, text: Str, ban: Ban) -> Str? {
+  from self, text
+
+  if self is :own_text and ban.forbids(text) { none } else { @look_up(text) }
+}
+
+fn Glossary.allowed_start(self, own: [Sentence], ban: Ban) -> List<Str> {
+  from self, own
+  claim result.size <= own.size
+    and every at in 0..result.size { @look_up_allowed(own[at], ban) == result[at] }
+  claim result.size == own.size or @look_up_allowed(own[result.size], ban) is none
 
   var pieces = List<Str>()
-  for text in own { pieces.push(@look_up(text) else break) }
+  for text in own { pieces.push(@look_up_allowed(text, ban) else break) }
   pieces
 }
 
-proof fn first_stays_first(titles: [Title], villa: Facts, language: Language?) {
-  claim if titles.first() is some(own) and said_in(villa, language, own) is some(said) {
-    titles.filter_map(title => said_in(villa, language, title)).first() == said
+proof fn first_stays_first(
+  titles: [Title],
+  villa: Facts,
+  language: Language?,
+  banned: [BannedWord],
+) {
+  claim if titles.first() is some(own) and allowed_in(villa, language, banned, own) is some(said) {
+    titles.filter_map(title => allowed_in(villa, language, banned, title)).first() == said
   }
 
   if titles.size > 1 {
-    first_stays_first(titles[..titles.size - 1], villa, language)
+    first_stays_first(titles[..titles.size - 1], villa, language, banned)
   }
 }
 
