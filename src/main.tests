@@ -1096,6 +1096,189 @@ test "a new notice that races with a change of languages is never left out" with
   })
 }
 
+// ## Banned words
+
+const by_whatsapp = "Casa Azul, reserva por WhatsApp"
+const with_cash = "Casa con vistas al mar. Descuento en EFECTIVO. Hay barbacoa. Piscina sin vallar."
+const cash_dropped = `{"about":"description","dropped":["Descuento en EFECTIVO.","Hay barbacoa."]}`
+
+fn cash_villa() -> Facts {
+  Facts {
+    titles: [by_whatsapp, "Casa Azul"],
+    town: "Jávea",
+    description: ["Casa con vistas al mar.", "Descuento en EFECTIVO.", "Hay barbacoa."],
+    notices: ["Piscina sin vallar."],
+    language: "es",
+    translations: [
+      translation("Casa Azul", [("de", "Blaues Haus"), ("en", "Blue House")]),
+      translation("Casa con vistas al mar.", [
+        ("de", "Mit Meerblick."),
+        ("en", "House with sea views."),
+      ]),
+      translation("Descuento en EFECTIVO.", [
+        ("de", "Rabatt bei Barzahlung."),
+        ("en", "Discount for cash."),
+      ]),
+      translation("Hay barbacoa.", [("de", "Mit Grill."), ("en", "Barbecue.")]),
+      translation("Piscina sin vallar.", [("de", "Pool ohne Zaun."), ("en", "Unfenced pool.")]),
+    ],
+  }
+}
+
+fn banning(banned: List<Text>, languages: List<Text> = [], title_limit: Int = 40) -> Text {
+  json.object()
+    .put("title_limit", title_limit)
+    .put("description_limit", 120)
+    .put("required", [Text("description")])
+    .put("languages", languages)
+    .put("banned_words", banned)
+    .finish()
+}
+
+// "sol" lists no languages, and "nord" has German and then English. Neither bans anything yet.
+data Censors { people: Agency, sol: TestClient, nord: TestClient }
+
+// The cash villa is revision 2. It's released on each portal, as that portal's news number 1.
+fn censors() -> Censors {
+  people = agency()
+  Agency { marta, ana, olga, villa } = people
+  expect revise(ana, villa, 1, cash_villa()).status() == 200
+  expect confirm(olga, villa, 2).status() == 200
+  for (portal, profile) in [("sol", banning([])), ("nord", banning([], ["de", "en"]))] {
+    expect marta.put("/portals/{portal}", profile).status() == 201
+    expect release(ana, villa, portal).status() == 204
+  }
+
+  Censors { people, sol: as_portal(marta, "sol"), nord: as_portal(marta, "nord") }
+}
+
+fn expect_removes_nothing(reply: Reply) {
+  expect reply.status() == 200 and reply.json_at("removed") == "[]"
+}
+
+test "text with a banned word is left out on that portal alone, until the ban is lifted"
+    with scenarios {
+  with_server(() => {
+    Censors { people: Agency { marta, ana, villa, .. }, sol, nord } = censors()
+    expect edition_after(sol, 0) == worded(none, by_whatsapp, with_cash)
+    expect_removes_nothing(marta.put("/portals/sol", banning(["whatsapp", "efectivo"])))
+    for _ in 0..2 {
+      expect edition_after(sol, 1)
+        == worded(none, "Casa Azul", "Casa con vistas al mar. Piscina sin vallar.")
+      expect ana.get("/villas/{villa}/editions/sol").json_at("lost")
+        == `[{"about":"title","banned":"Casa Azul, reserva por WhatsApp"},` + "{cash_dropped}]"
+      expect news(sol, after: 2) == ([], []) and news(nord, after: 1) == ([], [])
+      kill()
+      start([])
+    }
+
+    expect_removes_nothing(marta.put("/portals/sol", banning([
+      "bar", "vista", "descuénto", "Jávea",
+    ])))
+    expect edition_after(sol, 2) == worded(none, by_whatsapp, with_cash)
+    preview = ana.get("/villas/{villa}/editions/sol")
+    expect preview.json_at("lost") == "[]" and preview.json_at("missing") == "[]"
+  })
+}
+
+const title_banned = `{"field":"title","reason":"banned"}`
+const description_banned = `{"field":"description","reason":"banned"}`
+
+test "a ban takes a villa down only if the manager allows it" with scenarios {
+  with_server(() => {
+    Censors { people: Agency { marta, ana, villa, .. }, sol, .. } = censors()
+    for (profile, missing) in [
+      (banning(["AZUL"]), Text(title_banned)),
+      (banning(["whatsapp"], title_limit: 5), `{"field":"title","reason":"too_long"}`),
+      (banning(["casa"]), "{title_banned},{description_banned}"),
+      (banning(["vallar"]), description_banned + `,{"field":"notices","reason":"banned"}`),
+    ] {
+      refusal = marta.put("/portals/sol", profile)
+      expect refusal.status() == 409 and refusal.text_at("error") == "would_remove"
+      expect refusal.text_at("villas.0.villa_id") == villa
+      expect refusal.json_at("villas.0.missing") == "[{missing}]"
+    }
+
+    expect news(sol, after: 1) == ([], [])
+    expect marta.put("/portals/sol?remove_up_to=1", banning(["casa"])).status() == 200
+    expect news(sol) == ([], [villa])
+    refusal = release(ana, villa, "sol")
+    expect refusal.status() == 409 and refusal.text_at("error") == "incomplete"
+  })
+}
+
+test "a ban is on the text that the portal would get, and may change its language" with scenarios {
+  with_server(() => {
+    Censors { people: Agency { marta, ana, villa, .. }, nord, .. } = censors()
+    expect_removes_nothing(marta.put("/portals/nord", banning(["casa", "efectivo"], ["de", "en"])))
+    german = "Mit Meerblick. Rabatt bei Barzahlung. Mit Grill. Pool ohne Zaun."
+    expect edition_after(nord, 1) == worded("de", "Blaues Haus", german)
+
+    expect_removes_nothing(marta.put("/portals/nord", banning(["haus", "cash"], ["de", "en"])))
+    expect edition_after(nord, 2)
+      == worded("en", "Blue House", "House with sea views. Unfenced pool.")
+
+    preview = ana.get("/villas/{villa}/editions/nord")
+    expect preview.json_at("lost")
+      == `[{"about":"language","language":"de","missing":[`
+        + title_banned
+        + `]},{"about":"title","untranslated":"Casa Azul, reserva por WhatsApp"},`
+        + "{cash_dropped}]"
+    expect preview.json_at("untranslated")
+      == `{"de":["Casa Azul, reserva por WhatsApp"],"en":["Casa Azul, reserva por WhatsApp"]}`
+  })
+}
+
+test "a portal bans up to 50 words, of 1 to 40 letters or numbers" with scenarios {
+  with_server(() => {
+    Censors { people: Agency { marta, .. }, sol, .. } = censors()
+    before = marta.get("/portals/sol").body
+    fifty = List.filled_by(50, at => "word{at}")
+    bad: List<(List<Text>, Str)> = [
+      (fifty + ["more"], "banned_words"),
+      ([""], "banned_words[0]"),
+      (["en efectivo"], "banned_words[0]"),
+      (["whatsapp", "e-mail"], "banned_words[1]"),
+      (["a".repeat(41)], "banned_words[0]"),
+    ]
+
+    for (banned, field) in bad {
+      refusal = marta.put("/portals/sol", banning(banned))
+      expect refusal.status() == 400 and refusal.text_at("field") == field
+    }
+
+    expect marta.get("/portals/sol").body == before and news(sol, after: 1) == ([], [])
+    for banned in [fifty, ["ñ".repeat(40)], ["Cash", "cash", "cash"]] {
+      expect_removes_nothing(marta.put("/portals/sol", banning(banned)))
+      expect marta.get("/portals/sol").json_at("profile.banned_words") == json.encode(banned)
+    }
+  })
+}
+
+test "a notice that races with a ban on one of its words stops the ban, or comes down"
+    with scenarios {
+  with_server(() => {
+    Censors { people: Agency { marta, ana, olga, villa }, sol, .. } = censors()
+    var draft = cash_villa()
+    draft.notices.push("Fianza por Bizum.")
+    expect revise(ana, villa, 2, draft).status() == 200
+    statuses = simulate(only: [], () => {
+      tasks.map_index(2, i => {
+        if i == 0 { return confirm(olga, villa, 3).status() }
+        marta.put("/portals/sol", banning(["bizum"])).status()
+      })
+    })
+
+    expect statuses == [200, 200] or statuses == [200, 409]
+    if statuses[1] == 200 {
+      expect news(sol) == ([], [villa])
+    } else {
+      expect edition_after(sol, 1).contains("Fianza por Bizum.")
+      expect marta.get("/portals/sol").json_at("profile.banned_words") == "[]"
+    }
+  })
+}
+
 // ## A model of the feeds
 
 type Site = sol | mar                // the two portals
