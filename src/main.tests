@@ -1288,9 +1288,10 @@ type House = usual | poolless | unlicensed | no_german_notice
 type BatchSize = Int where 1 <= it <= 3
 type Allowance = Int where 0 <= it <= 3  // how many villas a definition may take down
 
-// A strict portal requires a licence, and has its own codes. The last two are lax, but list German,
-// or German and then English.
-type Demands = lax | strict | german | bilingual
+// A strict portal requires a licence, and has its own codes. The rest are lax, but list German, or
+// German and then English. A wary one prefers English, but bans a word of the English notice, and
+// one of the German sentence.
+type Demands = lax | strict | german | bilingual | wary
 
 type Step =
   | edit_draft(Plot, House)
@@ -1331,6 +1332,11 @@ fn profile_of(demands: Demands) -> Text {
     :strict => rich_portal_json
     :german => json.encode(Profile { ..plain_portal(), languages: ["de"] })
     :bilingual => json.encode(Profile { ..plain_portal(), languages: ["de", "en"] })
+    :wary => json.encode(Profile {
+      ..plain_portal(),
+      languages: ["en", "de"],
+      banned_words: ["FENCED", "meerblick"],
+    })
   }
 }
 
@@ -1339,6 +1345,7 @@ fn expected_gaps(house: House, demands: Demands) -> Text? {
   match (house, demands) {
     (:unlicensed, :strict) => `[{"field":"licence","reason":"not_given"}]`
     (:no_german_notice, :german) => `[{"field":"notices","reason":"untranslated"}]`
+    (:no_german_notice, :wary) => `[{"field":"notices","reason":"banned"}]`
     else => none
   }
 }
@@ -1346,7 +1353,7 @@ fn expected_gaps(house: House, demands: Demands) -> Text? {
 // The edition, written out by hand.
 fn expected_edition(plot: Plot, house: House, demands: Demands) -> Text {
   (own_title, terrace, beds, features, beach) = match demands {
-    :lax | :german | :bilingual => (
+    :lax | :german | :bilingual | :wary => (
       "Casa Azul",
       "",
       `[{"code":"DOBLE","count":1},{"code":"INDIVIDUAL","count":2}]`,
@@ -1366,6 +1373,7 @@ fn expected_edition(plot: Plot, house: House, demands: Demands) -> Text {
   (language, title, description) = match (demands, house) {
     (:lax | :strict, _) => ("", own_title, in_english)
     (:bilingual, :no_german_notice) => (`"language":"en",`, own_title, in_english)
+    (:wary, _) => (`"language":"de",`, "Blaues Haus", Text("Der Pool ist nicht eingezäunt."))
     else => (`"language":"de",`, "Blaues Haus", Text(in_german))
   }
 
@@ -1665,10 +1673,10 @@ test "a definition takes down no more than was allowed, or else changes nothing"
   follow_steps(steps + [:define(:sol, :strict, each(0..4))])
 }
 
-test "editions follow a notice's translation, and a portal's languages, in either order"
+test "editions follow a notice's translation, and a portal's languages and bans, in either order"
     with scenarios {
   edited: List<Step> = [:edit_draft(:javea, :no_german_notice), :confirm(:javea)]
-  defined: List<Step> = [:define(:sol, each(Demands.german, :bilingual), each(0, 1))]
+  defined: List<Step> = [:define(:sol, each(Demands.german, :bilingual, :wary), each(0, 1))]
   mended: List<Step> = [:edit_draft(:javea, :usual), :confirm(:javea), :release(:javea, :sol)]
   follow_steps(each(edited + defined, defined + edited) + mended)
 }

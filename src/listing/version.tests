@@ -2,6 +2,7 @@
 import fnv
 import json
 import random { Rng }
+import ./bans { BannedWord }
 import ./beach
 import ./beds { Bed }
 import ./edition
@@ -21,6 +22,9 @@ const fingerprints: List<(Int, u64)> = [(2, 12858140176569768159)]
 // that was saved before them lists any.
 const translated_fingerprints: List<(Int, u64)> = [(2, 785076269840081436)]
 
+// And once their portals ban words, which no saved portal did either.
+const banned_fingerprints: List<(Int, u64)> = [(2, 5605432252042041593)]
+
 test "raise edition.version whenever editions or their gaps change" {
   expect_is_latest(fingerprint(has_languages: false), fingerprints, "fingerprints")
 }
@@ -31,6 +35,11 @@ test "raise edition.version whenever translated editions or their gaps change" {
     translated_fingerprints,
     "translated_fingerprints",
   )
+}
+
+test "raise edition.version whenever banned words change editions or their gaps in another way" {
+  found = fingerprint(has_languages: true, has_bans: true)
+  expect_is_latest(found, banned_fingerprints, "banned_fingerprints")
 }
 
 fn expect_is_latest(found: u64, known: [(Int, u64)], name: Str) {
@@ -44,7 +53,7 @@ fn expect_is_latest(found: u64, known: [(Int, u64)], name: Str) {
 }
 
 // A seed gives the same numbers on every machine, and in later releases of Stet.
-fn fingerprint(has_languages: Bool) -> u64 {
+fn fingerprint(has_languages: Bool, has_bans: Bool = false) -> u64 {
   var rng = random.new(1), said = ""
   for number in 0..2_000 {
     // Most cases are small, so that they often land just on a limit.
@@ -55,6 +64,10 @@ fn fingerprint(has_languages: Bool) -> u64 {
       portal.languages = rng.sample(languages, rng.between(0, languages.size))
     }
 
+    if has_bans {
+      portal.banned_words = rng.sample(bannable, rng.between(1, 3))
+    }
+
     said += json.encode(edition.edition_for(villa, portal))
       + json.encode(gaps.gaps_in(villa, portal))
   }
@@ -63,6 +76,9 @@ fn fingerprint(has_languages: Bool) -> u64 {
 }
 
 const languages: List<Language> = ["es", "de", "en", "fr"]
+
+// `some_text` often makes these, in another case or with the accent apart.
+const bannable: List<BannedWord> = ["X", "xa", "xb", "xÑ", "x海", "xe", "xé", "1", "a"]
 
 fn translate(edit villa: Facts, edit rng: Rng, size: Int) {
   if rng.chance(0.1) { return }
