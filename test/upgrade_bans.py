@@ -1,0 +1,56 @@
+#!/usr/bin/env python3
+"""Has a portal ban words, on data that was saved before it could.
+
+The build of commit 73cc801 wrote before_bans.zip. One villa is released on "sol", which lists no
+languages, and on "nord", which has German and then English.
+"""
+import zipfile
+from pathlib import Path
+
+from client import call, issue_key, log_in, start
+
+# As that build sent them.
+REST = {"town": "Jávea", "sleeps": 0, "beds": [], "features": []}
+ON_SOL = REST | {
+    "title": "Casa Azul, reserva por WhatsApp",
+    "description": "Casa con vistas al mar. Descuento en EFECTIVO. Hay barbacoa. Piscina sin vallar.",
+}
+ON_NORD = REST | {
+    "language": "de",
+    "title": "Blaues Haus",
+    "description": "Mit Meerblick. Rabatt bei Barzahlung. Mit Grill. Pool ohne Zaun.",
+}
+
+
+def editions(portal):
+    items = call(portal, "GET", "/feeds/editions")["items"]
+    return [(item["sequence"], item["edition"]) for item in items]
+
+
+zipfile.ZipFile(Path(__file__).with_name("before_bans.zip")).extractall()
+server = start()
+try:
+    marta = log_in("marta")
+    sol, nord = issue_key(marta, "sol"), issue_key(marta, "nord")
+    assert (editions(sol), editions(nord)) == ([(1, ON_SOL)], [(1, ON_NORD)])
+
+    [villa] = call(marta, "GET", "/villas")["items"]
+    profile = call(marta, "GET", "/portals/sol")["profile"]
+    banning = profile | {"banned_words": ["whatsapp", "efectivo"]}
+    assert call(marta, "PUT", "/portals/sol", banning)["removed"] == []
+
+    def check_ban():
+        clean = {"title": "Casa Azul", "description": "Casa con vistas al mar. Piscina sin vallar."}
+        assert (editions(sol), editions(nord)) == ([(2, REST | clean)], [(1, ON_NORD)])
+        assert call(marta, "GET", f"/villas/{villa['id']}/editions/sol")["lost"] == [
+            {"about": "title", "banned": ON_SOL["title"]},
+            {"about": "description", "dropped": ["Descuento en EFECTIVO.", "Hay barbacoa."]},
+        ]
+
+    check_ban()
+    server.kill()
+    server.wait()
+    server = start()
+    check_ban()
+finally:
+    server.kill()
