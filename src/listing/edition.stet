@@ -7,7 +7,7 @@ import ./facts { Facts }
 import ./features
 import ./gaps
 import ./profile { Profile }
-import ./texts { Texts, is_passage_allowed, passage_in, said_in, texts_in, titles_in }
+import ./texts { Texts, is_passage_allowed, passage_in, said_in, titles_in }
 import ./wording
 import ./words { Code, Language }
 
@@ -92,11 +92,7 @@ pub fn edition_for(villa: Facts, portal: Profile) -> Edition {
   claim result.town == villa.town and result.licence == villa.licence
   claim result.bedrooms == villa.bedrooms and result.bathrooms == villa.bathrooms
 
-  edition_from(
-    texts_in(villa, gaps.language_for(villa, portal), portal.banned_words),
-    villa,
-    portal,
-  )
+  edition_from(gaps.texts_for(villa, portal), villa, portal)
 }
 
 // The edition as it would be in the language of `texts`.

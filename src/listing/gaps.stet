@@ -151,16 +151,23 @@ pub spec fn is_complete(listed: Edition, villa: Facts, portal: Profile) -> Bool 
 }
 
 pub fn gaps_in(villa: Facts, portal: Profile) -> List<Gap> {
-  texts = texts_in(villa, language_for(villa, portal), portal.banned_words)
-  gaps_among(Field.all, texts, villa, portal)
+  gaps_among(Field.all, texts_for(villa, portal), villa, portal)
 }
 
-// The language of the villa's edition, or none if the portal lists none.
-pub fn language_for(villa: Facts, portal: Profile) -> Language? {
-  claim edition.is_best_language(result, villa, portal)
+// What the villa's edition is written from. This returns the texts, and not just their language,
+// since checking them for banned words a second time would double the cost of a redefinition.
+pub fn texts_for(villa: Facts, portal: Profile) -> Texts {
+  claim edition.is_best_language(result.language, villa, portal)
+  claim result.are_of(villa, portal.banned_words)
 
-  portal.languages.first_where(language => text_gaps(villa, portal, language).is_empty())
-    else portal.languages.first()
+  var first: Texts? = none
+  for language in portal.languages {
+    texts = texts_in(villa, language, portal.banned_words)
+    if gaps_in_texts(texts, villa, portal).is_empty() { return texts }
+    if first is none { first = texts }
+  }
+
+  first else texts_in(villa, none, portal.banned_words)
 }
 
 // The gaps that would stop the edition from being in `language`.
@@ -180,7 +187,14 @@ pub fn text_gaps(villa: Facts, portal: Profile, language: Language) -> List<Gap>
     }
   }
 
-  texts = texts_in(villa, language, portal.banned_words)
+  gaps_in_texts(texts_in(villa, language, portal.banned_words), villa, portal)
+}
+
+fn gaps_in_texts(texts: Texts, villa: Facts, portal: Profile) -> List<Gap> {
+  claim if texts.are_of(villa, portal.banned_words) and texts.language is some(language) {
+    result.is_empty() == edition.is_usable(villa, portal, language)
+  }
+
   gaps_among([:title, :description, :notices], texts, villa, portal)
 }
 

@@ -48,7 +48,7 @@ pub fn losses_in(villa: Facts, portal: Profile) -> List<Loss> {
     are_real(result, listed, villa, portal)
   }
 
-  texts = texts_in(villa, gaps.language_for(villa, portal), portal.banned_words)
+  texts = gaps.texts_for(villa, portal)
   var losses = language_losses(villa, portal, texts.language)
   if title_loss(villa, portal, texts.language) is some(loss) { losses.push(:title(loss)) }
   if description_loss(texts, villa, portal) is some(loss) { losses.push(:description(loss)) }

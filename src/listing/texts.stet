@@ -86,6 +86,7 @@ pub spec fn Texts.are_of(self, villa: Facts, banned: [BannedWord]) -> Bool {
 }
 
 pub fn texts_in(villa: Facts, language: Language?, banned: [BannedWord]) -> Texts {
+  from villa
   claim result.language == language and result.are_of(villa, banned)
 
   ban = Ban(banned)
@@ -140,6 +141,7 @@ spec fn is_own_text(villa: Facts, text: Str) -> Bool {
 type Glossary = own_text | translated(Map<Str, Str>)
 
 fn glossary_for(villa: Facts, language: Language?) -> Glossary {
+  from villa
   claim every text: Text { result.look_up(text) == said_in(villa, language, text) }
 
   wanted = language else return :own_text
