@@ -8,9 +8,11 @@ pub type BannedWord = Text
 
 pub type BannedWords = List<BannedWord> where it.size <= 50, "can have up to 50 words"
 
-// Claims take the word of `forbids` for this, and bans.tests checks that.
 pub spec fn has_banned_word(text: Str, banned: [BannedWord]) -> Bool {
-  not banned.is_empty() and Ban(banned).forbids(text)
+  not banned.is_empty()
+    and banned.size <= Size.max_items()
+    and Ban(banned) returns _
+    and Ban(banned).catches(text)
 }
 
 // A portal's banned words, made ready for checking many texts.
@@ -21,7 +23,22 @@ pub fn Ban.new(banned: [BannedWord]) -> Ban {
 }
 
 pub fn Ban.forbids(self, text: Str) -> Bool {
-  not @folded_words.is_empty() and words_in(folded(text)).any(word => @folded_words.has(word))
+  claim result == @catches(text)
+
+  not @folded_words.is_empty() and @is_in(text)
+}
+
+// What `forbids` says, in a form that has a value for every text. So the claims take `is_in` as
+// given, and only bans.tests checks it.
+pub spec fn Ban.catches(self, text: Str) -> Bool {
+  not @folded_words.is_empty()
+    and text.size <= Size.max_items()
+    and @is_in(text) returns _
+    and @is_in(text)
+}
+
+fn Ban.is_in(self, text: Str) -> Bool {
+  words_in(folded(text)).any(word => @folded_words.has(word))
 }
 
 // The one spelling of a text, whatever its case and however its accents were typed. Folding can

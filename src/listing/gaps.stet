@@ -3,6 +3,7 @@
 // This doesn't build the edition, since redefining a portal asks about all of its villas in one
 // change.
 import json { Json }
+import ./bans { has_banned_word }
 import ./beds
 import ./edition { Edition }
 import ./facts { Facts }
@@ -244,6 +245,22 @@ pub proof fn no_gaps_means_complete(villa: Facts, portal: Profile) {
       each_gap_is_named(villa, portal, :title)
       if gaps.first() is some(gap) { each_gap_is_named(villa, portal, gap.field) }
     }
+  }
+}
+
+// The harm to rule out: a portal rejects a listing over one word. This holds of a preview too.
+pub proof fn no_portal_gets_a_banned_word(villa: Facts, portal: Profile) {
+  claim if edition.edition_for(villa, portal) returns listed {
+    (if listed.title is some(title) { not has_banned_word(title, portal.banned_words) })
+      and if listed.description is some(text) {
+        any count in 0..=villa.description.size {
+          pieces = (villa.description[..count] + villa.notices).map(
+            own => said_in(villa, listed.language, own) else ""
+          )
+          text == pieces.join(" ")
+            and every piece in pieces { not has_banned_word(piece, portal.banned_words) }
+        }
+      }
   }
 }
 

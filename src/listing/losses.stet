@@ -11,7 +11,7 @@ import ./facts { Facts }
 import ./features { Feature }
 import ./gaps { Gap }
 import ./profile { Profile }
-import ./texts { Texts, said_in, text_in, texts_in }
+import ./texts { Texts, passage_grows, said_in, text_in, texts_in }
 import ./words { Code, Language, Sentence, Word }
 
 pub type Loss =
@@ -98,6 +98,7 @@ fn description_loss(texts: Texts, villa: Facts, portal: Profile) -> DescriptionL
   // If the notices can't be shown, then none of the description is.
   kept = edition.sentences_kept(texts, portal) else 0
   if kept == villa.description.size { return none }
+  proof if kept < villa.description.size { passage_grows(villa, texts.language, kept) }
   DescriptionLoss { dropped: copy villa.description[kept..] }
 }
 

@@ -90,11 +90,16 @@ pub fn texts_in(villa: Facts, language: Language?, banned: [BannedWord]) -> Text
   claim result.language == language and result.are_of(villa, banned)
 
   ban = Ban(banned)
+  prove every text: Text { ban.catches(text) == has_banned_word(text, banned) }
   glossary = glossary_for(villa, language).without(ban)
+  prove every text: Text {
+    glossary.allows(text, ban) == allowed_in(villa, language, banned, text)
+  }
+
   notices = glossary.allowed_start(villa.notices, ban)
   Texts {
     language,
-    titles: villa.titles.filter_map(title => glossary.look_up_allowed(title, ban)),
+    titles: glossary.all_allowed(villa.titles, ban),
     sentences: glossary.allowed_start(villa.description, ban),
     notices: if notices.size == villa.notices.size { notices } else { none },
   }
@@ -170,23 +175,50 @@ fn Glossary.look_up(self, text: Str) -> Str? {
 // Translations are checked here, and not at each use, since a long one may have hundreds.
 fn Glossary.without(take self, ban: Ban) -> Glossary {
   from self
+  claim every text: Text {
+    result.allows(text, ban)
+      == if (old self).look_up(text) is some(said) and not ban.catches(said) {
+        some(said)
+      } else {
+        none
+      }
+  }
 
   if edit self is :translated(by_text) { by_text.retain((_, said) => not ban.forbids(said)) }
   self
 }
 
+spec fn Glossary.allows(self, text: Str, ban: Ban) -> Str? {
+  if self is :own_text and ban.catches(text) { none } else { @look_up(text) }
+}
+
 // The glossary has to be `without(ban)`.
 fn Glossary.look_up_allowed(self, text: Str, ban: Ban) -> Str? {
   from self, text
+  claim result == @allows(text, ban)
 
   if self is :own_text and ban.forbids(text) { none } else { @look_up(text) }
+}
+
+fn Glossary.all_allowed(self, own: [Title], ban: Ban) -> List<Str> {
+  from self, own
+  claim result == own.filter_map(title => @allows(title, ban))
+
+  var titles = List<Str>()
+  for done, title in own {
+    invariant titles == own[..done].filter_map(earlier => @allows(earlier, ban))
+
+    if @look_up_allowed(title, ban) is some(said) { titles.push(said) }
+  }
+
+  titles
 }
 
 fn Glossary.allowed_start(self, own: [Sentence], ban: Ban) -> List<Str> {
   from self, own
   claim result.size <= own.size
-    and every at in 0..result.size { @look_up_allowed(own[at], ban) == result[at] }
-  claim result.size == own.size or @look_up_allowed(own[result.size], ban) is none
+    and every at in 0..result.size { @allows(own[at], ban) == result[at] }
+  claim result.size == own.size or @allows(own[result.size], ban) is none
 
   var pieces = List<Str>()
   for text in own { pieces.push(@look_up_allowed(text, ban) else break) }
@@ -219,6 +251,39 @@ pub proof fn passage_has_notice(villa: Facts, language: Language?, count: Int, n
     own.map(text => said_in(villa, language, text) else ""),
     said_in(villa, language, notice) else "",
   )
+}
+
+// So a description that stops before a banned sentence isn't the whole one.
+pub proof fn passage_grows(villa: Facts, language: Language?, count: Int) {
+  require 0 <= count < villa.description.size
+  claim if passage_in(villa, language, count) is some(part)
+      and passage_in(villa, language, villa.description.size) is some(whole) {
+    part.size < whole.size
+  }
+
+  sentences = villa.description.map(text => said_in(villa, language, text) else "")
+  notices = villa.notices.map(text => said_in(villa, language, text) else "")
+  if passage_in(villa, language, villa.description.size) is some(whole) {
+    prove whole == (sentences + notices).join(" ")
+    prove passage_in(villa, language, count) == (sentences[..count] + notices).join(" ")
+    prove not sentences[count].is_empty()
+    joined_grows(sentences, count, notices)
+  }
+}
+
+proof fn joined_grows(parts: [Str], count: Int, rest: [Str]) {
+  require 0 <= count < parts.size, not parts[count].is_empty()
+  claim (parts[..count] + rest).join(" ").size < (parts + rest).join(" ").size
+
+  size_of_joined(parts[..count] + rest)
+  size_of_joined(parts + rest)
+  prove parts[count..].sum(part => part.size + 1) > 1
+}
+
+proof fn size_of_joined(parts: [Str]) {
+  claim parts.join(" ").size == max(parts.sum(part => part.size + 1) - 1, 0)
+
+  if parts.size > 1 { size_of_joined(parts[..parts.size - 1]) }
 }
 
 proof fn joined_has(parts: [Str], part: Str) {
