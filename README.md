@@ -2,7 +2,7 @@
 
 An HTTP service that turns one confirmed villa description into an edition for each rental portal, without overstating what the house offers.
 
-An agent drafts a villa, and its owner confirms it. A manager defines each portal's languages, categories, required fields and length limits. Staff preview each edition, with a report of what it loses and lacks, and release it. Each portal collects its editions from one feed, and its removal notices from another.
+An agent drafts a villa, and its owner confirms it. A manager defines each portal's languages, categories, required fields, length limits and banned words. Staff preview each edition, with a report of what it loses and lacks, and release it. Each portal collects its editions from one feed, and its removal notices from another.
 
 ## Running it
 
@@ -91,8 +91,8 @@ Only `titles` and `town` are needed in a draft, and only the two limits in a por
 - **Features** have a `kind` and up to five `qualities`, in lower-case words of the agency's choosing. A portal's category `means` a feature too. It's true of a villa's feature that has that kind and all of those qualities.
 - **Beds** are `single`, `double`, `queen`, `king`, `bunk`, `bed` (of no stated size), `sofa_bed`, `double_sofa_bed` or `cot`. A king or a queen may be listed as a double, a double sofa bed as a sofa bed, and anything but a sofa bed or a cot as a bed. `bed`, `single` and `sofa_bed` sleep one, a cot none, and the others two.
 - **The beach** is in whole units, as above, or in bands: `{"type": "bands", "bands": [{"code": "CERCA", "up_to_metres": 500}]}`.
-- **Titles** go in order of preference, and the first that fits is used.
-- **A description** is a list of sentences, which are dropped from its end until it fits with the `notices`. So put a caveat in the same entry as what it qualifies, or in the notices.
+- **Titles** go in order of preference, and the first that fits and has no banned word is used.
+- **A description** is a list of sentences, which are dropped from its end until it fits with the `notices`. So put a caveat in the same entry as what it qualifies, or in the notices. Each sentence and notice ends with one of . ! ? … 。 ！ ？ ؟ । and they're joined by one space.
 
 Each title, the town, the licence, each sentence, each notice and each translation needs at least one Unicode letter or number. None of them, and no code or unit in a portal's definition, may have a control character, U+2028, U+2029, U+202A to U+202E, or U+2066 to U+2069. Otherwise the reply is 400, and its `field` says where. Records that were saved before this rule stand until they're replaced.
 
@@ -135,6 +135,22 @@ A released edition may change language when its villa is confirmed or its portal
 
 Data from before there were languages opens as it is. The earlier build refuses this one's data, so take a backup if you may go back.
 
+## Banned words
+
+A portal may list up to 50 `banned_words`, each of 1 to 40 Unicode letters or numbers, as in `"banned_words": ["whatsapp", "efectivo"]`. Anything else gets 400, with a `field` such as `banned_words[1]`.
+
+A word is a whole, unbroken run of letters and numbers. Case is ignored, but accents count. So "bar" is found in "Snack-BAR", but not in "barbacoa" or "bár". The text is checked as that portal would get it, so a translation is checked in place of its text. The town, the licence and codes aren't checked.
+
+**Phrases, other spellings and words in unspaced scripts aren't caught.** "en efectivo" can't be banned as a phrase, "whatsapp" doesn't catch "wasap" or "Whats App", and "现金" isn't found in "只收现金。".
+
+- **A title** that has one is skipped. The preferred title is then lost as `{"about": "title", "banned": "…"}`, which quotes the draft's own text. If every available title has one, `title` is missing as `banned`.
+- **A description** stops before a sentence that has one, and the rest are `dropped`. If that's the first sentence, a required `description` is missing as `banned`.
+- **A notice** is never left out. If it has one, the edition has no description, and `notices` is missing as `banned`, as is a required `description`. So the portal gets another of its languages, or not that villa.
+
+If several reasons apply, `untranslated` comes first, then `banned`, then `too_long`. The translator's list takes no account of bans. Like any other gap, one that's `banned` can change an edition's language, or take it down and count toward `remove_up_to`.
+
+Data from before there were bans opens as it is. Here too the earlier build refuses this one's data, so take a backup if you may go back.
+
 ## Redefining a portal
 
 A released edition that the new definition leaves incomplete comes down. `?remove_up_to=N` says how many may, and it's 0 unless you send it. If more would, the reply is 409 `would_remove` and nothing changes. Its `villas` has every villa that would come down, each with its `villa_id` and the `missing` that its preview would then give.
@@ -170,7 +186,8 @@ Proved of the whole edition, for every villa and portal:
 - The beach is at the nearest point on the portal's scale that's no nearer than it is. It's only left out if there's none.
 - Its language is the first of the portal's in which no title, description or notices are missing, or else the portal's first. It has none just if the portal lists none.
 - Every piece of its title and description is in that language: the villa's own text if that's the villa's language or there's none, and otherwise that text's translation.
-- The title is the first that's available and fits. The description is as many of the first sentences as are available and fit, whole, and then every notice. It's only left out if a notice is unavailable, or the notices alone don't fit.
+- No title, sentence or notice in it is one in which a banned word was found, as it reads in that language.
+- The title is the first that's available, isn't banned and fits. The description is as many of the first sentences as are available, aren't banned and fit, whole, and then every notice. It's only left out if a notice is unavailable or banned, or the notices alone don't fit.
 - If nothing is missing, it has every notice, whole, in its language and within the portal's limit.
 - The town, the licence and the numbers of rooms are as given.
 - The preferred title, the description, `max_guests`, the beach, each kind of bed and each feature is either stated in full or reported as lost, and never both. A loss says just what was dropped, and what's listed in its place.
@@ -178,6 +195,8 @@ Proved of the whole edition, for every villa and portal:
 - A field is reported missing, with the right reason, if and only if the edition lacks it and it's the title, the villa's notices or a required field.
 
 The translator's list for a language is proved to have just the texts that are unavailable in it, once each. Its order, and that a preview has one for each of the portal's languages, are only tested.
+
+Finding a banned word in a text is only tested: on examples, and on every Unicode letter and number in both cases. So is that joining sentences makes no new word, by searching whole editions of generated villas.
 
 These take as given what each kind of bed sleeps, and that each entry of a description is a whole sentence. Examples test the first. An entry's closing mark is checked when it's read, and a translation's when it's saved. The rest of free text, and whether it's in the language that it claims, is checked only by the owner who confirms it.
 
@@ -218,11 +237,11 @@ The proofs about stored data take the store's word for how its tables and indexe
 ### Only tested
 
 - That a token or a key leads to the right person or portal, that each route passes the right caller and facts to those functions, and the JSON that it sends.
-- That a portal that follows its feeds ends up right. A model follows two owners' three villas on two portals whose languages change, in small batches, and compares whole editions. It also shows that a repeated request isn't news.
+- That a portal that follows its feeds ends up right. A model follows two owners' three villas on two portals whose languages and bans change, in small batches, and compares whole editions. It also shows that a repeated request isn't news.
 - That an owner's list has all of their villas, and that its cursors, the other routes and the feeds' refusals give nothing away. These tests run the server with and without a secret, and compare what outsiders are sent. Nothing checks how long a reply takes.
-- That a new build reissues an earlier one's editions. That rests on `edition.version` being raised, so a test fails, and says to raise it, if any of 4,000 fixed cases, half of them with languages, gets another edition or other gaps under the same version. It can miss a change that shows in none of them.
+- That a new build reissues an earlier one's editions. That rests on `edition.version` being raised, so a test fails, and says to raise it, if any of 6,000 fixed cases, 4,000 of them with languages and half of those with bans, gets another edition or other gaps under the same version. It can miss a change that shows in none of them.
 - That an owner's requests store little, and that a villa can be taken down, or an owner dismissed, when memory is full.
-- That data from the builds before `remove_up_to` and before languages opens, with its releases and editions as they were.
+- That data from the builds before `remove_up_to`, before languages and before bans opens, with its releases and editions as they were.
 - Who may manage accounts, that `invited_by` names whoever gave the code that an account is held by, and what happens in a race or a crash.
 
 ## Sizes
@@ -230,5 +249,7 @@ The proofs about stored data take the store's word for how its tables and indexe
 It holds 2,000 villas and 100 portals, and a request's body may have 64 KiB. Full of the largest records, it took about 425 MB of memory. With the slowest that we could devise, redefining a portal that had every villa took 9 s, during which other writes wait. A build that reissues the editions takes up to that long for each portal, the first time that it starts.
 
 Many short translations take more memory than that. With 400 texts in ten languages in every villa, it took about 2.2 GB, and redefining a portal took under a second. test/largest_translated.py tries it.
+
+Checking for banned words adds to that. With 64 KiB of notices in every villa, redefining a portal that bans 50 words took 3.5 s for Spanish text, and 11 s for the slowest that we could devise. slow/banned_words.py tries it.
 
 Dismissing an owner who had every villa on every portal took 5 s and about 250 MB more, and other writes wait for that too. slow/dismissal.py tries it. If the memory isn't there, the villas come down one at a time before the owner is dismissed, so send the request again if it gets no answer.
