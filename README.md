@@ -184,45 +184,50 @@ Proved of the whole edition, for every villa and portal:
 - Each bed is counted once, under its most specific true category, if there is one. Adding up the lines gives no more beds of any kind, and no more places, than the villa has.
 - It sleeps as many as the beds hold, or `max_guests` if that's fewer.
 - The beach is at the nearest point on the portal's scale that's no nearer than it is. It's only left out if there's none.
-- Its language is the first of the portal's in which no title, description or notices are missing, or else the portal's first. It has none just if the portal lists none.
-- Every piece of its title and description is in that language: the villa's own text if that's the villa's language or there's none, and otherwise that text's translation.
-- No title, sentence or notice in it is one in which a banned word was found, as it reads in that language.
+- It's in the first of the portal's languages in which no title, description or notices are missing, or else in the portal's first. It names a language unless the portal lists none.
+- Its title and description use only the villa's translations into that language. If that's the villa's own language, or the portal lists none, they use only its own text.
+- Its title, and each sentence and notice, has passed the search for banned words, as it reads in that language. The search itself is only tested.
 - The title is the first that's available, isn't banned and fits. The description is as many of the first sentences as are available, aren't banned and fit, whole, and then every notice. It's only left out if a notice is unavailable or banned, or the notices alone don't fit.
 - If nothing is missing, it has every notice, whole, in its language and within the portal's limit.
 - The town, the licence and the numbers of rooms are as given.
 - The preferred title, the description, `max_guests`, the beach, each kind of bed and each feature is either stated in full or reported as lost, and never both. A loss says just what was dropped, and what's listed in its place.
-- The losses begin with the languages that were passed over, in order, each with just its gaps in the title, the description and the notices.
-- A field is reported missing, with the right reason, if and only if the edition lacks it and it's the title, the villa's notices or a required field.
+- The losses begin with the languages that were passed over, in order. Each says which of the title, the description and the notices it was missing, and why.
+- If the edition lacks a title, the villa's notices or a required field, that's reported missing, with the right reason. Nothing else is.
 
 The translator's list for a language is proved to have just the texts that are unavailable in it, once each. Its order, and that a preview has one for each of the portal's languages, are only tested.
 
-Finding a banned word in a text is only tested: on examples, and on every Unicode letter and number in both cases. So is that joining sentences makes no new word, by searching whole editions of generated villas.
+The search for banned words is tested on examples, and on every Unicode letter and number. Whole editions of generated villas are searched too, to test that joining sentences makes no new word. The search misses a word that has an invisible character inside it, such as a soft hyphen. It doesn't pair Turkish İ with i, or I with ı, so "nakit" misses "NAKİT".
 
-These take as given what each kind of bed sleeps, and that each entry of a description is a whole sentence. Examples test the first. An entry's closing mark is checked when it's read, and a translation's when it's saved. The rest of free text, and whether it's in the language that it claims, is checked only by the owner who confirms it.
+These proofs take four things as given:
+
+- What each kind of bed sleeps. Examples test that.
+- That a portal's codes mean what the manager says they do.
+- That each entry of a description, and its translation, is a whole sentence. Only its closing mark is checked.
+- That free text is true, and in the language that it claims. Only the owner checks that, so a description can say "Sleeps 20." whatever the beds are.
 
 ### Changes
 
 Proved for every route, and also checked at every change:
 
-- Only the account of a villa's owner confirms it, and just as it's drafted. A manager can take that account over, as NOTES.md says.
+- Only the account of a villa's owner confirms it, and what's confirmed is the draft as it then stands. That this is the revision that the owner read is only tested. A manager can take that account over, as NOTES.md says.
 - An edition is only released, or reissued, if it's confirmed and nothing is missing.
 - No new definition of a portal gives one code to two distances from the beach. So under one, a villa never gets the code of a band that it's beyond.
-- No new draft or definition is saved unless it passes the check for invisible text. That check itself is only tested, on every Unicode character and in every text field.
-- No draft is saved unless each of its translations is of a text that it has, is in that text's only entry, and has the form of a title or a sentence as that text does. The rules on which languages it may have, and that a good draft is accepted, are only tested.
+- No new draft or definition is saved unless it passes the check for control characters, and for text with no letter or number. That check itself is only tested, on every Unicode character and in every text field.
+- In a saved draft, each translation is of one of its own texts, and no text has two entries. A title's translation has the form of a title, and a sentence's or a notice's that of a sentence. The rules on which languages a draft may have, and that a good draft is accepted, are only tested.
 - When confirmed facts or a portal's definition change, each edition that depends on them is reissued or taken down, with a new sequence number.
 
-Proved of a new server, and to be kept by every route. Nothing checks the stored data for these as it runs, and the feeds' proofs rest on them:
+The next two are proved to hold on a new server, and to stay true through every route. The feeds' proofs rest on them. Nothing checks the stored data for them, so data from an earlier build is taken on trust.
 
-- Every released edition is confirmed and complete, so the editions feed never meets one without facts.
-- Each listing's sequence number is its own on its portal. An edition that appears, goes or may read differently gets a higher one than the portal has seen, unless the data has been restored from a backup.
+- Every released edition is confirmed and complete.
+- No two villas on a portal share a sequence number. An edition that appears, goes or may read differently gets a higher one than the portal has seen, unless the data has been restored from a backup.
 
 Proved of the functions that the routes call: a release is made if the edition is confirmed and complete, and a withdrawal takes it down. Confirming, retracting and redefining a portal take down just the editions that no longer qualify.
 
-Also proved of the function that redefines a portal: it names just the editions that it takes down, and they're no more than it was allowed. When it refuses, it changes nothing, and each villa that it names is released and would lack what it says. That the refusal names all of them, once each, and the order of both lists are only tested.
+Also proved of the function that redefines a portal: it names just the editions that it takes down, and they're no more than it was allowed. When it refuses, it changes nothing, and each villa that it names is released and would lack what it says. It's only tested that a definition within its allowance is accepted, that a refusal names every such villa once, and that both lists are in order.
 
-Proved for every route: before anyone is dismissed, all of their villas' confirmations are retracted. The function that does that is proved to take those villas off every portal, to tell each, and to leave everyone else's up. That a dismissed owner can't then confirm is the sign-in library's job, and is only tested.
+Proved for every route: nobody is dismissed without a call to the function that retracts their confirmations. That function is proved to take all of their villas off every portal, to tell each portal, and to leave everyone else's up. It's only tested that the retractions are saved along with the dismissal, and that a dismissed owner can't then confirm.
 
-Checked at every change, but not proved: only staff draft villas and release editions, only a manager defines portals, and the quotas hold.
+Checked at every change, but not proved: only staff draft villas and release editions, only a manager defines portals, and there are at most 2,000 villas and 100 portals.
 
 ### Feeds and privacy
 
