@@ -60,6 +60,26 @@ test "an invitation works once, for a week, and gives its role" with scenarios {
   })
 }
 
+test "a manager's token alone can't invite another manager" with scenarios {
+  with_server(() => {
+    thief = log_in("marta")
+    refusal = thief.post("/people", `{"name":"mona","role":"manager"}`)
+    expect refusal.status() == 400 and refusal.text_at("field") == "password"
+    guess =
+      thief.post("/people", `{"name":"mona","role":"manager","password":"the wrong password"}`)
+    expect guess.status() == 403 and guess.text_at("error") == "bad_password"
+    expect not thief.get("/people").contains("mona")
+
+    marta = log_in("marta")
+    mona = marta.post("/people", `{"name":"mona","role":"manager","password":"marta password"}`)
+    expect mona.status() == 201 and accept(mona).status() == 204
+    for role in ["owner", "agent"] {
+      body = json.object().put("name", role).put("role", role).finish()
+      expect log_in("mona").post("/people", body).status() == 201
+    }
+  })
+}
+
 test "someone who is dismissed is kept out until they're invited again" with scenarios {
   with_server(() => {
     marta = log_in("marta")
