@@ -10,7 +10,7 @@ import ./paging { Page, Paging }
 import ./state { database, State, Villa }
 
 const agent_rank = 2
-const manager_rank = 3
+pub const manager_rank = 3
 
 // `rank` is the role's number in server/members, which saves it.
 pub table Role | rank: Int {

@@ -24,6 +24,11 @@ claim before members.disable(_, dismissed, _, _) inside people.shut_out {
   State.retract_all_of(owner: dismissed) returned _
 }
 
+// No request makes anyone a manager unless it has its caller's password.
+claim before members.set_role(_, _, role, _, _) inside people.invite {
+  role < access.manager_rank or members.confirm_password returned _
+}
+
 fn add_routes(edit router: http.Router<Text>) {
   accounts.add_routes(edit router)
   people.add_routes(edit router)
