@@ -20,6 +20,7 @@
 13. No portal gets an edition without every notice, whole, in that edition's language and within its limit.
 14. A draft's translation is of one of that draft's own titles, sentences or notices, and obeys every rule for that text.
 15. No portal gets a title or a description with a word that it bans.
+16. Nobody is made a manager through a token alone.
 
 ## Other rules
 - A manager says what a portal's code means, in the agency's words. If they define `PRIVATE_POOL` as just a pool, the service can't tell.
@@ -57,6 +58,7 @@
 - Managers are trusted. Any of them can invite an owner or an agent again, use the code themselves, and act as that person until they're next invited or dismissed.
 - A villa's owner has to have the owner's role, so staff can't confirm their own drafts. If a villa changes hands, it's deleted and drafted again.
 - A person's role never changes. A manager can dismiss anyone but themselves, and can't invite another manager again. So a manager whose code has expired, or who has lost their password, needs a new name.
+- A `password` that's sent with an owner's or an agent's invitation isn't checked.
 - An invitation works once, for a week, and ends if the invitee or the manager who gave it is dismissed.
 - Dismissing staff takes nothing down. A dismissed manager's portal keys work until they're revoked.
 - A portal can't be deleted. To stop working with one, withdraw its editions and revoke its keys.

@@ -9,7 +9,9 @@ An agent drafts a villa, and its owner confirms it. A manager defines each porta
     stet build
     MANAGER_NAME=marta MANAGER_PASSWORD='a long password' tmp/main
 
-It makes that first manager once. It listens on `HOST` and `PORT` (127.0.0.1:8080), and keeps its data in the folder `DATA` (data/).
+It makes that first manager once. Restarting with a new `MANAGER_NAME` adds another manager, with `MANAGER_PASSWORD` as their password, which is the way back in if every manager is locked out. The name has to be one that nobody has.
+
+It listens on `HOST` and `PORT` (127.0.0.1:8080), and keeps its data in the folder `DATA` (data/).
 
 This takes a villa from its draft to a portal:
 
@@ -65,8 +67,8 @@ The portal gets this edition. The preview also lists what was lost, such as that
 | `POST /join` | anyone | `code`, `password`. Accepts an invitation |
 | `POST /login` | anyone | `name`, `password`. Returns a `token` |
 | `POST /logout`, `POST /password` | any person | The second takes `old_password` and `new_password` |
-| `GET /people` | staff | Each has `invited_by`, the id of the manager who gave their latest code. It's null for the first manager |
-| `POST /people` | manager | `name`, and `role`: `owner`, `agent` or `manager`. Returns a `code` to hand over |
+| `GET /people` | staff | Each has `invited_by`, the id of the manager who gave their latest code. It's null for a manager whom `MANAGER_NAME` added |
+| `POST /people` | manager | `name`, and `role`: `owner`, `agent` or `manager`. Returns a `code` to hand over. Inviting a manager also needs your own `password`: without it the reply is 400, and a wrong one gets 403 `bad_password` |
 | `POST /people/:id/invitation` | manager | A new code, for an owner or agent who is locked out |
 | `DELETE /people/:id` | manager | Dismisses them, and takes an owner's villas off every portal |
 | `GET /portals`, `GET /portals/:portal` | staff | |
@@ -226,6 +228,8 @@ Proved of the functions that the routes call: a release is made if the edition i
 Also proved of the function that redefines a portal: it names just the editions that it takes down, and they're no more than it was allowed. When it refuses, it changes nothing, and each villa that it names is released and would lack what it says. It's only tested that a definition within its allowance is accepted, that a refusal names every such villa once, and that both lists are in order.
 
 Proved for every route: nobody is dismissed without a call to the function that retracts their confirmations. That function is proved to take all of their villas off every portal, to tell each portal, and to leave everyone else's up. It's only tested that the retractions are saved along with the dismissal, and that a dismissed owner can't then confirm.
+
+Proved for every route: nobody is given the manager's role unless the password check has passed in that request. It's only tested that the check is of the inviter's own password, and that nobody can get a new code for a manager's account.
 
 Checked at every change, but not proved: only staff draft villas and release editions, only a manager defines portals, and there are at most 2,000 villas and 100 portals.
 

@@ -25,7 +25,9 @@ fn log_in(name: Str) -> TestClient {
 }
 
 fn invite(manager: TestClient, name: Str, role: Str) -> Reply {
-  manager.post("/people", json.object().put("name", name).put("role", role).finish())
+  var body = json.object().put("name", name).put("role", role)
+  if role == "manager" { body = body.put("password", "{manager.name} password") }
+  manager.post("/people", body.finish())
 }
 
 fn accept(invitation: Reply) -> Reply {
@@ -77,6 +79,27 @@ test "a manager's token alone can't invite another manager" with scenarios {
       body = json.object().put("name", role).put("role", role).finish()
       expect log_in("mona").post("/people", body).status() == 201
     }
+  })
+}
+
+test "a token alone can't get a code for a manager who hasn't joined, or was dismissed"
+    with scenarios {
+  with_server(() => {
+    (marta, thief) = (log_in("marta"), log_in("marta"))
+    id = invite(marta, "mona", "manager").text_at("id")
+    if each(false, true) { expect thief.delete("/people/{id}").status() == 204 }
+    expect thief.post("/people/{id}/invitation", "").status() == 403
+    for name in ["mona", "MONA"] { expect invite(thief, name, "owner").status() == 409 }
+  })
+}
+
+test "restarting with a new MANAGER_NAME adds a manager" with scenarios {
+  with_server(() => {
+    kill()
+    start(["MANAGER_NAME=mia", "MANAGER_PASSWORD=mia password"])
+    (marta, mia) = (log_in("marta"), log_in("mia"))
+    expect mia.delete("/people/{marta.get("/people").text_at("items.0.id")}").status() == 204
+    expect marta.get("/people").status() == 401 and inviter_of(mia, "mia") == "null"
   })
 }
 
@@ -1848,6 +1871,7 @@ fn set_up_owner(name: Str) -> Customer {
   guest_id = invite(marta, "{name}-guest", "owner").text_at("id")
   expect marta.delete("/people/{guest_id}").status() == 204
   expect marta.post("/people/{guest_id}/invitation", "").status() == 201
+  expect invite(marta, "{name}-manager", "manager").status() == 201
 
   (spare, spare_id) = add_person(marta, "{name}-spare", "agent")
   Customer {

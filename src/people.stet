@@ -2,6 +2,7 @@
 import error
 import json { Json }
 import tasks
+import server/account { Password }
 import server/auth
 import server/http { Request, Response }
 import server/members { Member }
@@ -14,7 +15,7 @@ import ./state { database, State }
 
 pub fn add_routes(edit router: http.Router<Text>) {
   router.read("GET /people", list)
-  router.write("POST /people", invite)
+  router.with(members.slow, group => group.write("POST /people", invite))
   router.write("POST /people/:id/invitation", invite_again)
 
   // This takes all of an owner's villas off every portal in one change, which may be 200,000
@@ -52,10 +53,17 @@ fn list(_: Agent, wanted: Paging) -> Page<Person> {
   Page { items: page.items.map(member => person(state, member)), next: page.next }
 }
 
-data Invitation is Json { name: Text, role: Role }
+// `password` is the inviter's own.
+data Invitation is Json { name: Text, role: Role, password: Password? = none }
 
 // The response has a code to hand over, with which the person chooses their own password.
 fn invite(manager: Manager, request: Request, invitation: Invitation) -> Response {
+  // A new manager can dismiss all the others, so a stolen session alone mustn't be enough.
+  if invitation.role is :manager {
+    password = error.check_field("password", invitation.password, "is needed to invite a manager")
+    members.confirm_password(request, http.caller_of_staff(manager), password, database)
+  }
+
   code = auth.new_token()
   response = database.write(request, manager, (state, tx) => {
     if tx.members.by_name(invitation.name) is not none { fail error.conflict(code: "taken") }
