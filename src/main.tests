@@ -1272,6 +1272,44 @@ test "a ban is on the text that the portal would get, and may change its languag
   })
 }
 
+const plain = Profile { title_limit: 50, description_limit: 500 }
+
+// Whether "sol" would get this sentence, if it came second in the villa's description.
+fn is_kept(people: Agency, sentence: words.Sentence) -> Bool {
+  Agency { ana, villa, .. } = people
+  draft = Facts { titles: ["Casa"], town: "Jávea", description: ["Casa.", sentence] }
+  expect revise(ana, villa, ana.get("/villas/{villa}").int_at("revision"), draft).status() == 200
+  said = ana.get("/villas/{villa}/editions/sol?of=draft").text_at("edition.description")
+  expect said == "Casa." or said == "Casa. {sentence}"
+  said != "Casa."
+}
+
+test "an invisible character or a Turkish capital doesn't get a word past a ban" with scenarios {
+  with_server(() => {
+    people = agency()
+    profile = Profile {
+      ..plain,
+      banned_words: ["barzahlung", "whatsapp", "indirim", "kapıda", "NAKİT"],
+    }
+
+    expect people.marta.put("/portals/sol", json.encode(profile)).status() == 201
+
+    dropped: List<words.Sentence> = [
+      "Nur Bar\u{ad}zahlung.",
+      "Por Whats\u{200b}App.",
+      "Por\u{200b}WhatsApp.",
+      "1\u{fe0f}\u{20e3}WhatsApp.",
+      "İndirim var.",
+      "KAPIDA.",
+      "Sadece nakit.",
+      "NAKI\u{307}T.",
+    ]
+
+    kept: List<words.Sentence> = ["Nakít.", "Por Whats App.", "Mit Meer\u{ad}blick."]
+    for sentence in dropped + kept { expect is_kept(people, sentence) == kept.has(sentence) }
+  })
+}
+
 test "a portal bans up to 50 words, of 1 to 40 letters or numbers" with scenarios {
   with_server(() => {
     Censors { people: Agency { marta, .. }, sol, .. } = censors()
