@@ -1,3 +1,5 @@
+import random { Rng }
+
 fn is_caught(word: BannedWord, text: Str) -> Bool { Ban(["other", word]).forbids(text) }
 
 test "a banned word is 1 to 40 letters or numbers" {
@@ -53,5 +55,54 @@ test "any letter or number can be banned, and is caught in either case" {
 
     // The dotless ı has the same capital as i.
     expect ban.forbids(unicode.upper(word)) == (c != 'ı')
+  }
+}
+
+// Each row has ways to type one letter, and no two rows have the same letter.
+const alphabet: List<List<Str>> = [
+  ["i", "I", "İ", "ı", "I\u{307}", "i\u{307}"],
+  ["í", "Í", "i\u{301}", "ı\u{301}", "İ\u{301}"],
+  ["ị", "Ị", "ı\u{323}", "İ\u{323}", "I\u{307}\u{323}", "I\u{323}\u{307}"],
+  ["z", "Z"],
+  ["ż", "Ż", "Z\u{307}"],
+  ["ß", "SS"],
+  ["σ", "ς", "Σ"],
+  ["한", "\u{1112}\u{1161}\u{11ab}"],
+  ["2"],
+]
+
+// Unicode counts these as formatting, marks, a letter and unassigned.
+const invisibles: List<Str> = [
+  "\u{ad}",
+  "\u{200b}",
+  "\u{200d}",
+  "\u{feff}",
+  "\u{34f}",
+  "\u{fe0f}",
+  "\u{3164}",
+  "\u{e0fff}",
+]
+
+fn some_letters(edit rng: Rng) -> List<List<Str>> {
+  List.filled_by(rng.between(1, 3), _ => alphabet[rng.below(alphabet.size)])
+}
+
+fn typed_somehow(edit rng: Rng, letters: [List<Str>]) -> Text {
+  letters.map(ways => ways[rng.below(ways.size)]).join("")
+}
+
+fn with_invisibles(edit rng: Rng, text: Str) -> Text {
+  text.char_list().map(c => "{c}{rng.sample(invisibles, rng.below(3)).join("")}").join("")
+}
+
+test "a word is caught just if it has the banned letters, however they're typed" (seed: u64) {
+  var rng = random.new(seed)
+  for _ in 0..200 {
+    (banned, other) = (some_letters(edit rng), some_letters(edit rng))
+    word = BannedWord(banned.map(ways => ways[0]).join(""))
+    typed = typed_somehow(edit rng, banned)
+    expect is_caught(word, "Por {typed}.")
+    expect is_caught(word, "Por {with_invisibles(edit rng, typed)}.")
+    expect is_caught(word, "Por {typed_somehow(edit rng, other)}.") == (other == banned)
   }
 }
