@@ -34,8 +34,8 @@
 - A release gets 409 `unconfirmed` or `incomplete` if it can't be made. What's merely lost doesn't stop it.
 - A title and all of the notices have to fit and have no banned word, whatever the portal requires. Notices alone don't meet a required description.
 - An edition with a banned notice has no description, so a required `description` is missing as `banned` too.
-- Case is ignored by Unicode's full folding, so banning "straße" bans "STRASSE" and "strasse". Turkish İ and ı don't match i and I.
-- An accent counts the same whether it's typed with its letter or as a combining mark after it. Any visible mark after a letter or a number is part of that word. An invisible mark, such as a variation selector, ends the word.
+- Case is ignored by Unicode's full folding, so banning "straße" bans "STRASSE" and "strasse". A combining dot above an i is ignored, whatever other accents it has.
+- An accent counts the same whether it's typed with its letter or as a combining mark after it. Any visible mark after a letter or a number is part of that word. An invisible mark, such as a variation selector, ends the word in the text as written.
 - A portal may repeat a banned word, and each entry counts toward the 50. They're shown as they were sent.
 - An edition is in the first of its portal's languages in which no title, description or notices are missing. A description is only missing if it's required, so a portal that doesn't require one may get a language in which none of the sentences is translated.
 - A draft that gives no `language` can't be released on a portal that lists any.

@@ -141,9 +141,13 @@ Data from before there were languages opens as it is. The earlier build refuses 
 
 A portal may list up to 50 `banned_words`, each of 1 to 40 Unicode letters or numbers, as in `"banned_words": ["whatsapp", "efectivo"]`. Anything else gets 400, with a `field` such as `banned_words[1]`.
 
-A word is a whole, unbroken run of letters and numbers. Case is ignored, but accents count. So "bar" is found in "Snack-BAR", but not in "barbacoa" or "bár". The text is checked as that portal would get it, so a translation is checked in place of its text. The town, the licence and codes aren't checked.
+A word is a whole, unbroken run of letters and numbers. Case is ignored, but accents count. So "bar" is found in "Snack-BAR", but not in "barbacoa" or "bár". The letters i, I, İ and ı count as one, so "nakit" is found in "NAKİT".
 
-**Phrases, other spellings and words in unspaced scripts aren't caught.** "en efectivo" can't be banned as a phrase, "whatsapp" doesn't catch "wasap" or "Whats App", and "现金" isn't found in "只收现金。".
+A text has a word if it has it either as written, or with all of its invisible characters (Unicode's default ignorable ones) taken out. So "Barzahlung" with a soft hyphen after "Bar" has both "barzahlung" and "bar". Text that's kept is sent with those characters still in it.
+
+The text is checked as that portal would get it, so a translation is checked in place of its text. The town, the licence and codes aren't checked.
+
+**Phrases, other spellings and words that touch other letters aren't caught.** "en efectivo" can't be banned as a phrase, and "whatsapp" doesn't catch "wasap" or "Whats App". Greek capitals drop their accents, so "ΜΕΤΡΗΤΑ" needs a ban of its own beside "μετρητά". "whatsapp" isn't found in "请用WhatsApp联系。", or in "WhatsAppℹ️", whose emoji Unicode counts as a letter. Nor is "现金" found in "只收现金。".
 
 - **A title** that has one is skipped. The preferred title is then lost as `{"about": "title", "banned": "…"}`, which quotes the draft's own text. If every available title has one, `title` is missing as `banned`.
 - **A description** stops before a sentence that has one, and the rest are `dropped`. If that's the first sentence, a required `description` is missing as `banned`.
@@ -198,7 +202,7 @@ Proved of the whole edition, for every villa and portal:
 
 The translator's list for a language is proved to have just the texts that are unavailable in it, once each. Its order, and that a preview has one for each of the portal's languages, are only tested.
 
-The search for banned words is tested on examples, and on every Unicode letter and number. Whole editions of generated villas are searched too, to test that joining sentences makes no new word. The search misses a word that has an invisible character inside it, such as a soft hyphen. It doesn't pair Turkish İ with i, or I with ı, so "nakit" misses "NAKİT".
+The search for banned words is tested on examples, on every Unicode letter and number, and on generated words in any case, with invisible characters anywhere in them. Whole editions of generated villas are searched too, to test that joining sentences makes no new word.
 
 These proofs take four things as given:
 
@@ -250,7 +254,7 @@ The proofs about stored data take the store's word for how its tables and indexe
 - That an owner's list has all of their villas, and that its cursors, the other routes and the feeds' refusals give nothing away. These tests run the server with and without a secret, and compare what outsiders are sent. Nothing checks how long a reply takes.
 - That a new build reissues an earlier one's editions. That rests on `edition.version` being raised, so a test fails, and says to raise it, if any of 6,000 fixed cases, 4,000 of them with languages and half of those with bans, gets another edition or other gaps under the same version. It can miss a change that shows in none of them.
 - That an owner's requests store little, and that a villa can be taken down, or an owner dismissed, when memory is full.
-- That data from the builds before `remove_up_to`, before languages and before bans opens, with its releases and editions as they were.
+- That data from the builds before `remove_up_to`, before languages and before bans opens, with its releases and editions as they were. So does data from before invisible characters were allowed for, except that an edition with a newly caught word changes or comes down, and its portal is told.
 - Who may manage accounts, that `invited_by` names whoever gave the code that an account is held by, and what happens in a race or a crash.
 
 ## Sizes
@@ -259,6 +263,6 @@ It holds 2,000 villas and 100 portals, and a request's body may have 64 KiB. Ful
 
 Many short translations take more memory than that. With 400 texts in ten languages in every villa, it took about 2.2 GB, and redefining a portal took under a second. test/largest_translated.py tries it.
 
-Checking for banned words adds to that. With 64 KiB of notices in every villa, redefining a portal that bans 50 words took 3.5 s for Spanish text, and 11 s for the slowest that we could devise. slow/banned_words.py tries it.
+Checking for banned words adds to that. With 64 KiB of notices in every villa, redefining a portal that bans 50 words took 4 s for Spanish text, and 23 s for the slowest that we could devise, whose invisible characters have it searched twice. slow/banned_words.py tries it.
 
 Dismissing an owner who had every villa on every portal took 5 s and about 250 MB more, and other writes wait for that too. slow/dismissal.py tries it. If the memory isn't there, the villas come down one at a time before the owner is dismissed, so send the request again if it gets no answer.

@@ -63,9 +63,9 @@ def fill_and_use(facts):
     assert len(refusal["villas"]) == VILLAS
 
 
-def untranslated(words):
+def untranslated(words, ending="."):
     """As much of its own text as a request has room for, in the portal's last language."""
-    notice = words * (999 // len(words.encode())) + "."
+    notice = words * ((1000 - len(ending.encode())) // len(words.encode())) + ending
     return {
         "titles": ["Casa"],
         "town": "Jávea",
@@ -82,7 +82,10 @@ REPEATED = untranslated("a") | {
     "translations": [{"text": "a.", "into": dict.fromkeys(LANGUAGES[:4], SLOW * 999 + ".")}],
 }
 
-for facts in [untranslated(SLOW), untranslated("Casa con vistas a Jávea "), REPEATED]:
+# The soft hyphen has it searched twice, and the ı adds a step to each search.
+TWICE = untranslated(SLOW, ending="\u00adı.")
+
+for facts in [untranslated(SLOW), TWICE, untranslated("Casa con vistas a Jávea "), REPEATED]:
     server = start()
     try:
         fill_and_use(facts)

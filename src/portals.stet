@@ -18,7 +18,7 @@ pub fn add_routes(edit router: http.Router<Text>) {
   router.read("GET /portals/:portal", show)
 
   // This checks all of the portal's villas in one change, so that none is ever out of date.
-  router.with(http.Options { cpu: 30s }, group => {
+  router.with(http.Options { cpu: 60s, time_limit: 60s }, group => {
     // allow(mass-assignment): a manager sets every field of a profile.
     group.write("PUT /portals/:portal", define)
   })

@@ -32,7 +32,9 @@ server = start()
 try:
     marta = log_in("marta")
     sol, nord = issue_key(marta, "sol"), issue_key(marta, "nord")
-    assert (editions(sol), editions(nord)) == ([(1, ON_SOL)], [(1, ON_NORD)])
+
+    # Each is reissued as the server starts, since `edition.version` has been raised.
+    assert (editions(sol), editions(nord)) == ([(2, ON_SOL)], [(2, ON_NORD)])
 
     [villa] = call(marta, "GET", "/villas")["items"]
     profile = call(marta, "GET", "/portals/sol")["profile"]
@@ -41,7 +43,7 @@ try:
 
     def check_ban():
         clean = {"title": "Casa Azul", "description": "Casa con vistas al mar. Piscina sin vallar."}
-        assert (editions(sol), editions(nord)) == ([(2, REST | clean)], [(1, ON_NORD)])
+        assert (editions(sol), editions(nord)) == ([(3, REST | clean)], [(2, ON_NORD)])
         assert call(marta, "GET", f"/villas/{villa['id']}/editions/sol")["lost"] == [
             {"about": "title", "banned": ON_SOL["title"]},
             {"about": "description", "dropped": ["Descuento en EFECTIVO.", "Hay barbacoa."]},

@@ -23,8 +23,10 @@ server = start()
 try:
     marta, olga = log_in("marta"), log_in("olga")
     sol = issue_key(marta, "sol")
+
+    # It's reissued as the server starts, since `edition.version` has been raised.
     [released] = call(sol, "GET", "/feeds/editions")["items"]
-    assert (released["sequence"], released["edition"]) == (1, EDITION), released
+    assert (released["sequence"], released["edition"]) == (2, EDITION), released
     path = f"/villas/{released['villa_id']}"
     preview = call(marta, "GET", f"{path}/editions/sol")
     assert preview == {"revision": 1, "edition": EDITION, "lost": [], "missing": []}, preview
@@ -41,7 +43,7 @@ try:
     call(marta, "PUT", "/portals/sol", spanish, status=409)
     call(olga, "PUT", f"{path}/confirmation", {"revision": 2})
     assert call(marta, "PUT", "/portals/sol", spanish)["removed"] == []
-    [reissued] = call(sol, "GET", "/feeds/editions?after=2")["items"]
+    [reissued] = call(sol, "GET", "/feeds/editions?after=3")["items"]
     assert reissued["edition"] == EDITION | {"language": "es"}, reissued
 finally:
     server.kill()

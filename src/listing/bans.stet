@@ -37,13 +37,37 @@ pub spec fn Ban.catches(self, text: Str) -> Bool {
     and @is_in(text)
 }
 
+// An invisible character may be inside a word, or be all that parts two. So it's read both ways.
 fn Ban.is_in(self, text: Str) -> Bool {
+  if @is_written_in(text) { return true }
+  visible = unicode.split_where(text, c => unicode.is_default_ignorable(c))
+  visible.size > 1 and @is_written_in(visible.join(""))
+}
+
+fn Ban.is_written_in(self, text: Str) -> Bool {
   words_in(folded(text)).any(word => @folded_words.has(word))
 }
 
-// The one spelling of a text, whatever its case and however its accents were typed. Folding can
-// part a letter from its accent, so they're joined again.
-fn folded(text: Str) -> Text { unicode.nfc(unicode.fold_full(unicode.nfc(text))) }
+// The one spelling of a text, whatever its case and however its accents were typed.
+fn folded(text: Str) -> Text {
+  with_plain_i(unicode.nfd(unicode.fold_full(unicode.nfc(text))))
+}
+
+const dot_above = '\u{307}'
+
+// Folding leaves ı as it is, and makes İ an i and a dot, which other accents may come between.
+fn with_plain_i(text: Str) -> Text {
+  if not text.contains("ı") and not text.contains("{dot_above}") { return text }
+
+  var plain = "", is_on_i = false
+  for c in text.chars {
+    if is_on_i and c == dot_above { continue }
+    is_on_i = c is 'i' | 'ı' or (is_on_i and is_accent(c))
+    plain.push_char(if c == 'ı' { 'i' } else { c })
+  }
+
+  plain
+}
 
 // Each whole run of letters and numbers, with their accents.
 fn words_in(text: Str) -> List<Str> {

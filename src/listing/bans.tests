@@ -44,6 +44,16 @@ test "an emoji's marks don't hide the word beside it" {
   )
 }
 
+test "an invisible character still parts two words, and an invisible letter can be banned" {
+  expect is_caught(each("bar", "zahlung", "barzahlung"), "Bar\u{ad}zahlung")
+  expect is_caught("a\u{3164}", "A\u{3164}.") and not is_caught("a\u{3164}", "A.")
+}
+
+test "Greek capitals need a ban of their own, and a word that touches other letters is missed" {
+  expect not is_caught("μετρητά", "ΜΕΤΡΗΤΑ") and is_caught("ΜΕΤΡΗΤΑ", "ΜΕΤΡΗΤΑ")
+  expect not is_caught("whatsapp", each("WhatsAppℹ\u{fe0f}", "请用WhatsApp联系。"))
+}
+
 test "any letter or number can be banned, and is caught in either case" {
   set_time_limit(120s)
   for code in 0..=0x10ffff {
@@ -51,10 +61,7 @@ test "any letter or number can be banned, and is caught in either case" {
     word = BannedWord.of("{c}") else continue
     ban = Ban([word])
     expect ban.forbids("a {c}.") and ban.forbids(unicode.nfd(word))
-    expect ban.forbids(unicode.lower(word))
-
-    // The dotless ı has the same capital as i.
-    expect ban.forbids(unicode.upper(word)) == (c != 'ı')
+    expect ban.forbids(unicode.lower(word)) and ban.forbids(unicode.upper(word))
   }
 }
 
@@ -104,5 +111,19 @@ test "a word is caught just if it has the banned letters, however they're typed"
     expect is_caught(word, "Por {typed}.")
     expect is_caught(word, "Por {with_invisibles(edit rng, typed)}.")
     expect is_caught(word, "Por {typed_somehow(edit rng, other)}.") == (other == banned)
+  }
+}
+
+// How texts were folded before invisible characters and the Turkish i's were allowed for.
+fn folded_by_default(text: Str) -> Text { unicode.nfc(unicode.fold_full(unicode.nfc(text))) }
+
+test "any word of a text, as Unicode's default folding finds it, is caught" (seed: u64) {
+  var rng = random.new(seed)
+  pieces = "iIİıaßᾳﬁ1 .\u{301}\u{307}\u{323}\u{345}\u{20e3}\u{ad}\u{fe0f}\u{3164}".char_list()
+  for _ in 0..200 {
+    text = List.filled_by(6, _ => "{pieces[rng.below(pieces.size)]}").join("")
+    for word in words_in(folded_by_default(text)) {
+      expect is_caught(BannedWord.of(word) else continue, text)
+    }
   }
 }

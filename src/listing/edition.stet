@@ -14,7 +14,7 @@ import ./words { Code, Language }
 // Add one to this whenever the same facts and portal may get another edition than before, or other
 // gaps. The server then reissues every edition as it starts, so that the portals hear of it.
 // version.tests fails if you forget.
-pub const version = 2
+pub const version = 3
 
 // Only this module can build or edit one, so every edition that's sent comes from `edition_for`. A
 // field is none if there's nothing truthful to put in it.

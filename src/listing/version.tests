@@ -16,14 +16,16 @@ import ./words { Code, Language, Sentence, Title, Word }
 // What each version makes of the cases below. Only ever add to this, and never edit a line: a new
 // fingerprint needs a new version. That goes for new cases too, since a needless reissue is
 // harmless.
-const fingerprints: List<(Int, u64)> = [(2, 12858140176569768159)]
+const fingerprints: List<(Int, u64)> = [(2, 12858140176569768159), (3, 4258323387843575647)]
 
-// The same for the cases once they have languages. Those needed no new version, since no portal
-// that was saved before them lists any.
-const translated_fingerprints: List<(Int, u64)> = [(2, 785076269840081436)]
+// The same for the cases once they have languages.
+const translated_fingerprints: List<(Int, u64)> = [
+  (2, 785076269840081436),
+  (3, 1660958548161678336),
+]
 
-// And once their portals ban words, which no saved portal did either.
-const banned_fingerprints: List<(Int, u64)> = [(2, 5605432252042041593)]
+// And once their portals ban words.
+const banned_fingerprints: List<(Int, u64)> = [(2, 5605432252042041593), (3, 179679593311227641)]
 
 test "raise edition.version whenever editions or their gaps change" {
   expect_is_latest(fingerprint(has_languages: false), fingerprints, "fingerprints")
@@ -78,7 +80,7 @@ fn fingerprint(has_languages: Bool, has_bans: Bool = false) -> u64 {
 const languages: List<Language> = ["es", "de", "en", "fr"]
 
 // `some_text` often makes these, in another case or with the accent apart.
-const bannable: List<BannedWord> = ["X", "xa", "xb", "xÑ", "x海", "xe", "xé", "1", "a"]
+const bannable: List<BannedWord> = ["X", "xa", "xb", "xÑ", "x海", "xe", "xé", "xı", "1", "a"]
 
 fn translate(edit villa: Facts, edit rng: Rng, size: Int) {
   if rng.chance(0.1) { return }
@@ -127,9 +129,10 @@ fn some_portal(edit rng: Rng, size: Int) -> Profile {
   }
 }
 
-// It has letters of both cases and of several sizes in UTF-8, a space and a combining accent.
+// It has letters of both cases and of several sizes in UTF-8, a space, a combining accent and an
+// invisible character.
 fn some_text(edit rng: Rng, size: Int) -> Text {
-  pieces = ["a", "B", "ñ", "海", "🌊", "e\u{301}", " 1"]
+  pieces = ["a", "B", "ñ", "海", "🌊", "e\u{301}", " 1", "İ", "\u{ad}"]
   "x" + List.filled_by(rng.below(size), _ => pieces[rng.below(pieces.size)]).join("")
 }
 

@@ -1,0 +1,40 @@
+#!/usr/bin/env python3
+"""Starts the built server on data in which a soft hyphen had got a word past a ban.
+
+The build of commit c415e8d wrote before_revisions.zip. The portal "sol" bans "whatsapp", and has
+three villas. The first has the titles "Casa Whats\u00adApp" and "Casa Azul", the second only
+"Villa Whats\u00adApp", and the third only "Casa Sol".
+"""
+import zipfile
+from pathlib import Path
+
+from client import call, issue_key, log_in, start
+
+REST = {"town": "Jávea", "description": "", "sleeps": 0, "beds": [], "features": []}
+SEEN = 3  # the last sequence number that the old build gave
+
+
+def check_news():
+    editions = call(sol, "GET", f"/feeds/editions?after={SEEN}")["items"]
+    assert [(item["sequence"], item["villa_id"], item["edition"]) for item in editions] == [
+        (4, retitled, REST | {"title": "Casa Azul"}),
+        (6, untouched, REST | {"title": "Casa Sol"}),
+    ], editions
+    [notice] = call(sol, "GET", f"/feeds/removals?after={SEEN}")["items"]
+    assert (notice["sequence"], notice["villa_id"]) == (5, removed), notice
+
+
+zipfile.ZipFile(Path(__file__).with_name("before_revisions.zip")).extractall()
+server = start()
+try:
+    marta = log_in("marta")
+    sol = issue_key(marta, "sol")
+    retitled, removed, untouched = [villa["id"] for villa in call(marta, "GET", "/villas")["items"]]
+    check_news()
+
+    server.kill()
+    server.wait()
+    server = start()
+    check_news()
+finally:
+    server.kill()
