@@ -1,8 +1,7 @@
 # Notes
 
 ## Open questions about the spec
-- **Is it right that a banned word in a notice keeps the villa off that portal?** The ticket leaves out any text that has one, but rules 2 and 13 never let a notice be left out. So `notices` is missing as `banned`, and the villa needs another of the portal's languages, or a reworded notice.
-- **Should a banned word be allowed combining marks?** They aren't Unicode letters or numbers, so such a word gets 400. That rules out most Hindi words, whose vowel signs are marks.
+None.
 
 ## Rules that must always hold
 1. A feature or a bed is never advertised as something narrower than it is. A pool never becomes a private pool.

@@ -139,7 +139,7 @@ Data from before there were languages opens as it is. The earlier build refuses 
 
 ## Banned words
 
-A portal may list up to 50 `banned_words`, each of 1 to 40 Unicode letters or numbers, as in `"banned_words": ["whatsapp", "efectivo"]`. Anything else gets 400, with a `field` such as `banned_words[1]`.
+A portal may list up to 50 `banned_words`, each of 1 to 40 Unicode letters or numbers, as in `"banned_words": ["whatsapp", "efectivo"]`. A letter or number may have visible combining marks after it, as in "नकदी", and those count toward the 40. Anything else gets 400, with a `field` such as `banned_words[1]`.
 
 A word is a whole, unbroken run of letters and numbers. Case is ignored, but accents count. So "bar" is found in "Snack-BAR", but not in "barbacoa" or "bár". The letters i, I, İ and ı count as one, so "nakit" is found in "NAKİT".
 

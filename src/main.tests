@@ -1310,6 +1310,23 @@ test "an invisible character or a Turkish capital doesn't get a word past a ban"
   })
 }
 
+test "a banned word may have combining marks, and is shown as it was sent" with scenarios {
+  with_server(() => {
+    people = agency()
+    for word in ["\u{301}a", "a\u{fe0f}"] {
+      refusal = people.marta.put("/portals/sol", banning([word]))
+      expect refusal.status() == 400 and refusal.text_at("field") == "banned_words[0]"
+    }
+
+    banned: List<Text> = ["नकदी", "depo\u{301}sito"]
+    defined = people.marta.put("/portals/sol", banning(banned))
+    expect defined.status() == 201
+      and defined.json_at("profile.banned_words") == json.encode(banned)
+    expect not is_kept(people, "केवल नकदी।") and not is_kept(people, "Con depósito.")
+    expect is_kept(people, "केवल नकद।") and is_kept(people, "Con deposito.")
+  })
+}
+
 test "a portal bans up to 50 words, of 1 to 40 letters or numbers" with scenarios {
   with_server(() => {
     Censors { people: Agency { marta, .. }, sol, .. } = censors()

@@ -3,8 +3,10 @@ import unicode
 import ./words { is_letter_or_number }
 
 pub type BannedWord = Text
-  where 1 <= it.char_count() <= 40 and it.chars.all(c => is_letter_or_number(c)),
-    "must be 1 to 40 letters or numbers"
+  where 1 <= it.char_count() <= 40
+      and is_letter_or_number(it.char_list()[0])
+      and it.chars.all(c => is_letter_or_number(c) or is_accent(c)),
+    "must be 1 to 40 letters, numbers or visible combining marks after them"
 
 pub type BannedWords = List<BannedWord> where it.size <= 50, "can have up to 50 words"
 

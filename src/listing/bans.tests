@@ -4,8 +4,14 @@ fn is_caught(word: BannedWord, text: Str) -> Bool { Ban(["other", word]).forbids
 
 test "a banned word is 1 to 40 letters or numbers" {
   expect BannedWord.of(each("a", "24h", "½", "现金", "ñ".repeat(40))) is not none
-  expect BannedWord.of(each("", "en efectivo", "e-mail", "a_b", "€", "e\u{301}", "a".repeat(41)))
-    is none
+  expect BannedWord.of(each("", "en efectivo", "e-mail", "a_b", "€", "a".repeat(41))) is none
+}
+
+test "a banned word may have visible marks after a letter or number, which count toward its 40" {
+  expect BannedWord.of(each("नकदी", "1\u{20e3}", "e\u{323}\u{302}", "e\u{301}".repeat(20)))
+    is not none
+  expect BannedWord.of(each("\u{301}", "\u{301}a", "a\u{fe0f}", "a\u{34f}b", "a\u{ad}b")) is none
+  expect BannedWord.of("e\u{301}".repeat(20) + "e") is none
 }
 
 test "only a whole word is caught" {
@@ -106,7 +112,7 @@ test "a word is caught just if it has the banned letters, however they're typed"
   var rng = random.new(seed)
   for _ in 0..200 {
     (banned, other) = (some_letters(edit rng), some_letters(edit rng))
-    word = BannedWord(banned.map(ways => ways[0]).join(""))
+    word = BannedWord(typed_somehow(edit rng, banned))
     typed = typed_somehow(edit rng, banned)
     expect is_caught(word, "Por {typed}.")
     expect is_caught(word, "Por {with_invisibles(edit rng, typed)}.")
