@@ -1377,6 +1377,51 @@ test "a notice that races with a ban on one of its words stops the ban, or comes
   })
 }
 
+// ## Revisions of a portal
+
+// Sends a definition in place of that revision.
+fn define_over(manager: TestClient, portal: Str, revision: Int, profile: Profile) -> Reply {
+  manager.put("/portals/{portal}?revision={revision}", json.encode(profile))
+}
+
+fn is_stale(reply: Reply) -> Bool {
+  reply.status() == 409 and reply.text_at("error") == "stale_revision"
+}
+
+test "a manager can't undo a ban that she hasn't seen" with scenarios {
+  with_server(() => {
+    Agency { marta, ana, olga, villa } = agency()
+    (mona, _) = add_person(marta, "mona", "manager")
+    created = marta.put("/portals/sol", json.encode(plain))
+    draft = Facts { titles: ["Casa WhatsApp", "Casa Azul"], town: "Jávea" }
+    expect revise(ana, villa, 1, draft).status() == 200 and confirm(olga, villa, 2).status() == 200
+    expect release(ana, villa, "sol").status() == 204
+    sol = as_portal(marta, "sol")
+
+    ban = Profile { ..plain, banned_words: ["whatsapp"] }
+    banned = define_over(marta, "sol", 1, ban)
+    expect sol.get("/feeds/editions?after=1").text_at("items.0.edition.title") == "Casa Azul"
+
+    (wider, cramped) = (Profile { ..plain, title_limit: 60 }, Profile { ..plain, title_limit: 5 })
+    for revision in [1, 3] { expect is_stale(define_over(mona, "sol", revision, wider)) }
+    expect is_stale(mona.put("/portals/sol", json.encode(wider)))
+    expect define_over(mona, "sol", -1, wider).status() == 400
+    expect is_stale(define_over(mona, "sol", 1, cramped))
+    expect define_over(mona, "sol", 2, cramped).text_at("error") == "would_remove"
+    repeated = define_over(marta, "sol", 1, ban)
+    expect news(sol, after: 2) == ([], [])
+
+    merged = define_over(mona, "sol", 2, Profile { ..ban, title_limit: 60 })
+    expect [created, banned, repeated, merged].map(it => (it.status(), it.int_at("revision")))
+      == [(201, 1), (200, 2), (200, 2), (200, 3)]
+
+    kill()
+    start([])
+    expect ana.get("/portals").int_at("items.0.revision") == 3
+    expect ana.get("/portals/sol").int_at("revision") == 3
+  })
+}
+
 // ## A model of the feeds
 
 type Site = sol | mar                // the two portals
