@@ -98,6 +98,11 @@ pub fn State.withdraw(edit self, portal: Str, villa: Str, now: Moment) {
   if @is_released(portal, villa) { @announce(portal, villa, :withdrawn, now) }
 }
 
+// It's 0 if there's no such portal, and 1 for one that was saved before portals had revisions.
+pub fn State.revision_of(self, portal: Str) -> Int {
+  if @portals.has(portal) { @revisions.get(portal) else 1 } else { 0 }
+}
+
 // How many released editions a manager lets a portal's new definition take down.
 pub type Allowance = Int where it >= 0
 

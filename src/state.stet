@@ -31,6 +31,7 @@ pub data Confirmation is Json { revision: Int, confirmed_at: Moment, facts: Fact
 pub type State {
   pub inviters: store.Table<Text, Text> = store.Table(),  // who last invited each member
   pub readonly portals: store.Table<Text, Profile> = store.Table(),
+  revisions: store.Table<Text, Int> = store.Table(),  // of each portal's definition
   pub villas: store.Table<Text, Villa, store.InMemory, VillaIndexes> = store.Table(),
   pub readonly confirmations: store.Table<Text, Confirmation> = store.Table(),  // by villa
   // by portal and villa
@@ -50,7 +51,16 @@ pub State is saved_state.Stored {
 
   fn rules(before: State, after: State, edit tx: Tx) {
     // A new table won't compile until it's listed here.
-    State { inviters, portals, villas, confirmations, listings, last_sequences, versions } = after
+    State {
+      inviters,
+      portals,
+      revisions,
+      villas,
+      confirmations,
+      listings,
+      last_sequences,
+      versions,
+    } = after
 
     is_honest = inviters.all_changes(before.inviters, (_, _, inviter) => inviter == tx.user_id)
     tx.guard_rule("an invitation is recorded under whoever gave it", is_honest)
@@ -172,6 +182,19 @@ pub State is saved_state.Stored {
     )
     proved require kept_in_order
 
+    // So whoever names a portal's current revision has seen its current definition.
+    are_counted = portals.all_changes(
+      before.portals,
+      (portal, _, _) => is_counted(before, after, portal),
+    )
+      and revisions.all_changes(
+        before.revisions,
+        (portal, _, _) => is_counted(before, after, portal),
+      )
+
+    kept_counted = tx.keeps_rule("a portal's revision counts its definitions", are_counted)
+    proved require kept_counted
+
     tx.guard_rule(
       "there are at most 100 portals",
       portals.size() <= max_portals,
@@ -189,6 +212,11 @@ pub State is saved_state.Stored {
       proved require if before.is_valid() { tells_of_every_change(before, after) }
     }
   }
+}
+
+fn is_counted(before: State, after: State, portal: Str) -> Bool {
+  is_same = after.portals.get(portal) == before.portals.get(portal)
+  after.revision_of(portal) == before.revision_of(portal) + (if is_same { 0 } else { 1 })
 }
 
 fn is_down_or_reissued(before: State, after: State, portal: Str, villa: Str) -> Bool {

@@ -39,6 +39,20 @@ test "only a manager defines a portal" {
     == "only a manager defines a portal"
 }
 
+test "a portal's revision counts its definitions" {
+  (is_changed, revision) = (each(false, true), each(0..4))
+  broken = broken_rule(agency(), "marta", :manager, state => {
+    if is_changed { state.portals.put("sol", rich_portal()) }
+    if revision != 1 { state.revisions.put("sol", revision) }
+  })
+
+  if revision == (if is_changed { 2 } else { 1 }) {
+    expect broken is none
+  } else {
+    expect broken == "a portal's revision counts its definitions"
+  }
+}
+
 test "a beach code stands for one distance" {
   bands = [50, 5_000].map(up_to_metres => beach.Band { code: "FRONT", up_to_metres })
   profile = Profile { ..plain_portal(), beach: :bands(beach.Bands { bands }) }
