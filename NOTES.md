@@ -20,6 +20,7 @@ None.
 14. A draft's translation is of one of that draft's own titles, sentences or notices, and obeys every rule for that text.
 15. No portal gets a title or a description with a word that it bans.
 16. Nobody is made a manager through a token alone.
+17. A portal's definition is only changed by a request that names its current revision.
 
 ## Other rules
 - A manager says what a portal's code means, in the agency's words. If they define `PRIVATE_POOL` as just a pool, the service can't tell.
@@ -46,7 +47,7 @@ None.
 - A code that has several meanings states only what they all do. So a sauna that's listed as WELLNESS, which also covers hot tubs, is reported as a loss. And if LUXURY means a private pool or a sauna, a private pool is listed as POOL too.
 - A draft that was saved with illegible text can still be confirmed and released as it is.
 - Lengths are in Unicode code points. Sentences are joined by one space, and each has to end with one of . ! ? … 。 ！ ？ ؟ ।, directly before any closing quote or bracket.
-- A portal can't have two feature categories that mean the same, but one code may have several meanings. Its bed categories can't repeat a code or a meaning, and its bands can't give one code to two distances. A definition that was saved with such bands stands until it's replaced.
+- A portal can't have two feature categories that mean the same, but one code may have several meanings. Its bed categories can't repeat a code or a meaning, and its bands can't give one code to two distances. A definition that was saved with such bands, or an illegible code, stands until it's replaced, but gets 400 if it's sent again.
 - A draft has up to 10 titles, 100 beds, 100 features, 200 sentences and 200 notices. A portal has up to 300 feature categories and 20 bands.
 - Repeating a release, a withdrawal, a confirmation or a portal's definition adds nothing to the feeds.
 - A build that derives editions differently reissues them all when it first starts.

@@ -71,8 +71,8 @@ The portal gets this edition. The preview also lists what was lost, such as that
 | `POST /people` | manager | `name`, and `role`: `owner`, `agent` or `manager`. Returns a `code` to hand over. Inviting a manager also needs your own `password`: without it the reply is 400, and a wrong one gets 403 `bad_password` |
 | `POST /people/:id/invitation` | manager | A new code, for an owner or agent who is locked out |
 | `DELETE /people/:id` | manager | Dismisses them, and takes an owner's villas off every portal |
-| `GET /portals`, `GET /portals/:portal` | staff | |
-| `PUT /portals/:portal` | manager | The portal's definition, and `?remove_up_to=`. Its id has lower-case letters, digits and hyphens |
+| `GET /portals`, `GET /portals/:portal` | staff | Each has its `id`, its `revision`, and its definition as `profile` |
+| `PUT /portals/:portal` | manager | The portal's definition, with `?revision=` and `?remove_up_to=`. Its id has lower-case letters, digits and hyphens |
 | `GET`, `POST /portals/:portal/keys` | manager | `label`, and the manager's `password`. The `key` is shown once |
 | `DELETE /portals/:portal/keys/:id` | manager | |
 | `GET /villas`, `GET /villas/:id` | staff, its owner | The draft, the confirmed facts and the status on each portal |
@@ -159,6 +159,10 @@ Data from before there were bans opens as it is. Here too the earlier build refu
 
 ## Redefining a portal
 
+A portal's `revision` is 1 when it's new, or if it was saved before there were revisions, and each definition that changes it adds one. Send the one that you're replacing as `?revision=N`. It's 0 unless you send it, which is right only for a new portal. If it isn't the current one, the reply is 409 `stale_revision` and nothing changes, so read the portal again and make your change to that. This comes after any 400, and before `would_remove`. Sending the very definition that already stands is 200 and changes nothing, whatever revision it names.
+
+The build from before revisions refuses this one's data, so take a backup if you may go back.
+
 A released edition that the new definition leaves incomplete comes down. `?remove_up_to=N` says how many may, and it's 0 unless you send it. If more would, the reply is 409 `would_remove` and nothing changes. Its `villas` has every villa that would come down, each with its `villa_id` and the `missing` that its preview would then give.
 
 An accepted definition's reply has `removed`, the ids of those that came down. Both lists are in order of id. Putting the old definition back releases nothing again, so keep that list.
@@ -217,6 +221,7 @@ Proved for every route, and also checked at every change:
 
 - Only the account of a villa's owner confirms it, and what's confirmed is the draft as it then stands. That this is the revision that the owner read is only tested. A manager can take that account over, as NOTES.md says.
 - An edition is only released, or reissued, if it's confirmed and nothing is missing.
+- A portal's revision goes up by one when its definition changes, and at no other time.
 - No new definition of a portal gives one code to two distances from the beach. So under one, a villa never gets the code of a band that it's beyond.
 - No new draft or definition is saved unless it passes the check for control characters, and for text with no letter or number. That check itself is only tested, on every Unicode character and in every text field.
 - In a saved draft, each translation is of one of its own texts, and no text has two entries. A title's translation has the form of a title, and a sentence's or a notice's that of a sentence. The rules on which languages a draft may have, and that a good draft is accepted, are only tested.
@@ -229,7 +234,7 @@ The next two are proved to hold on a new server, and to stay true through every 
 
 Proved of the functions that the routes call: a release is made if the edition is confirmed and complete, and a withdrawal takes it down. Confirming, retracting and redefining a portal take down just the editions that no longer qualify.
 
-Also proved of the function that redefines a portal: it names just the editions that it takes down, and they're no more than it was allowed. When it refuses, it changes nothing, and each villa that it names is released and would lack what it says. It's only tested that a definition within its allowance is accepted, that a refusal names every such villa once, and that both lists are in order.
+Also proved of the function that redefines a portal: it changes nothing unless it's given the current revision, and refuses as stale just a different definition under another one. It names just the editions that it takes down, and they're no more than it was allowed. When it refuses, it changes nothing, and each villa that it names is released and would lack what it says. It's only tested that a definition within its allowance is accepted, that a refusal names every such villa once, and that both lists are in order.
 
 Proved for every route: nobody is dismissed without a call to the function that retracts their confirmations. That function is proved to take all of their villas off every portal, to tell each portal, and to leave everyone else's up. It's only tested that the retractions are saved along with the dismissal, and that a dismissed owner can't then confirm.
 

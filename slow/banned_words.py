@@ -56,10 +56,11 @@ def fill_and_use(facts):
     timed(marta, "GET", f"/villas/{villa}/editions/p0")
 
     # Every villa on one portal.
-    assert timed(marta, "PUT", "/portals/p0", profile(BANNED[::-1]))["removed"] == []
+    assert timed(marta, "PUT", "/portals/p0?revision=1", profile(BANNED[::-1]))["removed"] == []
     items = timed(portal, "GET", "/feeds/editions?limit=100")["items"]
     assert [item["edition"]["title"] for item in items] == ["Casa"] * 100
-    refusal = timed(marta, "PUT", "/portals/p0", profile(BANNED[1:] + ["casa"]), status=409)
+    stricter = profile(BANNED[1:] + ["casa"])
+    refusal = timed(marta, "PUT", "/portals/p0?revision=2", stricter, status=409)
     assert len(refusal["villas"]) == VILLAS
 
 

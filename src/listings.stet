@@ -108,16 +108,24 @@ pub type Allowance = Int where it >= 0
 
 pub data Shortfall is Json { villa_id: Text, missing: List<gaps.Gap> }
 pub data WouldRemove { villas: List<Shortfall> }
+pub data StaleRevision { current: Int }
 
-// Returns the villas that came down, in order of id. If there would be more than `remove_up_to`, it
-// fails with WouldRemove.
+// `revision` is the one that the definition replaces. Returns the villas that came down, in order
+// of id. If there would be more than `remove_up_to`, it fails with WouldRemove.
 pub fn State.define_portal(
   edit self,
   portal: Str,
   take profile: Profile,
+  revision: Int,
   remove_up_to: Allowance,
   now: Moment,
 ) -> List<Text> {
+  claim revision == (old self).revision_of(portal) or identical(self, old self)
+  claim (fails StaleRevision { .. })
+    == (revision != (old self).revision_of(portal)
+      and (old self).portals.row(portal) != old profile)
+  claim if (old self).portals.row(portal) == old profile { succeeds and identical(self, old self) }
+
   claim if fails WouldRemove { villas } {
     identical(self, old self) and villas.size > remove_up_to and every short in villas {
       @is_released(portal, short.villa_id)
@@ -136,10 +144,13 @@ pub fn State.define_portal(
   claim if (old self).is_valid() { keeps_up_what_qualifies(old self, self) }
 
   if @portals.get(portal) == profile { return [] }
+  current = @revision_of(portal)
+  if revision != current { fail StaleRevision { current } }
 
   // Trying it on a copy saves checking every villa twice, which can take seconds.
   var defined = copy self
   defined.portals.put(portal, profile)
+  defined.revisions.put(portal, current + 1)
   defined.reissue_portal(portal, now)
 
   // No other portal's definition has changed.

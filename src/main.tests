@@ -223,6 +223,12 @@ test "a new password ends the old sessions" with scenarios {
 
 // ## Portals
 
+// Reads the portal's revision, and sends a definition in its place.
+fn redefine(manager: TestClient, portal: Str, profile: Str) -> Reply {
+  revision = manager.get("/portals/{portal}").int_at("revision")
+  manager.put("/portals/{portal}?revision={revision}", profile)
+}
+
 test "only a manager defines a portal, and it survives a crash" with scenarios {
   with_server(() => {
     marta = log_in("marta")
@@ -559,7 +565,7 @@ test "a tighter limit or a retraction takes an edition down" with scenarios {
   with_server(() => {
     Agency { marta, olga, villa, .. } = agency_with_releases()
     tighter = `{"title_limit":50,"description_limit":22}`
-    expect marta.put("/portals/sol?remove_up_to=1", tighter).status() == 200
+    expect marta.put("/portals/sol?revision=1&remove_up_to=1", tighter).status() == 200
     expect statuses_of(olga, villa) == ["released", "incomplete"]
     expect olga.delete("/villas/{villa}/confirmation").status() == 204
     expect statuses_of(olga, villa) == ["unconfirmed", "incomplete"]
@@ -761,8 +767,8 @@ test "a definition that would take down more than was allowed is refused, and sa
     with scenarios {
   with_server(() => {
     Coast { marta, azul, mirador, sol, .. } = coast()
-    for query in ["", "?remove_up_to=0", "?remove_up_to=1"] {
-      refusal = marta.put("/portals/sol{query}", demanding)
+    for query in ["", "&remove_up_to=0", "&remove_up_to=1"] {
+      refusal = marta.put("/portals/sol?revision=1{query}", demanding)
       expect refusal.status() == 409 and refusal.text_at("error") == "would_remove"
       expect refusal.int_at("villas.size") == 2
       expect refusal.text_at("villas.0.villa_id") == azul
@@ -772,7 +778,7 @@ test "a definition that would take down more than was allowed is refused, and sa
     }
 
     for most in ["-1", "all", "2.5"] {
-      expect marta.put("/portals/sol?remove_up_to={most}", demanding).status() == 400
+      expect marta.put("/portals/sol?revision=1&remove_up_to={most}", demanding).status() == 400
     }
 
     expect marta.get("/portals/sol").int_at("profile.title_limit") == 30
@@ -784,12 +790,12 @@ test "an accepted definition says what it took down, and undoing it brings nothi
     with scenarios {
   with_server(() => {
     Coast { marta, azul, mirador, casa, sol, mar, .. } = coast()
-    accepted = marta.put("/portals/sol?remove_up_to=2", demanding)
+    accepted = marta.put("/portals/sol?revision=1&remove_up_to=2", demanding)
     expect accepted.status() == 200 and accepted.int_at("profile.title_limit") == 10
     expect accepted.json_at("removed") == json.encode([azul, mirador])
     expect news(sol, after: 3) == ([casa], [azul, mirador]) and news(mar, after: 3) == ([], [])
 
-    undone = marta.put("/portals/sol", roomy)
+    undone = redefine(marta, "sol", roomy)
     expect undone.status() == 200 and undone.json_at("removed") == "[]"
     expect news(sol) == ([casa], [azul, mirador])
     expect marta.put("/portals/new", demanding).json_at("removed") == "[]"
@@ -803,7 +809,7 @@ test "a release that races with a definition is never taken down unasked" with s
     statuses = simulate(only: [], () => {
       tasks.map_index(2, i => {
         if i == 0 { return release(ana, azul, "sol").status() }
-        marta.put("/portals/sol?remove_up_to=1", demanding).status()
+        marta.put("/portals/sol?revision=1&remove_up_to=1", demanding).status()
       })
     })
 
@@ -816,8 +822,8 @@ test "dismissing an owner takes their villas down, until they confirm and staff 
     with scenarios {
   with_server(() => {
     Coast { marta, ana, olga_id, azul, mirador, casa, sol, mar, .. } = coast()
-    expect marta.put("/portals/sol?remove_up_to=2", demanding).status() == 200
-    expect marta.put("/portals/sol", roomy).status() == 200
+    expect marta.put("/portals/sol?revision=1&remove_up_to=2", demanding).status() == 200
+    expect redefine(marta, "sol", roomy).status() == 200
     sol_seen = sol.get("/feeds/editions").int_at("next")
 
     // Dismissing her again adds nothing, and nor does a restart.
@@ -1044,10 +1050,10 @@ test "a gap in another field doesn't change the edition's language" with scenari
 test "an edition that changes language under a new definition isn't a removal" with scenarios {
   with_server(() => {
     Abroad { people: Agency { marta, ana, villa, .. }, nord, haus, .. } = abroad()
-    expect marta.put("/portals/nord", portal_in(["de", "en"], 50)).status() == 200
+    expect redefine(marta, "nord", portal_in(["de", "en"], 50)).status() == 200
     expect edition_after(nord, 1) == worded("de", "Blaues Haus", in_german)
 
-    tighter = marta.put("/portals/nord", portal_in(["de", "en"], 49))
+    tighter = redefine(marta, "nord", portal_in(["de", "en"], 49))
     expect tighter.status() == 200 and tighter.json_at("removed") == "[]"
     expect edition_after(nord, 2)
       == worded("en", "Blue House", "House with sea views. Unfenced pool.")
@@ -1058,12 +1064,12 @@ test "an edition that changes language under a new definition isn't a removal" w
         + `},{"about":"title","untranslated":"Casa Azul con vistas"},`
         + "{last_two_dropped}]"
 
-    refusal = marta.put("/portals/haus", portal_in(["de"], 49))
+    refusal = redefine(marta, "haus", portal_in(["de"], 49))
     expect refusal.status() == 409 and refusal.text_at("error") == "would_remove"
     expect refusal.json_at("villas.0.missing") == description_too_long
     expect news(haus, after: 1) == ([], [])
 
-    expect marta.put("/portals/nord", portal_in(["de", "en"])).status() == 200
+    expect redefine(marta, "nord", portal_in(["de", "en"])).status() == 200
     expect edition_after(nord, 3) == worded("de", "Blaues Haus", in_german)
   })
 }
@@ -1126,7 +1132,7 @@ test "a new notice that races with a change of languages is never left out" with
     statuses = simulate(only: [], () => {
       tasks.map_index(2, i => {
         if i == 0 { return confirm(olga, villa, 3).status() }
-        marta.put("/portals/nord", portal_in(["de"])).status()
+        marta.put("/portals/nord?revision=1", portal_in(["de"])).status()
       })
     })
 
@@ -1204,7 +1210,7 @@ test "text with a banned word is left out on that portal alone, until the ban is
   with_server(() => {
     Censors { people: Agency { marta, ana, villa, .. }, sol, nord } = censors()
     expect edition_after(sol, 0) == worded(none, by_whatsapp, with_cash)
-    expect_removes_nothing(marta.put("/portals/sol", banning(["whatsapp", "efectivo"])))
+    expect_removes_nothing(redefine(marta, "sol", banning(["whatsapp", "efectivo"])))
     for _ in 0..2 {
       expect edition_after(sol, 1)
         == worded(none, "Casa Azul", "Casa con vistas al mar. Piscina sin vallar.")
@@ -1215,9 +1221,7 @@ test "text with a banned word is left out on that portal alone, until the ban is
       start([])
     }
 
-    expect_removes_nothing(marta.put("/portals/sol", banning([
-      "bar", "vista", "descuénto", "Jávea",
-    ])))
+    expect_removes_nothing(redefine(marta, "sol", banning(["bar", "vista", "descuénto", "Jávea"])))
     expect edition_after(sol, 2) == worded(none, by_whatsapp, with_cash)
     preview = ana.get("/villas/{villa}/editions/sol")
     expect preview.json_at("lost") == "[]" and preview.json_at("missing") == "[]"
@@ -1236,14 +1240,14 @@ test "a ban takes a villa down only if the manager allows it" with scenarios {
       (banning(["casa"]), "{title_banned},{description_banned}"),
       (banning(["vallar"]), description_banned + `,{"field":"notices","reason":"banned"}`),
     ] {
-      refusal = marta.put("/portals/sol", profile)
+      refusal = redefine(marta, "sol", profile)
       expect refusal.status() == 409 and refusal.text_at("error") == "would_remove"
       expect refusal.text_at("villas.0.villa_id") == villa
       expect refusal.json_at("villas.0.missing") == "[{missing}]"
     }
 
     expect news(sol, after: 1) == ([], [])
-    expect marta.put("/portals/sol?remove_up_to=1", banning(["casa"])).status() == 200
+    expect marta.put("/portals/sol?revision=1&remove_up_to=1", banning(["casa"])).status() == 200
     expect news(sol) == ([], [villa])
     refusal = release(ana, villa, "sol")
     expect refusal.status() == 409 and refusal.text_at("error") == "incomplete"
@@ -1253,11 +1257,11 @@ test "a ban takes a villa down only if the manager allows it" with scenarios {
 test "a ban is on the text that the portal would get, and may change its language" with scenarios {
   with_server(() => {
     Censors { people: Agency { marta, ana, villa, .. }, nord, .. } = censors()
-    expect_removes_nothing(marta.put("/portals/nord", banning(["casa", "efectivo"], ["de", "en"])))
+    expect_removes_nothing(redefine(marta, "nord", banning(["casa", "efectivo"], ["de", "en"])))
     german = "Mit Meerblick. Rabatt bei Barzahlung. Mit Grill. Pool ohne Zaun."
     expect edition_after(nord, 1) == worded("de", "Blaues Haus", german)
 
-    expect_removes_nothing(marta.put("/portals/nord", banning(["haus", "cash"], ["de", "en"])))
+    expect_removes_nothing(redefine(marta, "nord", banning(["haus", "cash"], ["de", "en"])))
     expect edition_after(nord, 2)
       == worded("en", "Blue House", "House with sea views. Unfenced pool.")
 
@@ -1341,13 +1345,13 @@ test "a portal bans up to 50 words, of 1 to 40 letters or numbers" with scenario
     ]
 
     for (banned, field) in bad {
-      refusal = marta.put("/portals/sol", banning(banned))
+      refusal = redefine(marta, "sol", banning(banned))
       expect refusal.status() == 400 and refusal.text_at("field") == field
     }
 
     expect marta.get("/portals/sol").body == before and news(sol, after: 1) == ([], [])
     for banned in [fifty, ["ñ".repeat(40)], ["Cash", "cash", "cash"]] {
-      expect_removes_nothing(marta.put("/portals/sol", banning(banned)))
+      expect_removes_nothing(redefine(marta, "sol", banning(banned)))
       expect marta.get("/portals/sol").json_at("profile.banned_words") == json.encode(banned)
     }
   })
@@ -1363,7 +1367,7 @@ test "a notice that races with a ban on one of its words stops the ban, or comes
     statuses = simulate(only: [], () => {
       tasks.map_index(2, i => {
         if i == 0 { return confirm(olga, villa, 3).status() }
-        marta.put("/portals/sol", banning(["bizum"])).status()
+        marta.put("/portals/sol?revision=1", banning(["bizum"])).status()
       })
     })
 
@@ -1422,6 +1426,40 @@ test "a manager can't undo a ban that she hasn't seen" with scenarios {
   })
 }
 
+test "a new portal replaces revision 0, and a bad definition gets 400 under any" with scenarios {
+  with_server(() => {
+    marta = log_in("marta")
+    expect is_stale(define_over(marta, "airbnb", 1, plain))
+    expect marta.get("/portals/airbnb").status() == 404
+    for revision in ["-1", "1.5", "latest"] {
+      refusal = marta.put("/portals/airbnb?revision={revision}", plain_portal_json)
+      expect refusal.status() == 400 and refusal.text_at("field") == "revision"
+    }
+
+    illegible = plain_portal_json.replace("PISCINA", "PO\u{2029}OL")
+    expect marta.put("/portals/airbnb?revision=1", illegible).status() == 400
+    expect define_over(marta, "airbnb", 0, plain).status() == 201
+  })
+}
+
+test "when two managers redefine the same revision, only one succeeds" with scenarios {
+  with_server(() => {
+    marta = log_in("marta")
+    (mona, _) = add_person(marta, "mona", "manager")
+    expect define_over(marta, "sol", 0, plain).status() == 201
+    replies = simulate(only: [], () => {
+      tasks.map([(marta, 60), (mona, 70)], ((manager, title_limit)) => {
+        define_over(manager, "sol", 1, Profile { ..plain, title_limit })
+      })
+    })
+
+    saved = marta.get("/portals/sol")
+    expect saved.int_at("revision") == 2
+    expect replies.filter(reply => not is_stale(reply)).map(reply => reply.json_at("profile"))
+      == [saved.json_at("profile")]
+  })
+}
+
 // ## A model of the feeds
 
 type Site = sol | mar                // the two portals
@@ -1444,6 +1482,7 @@ type Step =
   | release(Plot, Site)
   | withdraw(Plot, Site)
   | define(Site, Demands, Allowance)
+  | define_stale(Site, Demands)  // names the revision before the current one
   | dismiss(Owner)
   | invite_again(Owner)
   | collect(Site, Feed, BatchSize)
@@ -1540,6 +1579,7 @@ data ModelVilla {
 data Model {
   villas: List<ModelVilla>,                 // by Plot
   demands: [Demands; 2] = [:lax, :strict],  // by Site
+  revisions: [Int; 2] = [1, 1],             // by Site
   unheard: Set<(Site, Text)> = Set(),       // the villas that have news for each portal
 }
 
@@ -1675,6 +1715,15 @@ fn Trial.take_step(edit self, step: Step) {
       @model.set_up(plot, site, false)
     }
     :define(site, demands, allowance) => @define(site, demands, allowance)
+    :define_stale(site, demands) => {
+      stale = @model.revisions[Int(site)] - 1
+      reply = marta.put("/portals/{site.name}?revision={stale}", profile_of(demands))
+      expect if demands == @model.demands[Int(site)] {
+        reply.status() == 200
+      } else {
+        is_stale(reply)
+      }
+    }
     :dismiss(owner) => {
       expect marta.delete("/people/{@owners[Int(owner)].id}").status() == 204
       @owners[Int(owner)].is_dismissed = true
@@ -1709,6 +1758,7 @@ fn Trial.present_owner(edit self, plot: Plot) -> Account {
 fn Trial.define(edit self, site: Site, demands: Demands, allowance: Allowance) {
   var defined = copy @model
   if replace(edit defined.demands[Int(site)], demands) != demands {
+    defined.revisions[Int(site)] += 1
     for plot in Plot.all { defined.follow(plot, site) }
   }
 
@@ -1717,10 +1767,11 @@ fn Trial.define(edit self, site: Site, demands: Demands, allowance: Allowance) {
     .filter(id => @model.shown(site, id) is not none and defined.shown(site, id) is none)
     .sorted()
 
-  profile = profile_of(demands)
-  reply = @people.marta.put("/portals/{site.name}?remove_up_to={allowance}", profile)
+  query = "revision={@model.revisions[Int(site)]}&remove_up_to={allowance}"
+  reply = @people.marta.put("/portals/{site.name}?{query}", profile_of(demands))
   if removed.size <= allowance {
     expect reply.status() == 200 and reply.json_at("removed") == json.encode(removed)
+    expect reply.int_at("revision") == defined.revisions[Int(site)]
     @model = defined
   } else {
     expect reply.status() == 409 and reply.int_at("villas.size") == removed.size
@@ -1880,7 +1931,7 @@ test "a portal that fetches both feeds at once, while villas move between them, 
           release(ana, javea, "sol")
         }
         3 => olga.delete("/villas/{denia}/confirmation")
-        else => marta.put("/portals/sol", rich_portal_json)
+        else => marta.put("/portals/sol?revision=1", rich_portal_json)
       })
     })
 
@@ -2005,7 +2056,14 @@ test "each route keeps owners apart, and portals too" with scenarios {
 // a panic or gets a 500.
 test "no sequence of requests breaks a rule" (seed: request_search.Seed) with scenarios {
   set_time_limit(5m)
-  request_search.run(with_server, seed, set_up_owner)
+  request_search.run(with_server, seed, name => {
+    customer = set_up_owner(name)
+
+    // A made-up definition seldom names the right revision, so the search needs one to vary.
+    path = "/portals/{name}-portal?revision=1&remove_up_to=1"
+    expect log_in("marta").put(path, rich_portal_json).status() == 200
+    customer
+  })
 }
 
 test "no other owner or portal can tell that a villa has been released" with scenarios {

@@ -11,7 +11,7 @@ import ./access { Agent, KeyIssuer, Manager }
 import ./listing/legibility
 import ./listing/profile { Profile }
 import ./paging { Page, Paging }
-import ./state { Allowance, database, Shortfall, WouldRemove }
+import ./state { Allowance, database, Shortfall, StaleRevision, WouldRemove }
 
 pub fn add_routes(edit router: http.Router<Text>) {
   router.read("GET /portals", list)
@@ -32,22 +32,31 @@ const id_characters = ascii_set("abcdefghijklmnopqrstuvwxyz0123456789-")
 
 type PortalId = Text where 1 <= it.size <= 40 and it.bytes.all(byte => id_characters.has(byte))
 
-data PortalResponse is Json { id: Text, profile: Profile }
+data PortalResponse is Json { id: Text, revision: Int, profile: Profile }
 
 fn list(_: Agent, request: Request, wanted: Paging) -> Page<PortalResponse> {
   database.read(request, state => {
-    page = state.portals.all()
-      .page(wanted.from, wanted.limit, (id, profile) => PortalResponse { id, profile })
+    page = state.portals.all().page(wanted.from, wanted.limit, (id, profile) => PortalResponse {
+      id,
+      revision: state.revision_of(id),
+      profile,
+    })
+
     Page { items: page.items, next: page.next }
   })
 }
 
 fn show(_: Agent, portal: Str) -> PortalResponse {
-  PortalResponse { id: portal, profile: error.found(database.state().portals.get(portal)) }
+  state = database.state()
+  profile = error.found(state.portals.get(portal))
+  PortalResponse { id: portal, revision: state.revision_of(portal), profile }
 }
 
-data Allowed is http.Query { remove_up_to: Allowance = 0 }
-data Defined is Json { id: Text, profile: Profile, removed: List<Text> }
+type Revision = Int where it >= 0
+
+// Which revision the definition may replace, and how many editions it may take down.
+data Allowed is http.Query { revision: Revision = 0, remove_up_to: Allowance = 0 }
+data Defined is Json { id: Text, revision: Int, profile: Profile, removed: List<Text> }
 
 // The usual refusal, with the villas that would come down.
 data Refused is Json { error: Text, message: Text, villas: List<Shortfall> }
@@ -68,13 +77,22 @@ fn define(
       fail error.with_field(error.bad_request("can't have control characters"), field)
     }
 
+    Allowed { revision, remove_up_to } = allowed
     is_new = not state.portals.has(portal)
-    removed = state.define_portal(portal, profile, allowed.remove_up_to, tx.now) catch refusal {
-      return would_remove(refusal)
+    removed = state.define_portal(portal, profile, revision, remove_up_to, tx.now) catch refusal {
+      match refusal {
+        StaleRevision(stale) => fail stale_revision(stale)
+        WouldRemove(excess) => return would_remove(excess)
+      }
     }
 
-    http.json_of(if is_new { 201 } else { 200 }, Defined { id: portal, profile, removed })
+    defined = Defined { id: portal, revision: state.revision_of(portal), profile, removed }
+    http.json_of(if is_new { 201 } else { 200 }, defined)
   })
+}
+
+fn stale_revision(refusal: StaleRevision) -> error.Error {
+  error.conflict("the portal is now at revision {refusal.current}", code: "stale_revision")
 }
 
 fn would_remove(refusal: WouldRemove) -> Response {

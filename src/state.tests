@@ -145,7 +145,7 @@ fn announce_release(edit state: State) { state.announce("sol", "azul", :released
 test "only a confirmed and complete edition is released" {
   var incomplete = agency_with_release()
   cramped = Profile { title_limit: 1, description_limit: 1 }
-  expect incomplete.define_portal("sol", cramped, 1, Moment.epoch()) == ["azul"]
+  expect incomplete.define_portal("sol", cramped, 1, 1, Moment.epoch()) == ["azul"]
   expect broken_by_agent(each(agency(), incomplete), state => announce_release(edit state))
     == "only a confirmed and complete edition is released"
 }

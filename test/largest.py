@@ -76,12 +76,13 @@ try:
     timed(olga, "GET", "/villas?limit=100")
 
     # Every villa on one portal.
-    timed(marta, "PUT", "/portals/p0", profile(99_999))
+    timed(marta, "PUT", "/portals/p0?revision=1", profile(99_999))
     timed(portal, "GET", "/feeds/editions?limit=100")
     assert count_feed(portal, "editions") == VILLAS
     timed(marta, "DELETE", f"/villas/{villa}", status=204)
-    refusal = timed(marta, "PUT", f"/portals/p0?remove_up_to={VILLAS - 2}", profile(1), status=409)
-    accepted = timed(marta, "PUT", f"/portals/p0?remove_up_to={VILLAS - 1}", profile(1))
+    path = "/portals/p0?revision=2"
+    refusal = timed(marta, "PUT", f"{path}&remove_up_to={VILLAS - 2}", profile(1), status=409)
+    accepted = timed(marta, "PUT", f"{path}&remove_up_to={VILLAS - 1}", profile(1))
     assert [item["villa_id"] for item in refusal["villas"]] == accepted["removed"] == sorted(others)
 
     server.kill()

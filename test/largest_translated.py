@@ -59,11 +59,12 @@ def fill_and_use(facts, description_length):
     timed(olga, "GET", "/villas?limit=100")
 
     # Every villa on one portal.
-    timed(marta, "PUT", "/portals/p0", profile(99_999))
+    timed(marta, "PUT", "/portals/p0?revision=1", profile(99_999))
     items = timed(portal, "GET", "/feeds/editions?limit=100")["items"]
     said = [(item["edition"]["language"], len(item["edition"]["description"])) for item in items]
     assert said == [(LISTED[-1], description_length)] * 100, said[0]
-    assert len(timed(marta, "PUT", "/portals/p0", profile(1), status=409)["villas"]) == VILLAS
+    refusal = timed(marta, "PUT", "/portals/p0?revision=2", profile(1), status=409)
+    assert len(refusal["villas"]) == VILLAS
 
 
 # The most translations that a request has room for.

@@ -39,7 +39,7 @@ try:
     [villa] = call(marta, "GET", "/villas")["items"]
     profile = call(marta, "GET", "/portals/sol")["profile"]
     banning = profile | {"banned_words": ["whatsapp", "efectivo"]}
-    assert call(marta, "PUT", "/portals/sol", banning)["removed"] == []
+    assert call(marta, "PUT", "/portals/sol?revision=1", banning)["removed"] == []
 
     def check_ban():
         clean = {"title": "Casa Azul", "description": "Casa con vistas al mar. Piscina sin vallar."}

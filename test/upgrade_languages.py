@@ -33,16 +33,16 @@ try:
 
     # Nothing guesses that the villa's text is Spanish.
     spanish = call(marta, "GET", "/portals/sol")["profile"] | {"languages": ["es"]}
-    refusal = call(marta, "PUT", "/portals/sol", spanish, status=409)
+    refusal = call(marta, "PUT", "/portals/sol?revision=1", spanish, status=409)
     missing = [{"field": field, "reason": "untranslated"} for field in ["title", "description"]]
     assert refusal["error"] == "would_remove"
     assert refusal["villas"] == [{"villa_id": released["villa_id"], "missing": missing}], refusal
 
     draft = call(marta, "GET", path)["draft"] | {"language": "es"}
     call(marta, "PUT", path, {"revision": 1, "draft": draft})
-    call(marta, "PUT", "/portals/sol", spanish, status=409)
+    call(marta, "PUT", "/portals/sol?revision=1", spanish, status=409)
     call(olga, "PUT", f"{path}/confirmation", {"revision": 2})
-    assert call(marta, "PUT", "/portals/sol", spanish)["removed"] == []
+    assert call(marta, "PUT", "/portals/sol?revision=1", spanish)["removed"] == []
     [reissued] = call(sol, "GET", "/feeds/editions?after=3")["items"]
     assert reissued["edition"] == EDITION | {"language": "es"}, reissued
 finally:

@@ -1,5 +1,5 @@
 #!/usr/bin/env python3
-"""Starts the built server on data in which a soft hyphen had got a word past a ban.
+"""Starts the built server on data from when portals had no revision, and a ban could slip.
 
 The build of commit c415e8d wrote before_revisions.zip. The portal "sol" bans "whatsapp", and has
 three villas. The first has the titles "Casa Whats\u00adApp" and "Casa Azul", the second only
@@ -36,5 +36,11 @@ try:
     server.wait()
     server = start()
     check_news()
+
+    saved = call(marta, "GET", "/portals/sol")
+    assert saved["revision"] == 1, saved
+    wider = saved["profile"] | {"title_limit": 60}
+    assert call(marta, "PUT", "/portals/sol", wider, status=409)["error"] == "stale_revision"
+    assert call(marta, "PUT", "/portals/sol?revision=1", wider)["revision"] == 2
 finally:
     server.kill()
