@@ -24,6 +24,9 @@ claim before members.disable(_, dismissed, _, _) inside people.shut_out {
   State.retract_all_of(owner: dismissed) returned _
 }
 
+// Only `write` saves a request's idempotency key, so a dismissal made otherwise could be done twice.
+claim before members.disable(_, _, _, _) inside saved_state.Database.write { true }
+
 // No request makes anyone a manager unless it has its caller's password.
 claim before members.set_role(_, _, role, _, _) inside people.invite {
   role < access.manager_rank or members.confirm_password returned _
