@@ -21,6 +21,7 @@ None.
 15. No portal gets a title or a description with a word that it bans.
 16. Nobody is made a manager through a token alone.
 17. A portal's definition is only changed by a request that names its current revision.
+18. A finished dismissal that's repeated under its idempotency key, while that key lasts, changes nothing.
 
 ## Other rules
 - A manager says what a portal's code means, in the agency's words. If they define `PRIVATE_POOL` as just a pool, the service can't tell.
@@ -52,7 +53,7 @@ None.
 - Repeating a release, a withdrawal, a confirmation or a portal's definition adds nothing to the feeds.
 - A build that derives editions differently reissues them all when it first starts.
 - A villa can still be taken off a portal when the server's memory is full, and an owner can still be dismissed. Other writes get 507.
-- A dismissal that doesn't fit in memory as one step takes the owner's villas down one at a time, in the same request, and dismisses the owner last. A crash partway leaves some villas retracted and the owner not yet dismissed.
+- A dismissal that may not fit in memory as one step takes the owner's villas down one at a time, in the same request, and dismisses the owner last. A crash partway leaves some villas retracted and the owner not yet dismissed.
 - Removal notices are kept for good, and don't say why. A feed position that's beyond the latest news gets 409 `unknown_position`.
 - After a restore from a backup, sequence numbers are used again, so a portal can miss a removal notice unless README.md's manual steps are taken.
 - Managers are trusted. Any of them can invite an owner or an agent again, use the code themselves, and act as that person until they're next invited or dismissed.

@@ -171,6 +171,8 @@ An accepted definition's reply has `removed`, the ids of those that came down. B
 
 Dismissing an owner retracts all of their confirmations, and each portal that had one of their villas gets a removal notice. The drafts stay. Inviting them again restores nothing: they confirm afresh, and staff release afresh. If an owner was dismissed under an earlier build and their villas are still up, dismiss them again.
 
+Send a dismissal with an `Idempotency-Key` header, and send it again under that key if it gets no answer. That finishes one that was cut off partway. A repeat of a finished one gets 204 and changes nothing, for the day that the key lasts.
+
 Dismissing staff takes nothing down. But a manager may have used any code that they gave, and may have kept any key. So after dismissing a manager, go through every page of `GET /people` for those whose `invited_by` is that manager's id:
 
 1. **Dismiss each manager** among them, since a manager can't be invited again, and take all of these steps for them too. Invite any whom you still want under a new name.
@@ -238,6 +240,8 @@ Also proved of the function that redefines a portal: it changes nothing unless i
 
 Proved for every route: nobody is dismissed without a call to the function that retracts their confirmations. That function is proved to take all of their villas off every portal, to tell each portal, and to leave everyone else's up. It's only tested that the retractions are saved along with the dismissal, and that a dismissed owner can't then confirm.
 
+Also proved: every dismissal is made in the kind of write that saves its request's idempotency key. That a repeat then changes nothing is only tested, with memory short and plentiful, and through crashes.
+
 Proved for every route: nobody is given the manager's role unless the password check has passed in that request. It's only tested that the check is of the inviter's own password, and that nobody can get a new code for a manager's account.
 
 Checked at every change, but not proved: only staff draft villas and release editions, only a manager defines portals, and there are at most 2,000 villas and 100 portals.
@@ -270,4 +274,4 @@ Many short translations take more memory than that. With 400 texts in ten langua
 
 Checking for banned words adds to that. With 64 KiB of notices in every villa, redefining a portal that bans 50 words took 4 s for Spanish text, and 23 s for the slowest that we could devise, whose invisible characters have it searched twice. slow/banned_words.py tries it.
 
-Dismissing an owner who had every villa on every portal took 5 s and about 250 MB more, and other writes wait for that too. slow/dismissal.py tries it. If the memory isn't there, the villas come down one at a time before the owner is dismissed, so send the request again if it gets no answer.
+Dismissing an owner who had every villa on every portal took 5 s and about 250 MB more, and other writes wait for that too. slow/dismissal.py tries it. Unless there's 4 KB to spare for each edition, the villas come down one at a time before the owner is dismissed, so send the request again if it gets no answer.

@@ -24,7 +24,7 @@ claim before members.disable(_, dismissed, _, _) inside people.shut_out {
   State.retract_all_of(owner: dismissed) returned _
 }
 
-// Only `write` saves a request's idempotency key, so a dismissal made otherwise could be done twice.
+// Only `write` saves a request's idempotency key, so any other dismissal could be done twice.
 claim before members.disable(_, _, _, _) inside saved_state.Database.write { true }
 
 // No request makes anyone a manager unless it has its caller's password.

@@ -1,6 +1,7 @@
 // These tests run the real server on a simulated network, disk and clock.
 import json
 import random
+import runtime
 import tasks
 import server/access_test { Customer }
 import server/request_search
@@ -1983,6 +1984,67 @@ test "whatever fails, an owner is dismissed just if all of their villas come dow
       expect news(portal).0 == if is_dismissed { [casa] } else { [azul, mirador, casa] }
       expect news(portal).1 == if is_dismissed { [azul, mirador] } else { [] }
     }
+  })
+}
+
+// ## Repeated dismissals
+
+// Olga is invited back, and Casa Azul goes up on "sol" again. Returns her client.
+fn bring_olga_back(coast: Coast) -> TestClient {
+  expect accept(coast.marta.post("/people/{coast.olga_id}/invitation", "")).status() == 204
+  olga = log_in("olga")
+  expect confirm(olga, coast.azul, 1).status() == 200
+  expect release(coast.ana, coast.azul, "sol").status() == 204
+  olga
+}
+
+fn dismiss_olga(coast: Coast, key: Str) -> Reply {
+  coast.marta.with_header("idempotency-key", key).delete("/people/{coast.olga_id}")
+}
+
+test "a finished dismissal isn't done again under its key, however little memory there is"
+    with scenarios {
+  with_server(() => {
+    people = coast()
+    Coast { marta, otto_id, azul, mirador, sol, .. } = people
+    runtime.simulate_memory_shortage(each(false, true))
+    statuses =
+      simulate(only: [], () => tasks.map_index(2, _ => dismiss_olga(people, "dis").status()))
+    expect statuses == [204, 204] and news(sol, after: 3) == ([], [azul, mirador])
+
+    runtime.simulate_memory_shortage(false)
+    olga = bring_olga_back(people)
+    runtime.simulate_memory_shortage(each(false, true))
+    expect dismiss_olga(people, "dis").status() == 204
+    reused = marta.with_header("idempotency-key", "dis").delete("/people/{otto_id}")
+    expect reused.text_at("error") == "key_reused"
+    expect olga.get("/villas/{azul}").int_at("confirmed.revision") == 1
+    expect news(sol, after: 6) == ([], [])
+
+    expect dismiss_olga(people, "new").status() == 204
+    expect olga.get("/villas").status() == 401 and news(sol, after: 6) == ([], [azul])
+  })
+}
+
+test "whatever cuts off a dismissal that goes in parts, sending it again finishes it for good"
+    with scenarios {
+  with_server(() => {
+    people = coast()
+    Coast { azul, mirador, casa, sol, .. } = people
+    olga = log_in("olga")
+    runtime.simulate_memory_shortage(true)
+    reply = simulate(() => dismiss_olga(people, "dis"))
+
+    if olga.get("/villas").status() != 401 {
+      expect reply.end is not :status(204)
+      expect dismiss_olga(people, "dis").status() == 204
+    }
+
+    expect olga.get("/villas").status() == 401 and news(sol) == ([casa], [azul, mirador])
+    runtime.simulate_memory_shortage(false)
+    back = bring_olga_back(people)
+    expect dismiss_olga(people, "dis").status() == 204
+    expect back.get("/villas").status() == 200 and news(sol) == ([casa, azul], [mirador])
   })
 }
 

@@ -1,9 +1,9 @@
 // The routes by which a manager invites and dismisses people. Nobody joins by themselves.
 import error
 import json { Json }
-import tasks
 import server/account { Password }
 import server/auth
+import server/config
 import server/http { Request, Response }
 import server/members { Member }
 import server/password_reset
@@ -95,32 +95,57 @@ fn invite_again(manager: Manager, request: Request, id: Str) -> Response {
 }
 
 fn dismiss(manager: Manager, request: Request, id: Str) -> Response {
-  tasks.isolated(() => {
-    database.write(request, manager, (state, tx) => {
-      shut_out(edit state, edit tx, manager, id)
-      http.empty(204)
-    })
-  }) catch tasks.StopReport { reason, .. } {
-    if reason is not :memory {
-      fail error.outcome_unknown("stopped: {reason}", :other, :app)
-    }
-
-    dismiss_in_parts(manager, id)
-    http.empty(204)
+  // If memory is short, the villas come down first, so that their owner is never dismissed with one
+  // still up. That has to be decided in advance, since a request gets only one try at its write.
+  confirmed = confirmed_villas(database.state(), id)
+  if not config.has_memory_for_growth(bytes_to_retract(database.state(), confirmed)) {
+    if earlier_response(manager, request) is some(response) { return response }
+    retract_one_by_one(manager, confirmed)
   }
+
+  database.write(request, manager, (state, tx) => {
+    shut_out(edit state, edit tx, manager, id)
+    http.empty(204)
+  })
 }
 
-// A change needs about 1 KB for each edition while it runs, which a full server may not have. The
-// owner is shut out last, so that they're never dismissed with a villa still up.
-fn dismiss_in_parts(manager: Manager, id: Str) {
-  for villa in database.state().villas_of(id) {
+data Confirmed { villa: Text, at: Moment }
+
+fn confirmed_villas(state: State, owner: Str) -> List<Confirmed> {
+  state.villas_of(owner).filter_map(villa => {
+    Confirmed { villa, at: try state.confirmations.get(villa)?.confirmed_at }
+  })
+}
+
+// While it runs, a change needs 1 to 2 KB for each villa and edition. This leaves a margin.
+const bytes_per_row = 4_096
+
+fn bytes_to_retract(state: State, confirmed: [Confirmed]) -> Int {
+  portals = state.portals.all().keys()
+  editions = confirmed.sum(it => portals.count(portal => state.is_released(portal, it.villa)))
+  (confirmed.size + editions) * bytes_per_row
+}
+
+// What a finished request under the same idempotency key got. Only a write can look that up, and
+// one that's rolled back and refused doesn't count as the request's try.
+fn earlier_response(manager: Manager, request: Request) -> Response? {
+  response = database.write(request, manager, (_, tx) => {
+    tx.rollback()
+    http.empty(409)
+  })
+
+  if response.is_repeat { response } else { none }
+}
+
+// A twin of this request may finish the dismissal meanwhile, and the owner may then come back. So
+// this only retracts what was confirmed before the key was looked up.
+fn retract_one_by_one(manager: Manager, confirmed: [Confirmed]) {
+  for Confirmed { villa, at } in confirmed {
     database.change(manager, (state, tx) => {
       tx.allow_when_full()
-      state.retract(villa, tx.now)
+      if state.confirmations.get(villa)?.confirmed_at == at { state.retract(villa, tx.now) }
     })
   }
-
-  database.change(manager, (state, tx) => shut_out(edit state, edit tx, manager, id))
 }
 
 // The account is kept, since villas refer to their owners.

@@ -1,6 +1,7 @@
 #!/usr/bin/env python3
 """Repeats a dismissal under its key, after memory was too short to make it in one change."""
 import json
+import shutil
 
 from client import PASSWORD, add_person, call, issue_key, log_in, send, start
 
@@ -85,15 +86,27 @@ class Agency:
         assert self.collect("editions") == self.collect("removals") == []
 
 
-with Agency() as agency:
-    agency.set_up(40)
-    agency.fill_memory()
-    agency.check_dismisses("dis", agency.villas)
+# 600 villas are too many for one change even if nothing else fills the memory.
+for count, is_full in [(40, True), (600, False)]:
+    with Agency() as agency:
+        agency.set_up(count)
+        if is_full:
+            agency.fill_memory()
+        agency.check_dismisses("dis", agency.villas)
 
-    agency.free_memory()
-    agency.invite_back()
-    agency.put_up(agency.villas[:1], PORTALS[:1])
-    agency.check_changes_nothing("dis")
-    agency.restart()
-    agency.check_changes_nothing("dis")
-    agency.check_dismisses("new", agency.villas[:1])
+        if is_full:
+            agency.free_memory()
+        agency.invite_back()
+        agency.put_up(agency.villas[:1], PORTALS[:1])
+        agency.check_changes_nothing("dis")
+        agency.restart()
+        agency.check_changes_nothing("dis")
+        agency.check_dismisses("new", agency.villas[:1])
+
+        # Now it's the repeats that wouldn't fit in one change.
+        agency.invite_back()
+        agency.put_up(agency.villas[:40], PORTALS)
+        agency.fill_memory()
+        for key in ["dis", "new"]:
+            agency.check_changes_nothing(key)
+    shutil.rmtree("data")
