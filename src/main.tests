@@ -247,6 +247,25 @@ test "only a manager defines a portal, and it survives a crash" with scenarios {
   })
 }
 
+test "defining a portal under a bad id says what an id may hold" with scenarios {
+  with_server(() => {
+    marta = log_in("marta")
+    for id in [Text("Airbnb"), "Bad_Id", "a".repeat(41), "j%C3%A1vea", "a%20b", "booking.com"] {
+      for body in [plain_portal_json, `{}`] {
+        refusal = marta.put("/portals/{id}?revision=1", body)
+        expect refusal.status() == 400 and refusal.text_at("field") == "portal"
+        expect refusal.contains("1 to 40 lower-case letters, digits or hyphens")
+      }
+
+      expect anonymous().put("/portals/{id}", plain_portal_json).status() == 401
+      expect marta.get("/portals/{id}").status() == 404
+      expect marta.get("/portals/{id}/keys").status() == 404
+    }
+
+    expect marta.put("/portals/{"a-1b".repeat(10)}", plain_portal_json).status() == 201
+  })
+}
+
 test "a portal can't give one code to two distances from the beach" with scenarios {
   with_server(() => {
     marta = log_in("marta")
