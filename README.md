@@ -72,7 +72,7 @@ The portal gets this edition. The preview also lists what was lost, such as that
 | `POST /people/:id/invitation` | manager | A new code, for an owner or agent who is locked out |
 | `DELETE /people/:id` | manager | Dismisses them, and takes an owner's villas off every portal |
 | `GET /portals`, `GET /portals/:portal` | staff | Each has its `id`, its `revision`, and its definition as `profile` |
-| `PUT /portals/:portal` | manager | The portal's definition, with `?revision=` and `?remove_up_to=`. Its id has lower-case letters, digits and hyphens |
+| `PUT /portals/:portal` | manager | The portal's definition, with `?revision=` and `?remove_up_to=`. Its id is 1 to 40 lower-case letters, digits or hyphens, and any other gets 400 with the `field` `portal` |
 | `GET`, `POST /portals/:portal/keys` | manager | `label`, and the manager's `password`. The `key` is shown once |
 | `DELETE /portals/:portal/keys/:id` | manager | |
 | `GET /villas`, `GET /villas/:id` | staff, its owner | The draft, the confirmed facts and the status on each portal |

@@ -19,7 +19,6 @@ pub fn add_routes(edit router: http.Router<Text>) {
 
   // This checks all of the portal's villas in one change, so that none is ever out of date.
   router.with(http.Options { cpu: 60s, time_limit: 60s }, group => {
-    // allow(mass-assignment): a manager sets every field of a profile.
     group.write("PUT /portals/:portal", define)
   })
 
@@ -64,10 +63,20 @@ data Refused is Json { error: Text, message: Text, villas: List<Shortfall> }
 fn define(
   manager: Manager,
   request: Request,
-  portal: PortalId,
+  portal: Str,
   allowed: Allowed,
-  profile: Profile,
+  body: http.Later<Profile>,
 ) -> Response {
+  // As the parameter's type, PortalId would give a bad id 404.
+  _ = error.check_field(
+    "portal",
+    PortalId.of(portal),
+    "an id is 1 to 40 lower-case letters, digits or hyphens",
+  )
+
+  // allow(mass-assignment): a manager sets every field of a profile.
+  profile = body.read()
+
   database.write(request, manager, (state, tx) => {
     if profile.beach is some(scale) and not scale.is_unambiguous() {
       fail error.bad_request("beach: can't give one code to two distances")
