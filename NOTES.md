@@ -60,6 +60,7 @@ None.
 - A villa's owner has to have the owner's role, so staff can't confirm their own drafts. If a villa changes hands, it's deleted and drafted again.
 - A person's role never changes. A manager can dismiss anyone but themselves, and can't invite another manager again. So a manager whose code has expired, or who has lost their password, needs a new name.
 - A `password` that's sent with an owner's or an agent's invitation isn't checked.
+- Any `POST /people` under a used idempotency key gets 409 `already_done`, even for another name, since a request that may hold a password isn't kept for comparing.
 - An invitation works once, for a week, and ends if the invitee or the manager who gave it is dismissed.
 - Dismissing staff takes nothing down. A dismissed manager's portal keys work until they're revoked.
 - A portal can't be deleted. To stop working with one, withdraw its editions and revoke its keys.

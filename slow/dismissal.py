@@ -30,7 +30,7 @@ def add_released_villa(_):
     return villa
 
 
-server = start(STET_MEMORY="1G")
+server = start(STET_MEMORY="2G")  # With much less, the dismissal would go in parts.
 try:
     marta = log_in("marta")
     olga, owner_id = add_person(marta, "olga", "owner")
