@@ -8,12 +8,13 @@ import server/request_search
 import server/rules
 import server/scenarios { Reply, TestClient, anonymous, as_user, day, kill, start, wait }
 import server/two_worlds
+import ./listing/bans { BannedWord }
 import ./listing/facts { Facts, Translation }
 import ./listing/profile { Profile }
 import ./listing/words
 import ./state { Feed }
 import ./listing/samples {
-  casa_azul, plain_portal, plain_portal_json, rich_portal_json, spanish_villa, translation,
+  casa_azul, plain_portal, plain_portal_json, rich_portal, spanish_villa, translation,
 }
 
 fn with_server(scene: fn()) {
@@ -224,10 +225,25 @@ test "a new password ends the old sessions" with scenarios {
 
 // ## Portals
 
-// Reads the portal's revision, and sends a definition in its place.
-fn redefine(manager: TestClient, portal: Str, profile: Str) -> Reply {
-  revision = manager.get("/portals/{portal}").int_at("revision")
-  manager.put("/portals/{portal}?revision={revision}", profile)
+const limits_only = Profile { title_limit: 50, description_limit: 500 }
+
+// The query has only the numbers that are given. Tests of the request's own form write it by hand.
+fn define(
+  manager: TestClient,
+  portal: Str,
+  profile: Profile,
+  revision: Int? = none,
+  remove_up_to: Int? = none,
+) -> Reply {
+  var query = List<Text>()
+  if revision is some(number) { query.push("revision={number}") }
+  if remove_up_to is some(most) { query.push("remove_up_to={most}") }
+  manager.put("/portals/{portal}?{query.join("&")}".trim_suffix("?"), json.encode(profile))
+}
+
+// A definition's JSON, with a list that a Profile may not be able to hold.
+fn definition_with(field: Str, list: List<Text>) -> Text {
+  json.object().put("title_limit", 50).put("description_limit", 500).put(field, list).finish()
 }
 
 test "only a manager defines a portal, and it survives a crash" with scenarios {
@@ -484,8 +500,8 @@ test "a confirmation that's sent again under its key doesn't undo a retraction" 
 // The portal "sol" has few categories, and "mar" has many.
 fn agency_with_portals() -> Agency {
   people = agency()
-  expect people.marta.put("/portals/sol", plain_portal_json).status() == 201
-  expect people.marta.put("/portals/mar", rich_portal_json).status() == 201
+  expect define(people.marta, "sol", plain_portal()).status() == 201
+  expect define(people.marta, "mar", rich_portal()).status() == 201
   people
 }
 
@@ -584,8 +600,8 @@ test "an edition that new facts leave incomplete stays down until it's released 
 test "a tighter limit or a retraction takes an edition down" with scenarios {
   with_server(() => {
     Agency { marta, olga, villa, .. } = agency_with_releases()
-    tighter = `{"title_limit":50,"description_limit":22}`
-    expect marta.put("/portals/sol?revision=1&remove_up_to=1", tighter).status() == 200
+    tighter = Profile { title_limit: 50, description_limit: 22 }
+    expect define(marta, "sol", tighter, revision: 1, remove_up_to: 1).status() == 200
     expect statuses_of(olga, villa) == ["released", "incomplete"]
     expect olga.delete("/villas/{villa}/confirmation").status() == 204
     expect statuses_of(olga, villa) == ["unconfirmed", "incomplete"]
@@ -631,7 +647,7 @@ test "a villa moves between the feeds, and a repeated request isn't news" with s
     sol = as_portal(marta, "sol")
     expect release(ana, villa, "sol").status() == 204
     expect confirm(olga, villa, 1).status() == 200
-    expect marta.put("/portals/sol", plain_portal_json).status() == 200
+    expect define(marta, "sol", plain_portal()).status() == 200
     expect (sequences(sol, "editions"), sequences(sol, "removals")) == ([1], [])
 
     for _ in 0..2 {
@@ -730,8 +746,8 @@ test "editions that an earlier build issued are reissued, just once" with scenar
 
 // ## Taking many villas down
 
-const roomy = `{"title_limit":30,"description_limit":200}`
-const demanding = `{"title_limit":10,"description_limit":200,"required":["licence"]}`
+const roomy = Profile { title_limit: 30, description_limit: 200 }
+const demanding = Profile { title_limit: 10, description_limit: 200, required: [:licence] }
 
 // Olga owns `azul`, which has no licence, and `mirador`, which has a long title. Otto owns `casa`.
 data Coast {
@@ -752,7 +768,7 @@ fn coast() -> Coast {
   (ana, _) = add_person(marta, "ana", "agent")
   (olga, olga_id) = add_person(marta, "olga", "owner")
   (otto, otto_id) = add_person(marta, "otto", "owner")
-  for portal in ["sol", "mar"] { expect marta.put("/portals/{portal}", roomy).status() == 201 }
+  for portal in ["sol", "mar"] { expect define(marta, portal, roomy).status() == 201 }
 
   town = "Jávea"
   villas = [
@@ -787,8 +803,8 @@ test "a definition that would take down more than was allowed is refused, and sa
     with scenarios {
   with_server(() => {
     Coast { marta, azul, mirador, sol, .. } = coast()
-    for query in ["", "&remove_up_to=0", "&remove_up_to=1"] {
-      refusal = marta.put("/portals/sol?revision=1{query}", demanding)
+    for most in [none, some(0), some(1)] {
+      refusal = define(marta, "sol", demanding, revision: 1, remove_up_to: most)
       expect refusal.status() == 409 and refusal.text_at("error") == "would_remove"
       expect refusal.int_at("villas.size") == 2
       expect refusal.text_at("villas.0.villa_id") == azul
@@ -798,7 +814,8 @@ test "a definition that would take down more than was allowed is refused, and sa
     }
 
     for most in ["-1", "all", "2.5"] {
-      expect marta.put("/portals/sol?revision=1&remove_up_to={most}", demanding).status() == 400
+      refusal = marta.put("/portals/sol?revision=1&remove_up_to={most}", json.encode(demanding))
+      expect refusal.status() == 400
     }
 
     expect marta.get("/portals/sol").int_at("profile.title_limit") == 30
@@ -810,15 +827,15 @@ test "an accepted definition says what it took down, and undoing it brings nothi
     with scenarios {
   with_server(() => {
     Coast { marta, azul, mirador, casa, sol, mar, .. } = coast()
-    accepted = marta.put("/portals/sol?revision=1&remove_up_to=2", demanding)
+    accepted = define(marta, "sol", demanding, revision: 1, remove_up_to: 2)
     expect accepted.status() == 200 and accepted.int_at("profile.title_limit") == 10
     expect accepted.json_at("removed") == json.encode([azul, mirador])
     expect news(sol, after: 3) == ([casa], [azul, mirador]) and news(mar, after: 3) == ([], [])
 
-    undone = redefine(marta, "sol", roomy)
+    undone = define(marta, "sol", roomy, revision: 2)
     expect undone.status() == 200 and undone.json_at("removed") == "[]"
     expect news(sol) == ([casa], [azul, mirador])
-    expect marta.put("/portals/new", demanding).json_at("removed") == "[]"
+    expect define(marta, "new", demanding).json_at("removed") == "[]"
   })
 }
 
@@ -829,7 +846,7 @@ test "a release that races with a definition is never taken down unasked" with s
     statuses = simulate(only: [], () => {
       tasks.map_index(2, i => {
         if i == 0 { return release(ana, azul, "sol").status() }
-        marta.put("/portals/sol?revision=1&remove_up_to=1", demanding).status()
+        define(marta, "sol", demanding, revision: 1, remove_up_to: 1).status()
       })
     })
 
@@ -842,8 +859,8 @@ test "dismissing an owner takes their villas down, until they confirm and staff 
     with scenarios {
   with_server(() => {
     Coast { marta, ana, olga_id, azul, mirador, casa, sol, mar, .. } = coast()
-    expect marta.put("/portals/sol?revision=1&remove_up_to=2", demanding).status() == 200
-    expect redefine(marta, "sol", roomy).status() == 200
+    expect define(marta, "sol", demanding, revision: 1, remove_up_to: 2).status() == 200
+    expect define(marta, "sol", roomy, revision: 2).status() == 200
     sol_seen = sol.get("/feeds/editions").int_at("next")
 
     // Dismissing her again adds nothing, and nor does a restart.
@@ -943,19 +960,6 @@ test "a translation may end with its own script's full stop" with scenarios {
   })
 }
 
-fn portal_in(
-  languages: List<Text>,
-  description_limit: Int = 80,
-  required: Str = "description",
-) -> Text {
-  json.object()
-    .put("title_limit", 20)
-    .put("description_limit", description_limit)
-    .put("required", [Text(required)])
-    .put("languages", languages)
-    .finish()
-}
-
 test "a portal lists up to five different languages" with scenarios {
   with_server(() => {
     marta = log_in("marta")
@@ -965,14 +969,18 @@ test "a portal lists up to five different languages" with scenarios {
       (["de", "de"], "languages"),
       (["de", "EN"], "languages[1]"),
     ] {
-      refusal = marta.put("/portals/nord", portal_in(languages))
+      refusal = marta.put("/portals/nord", definition_with("languages", languages))
       expect refusal.status() == 400 and refusal.text_at("field") == field
     }
 
-    expect marta.put("/portals/nord", portal_in(five)).status() == 201
+    expect marta.put("/portals/nord", definition_with("languages", five)).status() == 201
     expect marta.get("/portals/nord").json_at("profile.languages") == json.encode(five)
   })
 }
+
+const terse = Profile { title_limit: 20, description_limit: 80, required: [:description] }
+const bilingual = Profile { ..terse, languages: ["de", "en"] }
+const only_german = Profile { ..terse, languages: ["de"] }
 
 // "sol" lists no languages, "nord" has German and then English, and "haus" has only German.
 data Abroad { people: Agency, sol: TestClient, nord: TestClient, haus: TestClient }
@@ -983,12 +991,8 @@ fn abroad() -> Abroad {
   Agency { marta, ana, olga, villa } = people
   expect revise(ana, villa, 1, spanish_villa()).status() == 200
   expect confirm(olga, villa, 2).status() == 200
-  for (portal, profile) in [
-    ("sol", portal_in([])),
-    ("nord", portal_in(["de", "en"])),
-    ("haus", portal_in(["de"])),
-  ] {
-    expect marta.put("/portals/{portal}", profile).status() == 201
+  for (portal, profile) in [("sol", terse), ("nord", bilingual), ("haus", only_german)] {
+    expect define(marta, portal, profile).status() == 201
     expect release(ana, villa, portal).status() == 204
   }
 
@@ -1051,7 +1055,8 @@ test "a gap in another field doesn't change the edition's language" with scenari
     Abroad { people: Agency { marta, ana, olga, villa }, sol, .. } = abroad()
     draft = without_parties(german: "Keine Partys.")
     expect revise(ana, villa, 2, draft).status() == 200 and confirm(olga, villa, 3).status() == 200
-    expect marta.put("/portals/costa", portal_in(["fr", "es"], required: "licence")).status() == 201
+    costa = Profile { ..terse, required: [:licence], languages: ["fr", "es"] }
+    expect define(marta, "costa", costa).status() == 201
 
     preview = ana.get("/villas/{villa}/editions/costa")
     description = sol.get("/feeds/editions").text_at("items.0.edition.description")
@@ -1070,10 +1075,11 @@ test "a gap in another field doesn't change the edition's language" with scenari
 test "an edition that changes language under a new definition isn't a removal" with scenarios {
   with_server(() => {
     Abroad { people: Agency { marta, ana, villa, .. }, nord, haus, .. } = abroad()
-    expect redefine(marta, "nord", portal_in(["de", "en"], 50)).status() == 200
+    just_enough = Profile { ..bilingual, description_limit: 50 }
+    expect define(marta, "nord", just_enough, revision: 1).status() == 200
     expect edition_after(nord, 1) == worded("de", "Blaues Haus", in_german)
 
-    tighter = redefine(marta, "nord", portal_in(["de", "en"], 49))
+    tighter = define(marta, "nord", Profile { ..bilingual, description_limit: 49 }, revision: 2)
     expect tighter.status() == 200 and tighter.json_at("removed") == "[]"
     expect edition_after(nord, 2)
       == worded("en", "Blue House", "House with sea views. Unfenced pool.")
@@ -1084,12 +1090,12 @@ test "an edition that changes language under a new definition isn't a removal" w
         + `},{"about":"title","untranslated":"Casa Azul con vistas"},`
         + "{last_two_dropped}]"
 
-    refusal = redefine(marta, "haus", portal_in(["de"], 49))
+    refusal = define(marta, "haus", Profile { ..only_german, description_limit: 49 }, revision: 1)
     expect refusal.status() == 409 and refusal.text_at("error") == "would_remove"
     expect refusal.json_at("villas.0.missing") == description_too_long
     expect news(haus, after: 1) == ([], [])
 
-    expect redefine(marta, "nord", portal_in(["de", "en"])).status() == 200
+    expect define(marta, "nord", bilingual, revision: 3).status() == 200
     expect edition_after(nord, 3) == worded("de", "Blaues Haus", in_german)
   })
 }
@@ -1152,7 +1158,7 @@ test "a new notice that races with a change of languages is never left out" with
     statuses = simulate(only: [], () => {
       tasks.map_index(2, i => {
         if i == 0 { return confirm(olga, villa, 3).status() }
-        marta.put("/portals/nord?revision=1", portal_in(["de"])).status()
+        define(marta, "nord", only_german, revision: 1).status()
       })
     })
 
@@ -1194,15 +1200,8 @@ fn cash_villa() -> Facts {
   }
 }
 
-fn banning(banned: List<Text>, languages: List<Text> = [], title_limit: Int = 40) -> Text {
-  json.object()
-    .put("title_limit", title_limit)
-    .put("description_limit", 120)
-    .put("required", [Text("description")])
-    .put("languages", languages)
-    .put("banned_words", banned)
-    .finish()
-}
+const sol_profile = Profile { title_limit: 40, description_limit: 120, required: [:description] }
+const nord_profile = Profile { ..sol_profile, languages: ["de", "en"] }
 
 // "sol" lists no languages, and "nord" has German and then English. Neither bans anything yet.
 data Censors { people: Agency, sol: TestClient, nord: TestClient }
@@ -1213,8 +1212,8 @@ fn censors() -> Censors {
   Agency { marta, ana, olga, villa } = people
   expect revise(ana, villa, 1, cash_villa()).status() == 200
   expect confirm(olga, villa, 2).status() == 200
-  for (portal, profile) in [("sol", banning([])), ("nord", banning([], ["de", "en"]))] {
-    expect marta.put("/portals/{portal}", profile).status() == 201
+  for (portal, profile) in [("sol", sol_profile), ("nord", nord_profile)] {
+    expect define(marta, portal, profile).status() == 201
     expect release(ana, villa, portal).status() == 204
   }
 
@@ -1230,7 +1229,8 @@ test "text with a banned word is left out on that portal alone, until the ban is
   with_server(() => {
     Censors { people: Agency { marta, ana, villa, .. }, sol, nord } = censors()
     expect edition_after(sol, 0) == worded(none, by_whatsapp, with_cash)
-    expect_removes_nothing(redefine(marta, "sol", banning(["whatsapp", "efectivo"])))
+    ban = Profile { ..sol_profile, banned_words: ["whatsapp", "efectivo"] }
+    expect_removes_nothing(define(marta, "sol", ban, revision: 1))
     for _ in 0..2 {
       expect edition_after(sol, 1)
         == worded(none, "Casa Azul", "Casa con vistas al mar. Piscina sin vallar.")
@@ -1241,7 +1241,8 @@ test "text with a banned word is left out on that portal alone, until the ban is
       start([])
     }
 
-    expect_removes_nothing(redefine(marta, "sol", banning(["bar", "vista", "descuénto", "Jávea"])))
+    near_misses = Profile { ..sol_profile, banned_words: ["bar", "vista", "descuénto", "Jávea"] }
+    expect_removes_nothing(define(marta, "sol", near_misses, revision: 2))
     expect edition_after(sol, 2) == worded(none, by_whatsapp, with_cash)
     preview = ana.get("/villas/{villa}/editions/sol")
     expect preview.json_at("lost") == "[]" and preview.json_at("missing") == "[]"
@@ -1255,19 +1256,26 @@ test "a ban takes a villa down only if the manager allows it" with scenarios {
   with_server(() => {
     Censors { people: Agency { marta, ana, villa, .. }, sol, .. } = censors()
     for (profile, missing) in [
-      (banning(["AZUL"]), Text(title_banned)),
-      (banning(["whatsapp"], title_limit: 5), `{"field":"title","reason":"too_long"}`),
-      (banning(["casa"]), "{title_banned},{description_banned}"),
-      (banning(["vallar"]), description_banned + `,{"field":"notices","reason":"banned"}`),
+      (Profile { ..sol_profile, banned_words: ["AZUL"] }, Text(title_banned)),
+      (
+        Profile { ..sol_profile, banned_words: ["whatsapp"], title_limit: 5 },
+        `{"field":"title","reason":"too_long"}`,
+      ),
+      (Profile { ..sol_profile, banned_words: ["casa"] }, "{title_banned},{description_banned}"),
+      (
+        Profile { ..sol_profile, banned_words: ["vallar"] },
+        description_banned + `,{"field":"notices","reason":"banned"}`,
+      ),
     ] {
-      refusal = redefine(marta, "sol", profile)
+      refusal = define(marta, "sol", profile, revision: 1)
       expect refusal.status() == 409 and refusal.text_at("error") == "would_remove"
       expect refusal.text_at("villas.0.villa_id") == villa
       expect refusal.json_at("villas.0.missing") == "[{missing}]"
     }
 
     expect news(sol, after: 1) == ([], [])
-    expect marta.put("/portals/sol?revision=1&remove_up_to=1", banning(["casa"])).status() == 200
+    ban = Profile { ..sol_profile, banned_words: ["casa"] }
+    expect define(marta, "sol", ban, revision: 1, remove_up_to: 1).status() == 200
     expect news(sol) == ([], [villa])
     refusal = release(ana, villa, "sol")
     expect refusal.status() == 409 and refusal.text_at("error") == "incomplete"
@@ -1277,11 +1285,13 @@ test "a ban takes a villa down only if the manager allows it" with scenarios {
 test "a ban is on the text that the portal would get, and may change its language" with scenarios {
   with_server(() => {
     Censors { people: Agency { marta, ana, villa, .. }, nord, .. } = censors()
-    expect_removes_nothing(redefine(marta, "nord", banning(["casa", "efectivo"], ["de", "en"])))
+    spanish_ban = Profile { ..nord_profile, banned_words: ["casa", "efectivo"] }
+    expect_removes_nothing(define(marta, "nord", spanish_ban, revision: 1))
     german = "Mit Meerblick. Rabatt bei Barzahlung. Mit Grill. Pool ohne Zaun."
     expect edition_after(nord, 1) == worded("de", "Blaues Haus", german)
 
-    expect_removes_nothing(redefine(marta, "nord", banning(["haus", "cash"], ["de", "en"])))
+    foreign_ban = Profile { ..nord_profile, banned_words: ["haus", "cash"] }
+    expect_removes_nothing(define(marta, "nord", foreign_ban, revision: 2))
     expect edition_after(nord, 2)
       == worded("en", "Blue House", "House with sea views. Unfenced pool.")
 
@@ -1295,8 +1305,6 @@ test "a ban is on the text that the portal would get, and may change its languag
       == `{"de":["Casa Azul, reserva por WhatsApp"],"en":["Casa Azul, reserva por WhatsApp"]}`
   })
 }
-
-const plain = Profile { title_limit: 50, description_limit: 500 }
 
 // Whether "sol" would get this sentence, if it came second in the villa's description.
 fn is_kept(people: Agency, sentence: words.Sentence) -> Bool {
@@ -1312,11 +1320,11 @@ test "an invisible character or a Turkish capital doesn't get a word past a ban"
   with_server(() => {
     people = agency()
     profile = Profile {
-      ..plain,
+      ..limits_only,
       banned_words: ["barzahlung", "whatsapp", "indirim", "kapıda", "NAKİT"],
     }
 
-    expect people.marta.put("/portals/sol", json.encode(profile)).status() == 201
+    expect define(people.marta, "sol", profile).status() == 201
 
     dropped: List<words.Sentence> = [
       "Nur Bar\u{ad}zahlung.",
@@ -1338,12 +1346,12 @@ test "a banned word may have combining marks, and is shown as it was sent" with 
   with_server(() => {
     people = agency()
     for word in ["\u{301}a", "a\u{fe0f}"] {
-      refusal = people.marta.put("/portals/sol", banning([word]))
+      refusal = people.marta.put("/portals/sol", definition_with("banned_words", [word]))
       expect refusal.status() == 400 and refusal.text_at("field") == "banned_words[0]"
     }
 
     banned: List<Text> = ["नकदी", "depo\u{301}sito"]
-    defined = people.marta.put("/portals/sol", banning(banned))
+    defined = people.marta.put("/portals/sol", definition_with("banned_words", banned))
     expect defined.status() == 201
       and defined.json_at("profile.banned_words") == json.encode(banned)
     expect not is_kept(people, "केवल नकदी।") and not is_kept(people, "Con depósito.")
@@ -1365,13 +1373,14 @@ test "a portal bans up to 50 words, of 1 to 40 letters or numbers" with scenario
     ]
 
     for (banned, field) in bad {
-      refusal = redefine(marta, "sol", banning(banned))
+      refusal = marta.put("/portals/sol?revision=1", definition_with("banned_words", banned))
       expect refusal.status() == 400 and refusal.text_at("field") == field
     }
 
     expect marta.get("/portals/sol").body == before and news(sol, after: 1) == ([], [])
-    for banned in [fifty, ["ñ".repeat(40)], ["Cash", "cash", "cash"]] {
-      expect_removes_nothing(redefine(marta, "sol", banning(banned)))
+    for at, banned in [fifty, ["ñ".repeat(40)], ["Cash", "cash", "cash"]] {
+      profile = Profile { ..sol_profile, banned_words: banned.map(word => BannedWord(word)) }
+      expect_removes_nothing(define(marta, "sol", profile, revision: at + 1))
       expect marta.get("/portals/sol").json_at("profile.banned_words") == json.encode(banned)
     }
   })
@@ -1387,7 +1396,8 @@ test "a notice that races with a ban on one of its words stops the ban, or comes
     statuses = simulate(only: [], () => {
       tasks.map_index(2, i => {
         if i == 0 { return confirm(olga, villa, 3).status() }
-        marta.put("/portals/sol?revision=1", banning(["bizum"])).status()
+        define(marta, "sol", Profile { ..sol_profile, banned_words: ["bizum"] }, revision: 1)
+          .status()
       })
     })
 
@@ -1403,11 +1413,6 @@ test "a notice that races with a ban on one of its words stops the ban, or comes
 
 // ## Revisions of a portal
 
-// Sends a definition in place of that revision.
-fn define_over(manager: TestClient, portal: Str, revision: Int, profile: Profile) -> Reply {
-  manager.put("/portals/{portal}?revision={revision}", json.encode(profile))
-}
-
 fn is_stale(reply: Reply) -> Bool {
   reply.status() == 409 and reply.text_at("error") == "stale_revision"
 }
@@ -1416,26 +1421,27 @@ test "a manager can't undo a ban that she hasn't seen" with scenarios {
   with_server(() => {
     Agency { marta, ana, olga, villa } = agency()
     (mona, _) = add_person(marta, "mona", "manager")
-    created = marta.put("/portals/sol", json.encode(plain))
+    created = define(marta, "sol", limits_only)
     draft = Facts { titles: ["Casa WhatsApp", "Casa Azul"], town: "Jávea" }
     expect revise(ana, villa, 1, draft).status() == 200 and confirm(olga, villa, 2).status() == 200
     expect release(ana, villa, "sol").status() == 204
     sol = as_portal(marta, "sol")
 
-    ban = Profile { ..plain, banned_words: ["whatsapp"] }
-    banned = define_over(marta, "sol", 1, ban)
+    ban = Profile { ..limits_only, banned_words: ["whatsapp"] }
+    banned = define(marta, "sol", ban, revision: 1)
     expect sol.get("/feeds/editions?after=1").text_at("items.0.edition.title") == "Casa Azul"
 
-    (wider, cramped) = (Profile { ..plain, title_limit: 60 }, Profile { ..plain, title_limit: 5 })
-    for revision in [1, 3] { expect is_stale(define_over(mona, "sol", revision, wider)) }
-    expect is_stale(mona.put("/portals/sol", json.encode(wider)))
-    expect define_over(mona, "sol", -1, wider).status() == 400
-    expect is_stale(define_over(mona, "sol", 1, cramped))
-    expect define_over(mona, "sol", 2, cramped).text_at("error") == "would_remove"
-    repeated = define_over(marta, "sol", 1, ban)
+    (wider, cramped) =
+      (Profile { ..limits_only, title_limit: 60 }, Profile { ..limits_only, title_limit: 5 })
+    for revision in [1, 3] { expect is_stale(define(mona, "sol", wider, revision)) }
+    expect is_stale(define(mona, "sol", wider))
+    expect define(mona, "sol", wider, revision: -1).status() == 400
+    expect is_stale(define(mona, "sol", cramped, revision: 1))
+    expect define(mona, "sol", cramped, revision: 2).text_at("error") == "would_remove"
+    repeated = define(marta, "sol", ban, revision: 1)
     expect news(sol, after: 2) == ([], [])
 
-    merged = define_over(mona, "sol", 2, Profile { ..ban, title_limit: 60 })
+    merged = define(mona, "sol", Profile { ..ban, title_limit: 60 }, revision: 2)
     expect [created, banned, repeated, merged].map(it => (it.status(), it.int_at("revision")))
       == [(201, 1), (200, 2), (200, 2), (200, 3)]
 
@@ -1449,7 +1455,7 @@ test "a manager can't undo a ban that she hasn't seen" with scenarios {
 test "a new portal replaces revision 0, and a bad definition gets 400 under any" with scenarios {
   with_server(() => {
     marta = log_in("marta")
-    expect is_stale(define_over(marta, "airbnb", 1, plain))
+    expect is_stale(define(marta, "airbnb", limits_only, revision: 1))
     expect marta.get("/portals/airbnb").status() == 404
     for revision in ["-1", "1.5", "latest"] {
       refusal = marta.put("/portals/airbnb?revision={revision}", plain_portal_json)
@@ -1458,7 +1464,7 @@ test "a new portal replaces revision 0, and a bad definition gets 400 under any"
 
     illegible = plain_portal_json.replace("PISCINA", "PO\u{2029}OL")
     expect marta.put("/portals/airbnb?revision=1", illegible).status() == 400
-    expect define_over(marta, "airbnb", 0, plain).status() == 201
+    expect define(marta, "airbnb", limits_only, revision: 0).status() == 201
   })
 }
 
@@ -1466,10 +1472,10 @@ test "when two managers redefine the same revision, only one succeeds" with scen
   with_server(() => {
     marta = log_in("marta")
     (mona, _) = add_person(marta, "mona", "manager")
-    expect define_over(marta, "sol", 0, plain).status() == 201
+    expect define(marta, "sol", limits_only, revision: 0).status() == 201
     replies = simulate(only: [], () => {
       tasks.map([(marta, 60), (mona, 70)], ((manager, title_limit)) => {
-        define_over(manager, "sol", 1, Profile { ..plain, title_limit })
+        define(manager, "sol", Profile { ..limits_only, title_limit }, revision: 1)
       })
     })
 
@@ -1528,17 +1534,17 @@ fn facts_of(plot: Plot, house: House) -> Facts {
   }
 }
 
-fn profile_of(demands: Demands) -> Text {
+fn profile_of(demands: Demands) -> Profile {
   match demands {
-    :lax => plain_portal_json
-    :strict => rich_portal_json
-    :german => json.encode(Profile { ..plain_portal(), languages: ["de"] })
-    :bilingual => json.encode(Profile { ..plain_portal(), languages: ["de", "en"] })
-    :wary => json.encode(Profile {
+    :lax => plain_portal()
+    :strict => rich_portal()
+    :german => Profile { ..plain_portal(), languages: ["de"] }
+    :bilingual => Profile { ..plain_portal(), languages: ["de", "en"] }
+    :wary => Profile {
       ..plain_portal(),
       languages: ["en", "de"],
       banned_words: ["FENCED", "meerblick"],
-    })
+    }
   }
 }
 
@@ -1737,7 +1743,7 @@ fn Trial.take_step(edit self, step: Step) {
     :define(site, demands, allowance) => @define(site, demands, allowance)
     :define_stale(site, demands) => {
       stale = @model.revisions[Int(site)] - 1
-      reply = marta.put("/portals/{site.name}?revision={stale}", profile_of(demands))
+      reply = define(marta, site.name, profile_of(demands), revision: stale)
       expect if demands == @model.demands[Int(site)] {
         reply.status() == 200
       } else {
@@ -1787,8 +1793,8 @@ fn Trial.define(edit self, site: Site, demands: Demands, allowance: Allowance) {
     .filter(id => @model.shown(site, id) is not none and defined.shown(site, id) is none)
     .sorted()
 
-  query = "revision={@model.revisions[Int(site)]}&remove_up_to={allowance}"
-  reply = @people.marta.put("/portals/{site.name}?{query}", profile_of(demands))
+  revision = @model.revisions[Int(site)]
+  reply = define(@people.marta, site.name, profile_of(demands), revision, remove_up_to: allowance)
   if removed.size <= allowance {
     expect reply.status() == 200 and reply.json_at("removed") == json.encode(removed)
     expect reply.int_at("revision") == defined.revisions[Int(site)]
@@ -1951,7 +1957,7 @@ test "a portal that fetches both feeds at once, while villas move between them, 
           release(ana, javea, "sol")
         }
         3 => olga.delete("/villas/{denia}/confirmation")
-        else => marta.put("/portals/sol?revision=1", rich_portal_json)
+        else => define(marta, "sol", rich_portal(), revision: 1)
       })
     })
 
@@ -2079,8 +2085,8 @@ fn set_up_owner(name: Str) -> Customer {
     json.object().put("old_password", "{name} password").put("new_password", "{name} new password")
   owner = as_user(name).with_login(newcomer.post("/password", passwords.finish()))
   portal = "{name}-portal"
-  profile = json.encode(Profile { ..plain_portal(), languages: ["de", "en"] })
-  expect marta.put("/portals/{portal}", profile).status() == 201
+  profile = Profile { ..plain_portal(), languages: ["de", "en"] }
+  expect define(marta, portal, profile).status() == 201
 
   draft = Facts {
     ..casa_azul(),
@@ -2141,8 +2147,8 @@ test "no sequence of requests breaks a rule" (seed: request_search.Seed) with sc
     customer = set_up_owner(name)
 
     // A made-up definition seldom names the right revision, so the search needs one to vary.
-    path = "/portals/{name}-portal?revision=1&remove_up_to=1"
-    expect log_in("marta").put(path, rich_portal_json).status() == 200
+    reply = define(log_in("marta"), "{name}-portal", rich_portal(), revision: 1, remove_up_to: 1)
+    expect reply.status() == 200
     customer
   })
 }

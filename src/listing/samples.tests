@@ -41,7 +41,7 @@ const spanish_villa_json = `
   `
 
 // A portal that has a category for everything at Casa Azul, and room for all of its text.
-pub const rich_portal_json = `
+const rich_portal_json = `
   {
     "title_limit": 60,
     "description_limit": 2000,
