@@ -1,5 +1,5 @@
 // These tests run the real server on a simulated network, disk and clock.
-import json
+import json { Json }
 import random
 import runtime
 import tasks
@@ -557,6 +557,20 @@ fn agency_with_releases() -> Agency {
   people
 }
 
+// Olga has confirmed `draft` as revision 2. It's released on each portal, as its news number 1.
+fn agency_advertising(draft: Facts, portals: [(Str, Profile)]) -> Agency {
+  people = agency()
+  Agency { marta, ana, olga, villa } = people
+  expect revise(ana, villa, 1, draft).status() == 200
+  expect confirm(olga, villa, 2).status() == 200
+  for (portal, profile) in portals {
+    expect define(marta, portal, profile).status() == 201
+    expect release(ana, villa, portal).status() == 204
+  }
+
+  people
+}
+
 // The villa's status on "mar", and then on "sol".
 fn statuses_of(client: TestClient, villa: Str) -> List<Text> {
   reply = client.get("/villas/{villa}")
@@ -619,10 +633,20 @@ fn as_portal(manager: TestClient, portal: Str) -> TestClient {
   as_user(portal).with_login(issue_key(manager, portal), token_at: "key")
 }
 
-// The sequence numbers in one of the portal's feeds.
+data FeedItem is Json { sequence: Int, villa_id: Text }
+
+fn items_in(portal: TestClient, feed: Str, after: Int) -> List<FeedItem> {
+  json.decode<List<FeedItem>>(portal.get("/feeds/{feed}?after={after}").json_at("items"))
+}
+
+// The villas in the portal's editions feed, and those in its removals feed.
+fn news(portal: TestClient, after: Int = 0) -> (List<Text>, List<Text>) {
+  (editions, removals) = (items_in(portal, "editions", after), items_in(portal, "removals", after))
+  (editions.map(item => item.villa_id), removals.map(item => item.villa_id))
+}
+
 fn sequences(portal: TestClient, feed: Str, after: Int = 0) -> List<Int> {
-  reply = portal.get("/feeds/{feed}?after={after}")
-  List.filled_by(reply.int_at("items.size"), at => reply.int_at("items.{at}.sequence"))
+  items_in(portal, feed, after).map(item => item.sequence)
 }
 
 test "each portal collects its own edition, of the confirmed facts and not of the draft"
@@ -787,16 +811,6 @@ fn coast() -> Coast {
 
   (sol, mar) = (as_portal(marta, "sol"), as_portal(marta, "mar"))
   Coast { marta, ana, olga_id, otto_id, azul: ids[0], mirador: ids[1], casa: ids[2], sol, mar }
-}
-
-// The villas in the portal's editions feed, and those in its removals feed.
-fn news(portal: TestClient, after: Int = 0) -> (List<Text>, List<Text>) {
-  (villas_in(portal, "editions", after), villas_in(portal, "removals", after))
-}
-
-fn villas_in(portal: TestClient, feed: Str, after: Int) -> List<Text> {
-  reply = portal.get("/feeds/{feed}?after={after}")
-  List.filled_by(reply.int_at("items.size"), at => reply.text_at("items.{at}.villa_id"))
 }
 
 test "a definition that would take down more than was allowed is refused, and says which"
@@ -982,26 +996,8 @@ const terse = Profile { title_limit: 20, description_limit: 80, required: [:desc
 const bilingual = Profile { ..terse, languages: ["de", "en"] }
 const only_german = Profile { ..terse, languages: ["de"] }
 
-// "sol" lists no languages, "nord" has German and then English, and "haus" has only German.
-data Abroad { people: Agency, sol: TestClient, nord: TestClient, haus: TestClient }
-
-// The Spanish villa is revision 2. It's released on each portal, as that portal's news number 1.
-fn abroad() -> Abroad {
-  people = agency()
-  Agency { marta, ana, olga, villa } = people
-  expect revise(ana, villa, 1, spanish_villa()).status() == 200
-  expect confirm(olga, villa, 2).status() == 200
-  for (portal, profile) in [("sol", terse), ("nord", bilingual), ("haus", only_german)] {
-    expect define(marta, portal, profile).status() == 201
-    expect release(ana, villa, portal).status() == 204
-  }
-
-  Abroad {
-    people,
-    sol: as_portal(marta, "sol"),
-    nord: as_portal(marta, "nord"),
-    haus: as_portal(marta, "haus"),
-  }
+fn spanish_agency() -> Agency {
+  agency_advertising(spanish_villa(), [("sol", terse), ("nord", bilingual), ("haus", only_german)])
 }
 
 // The one edition that's news to the portal, as JSON.
@@ -1023,7 +1019,9 @@ const description_too_long = `[{"field":"description","reason":"too_long"}]`
 
 test "each portal gets its own language, or the villa's text if it lists none" with scenarios {
   with_server(() => {
-    Abroad { sol, nord, haus, .. } = abroad()
+    Agency { marta, .. } = spanish_agency()
+    (sol, nord, haus) =
+      (as_portal(marta, "sol"), as_portal(marta, "nord"), as_portal(marta, "haus"))
     in_spanish = "Casa con vistas al mar. Terraza al sur. Hay barbacoa. Piscina sin vallar."
     expect edition_after(sol, 0) == worded(none, "Casa Azul con vistas", in_spanish)
     for portal in [nord, haus] {
@@ -1036,7 +1034,7 @@ const last_two_dropped = `{"about":"description","dropped":["Terraza al sur.","H
 
 test "a preview lists what's left to translate, if its portal has languages" with scenarios {
   with_server(() => {
-    Agency { ana, villa, .. } = abroad().people
+    Agency { ana, villa, .. } = spanish_agency()
     on_sol = ana.get("/villas/{villa}/editions/sol")
     expect on_sol.json_at("lost") == "[]" and not on_sol.contains("untranslated")
 
@@ -1052,7 +1050,8 @@ test "a preview lists what's left to translate, if its portal has languages" wit
 
 test "a gap in another field doesn't change the edition's language" with scenarios {
   with_server(() => {
-    Abroad { people: Agency { marta, ana, olga, villa }, sol, .. } = abroad()
+    Agency { marta, ana, olga, villa } = spanish_agency()
+    sol = as_portal(marta, "sol")
     draft = without_parties(german: "Keine Partys.")
     expect revise(ana, villa, 2, draft).status() == 200 and confirm(olga, villa, 3).status() == 200
     costa = Profile { ..terse, required: [:licence], languages: ["fr", "es"] }
@@ -1074,7 +1073,8 @@ test "a gap in another field doesn't change the edition's language" with scenari
 
 test "an edition that changes language under a new definition isn't a removal" with scenarios {
   with_server(() => {
-    Abroad { people: Agency { marta, ana, villa, .. }, nord, haus, .. } = abroad()
+    Agency { marta, ana, villa, .. } = spanish_agency()
+    (nord, haus) = (as_portal(marta, "nord"), as_portal(marta, "haus"))
     just_enough = Profile { ..bilingual, description_limit: 50 }
     expect define(marta, "nord", just_enough, revision: 1).status() == 200
     expect edition_after(nord, 1) == worded("de", "Blaues Haus", in_german)
@@ -1103,7 +1103,9 @@ test "an edition that changes language under a new definition isn't a removal" w
 test "a new notice reaches each portal in one of its languages, or takes the villa down"
     with scenarios {
   with_server(() => {
-    Abroad { people: Agency { ana, olga, villa, .. }, sol, nord, haus } = abroad()
+    Agency { marta, ana, olga, villa } = spanish_agency()
+    (sol, nord, haus) =
+      (as_portal(marta, "sol"), as_portal(marta, "nord"), as_portal(marta, "haus"))
     expect revise(ana, villa, 2, without_parties(german: none)).status() == 200
     for portal in [sol, nord, haus] { expect news(portal, after: 1) == ([], []) }
 
@@ -1129,7 +1131,8 @@ test "a new notice reaches each portal in one of its languages, or takes the vil
 
 test "a translation only counts once the owner has confirmed it" with scenarios {
   with_server(() => {
-    Abroad { people: Agency { ana, olga, villa, .. }, nord, haus, .. } = abroad()
+    Agency { marta, ana, olga, villa } = spanish_agency()
+    (nord, haus) = (as_portal(marta, "nord"), as_portal(marta, "haus"))
     expect revise(ana, villa, 2, without_parties(german: none)).status() == 200
     expect confirm(olga, villa, 3).status() == 200
 
@@ -1153,7 +1156,8 @@ test "a translation only counts once the owner has confirmed it" with scenarios 
 
 test "a new notice that races with a change of languages is never left out" with scenarios {
   with_server(() => {
-    Abroad { people: Agency { marta, ana, olga, villa }, nord, .. } = abroad()
+    Agency { marta, ana, olga, villa } = spanish_agency()
+    nord = as_portal(marta, "nord")
     expect revise(ana, villa, 2, without_parties(german: none)).status() == 200
     statuses = simulate(only: [], () => {
       tasks.map_index(2, i => {
@@ -1203,21 +1207,9 @@ fn cash_villa() -> Facts {
 const sol_profile = Profile { title_limit: 40, description_limit: 120, required: [:description] }
 const nord_profile = Profile { ..sol_profile, languages: ["de", "en"] }
 
-// "sol" lists no languages, and "nord" has German and then English. Neither bans anything yet.
-data Censors { people: Agency, sol: TestClient, nord: TestClient }
-
-// The cash villa is revision 2. It's released on each portal, as that portal's news number 1.
-fn censors() -> Censors {
-  people = agency()
-  Agency { marta, ana, olga, villa } = people
-  expect revise(ana, villa, 1, cash_villa()).status() == 200
-  expect confirm(olga, villa, 2).status() == 200
-  for (portal, profile) in [("sol", sol_profile), ("nord", nord_profile)] {
-    expect define(marta, portal, profile).status() == 201
-    expect release(ana, villa, portal).status() == 204
-  }
-
-  Censors { people, sol: as_portal(marta, "sol"), nord: as_portal(marta, "nord") }
+// Neither portal bans anything yet.
+fn cash_agency() -> Agency {
+  agency_advertising(cash_villa(), [("sol", sol_profile), ("nord", nord_profile)])
 }
 
 fn expect_removes_nothing(reply: Reply) {
@@ -1227,7 +1219,8 @@ fn expect_removes_nothing(reply: Reply) {
 test "text with a banned word is left out on that portal alone, until the ban is lifted"
     with scenarios {
   with_server(() => {
-    Censors { people: Agency { marta, ana, villa, .. }, sol, nord } = censors()
+    Agency { marta, ana, villa, .. } = cash_agency()
+    (sol, nord) = (as_portal(marta, "sol"), as_portal(marta, "nord"))
     expect edition_after(sol, 0) == worded(none, by_whatsapp, with_cash)
     ban = Profile { ..sol_profile, banned_words: ["whatsapp", "efectivo"] }
     expect_removes_nothing(define(marta, "sol", ban, revision: 1))
@@ -1254,7 +1247,8 @@ const description_banned = `{"field":"description","reason":"banned"}`
 
 test "a ban takes a villa down only if the manager allows it" with scenarios {
   with_server(() => {
-    Censors { people: Agency { marta, ana, villa, .. }, sol, .. } = censors()
+    Agency { marta, ana, villa, .. } = cash_agency()
+    sol = as_portal(marta, "sol")
     for (profile, missing) in [
       (Profile { ..sol_profile, banned_words: ["AZUL"] }, Text(title_banned)),
       (
@@ -1284,7 +1278,8 @@ test "a ban takes a villa down only if the manager allows it" with scenarios {
 
 test "a ban is on the text that the portal would get, and may change its language" with scenarios {
   with_server(() => {
-    Censors { people: Agency { marta, ana, villa, .. }, nord, .. } = censors()
+    Agency { marta, ana, villa, .. } = cash_agency()
+    nord = as_portal(marta, "nord")
     spanish_ban = Profile { ..nord_profile, banned_words: ["casa", "efectivo"] }
     expect_removes_nothing(define(marta, "nord", spanish_ban, revision: 1))
     german = "Mit Meerblick. Rabatt bei Barzahlung. Mit Grill. Pool ohne Zaun."
@@ -1361,7 +1356,8 @@ test "a banned word may have combining marks, and is shown as it was sent" with 
 
 test "a portal bans up to 50 words, of 1 to 40 letters or numbers" with scenarios {
   with_server(() => {
-    Censors { people: Agency { marta, .. }, sol, .. } = censors()
+    Agency { marta, .. } = cash_agency()
+    sol = as_portal(marta, "sol")
     before = marta.get("/portals/sol").body
     fifty = List.filled_by(50, at => "word{at}")
     bad: List<(List<Text>, Str)> = [
@@ -1389,7 +1385,8 @@ test "a portal bans up to 50 words, of 1 to 40 letters or numbers" with scenario
 test "a notice that races with a ban on one of its words stops the ban, or comes down"
     with scenarios {
   with_server(() => {
-    Censors { people: Agency { marta, ana, olga, villa }, sol, .. } = censors()
+    Agency { marta, ana, olga, villa } = cash_agency()
+    sol = as_portal(marta, "sol")
     var draft = cash_villa()
     draft.notices.push("Fianza por Bizum.")
     expect revise(ana, villa, 2, draft).status() == 200
