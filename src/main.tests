@@ -1,5 +1,5 @@
 // These tests run the real server on a simulated network, disk and clock.
-import json { Json }
+import json
 import random
 import runtime
 import tasks
@@ -9,40 +9,23 @@ import server/rules
 import server/scenarios { Reply, TestClient, anonymous, as_user, day, kill, start, wait }
 import server/two_worlds
 import ./listing/bans { BannedWord }
-import ./listing/facts { Facts, Translation }
+import ./listing/facts { Facts }
 import ./listing/profile { Profile }
-import ./listing/words
-import ./state { Feed }
 import ./listing/samples {
   casa_azul, plain_portal, plain_portal_json, rich_portal, spanish_villa, translation,
 }
+import ./listing/words
+import ./scenes/agencies {
+  Agency, Coast, agency, agency_advertising, agency_with_portals, agency_with_releases, coast,
+  demanding, limits_only, roomy, without_pool,
+}
+import ./scenes/steps {
+  accept, add_person, add_villa, as_portal, confirm, define, definition_with, edition_after, invite,
+  is_stale, issue_key, log_in, news, release, revise, sequences, worded,
+}
 
-fn with_server(scene: fn()) {
+pub fn with_server(scene: fn()) {
   scenarios.run(main, settings: ["MANAGER_NAME=marta", "MANAGER_PASSWORD=marta password"], scene)
-}
-
-fn log_in(name: Str) -> TestClient {
-  as_user(name)
-    .with_login(anonymous().post("/login", "name={name}&password={name}+password", :form))
-}
-
-fn invite(manager: TestClient, name: Str, role: Str) -> Reply {
-  var body = json.object().put("name", name).put("role", role)
-  if role == "manager" { body = body.put("password", "{manager.name} password") }
-  manager.post("/people", body.finish())
-}
-
-fn accept(invitation: Reply) -> Reply {
-  password = "{invitation.text_at("name")} password"
-  body = json.object().put("code", invitation.text_at("code")).put("password", password)
-  anonymous().post("/join", body.finish())
-}
-
-// Returns the new person's client and their id.
-fn add_person(manager: TestClient, name: Str, role: Str) -> (TestClient, Text) {
-  invitation = invite(manager, name, role)
-  expect accept(invitation).status() == 204
-  (log_in(name), invitation.text_at("id"))
 }
 
 // ## People
@@ -225,27 +208,6 @@ test "a new password ends the old sessions" with scenarios {
 
 // ## Portals
 
-const limits_only = Profile { title_limit: 50, description_limit: 500 }
-
-// The query has only the numbers that are given. Tests of the request's own form write it by hand.
-fn define(
-  manager: TestClient,
-  portal: Str,
-  profile: Profile,
-  revision: Int? = none,
-  remove_up_to: Int? = none,
-) -> Reply {
-  var query = List<Text>()
-  if revision is some(number) { query.push("revision={number}") }
-  if remove_up_to is some(most) { query.push("remove_up_to={most}") }
-  manager.put("/portals/{portal}?{query.join("&")}".trim_suffix("?"), json.encode(profile))
-}
-
-// A definition's JSON, with a list that a Profile may not be able to hold.
-fn definition_with(field: Str, list: List<Text>) -> Text {
-  json.object().put("title_limit", 50).put("description_limit", 500).put(field, list).finish()
-}
-
 test "only a manager defines a portal, and it survives a crash" with scenarios {
   with_server(() => {
     marta = log_in("marta")
@@ -294,24 +256,6 @@ test "a portal can't give one code to two distances from the beach" with scenari
 }
 
 // ## Villas
-
-fn add_villa(agent: TestClient, owner_id: Str, draft: Facts) -> Reply {
-  agent.post("/villas", json.object().put("owner_id", owner_id).put("draft", draft).finish())
-}
-
-// Marta manages, Ana is an agent, and Olga owns Casa Azul, whose id is `villa`.
-data Agency { marta: TestClient, ana: TestClient, olga: TestClient, villa: Text }
-
-fn agency() -> Agency {
-  marta = log_in("marta")
-  (ana, _) = add_person(marta, "ana", "agent")
-  (olga, owner_id) = add_person(marta, "olga", "owner")
-  Agency { marta, ana, olga, villa: add_villa(ana, owner_id, casa_azul()).text_at("id") }
-}
-
-fn revise(agent: TestClient, villa: Str, revision: Int, draft: Facts) -> Reply {
-  agent.put("/villas/{villa}", json.object().put("revision", revision).put("draft", draft).finish())
-}
 
 test "an owner sees only their own villas, and can't edit them" with scenarios {
   with_server(() => {
@@ -384,12 +328,6 @@ test "when two people edit the same revision, only one succeeds" with scenarios 
 }
 
 // ## Confirming
-
-fn confirm(owner: TestClient, villa: Str, revision: Int) -> Reply {
-  owner.put("/villas/{villa}/confirmation", json.object().put("revision", revision).finish())
-}
-
-fn without_pool() -> Facts { Facts { ..casa_azul(), features: [] } }
 
 test "only the owner confirms a villa, and only the revision that they read" with scenarios {
   with_server(() => {
@@ -497,14 +435,6 @@ test "a confirmation that's sent again under its key doesn't undo a retraction" 
 
 // ## Editions
 
-// The portal "sol" has few categories, and "mar" has many.
-fn agency_with_portals() -> Agency {
-  people = agency()
-  expect define(people.marta, "sol", plain_portal()).status() == 201
-  expect define(people.marta, "mar", rich_portal()).status() == 201
-  people
-}
-
 test "staff preview an edition, with what it loses and lacks" with scenarios {
   with_server(() => {
     Agency { ana, olga, villa, .. } = agency_with_portals()
@@ -541,35 +471,6 @@ test "each list comes in pages" with scenarios {
 }
 
 // ## Releases
-
-fn release(agent: TestClient, villa: Str, portal: Str) -> Reply {
-  agent.put("/villas/{villa}/releases/{portal}", "")
-}
-
-// Casa Azul is confirmed, and released to both portals.
-fn agency_with_releases() -> Agency {
-  people = agency_with_portals()
-  expect confirm(people.olga, people.villa, 1).status() == 200
-  for portal in ["mar", "sol"] {
-    expect release(people.ana, people.villa, portal).status() == 204
-  }
-
-  people
-}
-
-// Olga has confirmed `draft` as revision 2. It's released on each portal, as its news number 1.
-fn agency_advertising(draft: Facts, portals: [(Str, Profile)]) -> Agency {
-  people = agency()
-  Agency { marta, ana, olga, villa } = people
-  expect revise(ana, villa, 1, draft).status() == 200
-  expect confirm(olga, villa, 2).status() == 200
-  for (portal, profile) in portals {
-    expect define(marta, portal, profile).status() == 201
-    expect release(ana, villa, portal).status() == 204
-  }
-
-  people
-}
 
 // The villa's status on "mar", and then on "sol".
 fn statuses_of(client: TestClient, villa: Str) -> List<Text> {
@@ -623,31 +524,6 @@ test "a tighter limit or a retraction takes an edition down" with scenarios {
 }
 
 // ## Feeds
-
-fn issue_key(manager: TestClient, portal: Str) -> Reply {
-  body = json.object().put("label", portal).put("password", "{manager.name} password")
-  manager.post("/portals/{portal}/keys", body.finish())
-}
-
-fn as_portal(manager: TestClient, portal: Str) -> TestClient {
-  as_user(portal).with_login(issue_key(manager, portal), token_at: "key")
-}
-
-data FeedItem is Json { sequence: Int, villa_id: Text }
-
-fn items_in(portal: TestClient, feed: Str, after: Int) -> List<FeedItem> {
-  json.decode<List<FeedItem>>(portal.get("/feeds/{feed}?after={after}").json_at("items"))
-}
-
-// The villas in the portal's editions feed, and those in its removals feed.
-fn news(portal: TestClient, after: Int = 0) -> (List<Text>, List<Text>) {
-  (editions, removals) = (items_in(portal, "editions", after), items_in(portal, "removals", after))
-  (editions.map(item => item.villa_id), removals.map(item => item.villa_id))
-}
-
-fn sequences(portal: TestClient, feed: Str, after: Int = 0) -> List<Int> {
-  items_in(portal, feed, after).map(item => item.sequence)
-}
 
 test "each portal collects its own edition, of the confirmed facts and not of the draft"
     with scenarios {
@@ -769,49 +645,6 @@ test "editions that an earlier build issued are reissued, just once" with scenar
 }
 
 // ## Taking many villas down
-
-const roomy = Profile { title_limit: 30, description_limit: 200 }
-const demanding = Profile { title_limit: 10, description_limit: 200, required: [:licence] }
-
-// Olga owns `azul`, which has no licence, and `mirador`, which has a long title. Otto owns `casa`.
-data Coast {
-  marta: TestClient,
-  ana: TestClient,
-  olga_id: Text,
-  otto_id: Text,
-  azul: Text,
-  mirador: Text,
-  casa: Text,
-  sol: TestClient,
-  mar: TestClient,
-}
-
-// All three villas are released on both portals, so each portal's latest news is number 3.
-fn coast() -> Coast {
-  marta = log_in("marta")
-  (ana, _) = add_person(marta, "ana", "agent")
-  (olga, olga_id) = add_person(marta, "olga", "owner")
-  (otto, otto_id) = add_person(marta, "otto", "owner")
-  for portal in ["sol", "mar"] { expect define(marta, portal, roomy).status() == 201 }
-
-  town = "Jávea"
-  villas = [
-    (olga, olga_id, Facts { titles: ["Casa Azul"], town }),
-    (olga, olga_id, Facts { titles: ["Villa Mirador del Cabo"], town, licence: "VT-2-A" }),
-    (otto, otto_id, Facts { titles: ["Casa Sol"], town, licence: "VT-3-A" }),
-  ]
-
-  var ids = List<Text>()
-  for (owner, owner_id, draft) in villas {
-    id = add_villa(ana, owner_id, draft).text_at("id")
-    expect confirm(owner, id, 1).status() == 200
-    for portal in ["sol", "mar"] { expect release(ana, id, portal).status() == 204 }
-    ids.push(id)
-  }
-
-  (sol, mar) = (as_portal(marta, "sol"), as_portal(marta, "mar"))
-  Coast { marta, ana, olga_id, otto_id, azul: ids[0], mirador: ids[1], casa: ids[2], sol, mar }
-}
 
 test "a definition that would take down more than was allowed is refused, and says which"
     with scenarios {
@@ -998,20 +831,6 @@ const only_german = Profile { ..terse, languages: ["de"] }
 
 fn spanish_agency() -> Agency {
   agency_advertising(spanish_villa(), [("sol", terse), ("nord", bilingual), ("haus", only_german)])
-}
-
-// The one edition that's news to the portal, as JSON.
-fn edition_after(portal: TestClient, after: Int) -> Text {
-  reply = portal.get("/feeds/editions?after={after}")
-  expect reply.int_at("items.size") == 1
-  reply.json_at("items.0.edition")
-}
-
-// An edition of the Spanish villa, written out by hand.
-fn worded(language: Str?, title: Str, description: Str) -> Text {
-  named = if language is some(code) { "\"language\":\"{code}\"," } else { "" }
-  "\{{named}\"title\":\"{title}\",\"town\":\"Jávea\",\"description\":\"{description}\","
-    + `"sleeps":0,"beds":[],"features":[]}`
 }
 
 const in_german = "Haus mit Meerblick. Der Pool ist nicht eingezäunt."
@@ -1410,10 +1229,6 @@ test "a notice that races with a ban on one of its words stops the ban, or comes
 
 // ## Revisions of a portal
 
-fn is_stale(reply: Reply) -> Bool {
-  reply.status() == 409 and reply.text_at("error") == "stale_revision"
-}
-
 test "a manager can't undo a ban that she hasn't seen" with scenarios {
   with_server(() => {
     Agency { marta, ana, olga, villa } = agency()
@@ -1483,421 +1298,6 @@ test "when two managers redefine the same revision, only one succeeds" with scen
   })
 }
 
-// ## A model of the feeds
-
-type Site = sol | mar                // the two portals
-type Plot = javea | denia | moraira  // where each villa is, which is also its town
-type Owner = olga | otto
-type House = usual | poolless | unlicensed | no_german_notice
-type BatchSize = Int where 1 <= it <= 3
-type Allowance = Int where 0 <= it <= 3  // how many villas a definition may take down
-
-// A strict portal requires a licence, and has its own codes. The rest are lax, but list German, or
-// German and then English. A wary one prefers English, but bans a word of the English notice, and
-// one of the German sentence.
-type Demands = lax | strict | german | bilingual | wary
-
-type Step =
-  | edit_draft(Plot, House)
-  | confirm(Plot)
-  | retract(Plot)
-  | redraft(Plot)  // deletes the villa, and drafts a new one
-  | release(Plot, Site)
-  | withdraw(Plot, Site)
-  | define(Site, Demands, Allowance)
-  | define_stale(Site, Demands)  // names the revision before the current one
-  | dismiss(Owner)
-  | invite_again(Owner)
-  | collect(Site, Feed, BatchSize)
-  | restart
-
-fn owner_of(plot: Plot) -> Owner {
-  if plot is :moraira { :otto } else { :olga }
-}
-
-fn facts_of(plot: Plot, house: House) -> Facts {
-  translations: List<Translation> = [
-    translation("Casa Azul", [("de", "Blaues Haus")]),
-    translation("A whitewashed house with sea views.", [("de", "Haus mit Meerblick.")]),
-    translation("The pool is not fenced.", [("de", "Der Pool ist nicht eingezäunt.")]),
-  ]
-
-  usual = Facts { ..casa_azul(), town: plot.name, language: "en", translations }
-  match house {
-    :usual => usual
-    :poolless => Facts { ..usual, features: [] }
-    :unlicensed => Facts { ..usual, licence: none }
-    :no_german_notice => Facts { ..usual, translations: copy translations[..2] }
-  }
-}
-
-fn profile_of(demands: Demands) -> Profile {
-  match demands {
-    :lax => plain_portal()
-    :strict => rich_portal()
-    :german => Profile { ..plain_portal(), languages: ["de"] }
-    :bilingual => Profile { ..plain_portal(), languages: ["de", "en"] }
-    :wary => Profile {
-      ..plain_portal(),
-      languages: ["en", "de"],
-      banned_words: ["FENCED", "meerblick"],
-    }
-  }
-}
-
-// The `missing` that keeps such a house off such a portal, if any does.
-fn expected_gaps(house: House, demands: Demands) -> Text? {
-  match (house, demands) {
-    (:unlicensed, :strict) => `[{"field":"licence","reason":"not_given"}]`
-    (:no_german_notice, :german) => `[{"field":"notices","reason":"untranslated"}]`
-    (:no_german_notice, :wary) => `[{"field":"notices","reason":"banned"}]`
-    else => none
-  }
-}
-
-// The edition, written out by hand.
-fn expected_edition(plot: Plot, house: House, demands: Demands) -> Text {
-  (own_title, terrace, beds, features, beach) = match demands {
-    :lax | :german | :bilingual | :wary => (
-      "Casa Azul",
-      "",
-      `[{"code":"DOBLE","count":1},{"code":"INDIVIDUAL","count":2}]`,
-      `["PISCINA"]`,
-      `{"code":"CERCA","within_metres":500}`,
-    )
-    :strict => (
-      "Casa Azul, a quiet villa above the bay",
-      " The terrace faces south.",
-      `[{"code":"king","count":1},{"code":"twin","count":2},{"code":"sofa","count":1}]`,
-      `["pool.private","pool.heated","bbq"]`,
-      `{"code":"m","count":430,"within_metres":430}`,
-    )
-  }
-
-  in_english = "A whitewashed house with sea views.{terrace} The pool is not fenced."
-  (language, title, description) = match (demands, house) {
-    (:lax | :strict, _) => ("", own_title, in_english)
-    (:bilingual, :no_german_notice) => (`"language":"en",`, own_title, in_english)
-    (:wary, _) => (`"language":"de",`, "Blaues Haus", Text("Der Pool ist nicht eingezäunt."))
-    else => (`"language":"de",`, "Blaues Haus", Text(in_german))
-  }
-
-  licence = if house is :unlicensed { "" } else { `"licence":"VT-123456-A",` }
-  "\{{language}\"title\":\"{title}\",\"town\":\"{plot.name}\","
-    + "\"description\":\"{description}\",{licence}"
-    + `"bedrooms":3,"bathrooms":2,"sleeps":6,`
-    + "\"beds\":{beds},\"features\":{if house is :poolless { "[]" } else { features }},"
-    + "\"beach\":{beach}}"
-}
-
-data ModelVilla {
-  id: Text,
-  revision: Int = 1,
-  draft: House = :usual,
-  confirmed: (Int, House)? = none,
-  is_up: [Bool; 2] = [false, false],  // by Site
-}
-
-// What the portals ought to show and to hear, worked out from the rules in NOTES.md.
-data Model {
-  villas: List<ModelVilla>,                 // by Plot
-  demands: [Demands; 2] = [:lax, :strict],  // by Site
-  revisions: [Int; 2] = [1, 1],             // by Site
-  unheard: Set<(Site, Text)> = Set(),       // the villas that have news for each portal
-}
-
-fn Model.shown(self, site: Site, id: Str) -> Text? {
-  at = try @villas.find_where(villa => villa.id == id and villa.is_up[Int(site)])
-  expected_edition(Plot.all[at], (try @villas[at].confirmed).1, @demands[Int(site)])
-}
-
-fn Model.obstacle(self, plot: Plot, site: Site) -> Text? {
-  (_, house) = @villas[Int(plot)].confirmed else return "unconfirmed"
-  if expected_gaps(house, @demands[Int(site)]) is not none { "incomplete" } else { none }
-}
-
-fn Model.set_up(edit self, plot: Plot, site: Site, is_up: Bool) {
-  edit villa = @villas[Int(plot)]
-  if villa.is_up[Int(site)] != is_up { @unheard.add((site, villa.id)) }
-  villa.is_up[Int(site)] = is_up
-}
-
-// What the edition comes from has changed.
-fn Model.follow(edit self, plot: Plot, site: Site) {
-  if not @villas[Int(plot)].is_up[Int(site)] { return }
-  @unheard.add((site, @villas[Int(plot)].id))
-  @set_up(plot, site, @obstacle(plot, site) is none)
-}
-
-fn Model.set_confirmed(edit self, plot: Plot, confirmed: (Int, House)?) {
-  if @villas[Int(plot)].confirmed == confirmed { return }
-  @villas[Int(plot)].confirmed = confirmed
-  for site in Site.all { @follow(plot, site) }
-}
-
-// What a portal does show, having followed its feeds. It keeps a position in each.
-data Mirror {
-  client: TestClient,
-  positions: Map<Feed, Int> = Map(),
-  // each villa's sequence number, and its edition if it's up
-  news: Map<Text, (Int, Text?)> = Map(),
-}
-
-fn Mirror.fetch(self, feed: Feed, limit: BatchSize) -> Reply {
-  @client.get("/feeds/{feed.name}?after={@positions.get(feed) else 0}&limit={limit}")
-}
-
-// Collects one batch. Returns the ids of its villas, and whether there are more.
-fn Mirror.collect(edit self, feed: Feed, limit: BatchSize) -> (List<Text>, Bool) {
-  reply = @fetch(feed, limit)
-  ids = @take_in(feed, reply)
-  has_more = reply.json_at("has_more") == "true"
-  expect if has_more { ids.size == limit } else { ids.size <= limit }
-  (ids, has_more)
-}
-
-fn Mirror.take_in(edit self, feed: Feed, reply: Reply) -> List<Text> {
-  @positions[feed] = reply.int_at("next")
-  var ids = List<Text>()
-  for at in 0..reply.int_at("items.size") {
-    (id, sequence) = (reply.text_at("items.{at}.villa_id"), reply.int_at("items.{at}.sequence"))
-    edition: Text? = if feed is :editions { reply.json_at("items.{at}.edition") } else { none }
-    if sequence > (@news.get(id)?.0 else 0) { @news[id] = (sequence, edition) }
-    ids.push(id)
-  }
-
-  ids
-}
-
-data Account { id: Text, client: TestClient, is_dismissed: Bool = false }
-
-// The real server, its owners and its portals, beside the model.
-data Trial { people: Agency, owners: List<Account>, model: Model, mirrors: List<Mirror> }
-
-// Every villa starts on both portals, which haven't collected anything.
-fn Trial.new() -> Trial {
-  people = agency_with_portals()
-  olga_id = people.olga.get("/villas/{people.villa}").text_at("owner_id")
-  (otto, otto_id) = add_person(people.marta, "otto", "owner")
-  owners: List<Account> = [
-    Account { id: olga_id, client: people.olga },
-    Account { id: otto_id, client: otto },
-  ]
-  villas = Plot.all.map(plot => ModelVilla {
-    id: add_villa(people.ana, owners[Int(owner_of(plot))].id, facts_of(plot, :usual)).text_at("id"),
-  })
-
-  mirrors = Site.all.map(site => Mirror { client: as_portal(people.marta, site.name) })
-  var trial = Trial { people, owners, model: Model { villas }, mirrors }
-  for plot in Plot.all {
-    trial.take_step(:confirm(plot))
-    for site in Site.all { trial.take_step(:release(plot, site)) }
-  }
-
-  trial
-}
-
-fn Trial.take_step(edit self, step: Step) {
-  Agency { marta, ana, .. } = copy @people
-  match step {
-    :edit_draft(plot, house) => {
-      edit villa = @model.villas[Int(plot)]
-      expect revise(ana, villa.id, villa.revision, facts_of(plot, house)).status() == 200
-      villa.revision += 1
-      villa.draft = house
-    }
-    :confirm(plot) => {
-      owner = @present_owner(plot)
-      ModelVilla { id, revision, draft, .. } = @model.villas[Int(plot)]
-      expect confirm(owner.client, id, revision).status() == 200
-      @model.set_confirmed(plot, (revision, draft))
-    }
-    :retract(plot) => {
-      owner = @present_owner(plot)
-      expect owner.client.delete("/villas/{@id_of(plot)}/confirmation").status() == 204
-      @model.set_confirmed(plot, none)
-    }
-    :redraft(plot) => {
-      expect ana.delete("/villas/{@id_of(plot)}").status() == 204
-      @model.set_confirmed(plot, none)
-      owner = @present_owner(plot)
-      id = add_villa(ana, owner.id, facts_of(plot, :usual)).text_at("id")
-      @model.villas[Int(plot)] = ModelVilla { id }
-    }
-    :release(plot, site) => {
-      reply = release(ana, @id_of(plot), site.name)
-      if @model.obstacle(plot, site) is some(obstacle) {
-        expect reply.status() == 409 and reply.text_at("error") == obstacle
-      } else {
-        expect reply.status() == 204
-        @model.set_up(plot, site, true)
-      }
-    }
-    :withdraw(plot, site) => {
-      expect ana.delete("/villas/{@id_of(plot)}/releases/{site.name}").status() == 204
-      @model.set_up(plot, site, false)
-    }
-    :define(site, demands, allowance) => @define(site, demands, allowance)
-    :define_stale(site, demands) => {
-      stale = @model.revisions[Int(site)] - 1
-      reply = define(marta, site.name, profile_of(demands), revision: stale)
-      expect if demands == @model.demands[Int(site)] {
-        reply.status() == 200
-      } else {
-        is_stale(reply)
-      }
-    }
-    :dismiss(owner) => {
-      expect marta.delete("/people/{@owners[Int(owner)].id}").status() == 204
-      @owners[Int(owner)].is_dismissed = true
-      for plot in Plot.all {
-        if owner_of(plot) == owner { @model.set_confirmed(plot, none) }
-      }
-    }
-    :invite_again(owner) => @invite_again(owner)
-    :collect(site, feed, limit) => _ = @collect(site, feed, limit)
-    :restart => {
-      kill()
-      start([])
-    }
-  }
-}
-
-// This changes nothing in the model, whether or not they were dismissed.
-fn Trial.invite_again(edit self, owner: Owner) {
-  wait(1m)  // The server limits how often one address may join.
-  id = @owners[Int(owner)].id
-  expect accept(@people.marta.post("/people/{id}/invitation", "")).status() == 204
-  @owners[Int(owner)] = Account { id, client: log_in(owner.name) }
-}
-
-// The plot's owner, who is first invited back if they've been dismissed.
-fn Trial.present_owner(edit self, plot: Plot) -> Account {
-  owner = owner_of(plot)
-  if @owners[Int(owner)].is_dismissed { @invite_again(owner) }
-  @owners[Int(owner)]
-}
-
-fn Trial.define(edit self, site: Site, demands: Demands, allowance: Allowance) {
-  var defined = copy @model
-  if replace(edit defined.demands[Int(site)], demands) != demands {
-    defined.revisions[Int(site)] += 1
-    for plot in Plot.all { defined.follow(plot, site) }
-  }
-
-  removed = Plot.all
-    .map(plot => @id_of(plot))
-    .filter(id => @model.shown(site, id) is not none and defined.shown(site, id) is none)
-    .sorted()
-
-  revision = @model.revisions[Int(site)]
-  reply = define(@people.marta, site.name, profile_of(demands), revision, remove_up_to: allowance)
-  if removed.size <= allowance {
-    expect reply.status() == 200 and reply.json_at("removed") == json.encode(removed)
-    expect reply.int_at("revision") == defined.revisions[Int(site)]
-    @model = defined
-  } else {
-    expect reply.status() == 409 and reply.int_at("villas.size") == removed.size
-    for at, id in removed {
-      expect reply.text_at("villas.{at}.villa_id") == id
-      (_, house) =
-        @model.villas.first_where(villa => villa.id == id)?.confirmed else panic("it was up")
-      expect reply.json_at("villas.{at}.missing") == expected_gaps(house, demands)
-    }
-  }
-}
-
-fn Trial.id_of(self, plot: Plot) -> Text { @model.villas[Int(plot)].id }
-
-// Each item has to be news to the portal, and true now. Returns whether there's more.
-fn Trial.collect(edit self, site: Site, feed: Feed, limit: BatchSize) -> Bool {
-  (ids, has_more) = @mirrors[Int(site)].collect(feed, limit)
-  for id in ids {
-    expect @model.unheard.swap_remove((site, id))
-    expect @mirrors[Int(site)].news[id].1 == @model.shown(site, id)
-  }
-
-  has_more
-}
-
-// Whichever feed a portal catches up on first, it then shows just what it ought to.
-fn Trial.expect_portals_can_catch_up(self) {
-  for (order, limit) in [([Feed.editions, :removals], 1), ([:removals, :editions], 2)] {
-    var trial = copy self
-    for site in Site.all {
-      for feed in order {
-        while trial.collect(site, feed, limit) {}
-      }
-
-      news = trial.mirrors[Int(site)].news
-      expect news.all((id, (_, edition)) => edition == @model.shown(site, id))
-      expect @model.villas.all(villa => news.has(villa.id) or not villa.is_up[Int(site)])
-    }
-
-    expect trial.model.unheard.is_empty()
-  }
-}
-
-fn follow_steps(steps: [Step]) {
-  with_server(() => {
-    var trial = Trial.new()
-    for step in steps {
-      trial.take_step(step)
-      trial.expect_portals_can_catch_up()
-    }
-  })
-}
-
-test "a portal that collects its feeds at any times, in either order, ends up right" (
-  steps: List<Step>,
-) with scenarios {
-  set_time_limit(5m)
-  follow_steps(steps)
-}
-
-// Generated lists are short, and soon leave most villas down. This run is long, and mostly
-// releases, withdraws and collects.
-test "villas that keep moving between the feeds are never missed by small batches" (seed: u64)
-    with scenarios {
-  set_time_limit(5m)
-  var rng = random.new(seed)
-  follow_steps(List.filled_by(60, _ => {
-    (plot, site) = (Plot.all[rng.below(3)], Site.all[rng.below(2)])
-    match rng.below(21) {
-      0..=4 => Step.release(plot, site)
-      5..=7 => :withdraw(plot, site)
-      8..=9 => :confirm(plot)
-      10 => :edit_draft(plot, House.all[rng.below(House.all.size)])
-      11 => :define(site, Demands.all[rng.below(Demands.all.size)], rng.below(4))
-      12 => if rng.below(2) == 0 { :retract(plot) } else { :redraft(plot) }
-      13 => :dismiss(owner_of(plot))
-      else => :collect(site, Feed.all[rng.below(2)], 1 + rng.below(2))
-    }
-  }))
-}
-
-// The runs above seldom have several unlicensed villas on a portal as it becomes strict.
-test "a definition takes down no more than was allowed, or else changes nothing" with scenarios {
-  set_time_limit(5m)
-  var steps = List<Step>()
-  for plot in Plot.all {
-    steps.push(:edit_draft(plot, each(House.usual, :unlicensed)))
-    steps.push(:confirm(plot))
-  }
-
-  // Neither an unconfirmed edit nor a villa that's already down counts.
-  steps.push(each(Step.edit_draft(:javea, :unlicensed), :withdraw(:denia, :sol)))
-  follow_steps(steps + [:define(:sol, :strict, each(0..4))])
-}
-
-test "editions follow a notice's translation, and a portal's languages and bans, in either order"
-    with scenarios {
-  edited: List<Step> = [:edit_draft(:javea, :no_german_notice), :confirm(:javea)]
-  defined: List<Step> = [:define(:sol, each(Demands.german, :bilingual, :wary), each(0, 1))]
-  mended: List<Step> = [:edit_draft(:javea, :usual), :confirm(:javea), :release(:javea, :sol)]
-  follow_steps(each(edited + defined, defined + edited) + mended)
-}
-
 // ## Races and failures
 
 test "a release that races with a retraction never leaves the villa on the portal" with scenarios {
@@ -1936,41 +1336,6 @@ test "a dismissal that races with a confirmation and a release leaves the villa 
     expect statuses[0] == 204 and statuses[1] is 200 | 401 and statuses[2] is 204 | 409
     expect ana.get("/villas/{villa}").json_at("confirmed") == "null"
     expect news(sol) == ([], [villa]) and news(mar) == ([], [villa])
-  })
-}
-
-test "a portal that fetches both feeds at once, while villas move between them, ends up right"
-    with scenarios {
-  with_server(() => {
-    trial = Trial.new()
-    Agency { marta, ana, olga, .. } = trial.people
-    (javea, denia) = (trial.id_of(:javea), trial.id_of(:denia))
-    sol = trial.mirrors[Int(Site.sol)]
-    replies = simulate(only: [], () => {
-      tasks.map_index(5, i => match i {
-        0 | 1 => sol.fetch(Feed.all[i], 2)
-        2 => {
-          expect ana.delete("/villas/{javea}/releases/sol").status() == 204
-          release(ana, javea, "sol")
-        }
-        3 => olga.delete("/villas/{denia}/confirmation")
-        else => define(marta, "sol", rich_portal(), revision: 1)
-      })
-    })
-
-    expect replies.map(reply => reply.status()) == [200, 200, 204, 204, 200]
-    for order in [[Feed.editions, :removals], [:removals, :editions]] {
-      var mirror = copy sol
-      for feed in order { _ = mirror.take_in(feed, replies[Int(feed)]) }
-      for feed in order {
-        while mirror.collect(feed, 1).1 {}
-      }
-
-      for plot in Plot.all {
-        edition: Text? = if plot is :denia { none } else { expected_edition(plot, :usual, :strict) }
-        expect mirror.news[trial.id_of(plot)].1 == edition
-      }
-    }
   })
 }
 
