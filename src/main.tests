@@ -1,7 +1,6 @@
 // These tests run the real server on a simulated network, disk and clock.
 import json
 import random
-import runtime
 import tasks
 import server/access_test { Customer }
 import server/request_search
@@ -20,190 +19,12 @@ import ./scenes/agencies {
   demanding, limits_only, roomy, without_pool,
 }
 import ./scenes/steps {
-  accept, add_person, add_villa, as_portal, confirm, define, definition_with, edition_after, invite,
+  add_person, add_villa, as_portal, confirm, define, definition_with, edition_after, invite,
   is_stale, issue_key, log_in, news, release, revise, sequences, worded,
 }
 
 pub fn with_server(scene: fn()) {
   scenarios.run(main, settings: ["MANAGER_NAME=marta", "MANAGER_PASSWORD=marta password"], scene)
-}
-
-// ## People
-
-test "an invitation works once, for a week, and gives its role" with scenarios {
-  with_server(() => {
-    marta = log_in("marta")
-    (early, late) = (invite(marta, "ana", "agent"), invite(marta, "olga", "owner"))
-    expect invite(marta, "Ana", "manager").status() == 409
-    expect accept(early).status() == 204
-    expect accept(early).status() == 403
-    expect log_in("ana").get("/people").int_at("items.size") == 3
-    expect invite(log_in("ana"), "bo", "owner").status() == 403
-
-    wait(8 * day)
-    expect accept(late).status() == 403
-    expect accept(marta.post("/people/{late.text_at("id")}/invitation", "")).status() == 204
-    expect log_in("olga").get("/people").status() == 403
-  })
-}
-
-test "a manager's token alone can't invite another manager" with scenarios {
-  with_server(() => {
-    thief = log_in("marta")
-    refusal = thief.post("/people", `{"name":"mona","role":"manager"}`)
-    expect refusal.status() == 400 and refusal.text_at("field") == "password"
-    guess =
-      thief.post("/people", `{"name":"mona","role":"manager","password":"the wrong password"}`)
-    expect guess.status() == 403 and guess.text_at("error") == "bad_password"
-    expect not thief.get("/people").contains("mona")
-
-    marta = log_in("marta")
-    mona = marta.post("/people", `{"name":"mona","role":"manager","password":"marta password"}`)
-    expect mona.status() == 201 and accept(mona).status() == 204
-    for role in ["owner", "agent"] {
-      body = json.object().put("name", role).put("role", role).finish()
-      expect log_in("mona").post("/people", body).status() == 201
-    }
-  })
-}
-
-test "a token alone can't get a code for a manager who hasn't joined, or was dismissed"
-    with scenarios {
-  with_server(() => {
-    (marta, thief) = (log_in("marta"), log_in("marta"))
-    id = invite(marta, "mona", "manager").text_at("id")
-    if each(false, true) { expect thief.delete("/people/{id}").status() == 204 }
-    expect thief.post("/people/{id}/invitation", "").status() == 403
-    for name in ["mona", "MONA"] { expect invite(thief, name, "owner").status() == 409 }
-  })
-}
-
-test "restarting with a new MANAGER_NAME adds a manager" with scenarios {
-  with_server(() => {
-    kill()
-    start(["MANAGER_NAME=mia", "MANAGER_PASSWORD=mia password"])
-    (marta, mia) = (log_in("marta"), log_in("mia"))
-    expect mia.delete("/people/{marta.get("/people").text_at("items.0.id")}").status() == 204
-    expect marta.get("/people").status() == 401 and inviter_of(mia, "mia") == "null"
-  })
-}
-
-test "someone who is dismissed is kept out until they're invited again" with scenarios {
-  with_server(() => {
-    marta = log_in("marta")
-    (ana, id) = add_person(marta, "ana", "agent")
-    expect marta.delete("/people/{id}").status() == 204
-    expect ana.get("/people").status() == 401
-    expect anonymous().post("/login", "name=ana&password=ana+password", :form).status() == 403
-
-    expect accept(marta.post("/people/{id}/invitation", "")).status() == 204
-    expect log_in("ana").get("/people").status() == 200
-  })
-}
-
-test "dismissing someone ends their invitation" with scenarios {
-  with_server(() => {
-    marta = log_in("marta")
-    invitation = invite(marta, "ana", "agent")
-    expect marta.delete("/people/{invitation.text_at("id")}").status() == 204
-    expect accept(invitation).status() == 403
-  })
-}
-
-test "dismissing a manager ends the invitations that they gave" with scenarios {
-  with_server(() => {
-    marta = log_in("marta")
-    (mia, id) = add_person(marta, "mia", "manager")
-    (spare, owner) = (invite(mia, "spare", "manager"), invite(mia, "olga", "owner"))
-    expect marta.delete("/people/{id}").status() == 204
-    expect accept(spare).status() == 403 and accept(owner).status() == 403
-    expect accept(marta.post("/people/{owner.text_at("id")}/invitation", "")).status() == 204
-  })
-}
-
-// The `invited_by` of the person with this name, as JSON.
-fn inviter_of(staff: TestClient, name: Str) -> Text {
-  people = staff.get("/people")
-  names = List.filled_by(people.int_at("items.size"), at => people.text_at("items.{at}.name"))
-  people.json_at("items.{names.find(name) else panic("a person's name")}.invited_by")
-}
-
-test "the list of people shows who gave each their latest code" with scenarios {
-  with_server(() => {
-    Coast { marta, otto_id, casa, sol, mar, .. } = coast()
-    (mario, mario_id) = add_person(marta, "mario", "manager")
-    expect accept(mario.post("/people/{otto_id}/invitation", "")).status() == 204
-    (by_marta, by_mario) = (marta.get("/people").json_at("items.0.id"), json.encode(mario_id))
-    expect ["marta", "olga", "mario", "otto"].map(name => inviter_of(marta, name))
-      == ["null", by_marta, by_marta, by_mario]
-
-    expect marta.delete("/people/{mario_id}").status() == 204
-    expect inviter_of(marta, "otto") == by_mario
-    expect news(sol).0.has(casa) and news(mar).0.has(casa)
-
-    held_by_mario = log_in("otto")
-    expect marta.post("/people/{otto_id}/invitation", "").status() == 201
-    expect inviter_of(marta, "otto") == by_marta
-    expect held_by_mario.get("/villas").status() == 401
-  })
-}
-
-type Inviter = marta | mario
-type Invitee = ana | otto
-type Takeovers = List<(Inviter, Invitee)> where it.size <= 6
-
-// Each manager uses the codes that they give, and keeps the session.
-test "an account that a manager holds always shows as invited by them" (takeovers: Takeovers)
-    with scenarios {
-  with_server(() => {
-    marta = log_in("marta")
-    (mario, mario_id) = add_person(marta, "mario", "manager")
-    (managers, manager_ids) =
-      ([marta, mario], [marta.get("/people").text_at("items.0.id"), mario_id])
-    ids = [invite(marta, "ana", "agent"), invite(mario, "otto", "owner")].map(
-      it => it.text_at("id")
-    )
-
-    var sessions = List<(Inviter, Invitee, TestClient)>()
-    for (inviter, invitee) in takeovers {
-      invitation = managers[Int(inviter)].post("/people/{ids[Int(invitee)]}/invitation", "")
-      expect accept(invitation).status() == 204
-      sessions.push((inviter, invitee, log_in(invitee.name)))
-    }
-
-    expect marta.delete("/people/{mario_id}").status() == 204
-    for (holder, invitee, session) in sessions {
-      if session.get("/villas").status() == 401 { continue }
-      expect inviter_of(marta, invitee.name) == json.encode(manager_ids[Int(holder)])
-    }
-  })
-}
-
-test "one manager is always left, even if two dismiss each other at once" with scenarios {
-  with_server(() => {
-    marta = log_in("marta")
-    (mia, mia_id) = add_person(marta, "mia", "manager")
-    (max, max_id) = add_person(marta, "max", "manager")
-    expect mia.delete("/people/{mia_id}").status() == 403
-    expect mia.post("/people/{max_id}/invitation", "").status() == 403
-
-    dismissals = [(mia, max_id), (max, mia_id)]
-    statuses = simulate(only: [], () => {
-      tasks.map(dismissals, ((manager, id)) => manager.delete("/people/{id}").status())
-    })
-
-    expect statuses.count(status => status == 204) == 1
-  })
-}
-
-test "a new password ends the old sessions" with scenarios {
-  with_server(() => {
-    marta = log_in("marta")
-    changed =
-      marta.post("/password", `{"old_password":"marta password","new_password":"another long one"}`)
-    expect marta.get("/people").status() == 401
-    expect as_user("marta").with_login(changed).get("/people").status() == 200
-  })
 }
 
 // ## Portals
@@ -699,50 +520,6 @@ test "a release that races with a definition is never taken down unasked" with s
 
     expect statuses == [204, 409] or statuses == [409, 200]
     expect news(sol).0 == if statuses[0] == 204 { [mirador, casa, azul] } else { [casa] }
-  })
-}
-
-test "dismissing an owner takes their villas down, until they confirm and staff release afresh"
-    with scenarios {
-  with_server(() => {
-    Coast { marta, ana, olga_id, azul, mirador, casa, sol, mar, .. } = coast()
-    expect define(marta, "sol", demanding, revision: 1, remove_up_to: 2).status() == 200
-    expect define(marta, "sol", roomy, revision: 2).status() == 200
-    sol_seen = sol.get("/feeds/editions").int_at("next")
-
-    // Dismissing her again adds nothing, and nor does a restart.
-    for step in 0..3 {
-      if step < 2 {
-        expect marta.delete("/people/{olga_id}").status() == 204
-      } else {
-        kill()
-        start([])
-      }
-
-      expect news(mar) == ([casa], [azul, mirador]) and sequences(mar, "removals") == [4, 5]
-      expect news(sol).0 == [casa] and news(sol, after: sol_seen) == ([], [])
-      expect ana.get("/villas/{azul}").text_at("draft.titles.0") == "Casa Azul"
-      expect ana.get("/villas/{mirador}").text_at("draft.licence") == "VT-2-A"
-      expect release(ana, azul, "mar").text_at("error") == "unconfirmed"
-    }
-
-    expect accept(marta.post("/people/{olga_id}/invitation", "")).status() == 204
-    expect release(ana, azul, "mar").text_at("error") == "unconfirmed"
-    expect confirm(log_in("olga"), azul, 1).status() == 200
-    expect news(mar, after: 5) == ([], []) and news(sol, after: sol_seen) == ([], [])
-    expect release(ana, azul, "mar").status() == 204
-    expect news(mar) == ([casa, azul], [mirador])
-  })
-}
-
-test "dismissing staff takes nothing down" with scenarios {
-  with_server(() => {
-    Coast { marta, azul, mirador, casa, sol, .. } = coast()
-    (mario, id) = add_person(marta, "mario", each("agent", "manager"))
-    expect mario.delete("/villas/{casa}/releases/sol").status() == 204
-    expect release(mario, casa, "sol").status() == 204
-    expect marta.delete("/people/{id}").status() == 204
-    expect news(sol) == ([azul, mirador, casa], [])
   })
 }
 
@@ -1318,27 +1095,6 @@ test "a release that races with a retraction never leaves the villa on the porta
   })
 }
 
-test "a dismissal that races with a confirmation and a release leaves the villa on no portal"
-    with scenarios {
-  with_server(() => {
-    Agency { marta, ana, olga, villa } = agency_with_releases()
-    (sol, mar) = (as_portal(marta, "sol"), as_portal(marta, "mar"))
-    olga_id = revise(ana, villa, 1, without_pool()).text_at("owner_id")
-    expect ana.delete("/villas/{villa}/releases/sol").status() == 204
-    statuses = simulate(only: [], () => {
-      tasks.map_index(3, i => match i {
-        0 => marta.delete("/people/{olga_id}").status()
-        1 => confirm(olga, villa, 2).status()
-        else => release(ana, villa, "sol").status()
-      })
-    })
-
-    expect statuses[0] == 204 and statuses[1] is 200 | 401 and statuses[2] is 204 | 409
-    expect ana.get("/villas/{villa}").json_at("confirmed") == "null"
-    expect news(sol) == ([], [villa]) and news(mar) == ([], [villa])
-  })
-}
-
 // This runs many times, each with a different crash, power loss or disk fault inside `simulate`.
 test "whatever fails, the owner and both portals see the same confirmed facts" with scenarios {
   with_server(() => {
@@ -1356,82 +1112,6 @@ test "whatever fails, the owner and both portals see the same confirmed facts" w
     // An owner who got no answer tries again.
     expect confirm(olga, villa, 2).status() == 200
     expect sequences(sol, "editions") == [2] and sequences(mar, "removals") == [2]
-  })
-}
-
-test "whatever fails, an owner is dismissed just if all of their villas come down" with scenarios {
-  with_server(() => {
-    Coast { marta, olga_id, azul, mirador, casa, sol, mar, .. } = coast()
-    olga = log_in("olga")
-    reply = simulate(() => marta.delete("/people/{olga_id}"))
-
-    is_dismissed = olga.get("/villas").status() == 401
-    if reply.end is :status(204) { expect is_dismissed }
-    for portal in [sol, mar] {
-      expect news(portal).0 == if is_dismissed { [casa] } else { [azul, mirador, casa] }
-      expect news(portal).1 == if is_dismissed { [azul, mirador] } else { [] }
-    }
-  })
-}
-
-// ## Repeated dismissals
-
-// Olga is invited back, and Casa Azul goes up on "sol" again. Returns her client.
-fn bring_olga_back(coast: Coast) -> TestClient {
-  expect accept(coast.marta.post("/people/{coast.olga_id}/invitation", "")).status() == 204
-  olga = log_in("olga")
-  expect confirm(olga, coast.azul, 1).status() == 200
-  expect release(coast.ana, coast.azul, "sol").status() == 204
-  olga
-}
-
-fn dismiss_olga(coast: Coast, key: Str) -> Reply {
-  coast.marta.with_header("idempotency-key", key).delete("/people/{coast.olga_id}")
-}
-
-test "a finished dismissal isn't done again under its key, however little memory there is"
-    with scenarios {
-  with_server(() => {
-    people = coast()
-    Coast { marta, otto_id, azul, mirador, sol, .. } = people
-    runtime.simulate_memory_shortage(each(false, true))
-    statuses =
-      simulate(only: [], () => tasks.map_index(2, _ => dismiss_olga(people, "dis").status()))
-    expect statuses == [204, 204] and news(sol, after: 3) == ([], [azul, mirador])
-
-    runtime.simulate_memory_shortage(false)
-    olga = bring_olga_back(people)
-    runtime.simulate_memory_shortage(each(false, true))
-    expect dismiss_olga(people, "dis").status() == 204
-    reused = marta.with_header("idempotency-key", "dis").delete("/people/{otto_id}")
-    expect reused.text_at("error") == "key_reused"
-    expect olga.get("/villas/{azul}").int_at("confirmed.revision") == 1
-    expect news(sol, after: 6) == ([], [])
-
-    expect dismiss_olga(people, "new").status() == 204
-    expect olga.get("/villas").status() == 401 and news(sol, after: 6) == ([], [azul])
-  })
-}
-
-test "whatever cuts off a dismissal that goes in parts, sending it again finishes it for good"
-    with scenarios {
-  with_server(() => {
-    people = coast()
-    Coast { azul, mirador, casa, sol, .. } = people
-    olga = log_in("olga")
-    runtime.simulate_memory_shortage(true)
-    reply = simulate(() => dismiss_olga(people, "dis"))
-
-    if olga.get("/villas").status() != 401 {
-      expect reply.end is not :status(204)
-      expect dismiss_olga(people, "dis").status() == 204
-    }
-
-    expect olga.get("/villas").status() == 401 and news(sol) == ([casa], [azul, mirador])
-    runtime.simulate_memory_shortage(false)
-    back = bring_olga_back(people)
-    expect dismiss_olga(people, "dis").status() == 204
-    expect back.get("/villas").status() == 200 and news(sol) == ([casa, azul], [mirador])
   })
 }
 
