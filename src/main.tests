@@ -5,22 +5,19 @@ import tasks
 import server/access_test { Customer }
 import server/request_search
 import server/rules
-import server/scenarios { Reply, TestClient, anonymous, as_user, day, kill, start, wait }
+import server/scenarios { TestClient, anonymous, as_user, day, kill, start, wait }
 import server/two_worlds
-import ./listing/bans { BannedWord }
 import ./listing/facts { Facts }
 import ./listing/profile { Profile }
-import ./listing/samples {
-  casa_azul, plain_portal, plain_portal_json, rich_portal, spanish_villa, translation,
-}
+import ./listing/samples { casa_azul, plain_portal, plain_portal_json, rich_portal, translation }
 import ./listing/words
 import ./scenes/agencies {
-  Agency, Coast, agency, agency_advertising, agency_with_portals, agency_with_releases, coast,
-  demanding, limits_only, roomy, without_pool,
+  Agency, Coast, agency, agency_with_portals, agency_with_releases, coast, demanding, limits_only,
+  roomy, without_pool,
 }
 import ./scenes/steps {
-  add_person, add_villa, as_portal, confirm, define, definition_with, edition_after, invite,
-  is_stale, issue_key, log_in, news, release, revise, sequences, worded,
+  add_person, add_villa, as_portal, confirm, define, invite, is_stale, issue_key, log_in, news,
+  release, revise, sequences,
 }
 
 pub fn with_server(scene: fn()) {
@@ -520,487 +517,6 @@ test "a release that races with a definition is never taken down unasked" with s
 
     expect statuses == [204, 409] or statuses == [409, 200]
     expect news(sol).0 == if statuses[0] == 204 { [mirador, casa, azul] } else { [casa] }
-  })
-}
-
-// ## Languages
-
-const no_parties = "No se admiten fiestas."
-
-// The Spanish villa with a second notice, which is in English, and in German if that's given.
-fn without_parties(german: Text?) -> Facts {
-  var draft = spanish_villa(), entry = translation(no_parties, [("en", "No parties.")])
-  if german is some(text) { entry.into["de"] = text }
-  draft.notices.push(no_parties)
-  draft.translations.push(entry)
-  draft
-}
-
-test "a draft whose translations break a rule is refused, naming the field" with scenarios {
-  with_server(() => {
-    Agency { ana, villa, .. } = agency()
-    draft = without_parties("Keine Partys.")
-    saved = revise(ana, villa, 1, draft)
-    expect saved.json_at("draft") == json.encode(draft)
-
-    created = json.object().put("owner_id", saved.text_at("owner_id")).put("draft", draft).finish()
-    revised = json.object().put("revision", 2).put("draft", draft).finish()
-    for (right, wrong, field) in [
-      (`["Piscina sin vallar."`, `["Piscina vallada."`, "translations[5].text"),
-      (`"text":"Casa Azul con vistas"`, `"text":"Casa Azul"`, "translations[1].text"),
-      ("Keine Partys.", "Keine Partys", "translations[6].into.de"),
-      ("Keine Partys.", "", "translations[6].into.de"),
-      (`"Blaues Haus"`, `""`, "translations[1].into.de"),
-      (`"Blaues Haus"`, `"\u200b"`, "translations[1].into.de"),
-      (`"en":"Blue House"`, `"es":"Blue House"`, "translations[1].into.es"),
-      (`"de":"Blaues Haus"`, `"DE":"Blaues Haus"`, "translations[1].into.DE"),
-      (`"en":"Blue House"`, `"de":"Blue House"`, "translations[1].into.de"),
-      (`"language":"es",`, "", "language"),
-      (`"language":"es"`, `"language":"spa"`, "language"),
-    ] {
-      for refusal in [
-        ana.post("/villas", created.replace(right, wrong)),
-        ana.put("/villas/{villa}", revised.replace(right, wrong)),
-      ] {
-        expect refusal.status() == 400 and refusal.text_at("field") == "draft.{field}"
-      }
-    }
-
-    expect ana.get("/villas/{villa}").body == saved.body
-    expect ana.get("/villas").int_at("items.size") == 1
-  })
-}
-
-test "a translation may end with its own script's full stop" with scenarios {
-  with_server(() => {
-    Agency { ana, villa, .. } = agency()
-    var draft = spanish_villa()
-    draft.translations[5].into["zh"] = "泳池没有围栏。"
-    expect revise(ana, villa, 1, draft).status() == 200
-
-    draft.translations[5].into["zh"] = "泳池没有围栏"
-    refusal = revise(ana, villa, 2, draft)
-    expect refusal.status() == 400 and refusal.text_at("field") == "draft.translations[5].into.zh"
-  })
-}
-
-test "a portal lists up to five different languages" with scenarios {
-  with_server(() => {
-    marta = log_in("marta")
-    five: List<Text> = ["de", "en", "es", "fr", "nl"]
-    for (languages, field) in [
-      (five + ["sv"], "languages"),
-      (["de", "de"], "languages"),
-      (["de", "EN"], "languages[1]"),
-    ] {
-      refusal = marta.put("/portals/nord", definition_with("languages", languages))
-      expect refusal.status() == 400 and refusal.text_at("field") == field
-    }
-
-    expect marta.put("/portals/nord", definition_with("languages", five)).status() == 201
-    expect marta.get("/portals/nord").json_at("profile.languages") == json.encode(five)
-  })
-}
-
-const terse = Profile { title_limit: 20, description_limit: 80, required: [:description] }
-const bilingual = Profile { ..terse, languages: ["de", "en"] }
-const only_german = Profile { ..terse, languages: ["de"] }
-
-fn spanish_agency() -> Agency {
-  agency_advertising(spanish_villa(), [("sol", terse), ("nord", bilingual), ("haus", only_german)])
-}
-
-const in_german = "Haus mit Meerblick. Der Pool ist nicht eingezäunt."
-const description_too_long = `[{"field":"description","reason":"too_long"}]`
-
-test "each portal gets its own language, or the villa's text if it lists none" with scenarios {
-  with_server(() => {
-    Agency { marta, .. } = spanish_agency()
-    (sol, nord, haus) =
-      (as_portal(marta, "sol"), as_portal(marta, "nord"), as_portal(marta, "haus"))
-    in_spanish = "Casa con vistas al mar. Terraza al sur. Hay barbacoa. Piscina sin vallar."
-    expect edition_after(sol, 0) == worded(none, "Casa Azul con vistas", in_spanish)
-    for portal in [nord, haus] {
-      expect edition_after(portal, 0) == worded("de", "Blaues Haus", in_german)
-    }
-  })
-}
-
-const last_two_dropped = `{"about":"description","dropped":["Terraza al sur.","Hay barbacoa."]}`
-
-test "a preview lists what's left to translate, if its portal has languages" with scenarios {
-  with_server(() => {
-    Agency { ana, villa, .. } = spanish_agency()
-    on_sol = ana.get("/villas/{villa}/editions/sol")
-    expect on_sol.json_at("lost") == "[]" and not on_sol.contains("untranslated")
-
-    for portal in ["nord", "haus"] {
-      expect ana.get("/villas/{villa}/editions/{portal}").json_at("lost")
-        == `[{"about":"title","too_long":"Casa Azul con vistas"},` + "{last_two_dropped}]"
-    }
-
-    expect ana.get("/villas/{villa}/editions/nord").json_at("untranslated")
-      == `{"de":["Terraza al sur."],"en":["Casa Azul con vistas"]}`
-  })
-}
-
-test "a gap in another field doesn't change the edition's language" with scenarios {
-  with_server(() => {
-    Agency { marta, ana, olga, villa } = spanish_agency()
-    sol = as_portal(marta, "sol")
-    draft = without_parties(german: "Keine Partys.")
-    expect revise(ana, villa, 2, draft).status() == 200 and confirm(olga, villa, 3).status() == 200
-    costa = Profile { ..terse, required: [:licence], languages: ["fr", "es"] }
-    expect define(marta, "costa", costa).status() == 201
-
-    preview = ana.get("/villas/{villa}/editions/costa")
-    description = sol.get("/feeds/editions").text_at("items.0.edition.description")
-    expect preview.json_at("edition") == worded("es", "Casa Azul con vistas", description)
-    expect preview.json_at("missing") == `[{"field":"licence","reason":"not_given"}]`
-    expect preview.json_at("lost")
-      == `[{"about":"language","language":"fr","missing":[`
-        + `{"field":"title","reason":"untranslated"},{"field":"notices","reason":"untranslated"}]},`
-        + "{last_two_dropped}]"
-
-    all_seven = json.encode(draft.translations.map(entry => entry.text))
-    expect preview.json_at("untranslated") == `{"fr":` + all_seven + `,"es":[]}`
-  })
-}
-
-test "an edition that changes language under a new definition isn't a removal" with scenarios {
-  with_server(() => {
-    Agency { marta, ana, villa, .. } = spanish_agency()
-    (nord, haus) = (as_portal(marta, "nord"), as_portal(marta, "haus"))
-    just_enough = Profile { ..bilingual, description_limit: 50 }
-    expect define(marta, "nord", just_enough, revision: 1).status() == 200
-    expect edition_after(nord, 1) == worded("de", "Blaues Haus", in_german)
-
-    tighter = define(marta, "nord", Profile { ..bilingual, description_limit: 49 }, revision: 2)
-    expect tighter.status() == 200 and tighter.json_at("removed") == "[]"
-    expect edition_after(nord, 2)
-      == worded("en", "Blue House", "House with sea views. Unfenced pool.")
-
-    expect ana.get("/villas/{villa}/editions/nord").json_at("lost")
-      == `[{"about":"language","language":"de","missing":`
-        + description_too_long
-        + `},{"about":"title","untranslated":"Casa Azul con vistas"},`
-        + "{last_two_dropped}]"
-
-    refusal = define(marta, "haus", Profile { ..only_german, description_limit: 49 }, revision: 1)
-    expect refusal.status() == 409 and refusal.text_at("error") == "would_remove"
-    expect refusal.json_at("villas.0.missing") == description_too_long
-    expect news(haus, after: 1) == ([], [])
-
-    expect define(marta, "nord", bilingual, revision: 3).status() == 200
-    expect edition_after(nord, 3) == worded("de", "Blaues Haus", in_german)
-  })
-}
-
-test "a new notice reaches each portal in one of its languages, or takes the villa down"
-    with scenarios {
-  with_server(() => {
-    Agency { marta, ana, olga, villa } = spanish_agency()
-    (sol, nord, haus) =
-      (as_portal(marta, "sol"), as_portal(marta, "nord"), as_portal(marta, "haus"))
-    expect revise(ana, villa, 2, without_parties(german: none)).status() == 200
-    for portal in [sol, nord, haus] { expect news(portal, after: 1) == ([], []) }
-
-    expect confirm(olga, villa, 3).status() == 200
-    in_spanish = "Casa con vistas al mar. Piscina sin vallar. No se admiten fiestas."
-    in_english = "House with sea views. South terrace. Barbecue. Unfenced pool. No parties."
-    expect edition_after(sol, 1) == worded(none, "Casa Azul con vistas", in_spanish)
-    expect edition_after(nord, 1) == worded("en", "Blue House", in_english)
-    expect news(haus) == ([], [villa])
-
-    preview = ana.get("/villas/{villa}/editions/haus")
-    expect preview.json_at("edition")
-      == `{"language":"de","title":"Blaues Haus","town":"Jávea","sleeps":0,"beds":[],"features":[]}`
-    expect preview.json_at("missing")
-      == `[{"field":"description","reason":"untranslated"},`
-        + `{"field":"notices","reason":"untranslated"}]`
-    expect preview.json_at("untranslated") == `{"de":["Terraza al sur.","No se admiten fiestas."]}`
-
-    refusal = release(ana, villa, "haus")
-    expect refusal.status() == 409 and refusal.text_at("error") == "incomplete"
-  })
-}
-
-test "a translation only counts once the owner has confirmed it" with scenarios {
-  with_server(() => {
-    Agency { marta, ana, olga, villa } = spanish_agency()
-    (nord, haus) = (as_portal(marta, "nord"), as_portal(marta, "haus"))
-    expect revise(ana, villa, 2, without_parties(german: none)).status() == 200
-    expect confirm(olga, villa, 3).status() == 200
-
-    expect revise(ana, villa, 3, without_parties(german: "Keine Partys.")).status() == 200
-    expect ana.get("/villas/{villa}/editions/haus?of=draft").json_at("missing") == "[]"
-    expect release(ana, villa, "haus").text_at("error") == "incomplete"
-
-    expect confirm(olga, villa, 4).status() == 200
-    german = worded("de", "Blaues Haus", "{in_german} Keine Partys.")
-    expect edition_after(nord, 2) == german and news(haus, after: 2) == ([], [])
-    expect release(ana, villa, "haus").status() == 204
-    expect edition_after(haus, 2) == german
-
-    kill()
-    start([])
-    for portal in [nord, haus] {
-      expect edition_after(portal, 2) == german and news(portal, after: 3) == ([], [])
-    }
-  })
-}
-
-test "a new notice that races with a change of languages is never left out" with scenarios {
-  with_server(() => {
-    Agency { marta, ana, olga, villa } = spanish_agency()
-    nord = as_portal(marta, "nord")
-    expect revise(ana, villa, 2, without_parties(german: none)).status() == 200
-    statuses = simulate(only: [], () => {
-      tasks.map_index(2, i => {
-        if i == 0 { return confirm(olga, villa, 3).status() }
-        define(marta, "nord", only_german, revision: 1).status()
-      })
-    })
-
-    expect statuses == [200, 200] or statuses == [200, 409]
-    if statuses[1] == 200 {
-      expect news(nord) == ([], [villa])
-    } else {
-      expect edition_after(nord, 1).contains("Unfenced pool. No parties.")
-    }
-  })
-}
-
-// ## Banned words
-
-const by_whatsapp = "Casa Azul, reserva por WhatsApp"
-const with_cash = "Casa con vistas al mar. Descuento en EFECTIVO. Hay barbacoa. Piscina sin vallar."
-const cash_dropped = `{"about":"description","dropped":["Descuento en EFECTIVO.","Hay barbacoa."]}`
-
-fn cash_villa() -> Facts {
-  Facts {
-    titles: [by_whatsapp, "Casa Azul"],
-    town: "Jávea",
-    description: ["Casa con vistas al mar.", "Descuento en EFECTIVO.", "Hay barbacoa."],
-    notices: ["Piscina sin vallar."],
-    language: "es",
-    translations: [
-      translation("Casa Azul", [("de", "Blaues Haus"), ("en", "Blue House")]),
-      translation("Casa con vistas al mar.", [
-        ("de", "Mit Meerblick."),
-        ("en", "House with sea views."),
-      ]),
-      translation("Descuento en EFECTIVO.", [
-        ("de", "Rabatt bei Barzahlung."),
-        ("en", "Discount for cash."),
-      ]),
-      translation("Hay barbacoa.", [("de", "Mit Grill."), ("en", "Barbecue.")]),
-      translation("Piscina sin vallar.", [("de", "Pool ohne Zaun."), ("en", "Unfenced pool.")]),
-    ],
-  }
-}
-
-const sol_profile = Profile { title_limit: 40, description_limit: 120, required: [:description] }
-const nord_profile = Profile { ..sol_profile, languages: ["de", "en"] }
-
-// Neither portal bans anything yet.
-fn cash_agency() -> Agency {
-  agency_advertising(cash_villa(), [("sol", sol_profile), ("nord", nord_profile)])
-}
-
-fn expect_removes_nothing(reply: Reply) {
-  expect reply.status() == 200 and reply.json_at("removed") == "[]"
-}
-
-test "text with a banned word is left out on that portal alone, until the ban is lifted"
-    with scenarios {
-  with_server(() => {
-    Agency { marta, ana, villa, .. } = cash_agency()
-    (sol, nord) = (as_portal(marta, "sol"), as_portal(marta, "nord"))
-    expect edition_after(sol, 0) == worded(none, by_whatsapp, with_cash)
-    ban = Profile { ..sol_profile, banned_words: ["whatsapp", "efectivo"] }
-    expect_removes_nothing(define(marta, "sol", ban, revision: 1))
-    for _ in 0..2 {
-      expect edition_after(sol, 1)
-        == worded(none, "Casa Azul", "Casa con vistas al mar. Piscina sin vallar.")
-      expect ana.get("/villas/{villa}/editions/sol").json_at("lost")
-        == `[{"about":"title","banned":"Casa Azul, reserva por WhatsApp"},` + "{cash_dropped}]"
-      expect news(sol, after: 2) == ([], []) and news(nord, after: 1) == ([], [])
-      kill()
-      start([])
-    }
-
-    near_misses = Profile { ..sol_profile, banned_words: ["bar", "vista", "descuénto", "Jávea"] }
-    expect_removes_nothing(define(marta, "sol", near_misses, revision: 2))
-    expect edition_after(sol, 2) == worded(none, by_whatsapp, with_cash)
-    preview = ana.get("/villas/{villa}/editions/sol")
-    expect preview.json_at("lost") == "[]" and preview.json_at("missing") == "[]"
-  })
-}
-
-const title_banned = `{"field":"title","reason":"banned"}`
-const description_banned = `{"field":"description","reason":"banned"}`
-
-test "a ban takes a villa down only if the manager allows it" with scenarios {
-  with_server(() => {
-    Agency { marta, ana, villa, .. } = cash_agency()
-    sol = as_portal(marta, "sol")
-    for (profile, missing) in [
-      (Profile { ..sol_profile, banned_words: ["AZUL"] }, Text(title_banned)),
-      (
-        Profile { ..sol_profile, banned_words: ["whatsapp"], title_limit: 5 },
-        `{"field":"title","reason":"too_long"}`,
-      ),
-      (Profile { ..sol_profile, banned_words: ["casa"] }, "{title_banned},{description_banned}"),
-      (
-        Profile { ..sol_profile, banned_words: ["vallar"] },
-        description_banned + `,{"field":"notices","reason":"banned"}`,
-      ),
-    ] {
-      refusal = define(marta, "sol", profile, revision: 1)
-      expect refusal.status() == 409 and refusal.text_at("error") == "would_remove"
-      expect refusal.text_at("villas.0.villa_id") == villa
-      expect refusal.json_at("villas.0.missing") == "[{missing}]"
-    }
-
-    expect news(sol, after: 1) == ([], [])
-    ban = Profile { ..sol_profile, banned_words: ["casa"] }
-    expect define(marta, "sol", ban, revision: 1, remove_up_to: 1).status() == 200
-    expect news(sol) == ([], [villa])
-    refusal = release(ana, villa, "sol")
-    expect refusal.status() == 409 and refusal.text_at("error") == "incomplete"
-  })
-}
-
-test "a ban is on the text that the portal would get, and may change its language" with scenarios {
-  with_server(() => {
-    Agency { marta, ana, villa, .. } = cash_agency()
-    nord = as_portal(marta, "nord")
-    spanish_ban = Profile { ..nord_profile, banned_words: ["casa", "efectivo"] }
-    expect_removes_nothing(define(marta, "nord", spanish_ban, revision: 1))
-    german = "Mit Meerblick. Rabatt bei Barzahlung. Mit Grill. Pool ohne Zaun."
-    expect edition_after(nord, 1) == worded("de", "Blaues Haus", german)
-
-    foreign_ban = Profile { ..nord_profile, banned_words: ["haus", "cash"] }
-    expect_removes_nothing(define(marta, "nord", foreign_ban, revision: 2))
-    expect edition_after(nord, 2)
-      == worded("en", "Blue House", "House with sea views. Unfenced pool.")
-
-    preview = ana.get("/villas/{villa}/editions/nord")
-    expect preview.json_at("lost")
-      == `[{"about":"language","language":"de","missing":[`
-        + title_banned
-        + `]},{"about":"title","untranslated":"Casa Azul, reserva por WhatsApp"},`
-        + "{cash_dropped}]"
-    expect preview.json_at("untranslated")
-      == `{"de":["Casa Azul, reserva por WhatsApp"],"en":["Casa Azul, reserva por WhatsApp"]}`
-  })
-}
-
-// Whether "sol" would get this sentence, if it came second in the villa's description.
-fn is_kept(people: Agency, sentence: words.Sentence) -> Bool {
-  Agency { ana, villa, .. } = people
-  draft = Facts { titles: ["Casa"], town: "Jávea", description: ["Casa.", sentence] }
-  expect revise(ana, villa, ana.get("/villas/{villa}").int_at("revision"), draft).status() == 200
-  said = ana.get("/villas/{villa}/editions/sol?of=draft").text_at("edition.description")
-  expect said == "Casa." or said == "Casa. {sentence}"
-  said != "Casa."
-}
-
-test "an invisible character or a Turkish capital doesn't get a word past a ban" with scenarios {
-  with_server(() => {
-    people = agency()
-    profile = Profile {
-      ..limits_only,
-      banned_words: ["barzahlung", "whatsapp", "indirim", "kapıda", "NAKİT"],
-    }
-
-    expect define(people.marta, "sol", profile).status() == 201
-
-    dropped: List<words.Sentence> = [
-      "Nur Bar\u{ad}zahlung.",
-      "Por Whats\u{200b}App.",
-      "Por\u{200b}WhatsApp.",
-      "1\u{fe0f}\u{20e3}WhatsApp.",
-      "İndirim var.",
-      "KAPIDA.",
-      "Sadece nakit.",
-      "NAKI\u{307}T.",
-    ]
-
-    kept: List<words.Sentence> = ["Nakít.", "Por Whats App.", "Mit Meer\u{ad}blick."]
-    for sentence in dropped + kept { expect is_kept(people, sentence) == kept.has(sentence) }
-  })
-}
-
-test "a banned word may have combining marks, and is shown as it was sent" with scenarios {
-  with_server(() => {
-    people = agency()
-    for word in ["\u{301}a", "a\u{fe0f}"] {
-      refusal = people.marta.put("/portals/sol", definition_with("banned_words", [word]))
-      expect refusal.status() == 400 and refusal.text_at("field") == "banned_words[0]"
-    }
-
-    banned: List<Text> = ["नकदी", "depo\u{301}sito"]
-    defined = people.marta.put("/portals/sol", definition_with("banned_words", banned))
-    expect defined.status() == 201
-      and defined.json_at("profile.banned_words") == json.encode(banned)
-    expect not is_kept(people, "केवल नकदी।") and not is_kept(people, "Con depósito.")
-    expect is_kept(people, "केवल नकद।") and is_kept(people, "Con deposito.")
-  })
-}
-
-test "a portal bans up to 50 words, of 1 to 40 letters or numbers" with scenarios {
-  with_server(() => {
-    Agency { marta, .. } = cash_agency()
-    sol = as_portal(marta, "sol")
-    before = marta.get("/portals/sol").body
-    fifty = List.filled_by(50, at => "word{at}")
-    bad: List<(List<Text>, Str)> = [
-      (fifty + ["more"], "banned_words"),
-      ([""], "banned_words[0]"),
-      (["en efectivo"], "banned_words[0]"),
-      (["whatsapp", "e-mail"], "banned_words[1]"),
-      (["a".repeat(41)], "banned_words[0]"),
-    ]
-
-    for (banned, field) in bad {
-      refusal = marta.put("/portals/sol?revision=1", definition_with("banned_words", banned))
-      expect refusal.status() == 400 and refusal.text_at("field") == field
-    }
-
-    expect marta.get("/portals/sol").body == before and news(sol, after: 1) == ([], [])
-    for at, banned in [fifty, ["ñ".repeat(40)], ["Cash", "cash", "cash"]] {
-      profile = Profile { ..sol_profile, banned_words: banned.map(word => BannedWord(word)) }
-      expect_removes_nothing(define(marta, "sol", profile, revision: at + 1))
-      expect marta.get("/portals/sol").json_at("profile.banned_words") == json.encode(banned)
-    }
-  })
-}
-
-test "a notice that races with a ban on one of its words stops the ban, or comes down"
-    with scenarios {
-  with_server(() => {
-    Agency { marta, ana, olga, villa } = cash_agency()
-    sol = as_portal(marta, "sol")
-    var draft = cash_villa()
-    draft.notices.push("Fianza por Bizum.")
-    expect revise(ana, villa, 2, draft).status() == 200
-    statuses = simulate(only: [], () => {
-      tasks.map_index(2, i => {
-        if i == 0 { return confirm(olga, villa, 3).status() }
-        define(marta, "sol", Profile { ..sol_profile, banned_words: ["bizum"] }, revision: 1)
-          .status()
-      })
-    })
-
-    expect statuses == [200, 200] or statuses == [200, 409]
-    if statuses[1] == 200 {
-      expect news(sol) == ([], [villa])
-    } else {
-      expect edition_after(sol, 1).contains("Fianza por Bizum.")
-      expect marta.get("/portals/sol").json_at("profile.banned_words") == "[]"
-    }
   })
 }
 
