@@ -5,9 +5,11 @@ import server/access_test { Customer }
 import server/request_search
 import server/scenarios { TestClient, anonymous, as_user }
 import server/two_worlds
+import ../listing/beds { Bed }
 import ../listing/facts { Facts }
-import ../listing/profile { Profile }
+import ../listing/profile { Field, Profile }
 import ../listing/samples { casa_azul, plain_portal, rich_portal, translation }
+import ../listing/words { Code }
 import ../main { with_server }
 import ./agencies { Agency, agency_with_portals, without_pool }
 import ./steps {
@@ -44,13 +46,19 @@ fn set_up_owner(name: Str) -> Customer {
   owner = as_user(name).with_login(newcomer.post("/password", passwords.finish()))
   portal = "{name}-portal"
   profile = Profile { ..plain_portal(), languages: ["de", "en"] }
-  expect define(marta, portal, profile).status() == 201
 
+  // Since this names a revision, the test looks for the current one when it copies the request.
+  expect define(marta, portal, profile, revision: 0).status() == 201
+
+  // It's complete in either language, or a definition that kept just one could be refused.
   draft = Facts {
     ..casa_azul(),
     titles: ["Casa {name}"],
     language: "en",
-    translations: [translation("Casa {name}", [("de", "Haus {name}")])],
+    translations: [
+      translation("Casa {name}", [("de", "Haus {name}")]),
+      translation("The pool is not fenced.", [("de", "Pool ohne Zaun.")]),
+    ],
   }
 
   villa = add_villa(agent, owner_id, draft).text_at("id")
@@ -90,11 +98,31 @@ fn set_up_owner(name: Str) -> Customer {
   }
 }
 
+// The access test varies one input at a time, so a definition in which it varies anything but the
+// revision is stale. This sends each required field and kind of bed, under the current revision.
+fn set_up_owner_and_redefine(name: Str) -> Customer {
+  customer = set_up_owner(name)
+  (marta, portal) = (customer.staff[0], "{name}-portal")
+  for at, field in Field.all {
+    profile = Profile {
+      ..rich_portal(),
+      required: [field, :title],
+      beds: Bed.all.map(means => beds.Category { code: Code(means.name), means }),
+      languages: ["de", "en"],
+      banned_words: ["whatsapp", "cash"],
+    }
+
+    expect define(marta, portal, profile, revision: at + 1, remove_up_to: 0).status() == 200
+  }
+
+  customer
+}
+
 test "each route keeps owners apart, and portals too" with scenarios {
   set_time_limit(5m)
 
   // An invitation's code works for whoever has it.
-  access_test.run(with_server, set_up_owner, [:shared_input("POST /join", "code")])
+  access_test.run(with_server, set_up_owner_and_redefine, [:shared_input("POST /join", "code")])
 }
 
 // This sends thousands of generated requests, and fails if one breaks a rule in state.stet, causes
