@@ -7,6 +7,8 @@ import ./steps { add_person, add_villa, as_portal, confirm, define, log_in, rele
 
 pub const limits_only = Profile { title_limit: 50, description_limit: 500 }
 
+pub const small_draft = Facts { titles: ["Casa"], town: "Jávea" }
+
 pub fn without_pool() -> Facts { Facts { ..casa_azul(), features: [] } }
 
 // Marta manages, Ana is an agent, and Olga owns Casa Azul, whose id is `villa`.

@@ -1,11 +1,15 @@
 // Dismissing people, and what that does to their invitations and their villas.
 import runtime
 import tasks
-import server/scenarios { Reply, TestClient, anonymous, kill, start }
+import server/scenarios { Reply, TestClient, anonymous, as_user, kill, start }
 import ../main { with_server }
-import ./agencies { Agency, Coast, agency_with_releases, coast, demanding, roomy, without_pool }
+import ./agencies {
+  Agency, Coast, agency_advertising, agency_with_releases, coast, demanding, limits_only, roomy,
+  small_draft, without_pool,
+}
 import ./steps {
-  accept, add_person, as_portal, confirm, define, invite, log_in, news, release, revise, sequences,
+  accept, add_person, as_portal, confirm, define, invite, issue_key, log_in, news, release, revise,
+  sequences,
 }
 
 test "someone who is dismissed is kept out until they're invited again" with scenarios {
@@ -102,6 +106,28 @@ test "dismissing staff takes nothing down" with scenarios {
   })
 }
 
+test "a dismissed manager's key works until it's revoked under its own portal" with scenarios {
+  with_server(() => {
+    Agency { marta, villa, .. } = agency_advertising(small_draft, [("sol", limits_only)])
+    (mona, mona_id) = add_person(marta, "mona", "manager")
+    expect define(marta, "mar", limits_only).status() == 201
+    guess = mona.post("/portals/sol/keys", `{"label":"sol","password":"the wrong password"}`)
+    expect guess.status() == 403 and guess.text_at("error") == "bad_password"
+    issued = issue_key(mona, "sol")
+    expect issued.status() == 201 and marta.delete("/people/{mona_id}").status() == 204
+
+    sol = as_user("sol").with_login(issued, token_at: "key")
+    keys = marta.get("/portals/sol/keys")
+    expect keys.int_at("items.size") == 1 and keys.text_at("items.0.creator") == mona_id
+    expect news(sol) == ([villa], [])
+
+    key = keys.text_at("items.0.id")
+    expect marta.delete("/portals/mar/keys/{key}").status() == 404 and news(sol) == ([villa], [])
+    expect marta.delete("/portals/sol/keys/{key}").status() == 204
+    expect sol.get("/feeds/editions").status() == 401
+  })
+}
+
 test "a dismissal that races with a confirmation and a release leaves the villa on no portal"
     with scenarios {
   with_server(() => {
@@ -135,6 +161,16 @@ test "whatever fails, an owner is dismissed just if all of their villas come dow
       expect news(portal).0 == if is_dismissed { [casa] } else { [azul, mirador, casa] }
       expect news(portal).1 == if is_dismissed { [azul, mirador] } else { [] }
     }
+  })
+}
+
+test "a refused dismissal doesn't use up its idempotency key" with scenarios {
+  with_server(() => {
+    Coast { marta, olga_id, .. } = coast()
+    (olga, keyed) = (log_in("olga"), marta.with_header("idempotency-key", "dis"))
+    expect keyed.delete("/people/nobody").status() == 404
+    expect keyed.delete("/people/{olga_id}").status() == 204
+    expect olga.get("/villas").status() == 401
   })
 }
 

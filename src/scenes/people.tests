@@ -1,6 +1,6 @@
 // Inviting people, and their passwords and sessions.
 import json
-import server/scenarios { TestClient, as_user, day, kill, start, wait }
+import server/scenarios { Reply, TestClient, as_user, day, kill, start, wait }
 import ../main { with_server }
 import ./agencies { Coast, coast }
 import ./steps { accept, add_person, invite, log_in, news }
@@ -53,6 +53,27 @@ test "a token alone can't get a code for a manager who hasn't joined, or was dis
   })
 }
 
+fn names_in(people: Reply) -> List<Text> {
+  List.filled_by(people.int_at("items.size"), at => people.text_at("items.{at}.name"))
+}
+
+test "an owner's invitation ignores a password, and its idempotency key works only once"
+    with scenarios {
+  with_server(() => {
+    marta = log_in("marta")
+    _ = add_person(marta, "olga", "owner")
+    keyed = marta.with_header("idempotency-key", "inv")
+    body = `{"name":"otto","role":"owner","password":"the wrong password"}`
+    expect keyed.post("/people", body).status() == 201
+    for name in ["otto", "oona"] {
+      repeat = keyed.post("/people", body.replace("otto", name))
+      expect repeat.status() == 409 and repeat.text_at("error") == "already_done"
+    }
+
+    expect names_in(marta.get("/people")) == ["marta", "olga", "otto"]
+  })
+}
+
 test "restarting with a new MANAGER_NAME adds a manager" with scenarios {
   with_server(() => {
     kill()
@@ -66,8 +87,7 @@ test "restarting with a new MANAGER_NAME adds a manager" with scenarios {
 // The `invited_by` of the person with this name, as JSON.
 fn inviter_of(staff: TestClient, name: Str) -> Text {
   people = staff.get("/people")
-  names = List.filled_by(people.int_at("items.size"), at => people.text_at("items.{at}.name"))
-  people.json_at("items.{names.find(name) else panic("a person's name")}.invited_by")
+  people.json_at("items.{names_in(people).find(name) else panic("a person's name")}.invited_by")
 }
 
 test "the list of people shows who gave each their latest code" with scenarios {
@@ -128,5 +148,14 @@ test "a new password ends the old sessions" with scenarios {
       marta.post("/password", `{"old_password":"marta password","new_password":"another long one"}`)
     expect marta.get("/people").status() == 401
     expect as_user("marta").with_login(changed).get("/people").status() == 200
+  })
+}
+
+test "logging out ends just that session" with scenarios {
+  with_server(() => {
+    (leaving, _) = add_person(log_in("marta"), "olga", "owner")
+    staying = log_in("olga")
+    expect leaving.post("/logout", "").status() == 204
+    expect leaving.get("/villas").status() == 401 and staying.get("/villas").status() == 200
   })
 }

@@ -6,7 +6,9 @@ import ../listing/facts { Facts }
 import ../listing/profile { Profile }
 import ../listing/samples { plain_portal, plain_portal_json }
 import ../main { with_server }
-import ./agencies { Agency, Coast, agency, coast, demanding, limits_only, roomy }
+import ./agencies {
+  Agency, Coast, agency, agency_advertising, coast, demanding, limits_only, roomy, small_draft,
+}
 import ./steps { add_person, as_portal, confirm, define, is_stale, log_in, news, release, revise }
 
 test "only a manager defines a portal, and it survives a crash" with scenarios {
@@ -53,6 +55,35 @@ test "a portal can't give one code to two distances from the beach" with scenari
       `{"title_limit":50,"description_limit":500,"beach":{"type":"bands","bands":` + bands + "}}"
     expect marta.put("/portals/sol", profile.replace("WALK", "FRONT")).status() == 400
     expect marta.put("/portals/sol", profile).status() == 201
+  })
+}
+
+test "a definition's beach is checked first, then its codes, and then its revision" with scenarios {
+  with_server(() => {
+    marta = agency_advertising(small_draft, [("sol", limits_only)]).marta
+    fields =
+      `{"title_limit":50,"description_limit":500,` + `"beds":[{"code":"D\u2028B","means":"double"}]`
+    illegible = marta.put("/portals/sol?revision=9", fields + "}")
+    expect illegible.status() == 400 and illegible.text_at("field") == "beds[0].code"
+
+    beach = `"beach":{"type":"bands","bands":`
+      + `[{"code":"NEAR","up_to_metres":100},{"code":"NEAR","up_to_metres":500}]}`
+    ambiguous = marta.put("/portals/sol?revision=9", "{fields},{beach}}")
+    expect ambiguous.status() == 400 and not ambiguous.body.contains(`"field"`)
+    expect ambiguous.text_at("message") == "beach: can't give one code to two distances"
+  })
+}
+
+test "a portal is shown in one form, and a definition's reply adds what it removed" with scenarios {
+  with_server(() => {
+    marta = agency_advertising(small_draft, [("sol", limits_only)]).marta
+    fields = `{"id":"sol","revision":1,"profile":{"title_limit":50,"description_limit":500,`
+      + `"required":[],"features":[],"beds":[],"languages":[],"banned_words":[]}`
+    expect marta.get("/portals/sol").body == fields + "}"
+    expect marta.get("/portals").json_at("items") == "[{fields}}]"
+
+    repeated = define(marta, "sol", limits_only, revision: 9)
+    expect repeated.status() == 200 and repeated.body == fields + `,"removed":[]}`
   })
 }
 

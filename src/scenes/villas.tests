@@ -4,11 +4,13 @@ import random
 import tasks
 import server/scenarios
 import ../listing/facts { Facts }
-import ../listing/samples { casa_azul, plain_portal_json }
+import ../listing/samples { casa_azul, plain_portal_json, translation }
 import ../listing/words
 import ../main { with_server }
-import ./agencies { Agency, agency, agency_with_portals, without_pool }
-import ./steps { add_person, add_villa, confirm, invite, log_in, revise }
+import ./agencies {
+  Agency, agency, agency_advertising, agency_with_portals, limits_only, small_draft, without_pool,
+}
+import ./steps { add_person, add_villa, confirm, invite, is_stale, log_in, revise }
 
 test "an owner sees only their own villas, and can't edit them" with scenarios {
   with_server(() => {
@@ -65,6 +67,31 @@ test "a draft or a portal with invisible text is refused, naming the field" with
 
     expect add_villa(ana, owner_id, legible).status() == 201
     expect revise(ana, villa, 1, legible).status() == 200
+  })
+}
+
+test "a draft's legibility is checked first, then its translations, and then the rest"
+    with scenarios {
+  with_server(() => {
+    Agency { marta, villa, .. } = agency_advertising(small_draft, [("sol", limits_only)])
+    unowned = add_villa(marta, "nobody", small_draft)
+    expect unowned.status() == 400 and unowned.text_at("error") == "not_an_owner"
+    expect is_stale(revise(marta, villa, 9, small_draft))
+    expect revise(marta, "nowhere", 1, small_draft).status() == 404
+
+    unmatched = Facts { ..small_draft, language: "es", translations: [translation("Villa", [])] }
+    for (field, draft) in [
+      ("draft.translations[0].text", unmatched),
+      ("draft.licence", Facts { ..unmatched, licence: "-" }),
+    ] {
+      for refusal in [
+        add_villa(marta, "nobody", draft),
+        revise(marta, villa, 9, draft),
+        revise(marta, "nowhere", 1, draft),
+      ] {
+        expect refusal.status() == 400 and refusal.text_at("field") == field
+      }
+    }
   })
 }
 
