@@ -48,7 +48,7 @@ fn set_up_owner(name: Str) -> Customer {
   profile = Profile { ..plain_portal(), languages: ["de", "en"] }
 
   // Since this names a revision, the test looks for the current one when it copies the request.
-  expect define(marta, portal, profile, revision: 0).status() == 201
+  expect define(marta, portal, profile, revision: 0, remove_up_to: 0).status() == 201
 
   // It's complete in either language, or a definition that kept just one could be refused.
   draft = Facts {
