@@ -4,13 +4,12 @@
 It takes over a minute, so run it by hand from an empty folder, with PROGRAM, PORT and URL set as
 test/client.py says.
 """
-import shutil
 import sys
 from concurrent.futures import ThreadPoolExecutor
 from pathlib import Path
 
 sys.path.append(str(Path(__file__).parents[1] / "test"))
-from client import add_person, call, issue_key, log_in, start, timed
+from client import Server, add_person, call, issue_key, log_in, timed
 
 VILLAS = 2000
 PORTALS = 100
@@ -87,10 +86,5 @@ REPEATED = untranslated("a") | {
 TWICE = untranslated(SLOW, ending="\u00adı.")
 
 for facts in [untranslated(SLOW), TWICE, untranslated("Casa con vistas a Jávea "), REPEATED]:
-    server = start()
-    try:
+    with Server():
         fill_and_use(facts)
-    finally:
-        server.kill()
-        server.wait()
-    shutil.rmtree("data")

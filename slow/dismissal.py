@@ -10,7 +10,7 @@ from concurrent.futures import ProcessPoolExecutor
 from pathlib import Path
 
 sys.path.append(str(Path(__file__).parents[1] / "test"))
-from client import add_person, call, issue_key, log_in, start
+from client import Server, add_person, call, issue_key, log_in
 
 VILLAS = 2000
 PORTALS = [f"p{i}" for i in range(100)]
@@ -30,8 +30,7 @@ def add_released_villa(_):
     return villa
 
 
-server = start(STET_MEMORY="2G")  # With much less, the dismissal would go in parts.
-try:
+with Server(STET_MEMORY="2G") as server:  # With much less, the dismissal would go in parts.
     marta = log_in("marta")
     olga, owner_id = add_person(marta, "olga", "owner")
     for portal in PORTALS:
@@ -44,11 +43,7 @@ try:
     call(marta, "DELETE", f"/people/{owner_id}", status=204)
     print(f"{time.monotonic() - began:6.3f} s  DELETE /people/{owner_id}")
 
-    server.kill()
-    server.wait()
-    server = start()
+    server.kill_and_restart()
     assert call(last, "GET", "/feeds/editions")["items"] == []
     notices = call(last, "GET", f"/feeds/removals?after={2 * VILLAS - 1}")["items"]
     assert [notice["villa_id"] for notice in notices] == [max(villas)]
-finally:
-    server.kill()

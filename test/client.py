@@ -5,21 +5,52 @@ address in URL.
 """
 import json
 import os
+import shutil
 import subprocess
+import tempfile
 import time
 import urllib.error
 import urllib.request
+import zipfile
+from pathlib import Path
 
 PASSWORD = "a long password"
 
 
-def start(**settings):
-    settings |= {"MANAGER_NAME": "marta", "MANAGER_PASSWORD": PASSWORD}
-    server = subprocess.Popen(
-        [os.environ["PROGRAM"]], env=os.environ | settings, stdout=subprocess.PIPE
-    )
-    assert server.stdout.readline(), "the server didn't start"
-    return server
+class Server:
+    """Runs the built program inside a `with`, on data of its own that's then removed.
+
+    `saved` names a zip in this folder that has the data to start from. `settings` are environment
+    variables.
+    """
+
+    def __init__(self, saved=None, **settings):
+        self.saved = saved
+        self.settings = settings | {"MANAGER_NAME": "marta", "MANAGER_PASSWORD": PASSWORD}
+
+    def __enter__(self):
+        self.folder = Path(tempfile.mkdtemp(dir="."))
+        if self.saved:
+            zipfile.ZipFile(Path(__file__).with_name(self.saved)).extractall(self.folder)
+        self.start()
+        return self
+
+    def __exit__(self, *_):
+        self.kill()
+        shutil.rmtree(self.folder)
+
+    def start(self):
+        env = os.environ | self.settings | {"DATA": str(self.folder / "data")}
+        self.process = subprocess.Popen([env["PROGRAM"]], env=env, stdout=subprocess.PIPE)
+        assert self.process.stdout.readline(), "the server didn't start"
+
+    def kill(self):
+        self.process.kill()
+        self.process.wait()
+
+    def kill_and_restart(self):
+        self.kill()
+        self.start()
 
 
 def send(token, method, path, body=None, key=None):

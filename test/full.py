@@ -1,14 +1,13 @@
 #!/usr/bin/env python3
 """Fills the built server's memory, and then takes villas off a portal in each way there is."""
-from client import add_person, call, issue_key, log_in, send, start
+from client import Server, add_person, call, issue_key, log_in, send
 
 SMALL = {"titles": ["Casa"], "town": "Jávea"}
 LARGE = SMALL | {"description": ["a" * 299 + "."] * 200}
 PORTALS = ["sol"] + [f"p{i}" for i in range(99)]
 PROFILE = {"title_limit": 50, "description_limit": 50}
 
-server = start(STET_MEMORY="128M")
-try:
+with Server(STET_MEMORY="128M"):
     marta = log_in("marta")
     ana, _ = add_person(marta, "ana", "agent")
     olga, owner_id = add_person(marta, "olga", "owner")
@@ -52,5 +51,3 @@ try:
     assert len(call(sol, "GET", "/feeds/removals?limit=100")["items"]) == len(takedowns) - 1 + 40
     assert call(sol, "GET", "/feeds/editions")["items"] == []
     call(oscar, "GET", "/villas", status=401)
-finally:
-    server.kill()

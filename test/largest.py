@@ -2,7 +2,7 @@
 """Fills the built server to its limits with the records that take longest, and uses each route."""
 from concurrent.futures import ThreadPoolExecutor
 
-from client import add_person, call, issue_key, log_in, start, timed
+from client import Server, add_person, call, issue_key, log_in, timed
 
 VILLAS = 2000
 PORTALS = 100
@@ -46,8 +46,7 @@ def count_feed(portal, feed):
     return count
 
 
-server = start()
-try:
+with Server() as server:
     marta = log_in("marta")
     olga, owner_id = add_person(marta, "olga", "owner")
     for i in range(PORTALS):
@@ -85,9 +84,5 @@ try:
     accepted = timed(marta, "PUT", f"{path}&remove_up_to={VILLAS - 1}", profile(1))
     assert [item["villa_id"] for item in refusal["villas"]] == accepted["removed"] == sorted(others)
 
-    server.kill()
-    server.wait()
-    server = start()
+    server.kill_and_restart()
     assert (count_feed(portal, "editions"), count_feed(portal, "removals")) == (0, VILLAS)
-finally:
-    server.kill()

@@ -1,9 +1,8 @@
 #!/usr/bin/env python3
 """Fills the built server with the translations that take longest, and uses each route on them."""
-import shutil
 from concurrent.futures import ThreadPoolExecutor
 
-from client import add_person, call, issue_key, log_in, start, timed
+from client import Server, add_person, call, issue_key, log_in, timed
 
 VILLAS = 2000
 PORTALS = 100
@@ -76,10 +75,5 @@ LONG = draft(["a."] * 200, ["a."] * 200, {language: "𝐚" * 999 + "." for langu
 LONG["translations"][0]["into"][LISTED[-1]] = "𝐚" * 495 + "."
 
 for facts, description_length in [(MANY, 400 * 5 - 1), (LONG, 201 * 497 - 1)]:
-    server = start()
-    try:
+    with Server():
         fill_and_use(facts, description_length)
-    finally:
-        server.kill()
-        server.wait()
-    shutil.rmtree("data")

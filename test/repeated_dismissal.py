@@ -1,9 +1,8 @@
 #!/usr/bin/env python3
 """Repeats a dismissal under its key, after memory was too short to make it in one change."""
 import json
-import shutil
 
-from client import PASSWORD, add_person, call, issue_key, log_in, send, start
+from client import PASSWORD, Server, add_person, call, issue_key, log_in, send
 
 SMALL = {"titles": ["Casa"], "town": "Jávea"}
 LARGE = SMALL | {"description": ["a" * 299 + "."] * 200}
@@ -12,21 +11,9 @@ PLAIN = {"title_limit": 50, "description_limit": 500}
 
 
 class Agency:
-    """A server with little memory, on which each of Oscar's villas is on every portal."""
+    """Oscar has `count` villas, and each of them starts on every portal."""
 
-    def __enter__(self):
-        self.server = start(STET_MEMORY="128M")
-        return self
-
-    def __exit__(self, *_):
-        self.server.kill()
-        self.server.wait()
-
-    def restart(self):
-        self.__exit__()
-        self.__enter__()
-
-    def set_up(self, count):
+    def __init__(self, count):
         self.marta = log_in("marta")
         _, self.olga_id = add_person(self.marta, "olga", "owner")
         self.oscar, self.oscar_id = add_person(self.marta, "oscar", "owner")
@@ -88,8 +75,8 @@ class Agency:
 
 # 600 villas are too many for one change even if nothing else fills the memory.
 for count, is_full in [(40, True), (600, False)]:
-    with Agency() as agency:
-        agency.set_up(count)
+    with Server(STET_MEMORY="128M") as server:
+        agency = Agency(count)
         if is_full:
             agency.fill_memory()
         agency.check_dismisses("dis", agency.villas)
@@ -99,7 +86,7 @@ for count, is_full in [(40, True), (600, False)]:
         agency.invite_back()
         agency.put_up(agency.villas[:1], PORTALS[:1])
         agency.check_changes_nothing("dis")
-        agency.restart()
+        server.kill_and_restart()
         agency.check_changes_nothing("dis")
         agency.check_dismisses("new", agency.villas[:1])
 
@@ -109,4 +96,3 @@ for count, is_full in [(40, True), (600, False)]:
         agency.fill_memory()
         for key in ["dis", "new"]:
             agency.check_changes_nothing(key)
-    shutil.rmtree("data")

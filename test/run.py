@@ -1,9 +1,8 @@
 #!/usr/bin/env python3
 """Takes one villa from its draft to its removal on the built server, which is killed on the way."""
-from client import add_person, call, issue_key, log_in, start
+from client import Server, add_person, call, issue_key, log_in
 
-server = start()
-try:
+with Server() as server:
     marta = log_in("marta")
     olga, owner_id = add_person(marta, "olga", "owner")
     pool = {"code": "PISCINA", "means": {"kind": "pool"}}
@@ -24,9 +23,7 @@ try:
     call(olga, "PUT", f"/villas/{villa}/confirmation", {"revision": 1})
     call(marta, "PUT", f"/villas/{villa}/releases/sol", status=204)
 
-    server.kill()
-    server.wait()
-    server = start()
+    server.kill_and_restart()
     [released] = call(sol, "GET", "/feeds/editions")["items"]
     assert released["edition"] == {
         "title": "Casa Azul",
@@ -41,7 +38,5 @@ try:
     [removed] = call(sol, "GET", "/feeds/removals")["items"]
     assert removed["villa_id"] == villa
 
-    server.terminate()
-    assert server.wait(30) == 0, "the server didn't stop cleanly"
-finally:
-    server.kill()
+    server.process.terminate()
+    assert server.process.wait(30) == 0, "the server didn't stop cleanly"

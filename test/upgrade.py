@@ -5,14 +5,9 @@ The build of commit 8c96212 wrote old_data.zip. Two villas are released on the p
 has U+2029 in a feature's code. The first is Olga's, who has been dismissed. The second is Otto's,
 and its licence is a zero-width space.
 """
-import zipfile
-from pathlib import Path
+from client import Server, call, issue_key, log_in
 
-from client import call, issue_key, log_in, start
-
-zipfile.ZipFile(Path(__file__).with_name("old_data.zip")).extractall()
-server = start()
-try:
+with Server(saved="old_data.zip"):
     marta = log_in("marta")
     sol = issue_key(marta, "sol")
     olgas, ottos = call(marta, "GET", "/villas")["items"]
@@ -36,5 +31,3 @@ try:
 
     call(marta, "DELETE", f"/people/{olgas['owner_id']}", status=204)
     assert (villas_in("editions"), villas_in("removals")) == ([ottos["id"]], [olgas["id"]])
-finally:
-    server.kill()

@@ -4,10 +4,7 @@
 The build of commit 73cc801 wrote before_bans.zip. One villa is released on "sol", which lists no
 languages, and on "nord", which has German and then English.
 """
-import zipfile
-from pathlib import Path
-
-from client import call, issue_key, log_in, start
+from client import Server, call, issue_key, log_in
 
 # As that build sent them.
 REST = {"town": "Jávea", "sleeps": 0, "beds": [], "features": []}
@@ -27,9 +24,7 @@ def editions(portal):
     return [(item["sequence"], item["edition"]) for item in items]
 
 
-zipfile.ZipFile(Path(__file__).with_name("before_bans.zip")).extractall()
-server = start()
-try:
+with Server(saved="before_bans.zip") as server:
     marta = log_in("marta")
     sol, nord = issue_key(marta, "sol"), issue_key(marta, "nord")
 
@@ -50,9 +45,5 @@ try:
         ]
 
     check_ban()
-    server.kill()
-    server.wait()
-    server = start()
+    server.kill_and_restart()
     check_ban()
-finally:
-    server.kill()

@@ -3,10 +3,7 @@
 
 The build of commit 206be6c wrote before_languages.zip. Olga's villa is released on the portal "sol".
 """
-import zipfile
-from pathlib import Path
-
-from client import call, issue_key, log_in, start
+from client import Server, call, issue_key, log_in
 
 # As that build sent it.
 EDITION = {
@@ -18,9 +15,7 @@ EDITION = {
     "features": [],
 }
 
-zipfile.ZipFile(Path(__file__).with_name("before_languages.zip")).extractall()
-server = start()
-try:
+with Server(saved="before_languages.zip"):
     marta, olga = log_in("marta"), log_in("olga")
     sol = issue_key(marta, "sol")
 
@@ -45,5 +40,3 @@ try:
     assert call(marta, "PUT", "/portals/sol?revision=1", spanish)["removed"] == []
     [reissued] = call(sol, "GET", "/feeds/editions?after=3")["items"]
     assert reissued["edition"] == EDITION | {"language": "es"}, reissued
-finally:
-    server.kill()

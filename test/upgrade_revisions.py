@@ -5,10 +5,7 @@ The build of commit c415e8d wrote before_revisions.zip. The portal "sol" bans "w
 three villas. The first has the titles "Casa Whats\u00adApp" and "Casa Azul", the second only
 "Villa Whats\u00adApp", and the third only "Casa Sol".
 """
-import zipfile
-from pathlib import Path
-
-from client import call, issue_key, log_in, start
+from client import Server, call, issue_key, log_in
 
 REST = {"town": "Jávea", "description": "", "sleeps": 0, "beds": [], "features": []}
 SEEN = 3  # the last sequence number that the old build gave
@@ -24,17 +21,13 @@ def check_news():
     assert (notice["sequence"], notice["villa_id"]) == (5, removed), notice
 
 
-zipfile.ZipFile(Path(__file__).with_name("before_revisions.zip")).extractall()
-server = start()
-try:
+with Server(saved="before_revisions.zip") as server:
     marta = log_in("marta")
     sol = issue_key(marta, "sol")
     retitled, removed, untouched = [villa["id"] for villa in call(marta, "GET", "/villas")["items"]]
     check_news()
 
-    server.kill()
-    server.wait()
-    server = start()
+    server.kill_and_restart()
     check_news()
 
     saved = call(marta, "GET", "/portals/sol")
@@ -42,5 +35,3 @@ try:
     wider = saved["profile"] | {"title_limit": 60}
     assert call(marta, "PUT", "/portals/sol", wider, status=409)["error"] == "stale_revision"
     assert call(marta, "PUT", "/portals/sol?revision=1", wider)["revision"] == 2
-finally:
-    server.kill()
