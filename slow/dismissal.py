@@ -5,43 +5,32 @@ It takes minutes, so run it by hand from an empty folder, with PROGRAM, PORT and
 test/client.py says.
 """
 import sys
-import time
 from concurrent.futures import ProcessPoolExecutor
+from functools import partial
 from pathlib import Path
 
 sys.path.append(str(Path(__file__).parents[1] / "test"))
-from client import Server, add_person, call, issue_key, log_in
+from client import LARGE, Server, add_person, add_released_villa, call, issue_key, log_in, timed
 
 VILLAS = 2000
 PORTALS = [f"p{i}" for i in range(100)]
-DRAFT = {"titles": ["Casa"], "town": "Jávea", "description": ["a" * 299 + "."] * 200}
 PROFILE = {
     "title_limit": 10,
     "description_limit": 100,
     "features": [{"code": f"C{i}", "means": {"kind": f"kind_{i}"}} for i in range(300)],
 }
 
-
-def add_released_villa(_):
-    villa = call(marta, "POST", "/villas", {"owner_id": owner_id, "draft": DRAFT}, status=201)["id"]
-    call(olga, "PUT", f"/villas/{villa}/confirmation", {"revision": 1})
-    for portal in PORTALS:
-        call(marta, "PUT", f"/villas/{villa}/releases/{portal}", status=204)
-    return villa
-
-
 with Server(STET_MEMORY="2G") as server:  # With much less, the dismissal would go in parts.
     marta = log_in("marta")
-    olga, owner_id = add_person(marta, "olga", "owner")
+    olga = add_person(marta, "olga", "owner")
     for portal in PORTALS:
         call(marta, "PUT", f"/portals/{portal}", PROFILE, status=201)
     last = issue_key(marta, PORTALS[-1])
+    add = partial(add_released_villa, marta, olga, portals=PORTALS)
     with ProcessPoolExecutor(8) as workers:
-        villas = list(workers.map(add_released_villa, range(VILLAS)))
+        villas = list(workers.map(add, [LARGE] * VILLAS))
 
-    began = time.monotonic()
-    call(marta, "DELETE", f"/people/{owner_id}", status=204)
-    print(f"{time.monotonic() - began:6.3f} s  DELETE /people/{owner_id}")
+    timed(marta, "DELETE", f"/people/{olga.id}", status=204)
 
     server.kill_and_restart()
     assert call(last, "GET", "/feeds/editions")["items"] == []

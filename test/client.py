@@ -12,9 +12,14 @@ import time
 import urllib.error
 import urllib.request
 import zipfile
+from collections import namedtuple
 from pathlib import Path
 
 PASSWORD = "a long password"
+SMALL = {"titles": ["Casa"], "town": "Jávea"}
+LARGE = SMALL | {"description": ["a" * 299 + "."] * 200}
+
+Person = namedtuple("Person", ["token", "id"])
 
 
 class Server:
@@ -88,12 +93,41 @@ def log_in(name):
 
 
 def add_person(manager, name, role):
-    """Returns the new person's token and id."""
     invited = call(manager, "POST", "/people", {"name": name, "role": role}, status=201)
     call(None, "POST", "/join", {"code": invited["code"], "password": PASSWORD}, status=204)
-    return log_in(name), invited["id"]
+    return Person(log_in(name), invited["id"])
 
 
 def issue_key(manager, portal):
     body = {"label": portal, "password": PASSWORD}
     return call(manager, "POST", f"/portals/{portal}/keys", body, status=201)["key"]
+
+
+def add_released_villa(staff, owner, draft, portals):
+    """Returns the villa's id. `owner` is a Person."""
+    villa = call(staff, "POST", "/villas", {"owner_id": owner.id, "draft": draft}, status=201)["id"]
+    confirm_and_release(staff, owner, villa, portals)
+    return villa
+
+
+def confirm_and_release(staff, owner, villa, portals):
+    call(owner.token, "PUT", f"/villas/{villa}/confirmation", {"revision": 1})
+    for portal in portals:
+        call(staff, "PUT", f"/villas/{villa}/releases/{portal}", status=204)
+
+
+def collect(key, feed, after=0):
+    """Returns all of the feed's items after that position, however many batches it takes."""
+    batch = call(key, "GET", f"/feeds/{feed}?limit=100&after={after}")
+    return batch["items"] + (collect(key, feed, batch["next"]) if batch["has_more"] else [])
+
+
+def fill_memory(staff, owner):
+    """Drafts large villas until there's no room for another, and returns their ids."""
+    villas = []
+    while True:
+        status, body = send(staff, "POST", "/villas", {"owner_id": owner.id, "draft": LARGE})
+        if status != 201:
+            assert status == 507, status
+            return villas
+        villas.append(json.loads(body)["id"])

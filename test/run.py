@@ -1,10 +1,10 @@
 #!/usr/bin/env python3
 """Takes one villa from its draft to its removal on the built server, which is killed on the way."""
-from client import Server, add_person, call, issue_key, log_in
+from client import Server, add_person, add_released_villa, call, issue_key, log_in
 
 with Server() as server:
     marta = log_in("marta")
-    olga, owner_id = add_person(marta, "olga", "owner")
+    olga = add_person(marta, "olga", "owner")
     pool = {"code": "PISCINA", "means": {"kind": "pool"}}
     profile = {"title_limit": 50, "description_limit": 30, "features": [pool]}
     call(marta, "PUT", "/portals/sol", profile, status=201)
@@ -19,9 +19,7 @@ with Server() as server:
         "description": ["Sea views.", "The terrace faces south."],
         "notices": ["Steep steps."],
     }
-    villa = call(marta, "POST", "/villas", {"owner_id": owner_id, "draft": draft}, status=201)["id"]
-    call(olga, "PUT", f"/villas/{villa}/confirmation", {"revision": 1})
-    call(marta, "PUT", f"/villas/{villa}/releases/sol", status=204)
+    villa = add_released_villa(marta, olga, draft, ["sol"])
 
     server.kill_and_restart()
     [released] = call(sol, "GET", "/feeds/editions")["items"]
@@ -34,7 +32,7 @@ with Server() as server:
         "features": ["PISCINA"],
     }, released
 
-    call(olga, "DELETE", f"/villas/{villa}/confirmation", status=204)
+    call(olga.token, "DELETE", f"/villas/{villa}/confirmation", status=204)
     [removed] = call(sol, "GET", "/feeds/removals")["items"]
     assert removed["villa_id"] == villa
 
