@@ -1,13 +1,13 @@
 #!/usr/bin/env python3
-"""Starts the built server on data that an earlier build saved.
+"""Starts the built server on data from before text had to be legible.
 
-The build of commit 8c96212 wrote old_data.zip. Two villas are released on the portal "sol", which
-has U+2029 in a feature's code. The first is Olga's, who has been dismissed. The second is Otto's,
-and its licence is a zero-width space.
+The build of commit 8c96212 wrote before_legibility.zip. Two villas are released on the portal
+"sol", which has U+2029 in a feature's code. The first is Olga's, whose dismissal took nothing down
+in that build. The second is Otto's, and its licence is a zero-width space.
 """
 from client import Server, call, issue_key, log_in
 
-with Server(saved="old_data.zip"):
+with Server(saved="before_legibility.zip"):
     marta = log_in("marta")
     sol = issue_key(marta, "sol")
     olgas, ottos = call(marta, "GET", "/villas")["items"]
@@ -31,3 +31,11 @@ with Server(saved="old_data.zip"):
 
     call(marta, "DELETE", f"/people/{olgas['owner_id']}", status=204)
     assert (villas_in("editions"), villas_in("removals")) == ([ottos["id"]], [olgas["id"]])
+
+    # A draft that was saved can still be confirmed and released as it is.
+    otto = log_in("otto")
+    call(otto, "DELETE", f"{path}/confirmation", status=204)
+    call(otto, "PUT", f"{path}/confirmation", {"revision": 1})
+    call(marta, "PUT", f"{path}/releases/sol", status=204)
+    [released] = call(sol, "GET", "/feeds/editions")["items"]
+    assert released["edition"] == edition, released
