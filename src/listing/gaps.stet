@@ -121,7 +121,11 @@ fn why_empty(texts: Texts, villa: Facts, portal: Profile, field: Field) -> Reaso
 fn why_no_text(texts: Texts, villa: Facts, portal: Profile, field: Field) -> Reason? {
   if has_text(texts, field) { return none }
   if portal.banned_words.is_empty() { return :untranslated }
-  if has_text(texts_in(villa, texts.language, banned: []), field) { :banned } else { :untranslated }
+
+  // A ban is only to blame if lifting it would be enough. `texts` can't say, since it stops at the
+  // first piece that's left out, and a banned notice may come before an untranslated one.
+  without_bans = texts_in(villa, texts.language, banned: [])
+  if has_text(without_bans, field) { :banned } else { :untranslated }
 }
 
 fn has_text(texts: Texts, field: Field) -> Bool {

@@ -91,16 +91,17 @@ pub fn texts_in(villa: Facts, language: Language?, banned: [BannedWord]) -> Text
 
   ban = Ban(banned)
   prove every text: Text { ban.catches(text) == has_banned_word(text, banned) }
-  glossary = glossary_for(villa, language).without(ban)
+  glossary = glossary_for(villa, language)
+  censor = censor_for(glossary, ban)
   prove every text: Text {
-    glossary.allows(text, ban) == allowed_in(villa, language, banned, text)
+    allowed(text, glossary, censor) == allowed_in(villa, language, banned, text)
   }
 
-  notices = glossary.allowed_start(villa.notices, ban)
+  notices = allowed_start(villa.notices, glossary, censor)
   Texts {
     language,
-    titles: glossary.all_allowed(villa.titles, ban),
-    sentences: glossary.allowed_start(villa.description, ban),
+    titles: allowed_titles(villa.titles, glossary, censor),
+    sentences: allowed_start(villa.description, glossary, censor),
     notices: if notices.size == villa.notices.size { notices } else { none },
   }
 }
@@ -172,54 +173,72 @@ fn Glossary.look_up(self, text: Str) -> Str? {
   }
 }
 
-// Translations are checked here, and not at each use, since a long one may have hundreds.
-fn Glossary.without(take self, ban: Ban) -> Glossary {
-  from self
+// Says which of a villa's texts have a banned word, as they read in one language. Own text is
+// searched when it's asked about. Translations are searched in advance, since a long one may be
+// used hundreds of times.
+type Censor = searches(Ban) | knows(rejected: Set<Str>)
+
+fn censor_for(glossary: Glossary, take ban: Ban) -> Censor {
   claim every text: Text {
-    result.allows(text, ban)
-      == if (old self).look_up(text) is some(said) and not ban.catches(said) {
-        some(said)
-      } else {
-        none
-      }
+    if glossary.look_up(text) is some(said) { result.catches(text) == (old ban).catches(said) }
   }
 
-  if edit self is :translated(by_text) { by_text.retain((_, said) => not ban.forbids(said)) }
-  self
+  :translated(by_text) = glossary else return :searches(ban)
+  var rejected = Set<Str>()
+  for text, said in by_text {
+    if ban.forbids(said) { rejected.add(text) }
+  }
+
+  :knows(rejected)
 }
 
-spec fn Glossary.allows(self, text: Str, ban: Ban) -> Str? {
-  if self is :own_text and ban.catches(text) { none } else { @look_up(text) }
+fn Censor.forbids(self, text: Str) -> Bool {
+  claim result == @catches(text)
+
+  match self {
+    :searches(ban) => ban.forbids(text)
+    :knows(rejected) => rejected.has(text)
+  }
 }
 
-// The glossary has to be `without(ban)`.
-fn Glossary.look_up_allowed(self, text: Str, ban: Ban) -> Str? {
-  from self, text
-  claim result == @allows(text, ban)
-
-  if self is :own_text and ban.forbids(text) { none } else { @look_up(text) }
+// What `forbids` says, in a form that has a value for every text.
+spec fn Censor.catches(self, text: Str) -> Bool {
+  match self {
+    :searches(ban) => ban.catches(text)
+    :knows(rejected) => rejected.has(text)
+  }
 }
 
-fn Glossary.all_allowed(self, own: [Title], ban: Ban) -> List<Str> {
-  from self, own
-  claim result == own.filter_map(title => @allows(title, ban))
+// What's said for `text`, if it's available and gets past the censor.
+spec fn allowed(text: Str, glossary: Glossary, censor: Censor) -> Str? {
+  if censor.catches(text) { none } else { glossary.look_up(text) }
+}
+
+fn allowed_titles(own: [Title], glossary: Glossary, censor: Censor) -> List<Str> {
+  from own, glossary
+  claim result == own.filter_map(title => allowed(title, glossary, censor))
 
   var titles = List<Str>()
   for title in own {
-    if @look_up_allowed(title, ban) is some(said) { titles.push(said) }
+    if not censor.forbids(title) and glossary.look_up(title) is some(said) { titles.push(said) }
   }
 
   titles
 }
 
-fn Glossary.allowed_start(self, own: [Sentence], ban: Ban) -> List<Str> {
-  from self, own
+// This stops before the first sentence that isn't allowed.
+fn allowed_start(own: [Sentence], glossary: Glossary, censor: Censor) -> List<Str> {
+  from own, glossary
   claim result.size <= own.size
-    and every at in 0..result.size { @allows(own[at], ban) == result[at] }
-  claim result.size == own.size or @allows(own[result.size], ban) is none
+    and every at in 0..result.size { allowed(own[at], glossary, censor) == result[at] }
+  claim result.size == own.size or allowed(own[result.size], glossary, censor) is none
 
   var pieces = List<Str>()
-  for text in own { pieces.push(@look_up_allowed(text, ban) else break) }
+  for text in own {
+    if censor.forbids(text) { break }
+    pieces.push(glossary.look_up(text) else break)
+  }
+
   pieces
 }
 
