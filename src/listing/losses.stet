@@ -28,8 +28,14 @@ pub Loss is Json { tag = :member("about") }
 // A language that the portal prefers to the edition's.
 pub data LanguageLoss { language: Language, missing: List<Gap> }
 
-// These quote the villa's own text, whatever the edition's language. A title has one of its fields.
-pub data TitleLoss { too_long: Text? = none, untranslated: Text? = none, banned: Text? = none }
+// The preferred title, in the field that names why it was lost. It can't be a variant, since the
+// API has that field beside "about", and a tagged case is only written from a record.
+pub type TitleLoss { too_long: Text? = none, untranslated: Text? = none, banned: Text? = none }
+  claim [@too_long, @untranslated, @banned].count(title => title is not none) == 1
+
+pub TitleLoss is Json
+
+// Like a TitleLoss, this quotes the villa's own text, whatever the edition's language.
 pub data DescriptionLoss { dropped: List<Sentence> }
 
 pub data SleepsLoss { max_guests: Int, listed_as: Int }
