@@ -1,6 +1,7 @@
 // The routes by which a manager defines portals and issues their keys, and agents read their
 // definitions.
 import error
+import format
 import json { Json }
 import server/account { Password }
 import server/api_keys
@@ -11,7 +12,7 @@ import ./access { Agent, KeyIssuer, Manager }
 import ./listing/legibility
 import ./listing/profile { Profile }
 import ./paging { Page, Paging }
-import ./state { Allowance, database, Shortfall, StaleRevision, WouldRemove }
+import ./state { Allowance, State, database, Shortfall, StaleRevision, WouldRemove }
 
 pub fn add_routes(edit router: http.Router<Text>) {
   router.read("GET /portals", list)
@@ -27,19 +28,16 @@ pub fn add_routes(edit router: http.Router<Text>) {
   router.write("DELETE /portals/:portal/keys/:id", revoke_key)
 }
 
-const id_characters = ascii_set("abcdefghijklmnopqrstuvwxyz0123456789-")
-
-type PortalId = Text where 1 <= it.size <= 40 and it.bytes.all(byte => id_characters.has(byte))
-
 data PortalResponse is Json { id: Text, revision: Int, profile: Profile }
+
+fn portal_response(state: State, id: Str, take profile: Profile) -> PortalResponse {
+  PortalResponse { id, revision: state.revision_of(id), profile }
+}
 
 fn list(_: Agent, request: Request, wanted: Paging) -> Page<PortalResponse> {
   database.read(request, state => {
-    page = state.portals.all().page(wanted.from, wanted.limit, (id, profile) => PortalResponse {
-      id,
-      revision: state.revision_of(id),
-      profile,
-    })
+    page = state.portals.all()
+      .page(wanted.from, wanted.limit, (id, profile) => { portal_response(state, id, profile) })
 
     Page { items: page.items, next: page.next }
   })
@@ -47,15 +45,15 @@ fn list(_: Agent, request: Request, wanted: Paging) -> Page<PortalResponse> {
 
 fn show(_: Agent, portal: Str) -> PortalResponse {
   state = database.state()
-  profile = error.found(state.portals.get(portal))
-  PortalResponse { id: portal, revision: state.revision_of(portal), profile }
+  portal_response(state, portal, error.found(state.portals.get(portal)))
 }
 
 type Revision = Int where it >= 0
 
 // Which revision the definition may replace, and how many editions it may take down.
-data Allowed is http.Query { revision: Revision = 0, remove_up_to: Allowance = 0 }
-data Defined is Json { id: Text, revision: Int, profile: Profile, removed: List<Text> }
+data Conditions is http.Query { revision: Revision = 0, remove_up_to: Allowance = 0 }
+
+data Defined is Json { portal: format.Flat<PortalResponse>, removed: List<Text> }
 
 // The usual refusal, with the villas that would come down.
 data Refused is Json { error: Text, message: Text, villas: List<Shortfall> }
@@ -64,29 +62,17 @@ fn define(
   manager: Manager,
   request: Request,
   portal: Str,
-  allowed: Allowed,
+  conditions: Conditions,
   body: http.Later<Profile>,
 ) -> Response {
-  // As the parameter's type, PortalId would give a bad id 404.
-  _ = error.check_field(
-    "portal",
-    PortalId.of(portal),
-    "an id is 1 to 40 lower-case letters, digits or hyphens",
-  )
+  check_id(portal)
 
   // allow(mass-assignment): a manager sets every field of a profile.
   profile = body.read()
 
   database.write(request, manager, (state, tx) => {
-    if profile.beach is some(scale) and not scale.is_unambiguous() {
-      fail error.bad_request("beach: can't give one code to two distances")
-    }
-
-    if legibility.flaw_in_profile(profile) is some(field) {
-      fail error.with_field(error.bad_request("can't have control characters"), field)
-    }
-
-    Allowed { revision, remove_up_to } = allowed
+    check_codes(profile)
+    Conditions { revision, remove_up_to } = conditions
     is_new = not state.portals.has(portal)
     removed = state.define_portal(portal, profile, revision, remove_up_to, tx.now) catch refusal {
       match refusal {
@@ -95,9 +81,32 @@ fn define(
       }
     }
 
-    defined = Defined { id: portal, revision: state.revision_of(portal), profile, removed }
+    defined = Defined { portal: format.Flat(portal_response(state, portal, profile)), removed }
     http.json_of(if is_new { 201 } else { 200 }, defined)
   })
+}
+
+const id_characters = ascii_set("abcdefghijklmnopqrstuvwxyz0123456789-")
+
+type PortalId = Text where 1 <= it.size <= 40 and it.bytes.all(byte => id_characters.has(byte))
+
+// As the type of a handler's parameter, PortalId would give a bad id 404.
+fn check_id(portal: Str) {
+  _ = error.check_field(
+    "portal",
+    PortalId.of(portal),
+    "an id is 1 to 40 lower-case letters, digits or hyphens",
+  )
+}
+
+fn check_codes(profile: Profile) {
+  if profile.beach is some(scale) and not scale.is_unambiguous() {
+    fail error.bad_request("beach: can't give one code to two distances")
+  }
+
+  if legibility.flaw_in_profile(profile) is some(field) {
+    fail error.with_field(error.bad_request("can't have control characters"), field)
+  }
 }
 
 fn stale_revision(refusal: StaleRevision) -> error.Error {
