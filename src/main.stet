@@ -11,6 +11,7 @@ import server/members
 import server/saved_state
 import ./access { Role }
 import ./accounts
+import ./dismissals
 import ./editions
 import ./feeds
 import ./people
@@ -20,7 +21,7 @@ import ./state { database, State }
 import ./villas
 
 // However an owner comes to be dismissed, their confirmations are retracted in the same change.
-claim before members.disable(_, dismissed, _, _) inside people.shut_out {
+claim before members.disable(_, dismissed, _, _) inside dismissals.shut_out {
   State.retract_all_of(owner: dismissed) returned _
 }
 
@@ -35,6 +36,7 @@ claim before members.set_role(_, _, role, _, _) inside people.invite {
 fn add_routes(edit router: http.Router<Text>) {
   accounts.add_routes(edit router)
   people.add_routes(edit router)
+  dismissals.add_routes(edit router)
   portals.add_routes(edit router)
   villas.add_routes(edit router)
   editions.add_routes(edit router)
