@@ -67,12 +67,8 @@ pub fn sentences_within(sentences: [Str], notices: [Str], limit: Size) -> Size? 
   sentences.size
 }
 
-// Whether `text` is the first few sentences, each of them whole, and then every notice.
-pub spec fn is_faithful(text: Str, sentences: [Str], notices: [Str]) -> Bool {
-  any count in 0..=sentences.size { text == passage(sentences, count, notices) }
-}
-
-// Whether `text` is faithful, and has no room for the sentence that comes next.
+// Whether `text` is the first few sentences, each of them whole, and then every notice, with no
+// room for the sentence that comes next.
 pub spec fn is_fullest(text: Str, sentences: [Str], notices: [Str], limit: Int) -> Bool {
   any count in 0..=sentences.size {
     text == passage(sentences, count, notices)
@@ -84,10 +80,9 @@ pub spec fn is_fullest(text: Str, sentences: [Str], notices: [Str], limit: Int) 
 pub fn description_within(sentences: [Str], notices: [Str], limit: Size) -> Text? {
   claim (result is none) == (notices.join(" ").char_count() > limit)
   claim if result is some(text) {
-    is_faithful(text, sentences, notices) and text.char_count() <= limit
+    is_fullest(text, sentences, notices, limit) and text.char_count() <= limit
   }
 
-  claim if result is some(text) { is_fullest(text, sentences, notices, limit) }
   claim if sentences_within(sentences, notices, limit) is some(count) {
     result is some(text) and text == passage(sentences, count, notices)
   }
