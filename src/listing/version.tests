@@ -13,60 +13,42 @@ import ./profile { Field, Profile }
 import ./texts
 import ./words { Code, Language, Sentence, Title, Word }
 
-// What each version makes of the cases below. Only ever add to this, and never edit a line: a new
+// Each set of cases adds to the one before: languages, and then banned words.
+type Cases = plain | translated | banned
+
+// What each version makes of each set. Only ever add to this, and never edit a line: a new
 // fingerprint needs a new version. That goes for new cases too, since a needless reissue is
 // harmless.
-const fingerprints: List<(Int, u64)> = [(2, 12858140176569768159), (3, 4258323387843575647)]
-
-// The same for the cases once they have languages.
-const translated_fingerprints: List<(Int, u64)> = [
-  (2, 785076269840081436),
-  (3, 1660958548161678336),
+const fingerprints: List<(Int, List<u64>)> = [
+  (2, [12858140176569768159, 785076269840081436, 5605432252042041593]),
+  (3, [4258323387843575647, 1660958548161678336, 179679593311227641]),
 ]
 
-// And once their portals ban words.
-const banned_fingerprints: List<(Int, u64)> = [(2, 5605432252042041593), (3, 179679593311227641)]
-
 test "raise edition.version whenever editions or their gaps change" {
-  expect_is_latest(fingerprint(has_languages: false), fingerprints, "fingerprints")
-}
-
-test "raise edition.version whenever translated editions or their gaps change" {
-  expect_is_latest(
-    fingerprint(has_languages: true),
-    translated_fingerprints,
-    "translated_fingerprints",
-  )
-}
-
-test "raise edition.version whenever banned words change editions or their gaps in another way" {
-  found = fingerprint(has_languages: true, has_bans: true)
-  expect_is_latest(found, banned_fingerprints, "banned_fingerprints")
-}
-
-fn expect_is_latest(found: u64, known: [(Int, u64)], name: Str) {
-  (latest, recorded) = known.last() else panic("there's a first version")
-  if (latest, recorded) != (edition.version, found) {
+  set_time_limit(120s)
+  found = Cases.all.map(cases => fingerprint(cases))
+  (latest, recorded) = fingerprints.last() else panic("there's a first version")
+  if latest != edition.version or recorded != found {
     next = latest + 1
-    panic("raise edition.version to {next}, and add ({next}, {found}) to `{name}`")
+    panic("raise edition.version to {next}, and add ({next}, {found}) to `fingerprints`")
   }
 
-  expect every at in 1..known.size { known[at - 1].0 < known[at].0 }
+  expect every at in 1..fingerprints.size { fingerprints[at - 1].0 < fingerprints[at].0 }
 }
 
 // A seed gives the same numbers on every machine, and in later releases of Stet.
-fn fingerprint(has_languages: Bool, has_bans: Bool = false) -> u64 {
+fn fingerprint(cases: Cases) -> u64 {
   var rng = random.new(1), said = ""
   for number in 0..2_000 {
     // Most cases are small, so that they often land just on a limit.
     size = if number % 50 == 0 { 100 } else { 4 }
     var villa = some_villa(edit rng, size), portal = some_portal(edit rng, size)
-    if has_languages {
+    if cases is not :plain {
       translate(edit villa, edit rng, size)
       portal.languages = rng.sample(languages, rng.between(0, languages.size))
     }
 
-    if has_bans {
+    if cases is :banned {
       portal.banned_words = rng.sample(bannable, rng.between(1, 3))
     }
 
