@@ -29,14 +29,13 @@ None.
 - The ten languages that a draft may be translated into are counted over all of its entries. An entry's `into` may be empty.
 - If a text is both a title and a sentence or notice, its translations obey the rules for both.
 - A draft is shown with `"translations": []`, and a portal with `"languages": []` or `"banned_words": []`, if it has none.
-- A draft that was saved with illegible text can still be confirmed and released as it is.
 - A villa's owner has to have the owner's role, so staff can't confirm their own drafts. If a villa changes hands, it's deleted and drafted again.
 - An edit or a confirmation that names an older revision gets 409 `stale_revision`.
 - A confirmation that's repeated under the same `idempotency-key` gets 409 `already_done`, since its reply isn't kept.
 
 ### Portals
 - A portal has up to 300 feature categories and 20 bands.
-- A portal can't have two feature categories that mean the same, but one code may have several meanings. Its bed categories can't repeat a code or a meaning, and its bands can't give one code to two distances. A definition that was saved with such bands, or an illegible code, stands until it's replaced, but gets 400 if it's sent again.
+- A portal can't have two feature categories that mean the same, but one code may have several meanings. Its bed categories can't repeat a code or a meaning, and its bands can't give one code to two distances.
 - A portal may repeat a banned word, and each entry counts toward the 50. They're shown as they were sent.
 - A portal can't be deleted. To stop working with one, withdraw its editions and revoke its keys.
 
@@ -48,14 +47,10 @@ None.
 - A code that has several meanings states only what they all do. So a sauna that's listed as WELLNESS, which also covers hot tubs, is reported as a loss. And if LUXURY means a private pool or a sauna, a private pool is listed as POOL too.
 - A ban ignores case by Unicode's full folding, so banning "straße" bans "STRASSE" and "strasse". A combining dot above an i is ignored, whatever other accents it has.
 - To a ban, an accent counts the same whether it's typed with its letter or as a combining mark after it. Any visible mark after a letter or a number is part of that word. An invisible mark, such as a variation selector, ends the word in the text as written.
-- A ban can drop a caveat that's a sentence of its own, and can empty a description that isn't required.
 
 ### Releases and feeds
 - A release gets 409 `unconfirmed` or `incomplete` if it can't be made. What's merely lost doesn't stop it.
-- Editing a draft changes nothing on a portal until the owner confirms it.
-- A released edition follows newly confirmed facts or a new definition at once, with no second release, and may change language as it does. If it then lacks something that the portal needs, it's removed, and needs a new release.
 - Repeating a release, a withdrawal, a confirmation or a portal's definition adds nothing to the feeds.
-- A build that derives editions differently reissues them all when it first starts.
 - Removal notices are kept for good, and don't say why. A feed position that's beyond the latest news gets 409 `unknown_position`.
 
 ### People
@@ -64,10 +59,8 @@ None.
 - An invitation works once, for a week, and ends if the invitee or the manager who gave it is dismissed.
 - A `password` that's sent with an owner's or an agent's invitation isn't checked.
 - Any `POST /people` under a used idempotency key gets 409 `already_done`, even for another name, since a request that may hold a password isn't kept for comparing.
-- A dismissed manager's portal keys work until they're revoked.
 
 ### When memory is full
 - A manager can still log in, a villa can still be taken off a portal, and an owner can still be dismissed. Other writes may get 507, and so may an owner's or an agent's login, so an owner who is logged out may have to ask a manager to retract their villa. `POST /join` gets 503.
 - A batch of very long editions may get 503. A smaller `?limit=` works.
-- A dismissal that may not fit in memory as one step takes the owner's villas down one at a time, in the same request, and dismisses the owner last. A crash partway leaves some villas retracted and the owner not yet dismissed.
 - After a restart with a memory limit that the data fills to over about 80%, dismissing an owner with very large drafts can fail.

@@ -1,19 +1,23 @@
 # Villa Listings for Portals
 
-An HTTP service that turns one confirmed villa description into an edition for each rental portal, without overstating what the house offers.
+This HTTP service is for an agency that advertises its villas on several rental portals, each of which has its own categories and limits. It turns one confirmed description of a villa into an *edition* for each portal, without overstating what the house offers.
 
-An agent drafts a villa, and its owner confirms it. A manager defines each portal's languages, categories, required fields, length limits and banned words. Staff preview each edition, with a report of what it loses and lacks, and release it. Each portal collects its editions from one feed, and its removal notices from another.
+An agent drafts a villa, and its owner confirms it. A manager defines each portal's languages, categories, required fields, length limits and banned words. Staff, who are the agents and managers, preview each edition, with a report of what it loses and lacks, and release it. Each portal collects its editions from one feed of its own, and its removal notices from another.
+
+Editing a draft changes nothing on a portal until the owner confirms it. A released edition then follows the new facts at once, as it follows a new definition of its portal. If that leaves it without something that the portal needs, it's taken down until staff release it again.
+
+NOTES.md lists the rules that must always hold, and the finer points that this page leaves out, such as what happens when memory is full.
 
 ## Running it
+
+Build the server, and start it with its first manager:
 
     stet build
     MANAGER_NAME=marta MANAGER_PASSWORD='a long password' tmp/main
 
-It makes that first manager once. Restarting with a new `MANAGER_NAME` adds another manager, with `MANAGER_PASSWORD` as their password, which is the way back in if every manager is locked out. The name has to be one that nobody has.
+It listens on `HOST` and `PORT` (127.0.0.1:8080), and keeps its data in the folder `DATA` (data/). If every manager is ever locked out, restart it with a `MANAGER_NAME` that nobody has. That adds another manager, whose password is `MANAGER_PASSWORD`.
 
-It listens on `HOST` and `PORT` (127.0.0.1:8080), and keeps its data in the folder `DATA` (data/).
-
-This takes a villa from its draft to a portal:
+While the new server is running, paste this into another shell. It needs curl and Python, and takes a villa from its draft to a portal.
 
 ```sh
 api() { curl -s -X "$2" "127.0.0.1:8080$3" -H "Authorization: Bearer $1" ${4:+--json "$4"}; }
@@ -48,7 +52,7 @@ api $marta PUT /villas/$villa/releases/sol
 api $sol GET /feeds/editions
 ```
 
-The portal gets this edition. The preview also lists what was lost, such as that the pool is private.
+The last reply has this edition in it. The preview, two requests earlier, also lists what was lost, such as that the pool is private.
 
 ```json
 {"title": "Casa Azul", "town": "Jávea",
@@ -60,7 +64,7 @@ The portal gets this edition. The preview also lists what was lost, such as that
 
 ## Routes
 
-"Staff" are agents and managers. A refusal is `{"error": CODE, "message": …}`. Lists of people, portals and villas take `?limit=` and `?from=`, which is the last page's `next`.
+A person sends their token, and a portal its key, as `Authorization: Bearer …`. A refusal is `{"error": CODE, "message": …}`. Lists of people, portals and villas take `?limit=` and `?from=`, which is the last page's `next`.
 
 | Route | Who | Body, or what it does |
 |-|-|-|
@@ -96,7 +100,7 @@ Only `titles` and `town` are needed in a draft, and only the two limits in a por
 - **Titles** go in order of preference, and the first that fits and has no banned word is used.
 - **A description** is a list of sentences, which are dropped from its end until it fits with the `notices`. So put a caveat in the same entry as what it qualifies, or in the notices. Each sentence and notice ends with one of . ! ? … 。 ！ ？ ؟ । and they're joined by one space.
 
-Each title, the town, the licence, each sentence, each notice and each translation needs at least one Unicode letter or number. None of them, and no code or unit in a portal's definition, may have a control character, U+2028, U+2029, U+202A to U+202E, or U+2066 to U+2069. Otherwise the reply is 400, and its `field` says where. Records that were saved before this rule stand until they're replaced.
+Each title, the town, the licence, each sentence, each notice and each translation needs at least one Unicode letter or number. None of them, and no code or unit in a portal's definition, may have a control character, U+2028, U+2029, U+202A to U+202E, or U+2066 to U+2069. Otherwise the reply is 400, and its `field` says where.
 
 The rule goes no further. Other invisible characters, such as a zero-width space, are allowed beside a letter. So is a letter that looks blank, such as U+3164, or like another. Nothing checks that a licence is real, or that text makes sense.
 
@@ -116,7 +120,7 @@ A draft may give its own `language`, and `translations` into up to ten others. T
 
 A language is two lower-case letters. Each `text` is exactly one of the draft's titles, sentences or notices, and has one entry, so rewording a notice means changing its entry too. A translation obeys every rule for its text. Anything else gets 400, with a `field` such as `draft.translations[2].into.en`. Any text may be left untranslated, and nothing else, such as the town, is translated.
 
-A portal may list up to five `languages`, best first. With none, it gets the draft's own text. Otherwise its edition is in the first of them in which none of `title`, `description` and `notices` is missing. If there's no such language, the preview shows the first, and it can't be released. A draft that gives no `language` has no text in any.
+A portal may list up to five `languages`, best first. With none, it gets the draft's own text. Otherwise its edition is in the first of them in which none of `title`, `description` and `notices` is missing. If there's no such language, the preview shows the first, and it can't be released. A draft that gives no `language` can't be released on a portal that lists any.
 
 The notice above has no German, so this is the preview on `{"title_limit": 20, "description_limit": 80, "languages": ["de", "en"]}`:
 
@@ -134,8 +138,6 @@ The notice above has no German, so this is the preview on `{"title_limit": 20, "
 The limits count the translated text. An untranslated title is skipped, and the description stops before the first untranslated sentence. Losses quote the draft's own text, and `untranslated` is the translator's list. A portal with no languages has neither that list nor `language`.
 
 A released edition may change language when its villa is confirmed or its portal is redefined. The portal is told, and that doesn't count toward `remove_up_to`.
-
-Data from before there were languages opens as it is. The earlier build refuses this one's data, so take a backup if you may go back.
 
 ## Banned words
 
@@ -155,13 +157,11 @@ The text is checked as that portal would get it, so a translation is checked in 
 
 If several reasons apply, `untranslated` comes first, then `banned`, then `too_long`. The translator's list takes no account of bans. Like any other gap, one that's `banned` can change an edition's language, or take it down and count toward `remove_up_to`.
 
-Data from before there were bans opens as it is. Here too the earlier build refuses this one's data, so take a backup if you may go back.
+**A ban can drop a caveat that's a sentence of its own.** Banning "efectivo" turns "Piscina climatizada. Solo con suplemento en efectivo." into "Piscina climatizada.". It can also empty a description that isn't required, even if another of the portal's languages has one.
 
 ## Redefining a portal
 
-A portal's `revision` is 1 when it's new, or if it was saved before there were revisions, and each definition that changes it adds one. Send the one that you're replacing as `?revision=N`. It's 0 unless you send it, which is right only for a new portal. If it isn't the current one, the reply is 409 `stale_revision` and nothing changes, so read the portal again and make your change to that. This comes after any 400, and before `would_remove`. Sending the very definition that already stands is 200 and changes nothing, whatever revision it names.
-
-The build from before revisions refuses this one's data, so take a backup if you may go back.
+A portal's `revision` is 1 when it's new, and each definition that changes it adds one. Send the one that you're replacing as `?revision=N`. It's 0 unless you send it, which is right only for a new portal. If it isn't the current one, the reply is 409 `stale_revision` and nothing changes, so read the portal again and make your change to that. This comes after any 400, and before `would_remove`. Sending the very definition that already stands is 200 and changes nothing, whatever revision it names.
 
 A released edition that the new definition leaves incomplete comes down. `?remove_up_to=N` says how many may, and it's 0 unless you send it. If more would, the reply is 409 `would_remove` and nothing changes. Its `villas` has every villa that would come down, each with its `villa_id` and the `missing` that its preview would then give.
 
@@ -169,11 +169,11 @@ An accepted definition's reply has `removed`, the ids of those that came down. B
 
 ## Dismissing people
 
-Dismissing an owner retracts all of their confirmations, and each portal that had one of their villas gets a removal notice. The drafts stay. Inviting them again restores nothing: they confirm afresh, and staff release afresh. If an owner was dismissed under an earlier build and their villas are still up, dismiss them again.
+Dismissing an owner retracts all of their confirmations, and each portal that had one of their villas gets a removal notice. The drafts stay. Inviting them again restores nothing: they confirm afresh, and staff release afresh.
 
-Send a dismissal with an `Idempotency-Key` header, and send it again under that key if it gets no answer. That finishes one that was cut off partway. A repeat of a finished one gets 204 and changes nothing, for the day that the key lasts.
+Unless there's 4 KB of memory to spare for each edition, the villas come down one at a time, and the owner is dismissed last. A crash can then leave some villas retracted and the owner not yet dismissed. So send a dismissal with an `Idempotency-Key` header, and send it again under that key if it gets no answer. That finishes one that was cut off partway. A repeat of a finished one gets 204 and changes nothing, for the day that the key lasts.
 
-Dismissing staff takes nothing down. But a manager may have used any code that they gave, and may have kept any key. So after dismissing a manager, go through every page of `GET /people` for those whose `invited_by` is that manager's id:
+Dismissing staff takes nothing down. But a manager may have used any code that they gave, and may have kept any key, which works until it's revoked. So after dismissing a manager, go through every page of `GET /people` for those whose `invited_by` is that manager's id:
 
 1. **Dismiss each manager** among them, since a manager can't be invited again, and take all of these steps for them too. Invite any whom you still want under a new name.
 2. **Invite each owner and agent again,** and hand over the code yourself. That ends the account's sessions and its password. Dismiss any whom you don't know, and leave those who are already dismissed. To take an owner's villas down until they've checked them, dismiss the owner before you invite them again.
@@ -186,11 +186,32 @@ Start each feed at `after=0`, and then send the `next` that it last returned. Ad
 
 If the service's data is ever restored from a backup, revoke the portals' keys before they can reach it. Give a portal its new key once it has dropped all of its villas, and will start again at `after=0`. Its old positions would skip news.
 
+## Upgrading
+
+Take a backup first, since an earlier build may refuse data that a later one has opened. Then start the new build on the same data.
+
+- **The first start may reissue every edition,** so portals may get unchanged ones again. A build does that if it derives editions differently. An edition only changes or comes down if today's rules call for it, as when it has a banned word that the earlier build missed, and its portal is told.
+- **Managers' invitations from before the inviter's password was needed last their week.** Look in `GET /people` for any that you don't expect.
+- **A draft or a definition that would now be refused stands until it's replaced.** That covers illegible text, and bands that give one code to two distances. Such a draft can still be confirmed and released as it is, but either gets 400 if it's sent again.
+- **If a dismissed owner's villas are still up,** dismiss the owner again.
+- **A portal that was saved without a revision** has revision 1.
+
+## Sizes and times
+
+The service holds up to 2,000 villas and 100 portals, and a request's body may have 64 KiB. The figures below are for a full server. **Times vary** with the machine and its load, so take them as a rough guide. Other writes wait while a portal is redefined or an owner is dismissed. A start that reissues the editions takes up to as long as redefining each portal would.
+
+- With the largest records, it took about 425 MB of memory, and redefining a portal that had every villa took 9 s. test/largest.py tries this.
+- With 400 texts in ten languages in every villa, it took about 2.2 GB, and redefining a portal took under a second. test/largest_translated.py tries this.
+- With 64 KiB of notices in every villa, redefining a portal that bans 50 words took 4 s for Spanish text. The slowest text that we could devise has taken from 23 to 40 s, and the route's limit is 60 s. slow/banned_words.py tries this.
+- Dismissing an owner who had every villa on every portal took 5 s and about 250 MB more. slow/dismissal.py tries this.
+
 ## What's proved, and what's tested
+
+`stet prove --thorough` checks the proofs, which cover every input. `stet test --thorough --scripts` runs the tests, which cover only the cases that they try.
 
 ### An edition and its report
 
-Proved of the whole edition, for every villa and portal:
+These things are proved of the whole edition, for every villa and portal:
 
 - Its feature codes are just those of each feature's most specific true categories, once each. A true category is only left out for a narrower one whose code says as much, whichever of its meanings a guest takes.
 - Each bed is counted once, under its most specific true category, if there is one. Adding up the lines gives no more beds of any kind, and no more places, than the villa has.
@@ -219,7 +240,7 @@ These proofs take four things as given:
 
 ### Changes
 
-Proved for every route, and also checked at every change:
+These rules are proved for every route, and are also checked at every change:
 
 - Only the account of a villa's owner confirms it, and what's confirmed is the draft as it then stands. That this is the revision that the owner read is only tested. A manager can take that account over, as NOTES.md says.
 - An edition is only released, or reissued, if it's confirmed and nothing is missing.
@@ -234,21 +255,21 @@ The next two are proved to hold on a new server, and to stay true through every 
 - Every released edition is confirmed and complete.
 - No two villas on a portal share a sequence number. An edition that appears, goes or may read differently gets a higher one than the portal has seen, unless the data has been restored from a backup.
 
-Proved of the functions that the routes call: a release is made if the edition is confirmed and complete, and a withdrawal takes it down. Confirming, retracting and redefining a portal take down just the editions that no longer qualify.
+It's proved of the functions that the routes call that a release is made if the edition is confirmed and complete, that a withdrawal takes it down, and that confirming, retracting and redefining a portal take down just the editions that no longer qualify.
 
-Also proved of the function that redefines a portal: it changes nothing unless it's given the current revision, and refuses as stale just a different definition under another one. It names just the editions that it takes down, and they're no more than it was allowed. When it refuses, it changes nothing, and each villa that it names is released and would lack what it says. It's only tested that a definition within its allowance is accepted, that a refusal names every such villa once, and that both lists are in order.
+The function that redefines a portal is proved to change nothing unless it's given the current revision, and to refuse as stale just a different definition under another one. It names just the editions that it takes down, and they're no more than it was allowed. When it refuses, it changes nothing, and each villa that it names is released and would lack what it says. It's only tested that a definition within its allowance is accepted, that a refusal names every such villa once, and that both lists are in order.
 
-Proved for every route: nobody is dismissed without a call to the function that retracts their confirmations. That function is proved to take all of their villas off every portal, to tell each portal, and to leave everyone else's up. It's only tested that the retractions are saved along with the dismissal, and that a dismissed owner can't then confirm.
+It's proved for every route that nobody is dismissed without a call to the function that retracts their confirmations. That function is proved to take all of their villas off every portal, to tell each portal, and to leave everyone else's up. It's only tested that the retractions are saved along with the dismissal, and that a dismissed owner can't then confirm.
 
-Also proved: every dismissal is made in the kind of write that saves its request's idempotency key. That a repeat then changes nothing is only tested, with memory short and plentiful, and through crashes.
+It's also proved that every dismissal is made in the kind of write that saves its request's idempotency key. That a repeat then changes nothing is only tested, with memory short and plentiful, and through crashes.
 
-Proved for every route: nobody is given the manager's role unless the password check has passed in that request. It's only tested that the check is of the inviter's own password, and that nobody can get a new code for a manager's account.
+It's proved for every route that nobody is given the manager's role unless the password check has passed in that request. It's only tested that the check is of the inviter's own password, and that nobody can get a new code for a manager's account.
 
-Checked at every change, but not proved: only staff draft villas and release editions, only a manager defines portals, and there are at most 2,000 villas and 100 portals.
+It's checked at every change, but not proved, that only staff draft villas and release editions, that only a manager defines portals, and that there are at most 2,000 villas and 100 portals.
 
 ### Feeds and privacy
 
-Proved of the functions that build the replies:
+These things are proved of the functions that build the replies:
 
 - A batch has only its own portal's latest news for that feed, in order, and skips none between `after` and `next`. If `has_more` is false, nothing comes after it. It's only refused for a position beyond the latest news.
 - Each edition in it is that portal's edition of the confirmed facts, and is complete.
@@ -258,20 +279,13 @@ The proofs about stored data take the store's word for how its tables and indexe
 
 ### Only tested
 
-- That a token or a key leads to the right person or portal, that each route passes the right caller and facts to those functions, and the JSON that it sends.
-- That a portal that follows its feeds ends up right. A model follows two owners' three villas on two portals whose languages and bans change, in small batches, and compares whole editions. It also shows that a repeated request isn't news.
-- That an owner's list has all of their villas, and that its cursors, the other routes and the feeds' refusals give nothing away. These tests run the server with and without a secret, and compare what outsiders are sent. Nothing checks how long a reply takes.
-- That a new build reissues an earlier one's editions. That rests on `edition.version` being raised, so a test fails, and says to raise it, if any of 6,000 fixed cases, 4,000 of them with languages and half of those with bans, gets another edition or other gaps under the same version. It can miss a change that shows in none of them.
-- That an owner's requests store little, and that a villa can be taken down, or an owner dismissed, when memory is full.
-- That data from the builds before `remove_up_to`, before languages and before bans opens, with its releases and editions as they were. So does data from before invisible characters were allowed for, except that an edition with a newly caught word changes or comes down, and its portal is told.
-- Who may manage accounts, that `invited_by` names whoever gave the code that an account is held by, and what happens in a race or a crash.
+Tests check the following, and nothing proves it:
 
-## Sizes
-
-It holds 2,000 villas and 100 portals, and a request's body may have 64 KiB. Full of the largest records, it took about 425 MB of memory. With the slowest that we could devise, redefining a portal that had every villa took 9 s, during which other writes wait. A build that reissues the editions takes up to that long for each portal, the first time that it starts.
-
-Many short translations take more memory than that. With 400 texts in ten languages in every villa, it took about 2.2 GB, and redefining a portal took under a second. test/largest_translated.py tries it.
-
-Checking for banned words adds to that. With 64 KiB of notices in every villa, redefining a portal that bans 50 words took 4 s for Spanish text, and 23 s for the slowest that we could devise, whose invisible characters have it searched twice. slow/banned_words.py tries it.
-
-Dismissing an owner who had every villa on every portal took 5 s and about 250 MB more, and other writes wait for that too. slow/dismissal.py tries it. Unless there's 4 KB to spare for each edition, the villas come down one at a time before the owner is dismissed, so send the request again if it gets no answer.
+- A token or a key leads to the right person or portal. Each route passes the right caller and facts to the proved functions, and sends the right JSON.
+- A portal that follows its feeds ends up right. A model follows two owners' three villas on two portals whose languages and bans change, in small batches, and compares whole editions. It also shows that a repeated request isn't news.
+- An owner's list has all of their villas, and its cursors, the other routes and the feeds' refusals give nothing away. These tests run the server with and without a secret, and compare what outsiders are sent. Nothing checks how long a reply takes.
+- A new build reissues an earlier one's editions. That rests on `edition.version` being raised, so a test fails, and says to raise it, if any of 6,000 fixed cases gets another edition or other gaps under the same version. Of those, 4,000 have languages, and 2,000 have bans too. It can miss a change that shows in none of them.
+- Data that four earlier builds saved opens, and its editions are as "Upgrading" says.
+- An owner's requests store little. A villa can be taken down, or an owner dismissed, when memory is full.
+- Only managers manage accounts, and `invited_by` names whoever gave the code that an account is held by.
+- The rules still hold when requests race, or the server crashes.
