@@ -89,19 +89,18 @@ pub fn texts_in(villa: Facts, language: Language?, banned: [BannedWord]) -> Text
   from villa
   claim result.language == language and result.are_of(villa, banned)
 
-  ban = Ban(banned)
-  prove every text: Text { ban.catches(text) == has_banned_word(text, banned) }
-  glossary = glossary_for(villa, language)
-  censor = censor_for(glossary, ban)
+  whole_ban = Ban(banned)
+  prove every text: Text { whole_ban.catches(text) == has_banned_word(text, banned) }
+  (glossary, ban) = search_in_advance(glossary_for(villa, language), whole_ban)
   prove every text: Text {
-    allowed(text, glossary, censor) == allowed_in(villa, language, banned, text)
+    allowed(text, glossary, ban) == allowed_in(villa, language, banned, text)
   }
 
-  notices = allowed_start(villa.notices, glossary, censor)
+  notices = allowed_start(villa.notices, glossary, ban)
   Texts {
     language,
-    titles: allowed_titles(villa.titles, glossary, censor),
-    sentences: allowed_start(villa.description, glossary, censor),
+    titles: allowed_titles(villa.titles, glossary, ban),
+    sentences: allowed_start(villa.description, glossary, ban),
     notices: if notices.size == villa.notices.size { notices } else { none },
   }
 }
@@ -166,77 +165,59 @@ fn glossary_for(villa: Facts, language: Language?) -> Glossary {
   :translated(by_text)
 }
 
-fn Glossary.look_up(self, text: Str) -> Str? {
+inline fn Glossary.look_up(self, text: Str) -> Str? {
   match self {
     :own_text => text
     :translated(by_text) => try by_text.get(text)
   }
 }
 
-// Says which of a villa's texts have a banned word, as they read in one language. Own text is
-// searched when it's asked about. Translations are searched in advance, since a long one may be
-// used hundreds of times.
-type Censor = searches(Ban) | knows(rejected: Set<Str>)
+// What the glossary says for `text`, unless that has a banned word.
+spec fn allowed(text: Str, glossary: Glossary, ban: Ban) -> Str? {
+  said = try glossary.look_up(text)
+  if ban.catches(said) { none } else { said }
+}
 
-fn censor_for(glossary: Glossary, take ban: Ban) -> Censor {
+// This only saves time. A long translation may be used hundreds of times, so each is searched once
+// here, which leaves no ban to apply at each use.
+fn search_in_advance(take glossary: Glossary, take ban: Ban) -> (Glossary, Ban) {
+  from glossary
   claim every text: Text {
-    if glossary.look_up(text) is some(said) { result.catches(text) == (old ban).catches(said) }
+    allowed(text, result.0, result.1) == allowed(text, old glossary, old ban)
   }
 
-  :translated(by_text) = glossary else return :searches(ban)
-  var rejected = Set<Str>()
-  for text, said in by_text {
-    if ban.forbids(said) { rejected.add(text) }
+  if edit glossary is :translated(by_text) {
+    by_text.retain((_, said) => not ban.forbids(said))
+    ban = Ban([])
   }
 
-  :knows(rejected)
+  (glossary, ban)
 }
 
-fn Censor.forbids(self, text: Str) -> Bool {
-  claim result == @catches(text)
-
-  match self {
-    :searches(ban) => ban.forbids(text)
-    :knows(rejected) => rejected.has(text)
-  }
-}
-
-// What `forbids` says, in a form that has a value for every text.
-spec fn Censor.catches(self, text: Str) -> Bool {
-  match self {
-    :searches(ban) => ban.catches(text)
-    :knows(rejected) => rejected.has(text)
-  }
-}
-
-// What's said for `text`, if it's available and gets past the censor.
-spec fn allowed(text: Str, glossary: Glossary, censor: Censor) -> Str? {
-  if censor.catches(text) { none } else { glossary.look_up(text) }
-}
-
-fn allowed_titles(own: [Title], glossary: Glossary, censor: Censor) -> List<Str> {
+fn allowed_titles(own: [Title], glossary: Glossary, ban: Ban) -> List<Str> {
   from own, glossary
-  claim result == own.filter_map(title => allowed(title, glossary, censor))
+  claim result == own.filter_map(title => allowed(title, glossary, ban))
 
   var titles = List<Str>()
   for title in own {
-    if not censor.forbids(title) and glossary.look_up(title) is some(said) { titles.push(said) }
+    if glossary.look_up(title) is some(said) and not ban.forbids(said) { titles.push(said) }
   }
 
   titles
 }
 
 // This stops before the first sentence that isn't allowed.
-fn allowed_start(own: [Sentence], glossary: Glossary, censor: Censor) -> List<Str> {
+fn allowed_start(own: [Sentence], glossary: Glossary, ban: Ban) -> List<Str> {
   from own, glossary
   claim result.size <= own.size
-    and every at in 0..result.size { allowed(own[at], glossary, censor) == result[at] }
-  claim result.size == own.size or allowed(own[result.size], glossary, censor) is none
+    and every at in 0..result.size { allowed(own[at], glossary, ban) == result[at] }
+  claim result.size == own.size or allowed(own[result.size], glossary, ban) is none
 
   var pieces = List<Str>()
   for text in own {
-    if censor.forbids(text) { break }
-    pieces.push(glossary.look_up(text) else break)
+    said = glossary.look_up(text) else break
+    if ban.forbids(said) { break }
+    pieces.push(said)
   }
 
   pieces
