@@ -165,6 +165,7 @@ fn glossary_for(villa: Facts, language: Language?) -> Glossary {
   :translated(by_text)
 }
 
+// This is inline for speed.
 inline fn Glossary.look_up(self, text: Str) -> Str? {
   match self {
     :own_text => text
